@@ -1,0 +1,21 @@
+# Notes
+
+## Open questions
+
+- **What happens to a result that needs more than 32 bits?** The spec gives widths of 1 to 32, and
+  also asks for exact results, which a sum or product of 32-bit numbers can't have in 32 bits. So an
+  array may grow until its range fits neither an Int nor a u64. An operation that could go past
+  that is refused. Nothing wraps.
+- **Are the numbers signed?** The spec doesn't say. They may be, since a difference has to be exact.
+  Division then rounds toward zero, as Stet's `/` does, and the square root of a negative number
+  marks its position, as division by zero does.
+
+## Rules that must always hold
+
+1. I get back exactly the numbers that I packed, in their order.
+2. Every position gets the result that ordinary arithmetic gives, whatever its neighbors hold.
+3. No value is ever outside its array's tracked range.
+4. An array has just enough planes for its range: none that it needs is dropped, and none is spare.
+5. Dividing by zero marks the positions with a zero divisor and no others, and I can't mistake a
+   marked position for a number.
+6. A total or a count includes each of my positions once, and nothing else.
