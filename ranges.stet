@@ -1,0 +1,61 @@
+// The values that an array may hold, which decide how many planes it gets.
+
+must not panic
+
+import ./errors { Error }
+
+// The width of a narrow integer, in bits.
+pub type Width = Int where 1 <= it <= 32
+
+pub type PlaneCount = Int where 0 <= it <= 64
+
+// The integers from low to high, with both ends included.
+pub type Range { pub readonly low: i128, pub readonly high: i128 }
+  where low <= high and fits_a_word(low, high)
+
+pub Range is Equal
+
+Range is Shown {
+  fn text(self) -> Text { "{@low}..={@high}" }
+}
+
+// Whether an Int holds all of these values, or else a u64 does.
+pub fn fits_a_word(low: i128, high: i128) -> Bool {
+  if low < 0 { low >= -(1 << 63) and high < 1 << 63 } else { high < 1 << 64 }
+}
+
+pub fn Range.new(low: i128, high: i128) -> Range fails Error {
+  claim succeeds == (low <= high and fits_a_word(low, high))
+  claim if succeeds { result.low == low and result.high == high }
+
+  if low > high { fail :empty_range }
+  if not fits_a_word(low, high) { fail :too_wide }
+  Range { low, high }
+}
+
+// Every unsigned integer of this width, such as 0..=31 for 5.
+pub fn Range.unsigned(width: Width) -> Range {
+  claim result.low == 0 and result.high == (1 << width) - 1
+
+  Range { low: 0, high: (1 << width) - 1 }
+}
+
+// Every two's complement integer of this width, such as -16..=15 for 5.
+pub fn Range.signed(width: Width) -> Range {
+  claim result.low == -(1 << (width - 1)) and result.high == (1 << (width - 1)) - 1
+
+  half = 1 << (width - 1)
+  Range { low: -half, high: half - 1 }
+}
+
+pub fn Range.has(self, value: i128) -> Bool { @low <= value <= @high }
+
+// How many planes an array of this range takes. It stores each value's distance above the low end,
+// so 1023..=1026 takes two, and a range of one value takes none.
+pub fn Range.plane_count(self) -> PlaneCount {
+  // There are enough to tell all the values apart, and one fewer wouldn't be.
+  claim @high - @low < 1 << result
+  claim result == 0 or @high - @low >= 1 << (result - 1)
+
+  u64(@high - @low).bit_width()
+}
