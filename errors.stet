@@ -4,12 +4,15 @@ pub type Error =
   | too_wide
   // A range's low end is above its high end.
   | empty_range
+  // A value doesn't fit the range or the type that was asked for.
+  | out_of_range(i128)
 
 Error is Shown {
   fn text(self) -> LogLine {
     match self {
       :too_wide => "the range doesn't fit in 64 bits"
       :empty_range => "the range's low end is above its high end"
+      :out_of_range(value) => "{value} is out of range"
     }
   }
 }

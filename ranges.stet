@@ -48,6 +48,8 @@ pub fn Range.signed(width: Width) -> Range {
   Range { low: -half, high: half - 1 }
 }
 
+pub fn Range.only(value: Int) -> Range { Range { low: value, high: value } }
+
 pub fn Range.has(self, value: i128) -> Bool { @low <= value <= @high }
 
 // How many planes an array of this range takes. It stores each value's distance above the low end,

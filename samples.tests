@@ -1,0 +1,62 @@
+// Makes arrays for the tests, and compares them with plain lists.
+
+import random
+
+import ./bitplanes { Planes }
+
+// Sizes on both sides of the end of a word and of a tile.
+pub const edge_sizes = [0, 1, 63, 64, 65, 1023, 1024, 1025, 2100]
+
+// Where a sample's range lies. The last three put it at the limits of an Int or a u64.
+pub type Place = from_zero | around_zero | below_zero | near(i8) | far(i32) | bottom | middle | top
+
+pub type Bits = Int where 0 <= it <= 64
+
+// A range of up to 2^bits values, and a seed for choosing some of them.
+pub data Sample { place: Place, bits: Bits, is_full: Bool = true, seed: u8 = 0 }
+
+pub fn Sample.values(self, size: Size) -> List<i128> {
+  var rng = random.stream(@seed, @bits)
+  all_ones = (i128(1) << @bits) - 1
+  span = if @is_full { all_ones } else { i128(rng.next()) & all_ones }
+  low: i128 = match @place {
+    :from_zero => 0
+    :around_zero => -(span + 1) / 2
+    :below_zero => max(-span - 1, i128(Int.min_value()))
+    :near(start) => min(i128(start), Int.max_value() - span)
+    :far(start) => min(i128(start), Int.max_value() - span)
+    :bottom => Int.min_value()
+    :middle => Int.max_value() - span
+    :top => u64.max_value() - span
+  }
+
+  // The ends, and the values nearest zero, are far likelier than chance would make them.
+  List.filled_by(size, _ => match rng.below(8) {
+    0 => low
+    1 => low + span
+    2 => i128(rng.below(3) - 1).clamp(low, low + span)
+    3 => i128(Int.wrap(rng.next()) >> rng.below(64)).clamp(low, low + span)
+    else => low + i128(rng.next()) % (span + 1)
+  })
+}
+
+pub fn packed(values: [i128]) -> Planes {
+  if values.any(value => value < 0) { return Planes.pack(values.map(value => Int(value))) }
+  Planes.pack(values.map(value => u64(value)))
+}
+
+// Expects exactly these values, inside the tracked range, in just enough planes for it.
+pub fn expect_values(array: Planes, expected: [i128]) {
+  unpacked = if array.range.low < 0 {
+    array.to_list<Int>().map(value => i128(value))
+  } else {
+    array.to_list<u64>().map(value => i128(value))
+  }
+
+  expect unpacked == expected
+  expect expected.all(value => array.range.low <= value <= array.range.high)
+
+  span = array.range.high - array.range.low
+  capacity = i128(1) << array.plane_count()
+  expect capacity / 2 <= span < capacity
+}

@@ -1,0 +1,53 @@
+// How planes are laid out in memory, and how the work on them is shared among cores.
+
+import ./ranges { PlaneCount }
+import ./rows { Row, tile_size, zeros }
+
+// A core takes this many tiles at a time.
+pub const batch_tiles = 128
+pub const batch_size = batch_tiles * tile_size
+
+// Unsigned numbers, in tiles of 1,024. A tile's rows are side by side, lowest bit first, so that an
+// operation reads and writes memory in order. The last tile is padded with zeros.
+pub type Tiles {
+  pub readonly size: Size,
+  pub readonly plane_count: PlaneCount,
+  stored: Frozen<List<Row>>,
+}
+
+// Calls fill with each tile's index and its rows, which start as zeros. Whatever it writes in the
+// padding is cleared.
+pub inline fn Tiles.build(
+  size: Size,
+  plane_count: PlaneCount,
+  fill: pure fn(Size, edit [Row]),
+) -> Tiles {
+  var stored = List.filled(size.ceil_div(tile_size) * plane_count, zeros)
+  if plane_count > 0 {
+    stored.parallel_chunks(batch_tiles * plane_count, (start, edit batch) => {
+      first = start / plane_count
+      for at in 0..batch.size / plane_count { fill(first + at, edit batch.chunk(at, plane_count)) }
+    })
+  }
+
+  if size % tile_size != 0 {
+    for edit row in stored[stored.size - plane_count..] {
+      rows.keep_first(edit row, size % tile_size)
+    }
+  }
+
+  Tiles { size, plane_count, stored: Frozen.of(stored) }
+}
+
+pub fn Tiles.tile(self, index: Size) -> [Row] { @stored.value.chunk(index, @plane_count) }
+
+pub fn Tiles.number_at(self, position: Size) -> u64 {
+  require position < @size
+
+  var number: u64 = 0
+  for plane, row in @tile(position / tile_size) {
+    number |= ((row[position % tile_size / 64] >> (position % 64)) & 1) << plane
+  }
+
+  number
+}
