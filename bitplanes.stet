@@ -2,10 +2,14 @@
 
 pub module
 
+part arithmetic
+
+import ./circuits
 import ./errors
 import ./integers
 import ./ranges
-import ./tiles { Tiles }
+import ./rows { Row }
+import ./tiles { Scratch, Tiles }
 import ./transpose
 
 pub type PlaneCount = ranges.PlaneCount
@@ -31,7 +35,16 @@ pub fn Planes.pack<T: Integer>(values: [T]) -> Planes {
 
 // The same value at every position. It takes no planes, so it's the way to use a constant.
 pub fn Planes.filled(size: Size, value: Int) -> Planes {
-  Planes { range: Range.only(value), offsets: Tiles.build(size, 0, (_, edit _) => {}) }
+  Planes.build(size, Range.only(value), (_, edit _, edit _) => {})
+}
+
+// Has fill write each tile, as distances above the range's low end.
+inline fn Planes.build(
+  size: Size,
+  range: Range,
+  fill: pure fn(Size, edit [Row], edit Scratch),
+) -> Planes {
+  Planes { range, offsets: Tiles.build(size, range.plane_count(), fill) }
 }
 
 pub fn Planes.size(self) -> Size { @offsets.size }
@@ -48,4 +61,9 @@ pub fn Planes.to_list<T: Integer>(self) -> List<T> fails Error {
   low = T.narrow(@range.low) else fail :out_of_range(@range.low)
   if T.narrow(@range.high) is none { fail :out_of_range(@range.high) }
   transpose.unpack(@offsets, low)
+}
+
+fn common_size(a: Size, b: Size) -> Size fails Error {
+  if a != b { fail :sizes_differ(a, b) }
+  a
 }

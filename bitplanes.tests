@@ -1,4 +1,4 @@
-import ./samples { Sample, edge_sizes, expect_values, packed }
+import ./tests/samples { Sample, edge_sizes, expect_values, packed }
 
 test "what's packed comes back" (sample: Sample) {
   values = sample.values(70)

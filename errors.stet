@@ -6,6 +6,8 @@ pub type Error =
   | empty_range
   // A value doesn't fit the range or the type that was asked for.
   | out_of_range(i128)
+  // Two operands have different numbers of positions.
+  | sizes_differ(Size, Size)
 
 Error is Shown {
   fn text(self) -> LogLine {
@@ -13,6 +15,7 @@ Error is Shown {
       :too_wide => "the range doesn't fit in 64 bits"
       :empty_range => "the range's low end is above its high end"
       :out_of_range(value) => "{value} is out of range"
+      :sizes_differ(a, b) => "the operands have {a} and {b} positions"
     }
   }
 }

@@ -61,3 +61,33 @@ pub fn Range.plane_count(self) -> PlaneCount {
 
   u64(@high - @low).bit_width()
 }
+
+pub fn Range.plus(self, other: Range) -> Range fails Error {
+  claim succeeds == fits_a_word(@low + other.low, @high + other.high)
+  claim if succeeds {
+    result.low == @low + other.low and result.high == @high + other.high
+  }
+
+  claim if succeeds {
+    every x: i128, y: i128 {
+      if @has(x) and other.has(y) { result.has(x + y) }
+    }
+  }
+
+  Range(@low + other.low, @high + other.high)
+}
+
+pub fn Range.minus(self, other: Range) -> Range fails Error {
+  claim succeeds == fits_a_word(@low - other.high, @high - other.low)
+  claim if succeeds {
+    result.low == @low - other.high and result.high == @high - other.low
+  }
+
+  claim if succeeds {
+    every x: i128, y: i128 {
+      if @has(x) and other.has(y) { result.has(x - y) }
+    }
+  }
+
+  Range(@low - other.high, @high - other.low)
+}

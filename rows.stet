@@ -8,6 +8,32 @@ pub const tile_size = row_words * 64
 pub type Row = [u64; row_words]
 
 pub const zeros: Row = [0; row_words]
+pub const ones: Row = [u64.max_value(); row_words]
+
+type WordIndex = Int where 0 <= it < row_words
+
+inline fn row_of(word: fn(WordIndex) -> u64) -> Row {
+  var row = zeros
+  for at in 0..row_words { row[at] = word(at) }
+  row
+}
+
+// A row with the lowest bit of `bits` at every position.
+pub inline fn spread(bits: i128) -> Row {
+  word = 0 -% (u64.wrap(bits) & 1)
+  row_of(_ => word)
+}
+
+pub inline fn differ(a: Row, b: Row) -> Row { row_of(at => a[at] ^ b[at]) }
+
+// Adds three bits at each position. It returns the low bit, and leaves the high one in `carry`.
+pub inline fn full_add(a: Row, b: Row, edit carry: Row) -> Row {
+  sum = row_of(at => a[at] ^ b[at] ^ carry[at])
+  for at in 0..row_words { carry[at] = majority(a[at], b[at], carry[at]) }
+  sum
+}
+
+inline fn majority(a: u64, b: u64, c: u64) -> u64 { (a & b) | ((a ^ b) & c) }
 
 // Clears every position from `size` on.
 pub fn keep_first(edit row: Row, size: Size) {

@@ -15,18 +15,28 @@ pub type Tiles {
   stored: Frozen<List<Row>>,
 }
 
+// Room for the planes that an operation needs along the way. Two 64-bit ranges together can span 65
+// bits.
+pub type Buffer = [Row; 65]
+
+// Each tile of a batch gets these as the one before it left them.
+pub data Scratch { left: Buffer, right: Buffer, work: Buffer }
+
 // Calls fill with each tile's index and its rows, which start as zeros. Whatever it writes in the
 // padding is cleared.
 pub inline fn Tiles.build(
   size: Size,
   plane_count: PlaneCount,
-  fill: pure fn(Size, edit [Row]),
+  fill: pure fn(Size, edit [Row], edit Scratch),
 ) -> Tiles {
   var stored = List.filled(size.ceil_div(tile_size) * plane_count, zeros)
   if plane_count > 0 {
     stored.parallel_chunks(batch_tiles * plane_count, (start, edit batch) => {
       first = start / plane_count
-      for at in 0..batch.size / plane_count { fill(first + at, edit batch.chunk(at, plane_count)) }
+      var scratch = Scratch { left: [zeros; 65], right: [zeros; 65], work: [zeros; 65] }
+      for at in 0..batch.size / plane_count {
+        fill(first + at, edit batch.chunk(at, plane_count), edit scratch)
+      }
     })
   }
 

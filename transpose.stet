@@ -31,7 +31,7 @@ simd fn batch_extremes<T: Integer>(values: [T]) -> (T, T) {
 
 // Stores each value's distance above low.
 pub fn pack<T: Integer>(values: [T], low: T, plane_count: PlaneCount) -> Tiles {
-  Tiles.build(values.size, plane_count, (index, edit tile) => {
+  Tiles.build(values.size, plane_count, (index, edit tile, edit _) => {
     part = values.chunk_up_to(index, tile_size)
     if part.size == tile_size {
       pack_tile(part, low, edit tile)

@@ -2,7 +2,7 @@
 
 import random
 
-import ./bitplanes { Planes }
+import bitplanes { Planes }
 
 // Sizes on both sides of the end of a word and of a tile.
 pub const edge_sizes = [0, 1, 63, 64, 65, 1023, 1024, 1025, 2100]
@@ -59,4 +59,42 @@ pub fn expect_values(array: Planes, expected: [i128]) {
   span = array.range.high - array.range.low
   capacity = i128(1) << array.plane_count()
   expect capacity / 2 <= span < capacity
+}
+
+pub fn pairwise<R>(xs: [i128], ys: [i128], f: fn(i128, i128) -> R) -> List<R> {
+  List.filled_by(xs.size, position => f(xs[position], ys[position]))
+}
+
+// Calls check with every pair of ranges inside -limit..=limit, as two lists that pair each value of
+// one range with each value of the other.
+pub fn each_small_pair<E>(limit: Int, check: fn([i128], [i128]) fails E) fails E {
+  var ends = List<(Int, Int)>()
+  for low in -limit..=limit {
+    for high in low..=limit { ends.push((low, high - low + 1)) }
+  }
+
+  for (x_low, x_count) in ends {
+    for (y_low, y_count) in ends {
+      xs = List.filled_by(x_count * y_count, at => i128(x_low + at % x_count))
+      ys = List.filled_by(x_count * y_count, at => i128(y_low + at / x_count))
+      check(xs, ys)
+    }
+  }
+}
+
+// Calls check with numbers of every pair of widths from 1 to 32, both unsigned and signed.
+pub fn each_width_pair<E>(check: fn([i128], [i128]) fails E) fails E {
+  var lists = List<List<i128>>()
+  for bits in 1..=32 {
+    for place in [Place.from_zero, :around_zero] { lists.push(Sample { place, bits }.values(70)) }
+  }
+
+  for xs in lists {
+    for ys in lists { check(xs, ys.reversed()) }
+  }
+}
+
+// Whether an Int holds all of these, or else a u64 does.
+pub fn fit_one_type(values: [i128]) -> Bool {
+  values.all(value => Int.of(value) is not none) or values.all(value => u64.of(value) is not none)
 }
