@@ -20,12 +20,16 @@ Range is Shown {
 }
 
 // Whether an Int holds all of these values, or else a u64 does.
-pub fn fits_a_word(low: i128, high: i128) -> Bool {
+spec fn one_type_holds(low: Int, high: Int) -> Bool {
+  (Int.min_value() <= low and high <= Int.max_value()) or (0 <= low and high <= u64.max_value())
+}
+
+fn fits_a_word(low: i128, high: i128) -> Bool {
   if low < 0 { low >= -(1 << 63) and high < 1 << 63 } else { high < 1 << 64 }
 }
 
 pub fn Range.new(low: i128, high: i128) -> Range fails Error {
-  claim succeeds == (low <= high and fits_a_word(low, high))
+  claim succeeds == (low <= high and one_type_holds(low, high))
   claim if succeeds { result.low == low and result.high == high }
 
   if low > high { fail :empty_range }
@@ -62,8 +66,15 @@ pub fn Range.plane_count(self) -> PlaneCount {
   u64(@high - @low).bit_width()
 }
 
+// The greatest absolute value in the range.
+internal fn Range.magnitude(self) -> u64 {
+  claim result == max(-@low, @high)
+
+  u64(max(-@low, @high))
+}
+
 pub fn Range.plus(self, other: Range) -> Range fails Error {
-  claim succeeds == fits_a_word(@low + other.low, @high + other.high)
+  claim succeeds == one_type_holds(@low + other.low, @high + other.high)
   claim if succeeds {
     result.low == @low + other.low and result.high == @high + other.high
   }
@@ -78,7 +89,7 @@ pub fn Range.plus(self, other: Range) -> Range fails Error {
 }
 
 pub fn Range.minus(self, other: Range) -> Range fails Error {
-  claim succeeds == fits_a_word(@low - other.high, @high - other.low)
+  claim succeeds == one_type_holds(@low - other.high, @high - other.low)
   claim if succeeds {
     result.low == @low - other.high and result.high == @high - other.low
   }
@@ -90,4 +101,51 @@ pub fn Range.minus(self, other: Range) -> Range fails Error {
   }
 
   Range(@low - other.high, @high - other.low)
+}
+
+pub fn Range.times(self, other: Range) -> Range fails Error {
+  spec least =
+    min(min(@low * other.low, @low * other.high), min(@high * other.low, @high * other.high))
+  spec greatest =
+    max(max(@low * other.low, @low * other.high), max(@high * other.low, @high * other.high))
+
+  claim succeeds == one_type_holds(least, greatest)
+  claim if succeeds { result.low == least and result.high == greatest }
+  claim if succeeds {
+    every x: i128, y: i128 {
+      if @has(x) and other.has(y) { result.low <= x * y <= result.high }
+    }
+  }
+
+  a = other.scaled(@low)
+  b = other.scaled(@high)
+  a.union(b)
+}
+
+fn Range.scaled(self, factor: i128) -> Range fails Error {
+  a = factor.checked_mul(@low) else fail :too_wide
+  b = factor.checked_mul(@high) else fail :too_wide
+  Range(min(a, b), max(a, b))
+}
+
+pub fn Range.squared(self) -> Range fails Error {
+  claim succeeds == (@magnitude() < 1 << 32)
+  claim if succeeds {
+    every x: i128 {
+      if @has(x) { result.low <= x * x <= result.high }
+    }
+  }
+
+  absolute = Range(max(0, max(@low, -@high)), @magnitude())
+  absolute.times(absolute)
+}
+
+// The smallest range that has all the values of both.
+pub fn Range.union(self, other: Range) -> Range fails Error {
+  claim succeeds == one_type_holds(min(@low, other.low), max(@high, other.high))
+  claim if succeeds {
+    result.low == min(@low, other.low) and result.high == max(@high, other.high)
+  }
+
+  Range(min(@low, other.low), max(@high, other.high))
 }

@@ -24,7 +24,24 @@ pub inline fn spread(bits: i128) -> Row {
   row_of(_ => word)
 }
 
+pub inline fn is_clear(row: Row) -> Bool {
+  var merged: u64 = 0
+  for at in 0..row_words { merged |= row[at] }
+  merged == 0
+}
+
+pub inline fn both(a: Row, b: Row) -> Row { row_of(at => a[at] & b[at]) }
+
 pub inline fn differ(a: Row, b: Row) -> Row { row_of(at => a[at] ^ b[at]) }
+
+pub inline fn choose(mask: Row, if_set: Row, if_clear: Row) -> Row {
+  row_of(at => (mask[at] & if_set[at]) | (~mask[at] & if_clear[at]))
+}
+
+// Whether a - b - borrow has to borrow from the next plane.
+pub inline fn borrows(a: Row, b: Row, borrow: Row) -> Row {
+  row_of(at => majority(~a[at], b[at], borrow[at]))
+}
 
 // Adds three bits at each position. It returns the low bit, and leaves the high one in `carry`.
 pub inline fn full_add(a: Row, b: Row, edit carry: Row) -> Row {

@@ -4,12 +4,14 @@ import bitplanes { Error, Planes }
 
 import ./samples { Sample, edge_sizes, expect_values, fit_one_type, packed, pairwise }
 
-type Operation = plus | minus
+type Operation = plus | minus | times
 
 fn Operation.on_numbers(self, x: i128, y: i128) -> i128 {
   match self {
     :plus => x + y
     :minus => x - y
+    // A product that's too large for an i128 has to be refused, as this stand-in would be.
+    :times => x.checked_mul(y) else i128.max_value()
   }
 }
 
@@ -17,6 +19,7 @@ fn Operation.on_planes(self, a: Planes, b: Planes) -> Planes fails Error {
   match self {
     :plus => a.plus(b)
     :minus => a.minus(b)
+    :times => a.times(b)
   }
 }
 
@@ -66,4 +69,19 @@ test "any size" {
 
 test "operands of different sizes are refused" {
   expect each(Operation.all).on_planes(packed([1, 2]), packed([1])) fails :sizes_differ(2, 1)
+}
+
+test "squares" (sample: Sample) {
+  xs = sample.values(100)
+  if xs.all(x => x.abs() < 1 << 32) {
+    expect_values(packed(xs).squared(), xs.map(x => x * x))
+  } else {
+    expect packed(xs).squared() fails :too_wide
+  }
+}
+
+test "a square's range is tighter than a product's" {
+  xs = packed([-16, 15])
+  expect "{xs.times(xs).range} {xs.squared().range}" == "-240..=256 0..=256"
+  expect "{packed([-4, -3]).squared().range}" == "9..=16"
 }
