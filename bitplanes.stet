@@ -2,8 +2,9 @@
 
 pub module
 
-part arithmetic
+part arithmetic, sums
 
+import ./carry_save
 import ./circuits
 import ./errors
 import ./integers

@@ -8,6 +8,8 @@ pub type Error =
   | out_of_range(i128)
   // Two operands have different numbers of positions.
   | sizes_differ(Size, Size)
+  // A sum was given no arrays, so it has no size.
+  | no_addends
 
 Error is Shown {
   fn text(self) -> LogLine {
@@ -16,6 +18,7 @@ Error is Shown {
       :empty_range => "the range's low end is above its high end"
       :out_of_range(value) => "{value} is out of range"
       :sizes_differ(a, b) => "the operands have {a} and {b} positions"
+      :no_addends => "a sum needs at least one array"
     }
   }
 }

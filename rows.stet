@@ -30,6 +30,12 @@ pub inline fn is_clear(row: Row) -> Bool {
   merged == 0
 }
 
+pub inline fn count_ones(row: Row) -> Int {
+  var count = 0
+  for at in 0..row_words { count += row[at].count_ones() }
+  count
+}
+
 pub inline fn both(a: Row, b: Row) -> Row { row_of(at => a[at] & b[at]) }
 
 pub inline fn differ(a: Row, b: Row) -> Row { row_of(at => a[at] ^ b[at]) }

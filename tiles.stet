@@ -1,5 +1,7 @@
 // How planes are laid out in memory, and how the work on them is shared among cores.
 
+import parallel
+
 import ./ranges { PlaneCount }
 import ./rows { Row, tile_size, zeros }
 
@@ -60,4 +62,26 @@ pub fn Tiles.number_at(self, position: Size) -> u64 {
   }
 
   number
+}
+
+// The sum of all the numbers, from a count of each plane's bits.
+pub fn Tiles.total(self) -> i128 {
+  if @plane_count == 0 { return 0 }
+
+  totals = parallel.filled_by(@size.ceil_div(batch_size), index => {
+    batch_total(@stored.value.chunk_up_to(index, batch_tiles * @plane_count), @plane_count)
+  })
+
+  totals.sum()
+}
+
+simd fn batch_total(batch: [Row], plane_count: PlaneCount) -> i128 {
+  var counts = [0; 64]
+  for tile in batch.chunks(plane_count) {
+    for plane, row in tile { counts[plane] += rows.count_ones(row) }
+  }
+
+  var total: i128 = 0
+  for plane in 0..plane_count { total += i128(counts[plane]) << plane }
+  total
 }
