@@ -2,7 +2,7 @@
 
 pub module
 
-part arithmetic, sums
+part arithmetic, comparisons, sums
 
 import ./carry_save
 import ./circuits

@@ -4,7 +4,9 @@
 // zeros. A result is worked out modulo 2^out.size, so it's exact if the caller, who knows the
 // ranges, gives it enough rows. No gate mixes one position with another.
 
-import ./rows { Row, borrows, both, choose, differ, full_add, is_clear, ones, spread, zeros }
+import ./rows {
+  Row, borrows, both, choose, differ, either, full_add, is_clear, ones, spread, zeros,
+}
 
 inline fn plane_of(number: [Row], plane: Size) -> Row {
   if plane < number.size { number[plane] } else { zeros }
@@ -23,6 +25,32 @@ pub simd fn add_to_constant(constant: i128, a: [Row], negative: Row, edit out: [
   for plane in 0..out.size {
     out[plane] = full_add(spread(bits), differ(plane_of(a, plane), negative), edit carry)
     bits >>= 1
+  }
+}
+
+// The positions at which a is less than b.
+pub simd fn below(a: [Row], b: [Row]) -> Row {
+  var borrow = zeros
+  for plane in 0..max(a.size, b.size) {
+    borrow = borrows(plane_of(a, plane), plane_of(b, plane), borrow)
+  }
+
+  borrow
+}
+
+// The positions at which a isn't b.
+pub simd fn unequal(a: [Row], b: [Row]) -> Row {
+  var found = zeros
+  for plane in 0..max(a.size, b.size) {
+    found = either(found, differ(plane_of(a, plane), plane_of(b, plane)))
+  }
+
+  found
+}
+
+pub simd fn select(mask: Row, if_set: [Row], if_clear: [Row], edit out: [Row]) {
+  for plane in 0..out.size {
+    out[plane] = choose(mask, plane_of(if_set, plane), plane_of(if_clear, plane))
   }
 }
 

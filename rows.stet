@@ -38,6 +38,10 @@ pub inline fn count_ones(row: Row) -> Int {
 
 pub inline fn both(a: Row, b: Row) -> Row { row_of(at => a[at] & b[at]) }
 
+pub inline fn either(a: Row, b: Row) -> Row { row_of(at => a[at] | b[at]) }
+
+pub inline fn inverted(a: Row) -> Row { row_of(at => ~a[at]) }
+
 pub inline fn differ(a: Row, b: Row) -> Row { row_of(at => a[at] ^ b[at]) }
 
 pub inline fn choose(mask: Row, if_set: Row, if_clear: Row) -> Row {

@@ -2,7 +2,7 @@
 
 import random
 
-import bitplanes { Planes }
+import bitplanes { Mask, Planes }
 
 // Sizes on both sides of the end of a word and of a tile.
 pub const edge_sizes = [0, 1, 63, 64, 65, 1023, 1024, 1025, 2100]
@@ -97,4 +97,19 @@ pub fn each_width_pair<E>(check: fn([i128], [i128]) fails E) fails E {
 // Whether an Int holds all of these, or else a u64 does.
 pub fn fit_one_type(values: [i128]) -> Bool {
   values.all(value => Int.of(value) is not none) or values.all(value => u64.of(value) is not none)
+}
+
+// Expects that every way of reading the mask gives these answers.
+pub fn expect_mask(mask: Mask, expected: [Bool]) {
+  var positions = List<Int>(), words = List.filled(expected.size.ceil_div(64), u64(0))
+  for position, is_set in expected {
+    expect mask.get(position) == is_set
+    if is_set {
+      positions.push(position)
+      words[position / 64] += u64(1) << (position % 64)
+    }
+  }
+
+  expect mask.size() == expected.size and mask.get(expected.size) is none and mask.get(-1) is none
+  expect mask.positions() == positions and mask.count() == positions.size and mask.words() == words
 }
