@@ -59,9 +59,49 @@ pub fn Planes.get(self, position: Int) -> i128? {
 
 // Unpacks all the values, as in `to_list<u8>()`. It fails if one of them doesn't fit a T.
 pub fn Planes.to_list<T: Integer>(self) -> List<T> fails Error {
-  low = T.narrow(@range.low) else fail :out_of_range(@range.low)
-  if T.narrow(@range.high) is none { fail :out_of_range(@range.high) }
-  transpose.unpack(@offsets, low)
+  if T.narrow(@range.low) is some(low) and T.narrow(@range.high) is not none {
+    return transpose.unpack(@offsets, low)
+  }
+
+  // The values may fit, though the tracked range doesn't.
+  tight = @tightened()
+  least = T.narrow(tight.range.low) else fail :out_of_range(tight.range.low)
+  if T.narrow(tight.range.high) is none { fail :out_of_range(tight.range.high) }
+  transpose.unpack(tight.offsets, least)
+}
+
+// The same values, in the smallest range that has them all. A tracked range allows for the worst
+// case, so it keeps growing in a loop unless it's measured again.
+pub fn Planes.tightened(self) -> Planes { @moved_to(@measured_range() else Range.only(0)) }
+
+// The same values in a range that you choose. It fails if one of them is outside it.
+pub fn Planes.with_range(self, range: Range) -> Planes fails Error {
+  is_covered = range.has(@range.low) and range.has(@range.high)
+  if not is_covered and @measured_range() is some(measured) {
+    if not range.has(measured.low) { fail :out_of_range(measured.low) }
+    if not range.has(measured.high) { fail :out_of_range(measured.high) }
+  }
+
+  @moved_to(range)
+}
+
+// From the least value to the greatest, or none if the array is empty.
+fn Planes.measured_range(self) -> Range? {
+  (least, greatest) = try @offsets.extremes()
+  Range(@range.low + least, @range.low + greatest) catch _ {
+    panic("every value is inside the tracked range")
+  }
+}
+
+// The new range has to have all the values.
+fn Planes.moved_to(self, range: Range) -> Planes {
+  if range.low == @range.low and range.plane_count() == @plane_count() {
+    return Planes { range, offsets: @offsets }
+  }
+
+  Planes.build(@size(), range, (index, edit out, edit _) => {
+    circuits.add_to_constant(@range.low - range.low, @offsets.tile(index), rows.zeros, edit out)
+  })
 }
 
 fn common_size(a: Size, b: Size) -> Size fails Error {

@@ -51,3 +51,37 @@ test "a word holds the same bit of 64 neighbors" {
   tile = Planes.pack(List.filled_by(64, position => position)).offsets.tile(0).map(row => row[0])
   expect tile[0] == 0xaaaa_aaaa_aaaa_aaaa and tile[5] == 0xffff_ffff_0000_0000
 }
+
+// The values in the widest range that has them.
+fn loosely_packed(values: [i128]) -> Planes {
+  is_signed = values.any(value => value < 0)
+  low: i128 = if is_signed { Int.min_value() } else { 0 }
+  packed(values).with_range(Range(low, low + u64.max_value()))
+}
+
+test "widening and tightening keep the values" (sample: Sample, size_pick: u8) {
+  values = sample.values(edge_sizes[size_pick % edge_sizes.size])
+  loose = loosely_packed(values)
+  expect loose.plane_count() == 64
+  expect_values(loose, values)
+
+  tight = loose.tightened()
+  expect tight.range == Range(values.min() else 0, values.max() else 0)
+  expect_values(tight, values)
+  expect_values(loose.with_range(tight.range), values)
+}
+
+test "one stray value is enough to keep a plane" {
+  stray: i128 = each(9, 14)
+  var values = List.filled_by(2100, position => i128(10 + position % 4))
+  values[each(0, 63, 64, 1023, 1024, 2099)] = stray
+  expect loosely_packed(values).tightened().plane_count() == 3
+  expect loosely_packed(values).with_range(Range(10, 13)) fails :out_of_range(_)
+}
+
+test "values are unpacked if they fit the type, even if their range doesn't" {
+  array = packed([3, 200]).with_range(Range.signed(11))
+  expect array.to_list<u8>() == [3, 200]
+  expect array.to_list<i8>() fails :out_of_range(200)
+  expect Planes.filled(0, -1).to_list<u8>() == []
+}

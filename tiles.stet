@@ -3,7 +3,7 @@
 import parallel
 
 import ./ranges { PlaneCount }
-import ./rows { Row, tile_size, zeros }
+import ./rows { Row, both, inverted, is_clear, ones, tile_size, zeros }
 
 // A core takes this many tiles at a time.
 pub const batch_tiles = 128
@@ -84,4 +84,39 @@ simd fn batch_total(batch: [Row], plane_count: PlaneCount) -> i128 {
   var total: i128 = 0
   for plane in 0..plane_count { total += i128(counts[plane]) << plane }
   total
+}
+
+// The least and the greatest of the numbers.
+pub fn Tiles.extremes(self) -> (u64, u64)? {
+  if @size == 0 { return none }
+  if @plane_count == 0 { return (0, 0) }
+
+  batches = parallel.filled_by(@size.ceil_div(batch_size), index => @batch_extremes(index))
+  (try batches.map(ends => ends.0).min(), try batches.map(ends => ends.1).max())
+}
+
+// From the top plane down, it narrows the positions that could still be a tile's least or greatest.
+simd fn Tiles.batch_extremes(self, batch: Size) -> (u64, u64) {
+  var least = u64.max_value(), greatest: u64 = 0
+  for index in batch * batch_tiles..min((batch + 1) * batch_tiles, @size.ceil_div(tile_size)) {
+    var present = ones
+    if index == @size / tile_size { rows.keep_first(edit present, @size % tile_size) }
+
+    var lowest = present, highest = present, low: u64 = 0, high: u64 = 0
+    for plane, row in reverse @tile(index) {
+      clear = both(lowest, inverted(row))
+      if is_clear(clear) { low |= u64(1) << plane } else { lowest = clear }
+
+      set = both(highest, row)
+      if not is_clear(set) {
+        high |= u64(1) << plane
+        highest = set
+      }
+    }
+
+    least = min(least, low)
+    greatest = max(greatest, high)
+  }
+
+  (least, greatest)
 }
