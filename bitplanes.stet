@@ -2,7 +2,7 @@
 
 pub module
 
-part arithmetic, comparisons, sums
+part arithmetic, comparisons, division, sums
 
 import ./carry_save
 import ./circuits

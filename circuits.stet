@@ -5,7 +5,7 @@
 // ranges, gives it enough rows. No gate mixes one position with another.
 
 import ./rows {
-  Row, borrows, both, choose, differ, either, full_add, is_clear, ones, spread, zeros,
+  Row, borrows, both, choose, differ, either, full_add, inverted, is_clear, ones, spread, zeros,
 }
 
 inline fn plane_of(number: [Row], plane: Size) -> Row {
@@ -99,4 +99,45 @@ pub simd fn multiply(a: [Row], b: [Row], edit out: [Row]) {
 
     if a.size < window.size { window[a.size] = carry }
   }
+}
+
+// At each position that's allowed, subtracts `amount` from the window if it's no larger, and
+// returns the positions where it did. It ignores any planes of `amount` that are past the window's
+// end.
+inline fn subtract_where_it_fits(edit window: [Row], amount: [Row], allowed: Row) -> Row {
+  fits = both(allowed, inverted(below(window, amount.first_items(window.size))))
+  var carry = ones
+  for plane in 0..window.size {
+    taken = both(plane_of(amount, plane), fits)
+    window[plane] = full_add(window[plane], inverted(taken), edit carry)
+  }
+
+  fits
+}
+
+// Long division. `rest` starts as the dividend, and ends as the remainder. The quotient needs
+// enough planes for its whole value. Both mean nothing at a position whose divisor is zero.
+pub simd fn divide(edit rest: [Row], divisor: [Row], edit quotient: [Row]) {
+  require quotient.size <= rest.size
+
+  // Until a plane of the quotient is known, it marks where the shifted divisor would stick out past
+  // the dividend. That lets each step work on just the planes that the two share.
+  var too_long = zeros
+  for plane in rest.size..divisor.size { too_long = either(too_long, divisor[plane]) }
+  for shift in 0..quotient.size {
+    quotient[shift] = too_long
+    too_long = either(too_long, plane_of(divisor, rest.size - shift - 1))
+  }
+
+  for shift in reverse 0..quotient.size {
+    // What's left is less than twice the shifted divisor, so it has at most one more plane.
+    end = min(shift + divisor.size + 1, rest.size)
+    allowed = inverted(quotient[shift])
+    quotient[shift] = subtract_where_it_fits(edit rest[shift..end], divisor, allowed)
+  }
+}
+
+pub simd fn clear_where(mask: Row, edit number: [Row]) {
+  if is_clear(mask) { return }
+  for edit row in number { row = both(row, inverted(mask)) }
 }

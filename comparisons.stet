@@ -84,6 +84,15 @@ pub fn Mask.words(self) -> List<u64> { List.filled_by(@size().ceil_div(64), at =
 
 fn Mask.word(self, at: Size) -> u64 { @bits.tile(at / rows.row_words)[0][at % rows.row_words] }
 
+// The first position that's set.
+pub fn Mask.first(self) -> Int? {
+  for at in 0..@size().ceil_div(64) {
+    if @word(at) != 0 { return at * 64 + @word(at).trailing_zeros() }
+  }
+
+  none
+}
+
 // The positions that are set, in order.
 pub fn Mask.positions(self) -> List<Int> {
   var found = List<Int>()

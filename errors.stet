@@ -10,6 +10,8 @@ pub type Error =
   | sizes_differ(Size, Size)
   // A sum was given no arrays, so it has no size.
   | no_addends
+  // This position divided by zero, so it has no value.
+  | undefined_at(Int)
 
 Error is Shown {
   fn text(self) -> LogLine {
@@ -19,6 +21,7 @@ Error is Shown {
       :out_of_range(value) => "{value} is out of range"
       :sizes_differ(a, b) => "the operands have {a} and {b} positions"
       :no_addends => "a sum needs at least one array"
+      :undefined_at(position) => "position {position} has no value"
     }
   }
 }

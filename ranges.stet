@@ -149,3 +149,46 @@ pub fn Range.union(self, other: Range) -> Range fails Error {
 
   Range(min(@low, other.low), max(@high, other.high))
 }
+
+// The quotients by every divisor but zero, rounded toward zero.
+pub fn Range.divided_by(self, divisor: Range) -> Range fails Error {
+  claim if succeeds {
+    every x: i128, y: i128 {
+      if @has(x) and divisor.has(y) and y != 0 { result.has(x / y) }
+    }
+  }
+
+  claim if divisor.low >= 0 or @magnitude() <= Int.max_value() { succeeds }
+
+  // Here both 1 and -1 are divisors.
+  if divisor.low < 0 < divisor.high { return Range(-i128(@magnitude()), @magnitude()) }
+  if divisor.high > 0 {
+    return quotients(@low, @high, max(divisor.low, 1), divisor.high)
+  }
+
+  if divisor.low < 0 {
+    return quotients(-@high, -@low, max(-divisor.high, 1), -divisor.low)
+  }
+
+  Range.only(0)
+}
+
+// The quotients of low..=high by the positive divisors least..=greatest.
+fn quotients(low: i128, high: i128, least: i128, greatest: i128) -> Range fails Error {
+  require 0 < least <= greatest
+
+  Range(
+    low / if low < 0 { least } else { greatest },
+    high / if high < 0 { greatest } else { least },
+  )
+}
+
+// The remainders by every divisor but zero, which have the sign of the dividend.
+pub fn Range.remainder(self, divisor: Range) -> Range {
+  claim every x: i128, y: i128 {
+    if @has(x) and divisor.has(y) and y != 0 { result.has(x % y) }
+  }
+
+  limit = max(i128(divisor.magnitude()) - 1, 0)
+  Range { low: @low.clamp(-limit, 0), high: @high.clamp(0, limit) }
+}

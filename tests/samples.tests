@@ -2,7 +2,7 @@
 
 import random
 
-import bitplanes { Mask, Planes }
+import bitplanes { Mask, Partial, Planes }
 
 // Sizes on both sides of the end of a word and of a tile.
 pub const edge_sizes = [0, 1, 63, 64, 65, 1023, 1024, 1025, 2100]
@@ -112,4 +112,12 @@ pub fn expect_mask(mask: Mask, expected: [Bool]) {
 
   expect mask.size() == expected.size and mask.get(expected.size) is none and mask.get(-1) is none
   expect mask.positions() == positions and mask.count() == positions.size and mask.words() == words
+  expect mask.first() == positions.first()
+}
+
+// Expects that exactly the positions with none are marked, and that the others have these values.
+pub fn expect_partial(answer: Partial, expected: [i128?]) {
+  expect_mask(answer.undefined, expected.map(value => value is none))
+  expect_values(answer.or_else(77), expected.map(value => value else 77))
+  for position, value in expected { expect answer.get(position) == value }
 }

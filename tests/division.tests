@@ -1,0 +1,67 @@
+import bitplanes { Planes, Range }
+
+import ./samples { Sample, edge_sizes, expect_partial, fit_one_type, packed, pairwise }
+
+fn check_division(xs: [i128], ys: [i128]) {
+  a = packed(xs)
+  b = packed(ys)
+  expect_partial(
+    a.remainder(b),
+    pairwise(xs, ys, (x, y) => if y != 0 { some(x % y) } else { none }),
+  )
+
+  // The extreme quotients come from the ends of the ranges, and from the divisors nearest zero.
+  divisors = [b.range.low, -1, 1, b.range.high].filter(y => y != 0 and b.range.has(y))
+  extremes = divisors.map(y => a.range.low / y) + divisors.map(y => a.range.high / y)
+  if fit_one_type(extremes) {
+    quotients = pairwise(xs, ys, (x, y) => if y != 0 { some(x / y) } else { none })
+    expect_partial(a.divided_by(b), quotients)
+
+    low = extremes.min() else 0
+    expect a.range.divided_by(b.range) == Range(low, extremes.max() else 0)
+    if Int.of(low) is some(fallback) {
+      samples.expect_values(a.divided_by(b).or_else(fallback), quotients.map(q => q else low))
+    }
+  } else {
+    expect a.divided_by(b) fails :too_wide
+  }
+}
+
+test "every pair of values in every small range" { samples.each_small_pair(5, check_division) }
+
+test "every pair of widths" { samples.each_width_pair(check_division) }
+
+test "any two ranges" (a: Sample, b: Sample) {
+  check_division(a.values(100), b.values(100).reversed())
+}
+
+test "every 11-bit number by every 5-bit one" {
+  check_division(
+    List.filled_by(1 << 16, n => i128(n / 32)),
+    List.filled_by(1 << 16, n => i128(n % 32)),
+  )
+}
+
+test "any size" {
+  size = each(edge_sizes)
+  xs = Sample { place: :around_zero, bits: 11 }.values(size)
+  check_division(xs, Sample { place: :from_zero, bits: 3 }.values(size))
+}
+
+test "a zero divisor marks its own position, and none of its neighbors" {
+  zero_at = each(0, 1, 63, 64, 1023, 1024, 1099)
+  divisors = packed(List.filled_by(1100, at => if at == zero_at { 0 } else { 7 }))
+  answer = Planes.filled(1100, 100).divided_by(divisors)
+  expect answer.undefined.positions() == [zero_at]
+  expect answer.or_else(0).total() == 1099 * 14
+}
+
+test "a quotient is complete only if no divisor was zero" {
+  expect packed([7, -7, 7]).divided_by(packed([2, 2, -2])).complete().to_list<Int>() == [3, -3, -3]
+  expect packed([7, 7, 0]).divided_by(packed([2, 0, 0])).complete() fails :undefined_at(1)
+}
+
+test "the most negative number can be divided by -1" {
+  expect packed([-(1 << 31)]).divided_by(packed([-1])).get(0) == 1 << 31
+  expect packed([-(1 << 63)]).divided_by(packed([-1])).get(0) == 1 << 63
+}
