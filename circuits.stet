@@ -137,6 +137,21 @@ pub simd fn divide(edit rest: [Row], divisor: [Row], edit quotient: [Row]) {
   }
 }
 
+// Finds a square root one bit at a time, and leaves it in `trial[1..]`. It uses up `rest`.
+//
+// Setting bit b of the root r adds (2r + 2^b) * 2^b to its square. `trial` holds 2r, so with bit b
+// set it's the first of those factors.
+pub simd fn square_root(edit rest: [Row], edit trial: [Row]) {
+  require trial.size == rest.size.ceil_div(2) + 1
+
+  for bit in reverse 0..trial.size - 1 {
+    trial[bit] = ones
+    trial[bit + 1] = zeros
+    end = min(bit + trial.size + 1, rest.size)
+    trial[bit + 1] = subtract_where_it_fits(edit rest[2 * bit..end], trial[bit..], ones)
+  }
+}
+
 pub simd fn clear_where(mask: Row, edit number: [Row]) {
   if is_clear(mask) { return }
   for edit row in number { row = both(row, inverted(mask)) }

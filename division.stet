@@ -68,3 +68,17 @@ fn divide(a: Planes, b: Planes, wanted: Wanted, range: Range) -> Partial fails E
     }
   })
 }
+
+// Rounds down. A position is undefined if its value is negative.
+pub fn Planes.square_root(self) -> Partial {
+  negative = @less_than(Planes.filled(@size(), 0)) catch _ { panic("the sizes are the same") }
+  range = @range.square_root()
+  planes = u64(max(@range.high, 0)).bit_width()
+  Partial.build(negative, range, (index, edit out, edit scratch) => {
+    edit rest = scratch.left[..planes]
+    edit trial = scratch.work[..planes.ceil_div(2) + 1]
+    circuits.add_to_constant(@range.low, @offsets.tile(index), rows.zeros, edit rest)
+    circuits.square_root(edit rest, edit trial)
+    circuits.add_to_constant(-range.low, trial[1..], rows.zeros, edit out)
+  })
+}

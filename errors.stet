@@ -10,7 +10,7 @@ pub type Error =
   | sizes_differ(Size, Size)
   // A sum was given no arrays, so it has no size.
   | no_addends
-  // This position divided by zero, so it has no value.
+  // This position divided by zero, or took the square root of a negative number.
   | undefined_at(Int)
 
 Error is Shown {

@@ -192,3 +192,12 @@ pub fn Range.remainder(self, divisor: Range) -> Range {
   limit = max(i128(divisor.magnitude()) - 1, 0)
   Range { low: @low.clamp(-limit, 0), high: @high.clamp(0, limit) }
 }
+
+// The square roots of the values that aren't negative, rounded down.
+pub fn Range.square_root(self) -> Range {
+  claim every x: i128, root: u64 {
+    if @has(x) and root * root <= x < (root + 1) * (root + 1) { result.has(root) }
+  }
+
+  Range { low: u64(max(@low, 0)).isqrt(), high: u64(max(@high, 0)).isqrt() }
+}

@@ -65,3 +65,27 @@ test "the most negative number can be divided by -1" {
   expect packed([-(1 << 31)]).divided_by(packed([-1])).get(0) == 1 << 31
   expect packed([-(1 << 63)]).divided_by(packed([-1])).get(0) == 1 << 63
 }
+
+fn check_roots(xs: [i128]) {
+  roots = xs.map(x => if x >= 0 { some(i128(u64(x).isqrt())) } else { none })
+  expect_partial(packed(xs).square_root(), roots)
+}
+
+test "the square root of every number of up to 16 bits" {
+  check_roots(List.filled_by(1 << each(0..=16), n => i128(n)))
+}
+
+test "square roots in every small range" {
+  for low in -9..=40 {
+    for count in 0..=30 { check_roots(List.filled_by(count, n => i128(low + n))) }
+  }
+}
+
+test "square roots in any range" (sample: Sample) { check_roots(sample.values(1100)) }
+
+test "square roots on both sides of a perfect square, at every width" {
+  roots = Sample { place: :from_zero, bits: each(1..=32) }.values(100)
+  check_roots(roots.filter(root => root > 0).map(root => root * root - 1))
+  check_roots(roots.map(root => root * root))
+  check_roots(roots.map(root => root * (root + 2)))
+}
