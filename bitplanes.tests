@@ -85,3 +85,13 @@ test "values are unpacked if they fit the type, even if their range doesn't" {
   expect array.to_list<i8>() fails :out_of_range(200)
   expect Planes.filled(0, -1).to_list<u8>() == []
 }
+
+test "an array may end on either side of a batch" {
+  size = tiles.batch_size + each(-1, 0, 1)
+  values = List.filled_by(size, position => i128(position + 1))
+  array = packed(values)
+  expect_values(array.plus(array), values.map(value => 2 * value))
+  expect array.get(size - 1) == size and array.total() == size * (size + 1) / 2
+  expect loosely_packed(values).tightened().range == Range(1, size)
+  expect array.equal_to(Planes.filled(size, size)).positions() == [size - 1]
+}

@@ -82,7 +82,7 @@ pub fn Mask.count(self) -> Int { Int(@bits.total()) }
 // Position p is bit p % 64 of word p / 64. The bits past the last position are clear.
 pub fn Mask.words(self) -> List<u64> { List.filled_by(@size().ceil_div(64), at => @word(at)) }
 
-fn Mask.word(self, at: Size) -> u64 { @bits.tile(at / rows.row_words)[0][at % rows.row_words] }
+fn Mask.word(self, at: Size) -> u64 { @bits.word(0, at) }
 
 // The first position that's set.
 pub fn Mask.first(self) -> Int? {

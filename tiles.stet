@@ -3,9 +3,10 @@
 import parallel
 
 import ./ranges { PlaneCount }
-import ./rows { Row, both, inverted, is_clear, ones, tile_size, zeros }
+import ./rows { Row, both, inverted, is_clear, ones, row_words, tile_size, zeros }
 
-// A core takes this many tiles at a time.
+// A core takes this many tiles at a time. Each batch is a list of its own, which is still in that
+// core's cache from being zeroed when it's filled.
 pub const batch_tiles = 128
 pub const batch_size = batch_tiles * tile_size
 
@@ -14,7 +15,7 @@ pub const batch_size = batch_tiles * tile_size
 pub type Tiles {
   pub readonly size: Size,
   pub readonly plane_count: PlaneCount,
-  stored: Frozen<List<Row>>,
+  batches: Frozen<List<List<Row>>>,
 }
 
 // Room for the planes that an operation needs along the way. Two 64-bit ranges together can span 65
@@ -31,34 +32,48 @@ pub inline fn Tiles.build(
   plane_count: PlaneCount,
   fill: pure fn(Size, edit [Row], edit Scratch),
 ) -> Tiles {
-  var stored = List.filled(size.ceil_div(tile_size) * plane_count, zeros)
-  if plane_count > 0 {
-    stored.parallel_chunks(batch_tiles * plane_count, (start, edit batch) => {
-      first = start / plane_count
-      var scratch = Scratch { left: [zeros; 65], right: [zeros; 65], work: [zeros; 65] }
-      for at in 0..batch.size / plane_count {
-        fill(first + at, edit batch.chunk(at, plane_count), edit scratch)
-      }
-    })
-  }
-
-  if size % tile_size != 0 {
-    for edit row in stored[stored.size - plane_count..] {
-      rows.keep_first(edit row, size % tile_size)
+  batch_count = if plane_count > 0 { size.ceil_div(batch_size) } else { 0 }
+  batches = parallel.filled_by(batch_count, number => {
+    count = min(size - number * batch_size, batch_size)
+    var batch = List.filled(count.ceil_div(tile_size) * plane_count, zeros)
+    var scratch = Scratch { left: [zeros; 65], right: [zeros; 65], work: [zeros; 65] }
+    for at in 0..count.ceil_div(tile_size) {
+      fill(number * batch_tiles + at, edit batch.chunk(at, plane_count), edit scratch)
     }
-  }
 
-  Tiles { size, plane_count, stored: Frozen.of(stored) }
+    for edit row in batch[count / tile_size * plane_count..] {
+      rows.keep_first(edit row, count % tile_size)
+    }
+
+    batch
+  })
+
+  Tiles { size, plane_count, batches: Frozen.of(batches) }
 }
 
-pub fn Tiles.tile(self, index: Size) -> [Row] { @stored.value.chunk(index, @plane_count) }
+// Tiles are read in order, so this also starts to fetch a later one while the caller computes.
+pub fn Tiles.tile(self, index: Size) -> [Row] {
+  if @plane_count == 0 { return [] }
+  batch = @batches.value[index / batch_tiles][..]
+  ahead = (index % batch_tiles + 2) * @plane_count
+  for at in ahead..min(ahead + @plane_count, batch.size) { batch.prefetch(at) }
+  batch.chunk(index % batch_tiles, @plane_count)
+}
+
+// One plane's bits for the 64 positions from `at * 64` on.
+pub fn Tiles.word(self, plane: Size, at: Size) -> u64 {
+  require plane < @plane_count
+
+  index = at / row_words
+  @batches.value[index / batch_tiles][index % batch_tiles * @plane_count + plane][at % row_words]
+}
 
 pub fn Tiles.number_at(self, position: Size) -> u64 {
   require position < @size
 
   var number: u64 = 0
-  for plane, row in @tile(position / tile_size) {
-    number |= ((row[position % tile_size / 64] >> (position % 64)) & 1) << plane
+  for plane in 0..@plane_count {
+    number |= ((@word(plane, position / 64) >> (position % 64)) & 1) << plane
   }
 
   number
@@ -66,13 +81,7 @@ pub fn Tiles.number_at(self, position: Size) -> u64 {
 
 // The sum of all the numbers, from a count of each plane's bits.
 pub fn Tiles.total(self) -> i128 {
-  if @plane_count == 0 { return 0 }
-
-  totals = parallel.filled_by(@size.ceil_div(batch_size), index => {
-    batch_total(@stored.value.chunk_up_to(index, batch_tiles * @plane_count), @plane_count)
-  })
-
-  totals.sum()
+  parallel.map(@batches.value, batch => batch_total(batch, @plane_count)).sum()
 }
 
 simd fn batch_total(batch: [Row], plane_count: PlaneCount) -> i128 {
