@@ -19,3 +19,11 @@
 5. Dividing by zero marks the positions with a zero divisor and no others, and I can't mistake a
    marked position for a number.
 6. A total or a count includes each of my positions once, and nothing else.
+
+## Other rules
+
+- A remainder has the sign of its dividend, as with Stet's `%`.
+- Packing or tightening an empty array gives it the range 0..=0.
+- A sum of no arrays is refused, since it would have no size.
+- `to_list<T>()` fails only if a value doesn't fit a T, even if the tracked range is wider.
+- `or_else` widens the range to include its fallback, even if no position is marked.
