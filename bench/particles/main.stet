@@ -1,0 +1,110 @@
+// Simulates ten million particles that bounce around a box, and prints what it measured. Time it as
+// a whole, or read the time that it logs for the simulation alone. An argument sets another count.
+
+import random
+
+import bitplanes { Integer, Planes }
+
+const step_count = 200
+const steps_per_report = 10
+const low_wall = 0
+const high_wall = 2047
+
+type Axis { position: Planes, velocity: Planes }
+
+type Gas { axes: List<Axis>, mass: Planes }
+
+// The arrays that are only used at each report.
+type Extras { addends: List<Planes>, left: Planes, right: Planes }
+
+// Packs random numbers from low on, which have this many bits.
+fn random_planes<T: Integer>(size: Size, seed: Int, low: Int, width: Int) -> Planes {
+  var values = List.filled(size, T.narrow(0) else panic("every integer type has a zero"))
+  values.parallel_chunks(1 << 16, (start, edit chunk) => {
+    var rng = random.stream(seed, start)
+    for edit value in chunk {
+      value = T.narrow(low + Int(rng.next() >> (64 - width))) else panic("the width fits the type")
+    }
+  })
+
+  Planes.pack(values)
+}
+
+// Moves each particle, unless it would hit a wall. Then it stays, and turns around. Returns how
+// many did.
+fn Axis.advance(edit self) -> Int {
+  size = @position.size()
+  moved = @position.plus(@velocity)
+  below = moved.less_than(Planes.filled(size, low_wall))
+  above = moved.greater_than(Planes.filled(size, high_wall))
+  hit = below.union(above)
+  @velocity = hit.select(Planes.filled(size, 0).minus(@velocity), @velocity)
+  @position = hit.select(@position, moved).tightened()
+  hit.count()
+}
+
+fn Gas.step(edit self) -> Text {
+  var bounces = 0
+  for edit axis in @axes { bounces += axis.advance() }
+
+  squares = Planes.sum(@axes.map(axis => axis.velocity.squared()))
+  speed = squares.square_root().complete()
+  time = @axes[0].position.divided_by(speed)
+  energy = squares.times(@mass)
+  totals = [speed.total(), time.or_else(0).total(), energy.total()]
+  "{bounces} bounces, {time.undefined.count()} at rest, totals {totals}"
+}
+
+fn Gas.report(self, step: Int) -> Text {
+  var samples = List<Int>()
+  for axis in @axes {
+    samples.push(axis.position.to_list<u16>()[step % @mass.size()])
+    samples.push(axis.velocity.to_list<i8>()[step % @mass.size()])
+  }
+
+  "samples {samples}"
+}
+
+fn Extras.report(self) -> Text {
+  totals = [
+    Planes.sum(@addends).total(),
+    @left.times(@right).total(),
+    @left.divided_by(@right).or_else(0).total(),
+    @left.remainder(@right).or_else(0).total(),
+  ]
+
+  "totals {totals}"
+}
+
+fn main() {
+  size = match Env.args() {
+    [count] => Size.of(count.to_int() else 0) else 0
+    else => 10_000_000
+  }
+
+  start = Clock.monotonic()
+  var gas = Gas {
+    axes: List.filled_by(3, axis => Axis {
+      position: random_planes<u16>(size, axis, 0, 11),
+      velocity: random_planes<i8>(size, 3 + axis, -16, 5),
+    }),
+    mass: random_planes<u8>(size, 6, 0, 5),
+  }
+
+  extras = Extras {
+    addends: List.filled_by(32, n => random_planes<u8>(size, 9 + n, 0, 5)),
+    left: random_planes<u32>(size, 7, 0, 32),
+    right: random_planes<u32>(size, 8, 0, 32),
+  }
+
+  packed = Clock.monotonic()
+  for step in 1..=step_count {
+    Console.print("step {step}: {gas.step()}")
+    if step % steps_per_report == 0 {
+      Console.print(gas.report(step))
+      Console.print(extras.report())
+    }
+  }
+
+  Log.line("made and packed in {packed - start}, and simulated in {Clock.monotonic() - packed}")
+}
