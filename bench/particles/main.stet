@@ -1,8 +1,6 @@
 // Simulates ten million particles that bounce around a box, and prints what it measured. Time it as
 // a whole, or read the time that it logs for the simulation alone. An argument sets another count.
 
-import random
-
 import bitplanes { Integer, Planes }
 
 const step_count = 200
@@ -17,17 +15,22 @@ type Gas { axes: List<Axis>, mass: Planes }
 // The arrays that are only used at each report.
 type Extras { addends: List<Planes>, left: Planes, right: Planes }
 
-// Packs random numbers from low on, which have this many bits.
-fn random_planes<T: Integer>(size: Size, seed: Int, low: Int, width: Int) -> Planes {
+// Packs numbers from low..=high, which a hash of the seed and the position chooses.
+inline fn random_planes<T: Integer>(size: Size, seed: Int, low: Int, high: Int) -> Planes {
   var values = List.filled(size, T.narrow(0) else panic("every integer type has a zero"))
   values.parallel_chunks(1 << 16, (start, edit chunk) => {
-    var rng = random.stream(seed, start)
-    for edit value in chunk {
-      value = T.narrow(low + Int(rng.next() >> (64 - width))) else panic("the width fits the type")
+    for at, edit value in chunk {
+      pick = (hash(u64(seed * size + start + at)) >> 32) * u64(high - low + 1)
+      value = T.narrow(low + Int(pick >> 32)) else panic("the range fits the type")
     }
   })
 
   Planes.pack(values)
+}
+
+fn hash(number: u64) -> u64 {
+  mixed = number *% 0x9e37_79b9_7f4a_7c15
+  (mixed ^ (mixed >> 32)) *% 0xbf58_476d_1ce4_e5b9
 }
 
 // Moves each particle, unless it would hit a wall. Then it stays, and turns around. Returns how
@@ -85,16 +88,16 @@ fn main() {
   start = Clock.monotonic()
   var gas = Gas {
     axes: List.filled_by(3, axis => Axis {
-      position: random_planes<u16>(size, axis, 0, 11),
-      velocity: random_planes<i8>(size, 3 + axis, -16, 5),
+      position: random_planes<u16>(size, axis, low_wall, high_wall),
+      velocity: random_planes<i8>(size, 3 + axis, -15, 15),
     }),
-    mass: random_planes<u8>(size, 6, 0, 5),
+    mass: random_planes<u8>(size, 6, 0, 31),
   }
 
   extras = Extras {
-    addends: List.filled_by(32, n => random_planes<u8>(size, 9 + n, 0, 5)),
-    left: random_planes<u32>(size, 7, 0, 32),
-    right: random_planes<u32>(size, 8, 0, 32),
+    addends: List.filled_by(32, n => random_planes<u8>(size, 9 + n, 0, 31)),
+    left: random_planes<u32>(size, 7, 0, u32.max_value()),
+    right: random_planes<u32>(size, 8, 0, u32.max_value()),
   }
 
   packed = Clock.monotonic()
