@@ -1,0 +1,153 @@
+// Circuits of logic gates. A circuit says what happens at one position of an array, and is later
+// run on all the positions at once, so no gate can mix one position with another.
+//
+// A gate whose answer is plain from its operands is never made. That's why constants, shifts and
+// planes of zeros cost little or nothing.
+
+import arrays
+
+// One of a gate's outputs. Gate g has the signal 2g, and an adder's carry is 2g + 1.
+pub type Signal = Size
+
+// A signal, or its opposite.
+pub data Wire { code: Size }
+
+pub const off = Wire { code: 0 }
+pub const on = Wire { code: 1 }
+
+pub fn Wire.of(is_on: Bool) -> Wire {
+  if is_on { on } else { off }
+}
+
+pub fn Wire.signal(self) -> Signal { @code >> 1 }
+
+pub fn Wire.gate(self) -> Size { @code >> 2 }
+
+pub fn Wire.is_constant(self) -> Bool { @gate() == 0 }
+
+pub fn Wire.is_inverted(self) -> Bool { (@code & 1) != 0 }
+
+pub fn Wire.inverted(self) -> Wire { Wire { code: @code ^ 1 } }
+
+pub fn Wire.upright(self) -> Wire { @inverted_if(@is_inverted()) }
+
+pub fn Wire.inverted_if(self, condition: Bool) -> Wire { Wire { code: @code ^ Int(condition) } }
+
+// What a gate does with its operands a, b, c and d.
+pub type Kind =
+  // The signal behind `off` and `on`, which is every circuit's first gate.
+  | zero
+  // The plane that has this number.
+  | input(Size)
+  // a and b.
+  | both
+  // b where a is on, and c elsewhere. Only c may be inverted.
+  | choice
+  // The two bits of a + b + c.
+  | adder
+  // The two bits of a + b + c * d. None of them is inverted.
+  | product_adder
+
+// The operands come from earlier gates, and any that aren't needed are `off`.
+pub data Gate { kind: Kind, operands: [Wire; 4] = [off; 4] }
+
+pub type Circuit { pub readonly gates: List<Gate> }
+
+pub fn Circuit.new() -> Circuit { Circuit { gates: [Gate { kind: :zero }] } }
+
+fn Circuit.push(edit self, gate: Gate) -> Wire {
+  @gates.push(gate)
+  Wire { code: (@gates.size - 1) * 4 }
+}
+
+fn with_carry(sum: Wire) -> (Wire, Wire) { (sum, Wire { code: sum.code + 2 }) }
+
+pub fn Circuit.input(edit self, number: Size) -> Wire { @push(Gate { kind: :input(number) }) }
+
+pub fn Circuit.both(edit self, a: Wire, b: Wire) -> Wire {
+  if a == off or b == off or a == b.inverted() { return off }
+  if a == on or a == b { return b }
+  if b == on { return a }
+  @push(Gate { kind: :both, operands: [a, b, off, off] })
+}
+
+pub fn Circuit.either(edit self, a: Wire, b: Wire) -> Wire {
+  @both(a.inverted(), b.inverted()).inverted()
+}
+
+pub fn Circuit.differ(edit self, a: Wire, b: Wire) -> Wire { @add_bits(a, b, off).0 }
+
+pub fn Circuit.choose(edit self, selector: Wire, if_on: Wire, if_off: Wire) -> Wire {
+  if selector == on { return if_on }
+  if selector == off or if_on == if_off { return if_off }
+  if if_on == off { return @both(selector.inverted(), if_off) }
+  if if_on == on { return @either(selector, if_off) }
+  if if_off == off { return @both(selector, if_on) }
+  if if_off == on { return @either(selector.inverted(), if_on) }
+
+  (b, c) = if selector.is_inverted() { (if_off, if_on) } else { (if_on, if_off) }
+  flips = b.is_inverted()
+  operands = [selector.upright(), b.upright(), c.inverted_if(flips), off]
+  @push(Gate { kind: :choice, operands }).inverted_if(flips)
+}
+
+// The sum and the carry of three bits.
+pub fn Circuit.add_bits(edit self, a: Wire, b: Wire, c: Wire) -> (Wire, Wire) {
+  if a.signal() == b.signal() { return add_to_pair(a, b, c) }
+  if a.signal() == c.signal() { return add_to_pair(a, c, b) }
+  if b.signal() == c.signal() { return add_to_pair(b, c, a) }
+  with_carry(@push(Gate { kind: :adder, operands: [a, b, c, off] }))
+}
+
+// Two equal bits add up to two or to nothing, and two opposite bits add up to one.
+fn add_to_pair(a: Wire, b: Wire, other: Wire) -> (Wire, Wire) {
+  if a == b { (other, a) } else { (other.inverted(), other) }
+}
+
+// The sum and the carry of a + b + c * d.
+pub fn Circuit.add_product(edit self, a: Wire, b: Wire, c: Wire, d: Wire) -> (Wire, Wire) {
+  operands = [a, b, c, d]
+  if operands.any(wire => wire.is_constant() or wire.is_inverted()) {
+    product = @both(c, d)
+    return @add_bits(a, b, product)
+  }
+
+  with_carry(@push(Gate { kind: :product_adder, operands }))
+}
+
+// How many times each signal is read, by the outputs and by the gates that they depend on.
+pub fn Circuit.reader_counts(self, outputs: [Wire]) -> List<Size> {
+  var counts = List<Size>.filled(2 * @gates.size, 0)
+  for wire in outputs { counts[wire.signal()] += 1 }
+  for number, gate in reverse @gates {
+    if not is_read(counts, number) { continue }
+    for wire in gate.operands { counts[wire.signal()] += 1 }
+  }
+
+  counts
+}
+
+pub fn is_read(reader_counts: [Size], gate: Size) -> Bool {
+  reader_counts[2 * gate] > 0 or reader_counts[2 * gate + 1] > 0
+}
+
+// Works out the wires at a single position, given each input's bit there.
+pub fn Circuit.evaluate(self, wires: [Wire], input_bit: fn(Size) -> Bool) -> List<Bool> {
+  var signals = List.filled(2 * @gates.size, false)
+  for number, gate in @gates {
+    [a, b, c, d] = arrays.map(gate.operands, wire => signals[wire.signal()] != wire.is_inverted())
+    value = match gate.kind {
+      :zero => 0
+      :input(input) => Int(input_bit(input))
+      :both => Int(a & b)
+      :choice => Int(if a { b } else { c })
+      :adder => Int(a) + Int(b) + Int(c)
+      :product_adder => Int(a) + Int(b) + Int(c & d)
+    }
+
+    signals[2 * number] = value % 2 == 1
+    signals[2 * number + 1] = value >= 2
+  }
+
+  wires.map(wire => signals[wire.signal()] != wire.is_inverted())
+}
