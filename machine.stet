@@ -1,0 +1,193 @@
+// A small machine whose values are rows, and which runs the same steps on each tile of an array.
+//
+// It has numbered slots, which are few enough to stay in the nearest cache, and one held row, which
+// stays in vector registers. A carry is held as it ripples from plane to plane, and a mask is held
+// while it selects.
+
+// A vector is what AVX-512 works on at once.
+const vector_words = 8
+const row_vectors = 8
+
+// A step takes long enough on a row of this size to be worth decoding.
+pub const row_words = row_vectors * vector_words
+pub const tile_size = row_words * 64
+
+// One plane of a tile. Position p is bit p % 64 of word p / 64.
+pub type Row = [u64; row_words]
+
+pub const zeros: Row = [0; row_words]
+
+// What a step does. Its a, b, c and `to` are slots, except where this says otherwise. Each pattern
+// of inverted operands has its own case, which makes the inversions free.
+pub type Operation =
+  // Copies input number a.
+  | load
+  // Sends a to output number `to`.
+  | emit
+  // Holds a, or its opposite.
+  | hold
+  | hold_not
+  // Copies the held row.
+  | save
+  // Writes a and b.
+  | both
+  | both_not_a
+  | both_not_either
+  // Writes a where the held row is set, and b elsewhere.
+  | choose
+  | choose_not_b
+  // Adds a and b to the held row. It writes the sum, and holds the carry.
+  | add
+  | add_not_a
+  | add_not_either
+  // The same, with the carry alone.
+  | carry
+  | carry_not_a
+  | carry_not_either
+  // The same, with the sum alone.
+  | sum
+  | sum_not_a
+  // Adds a and b * c to the held row.
+  | add_product
+
+pub data Step { operation: Operation, a: u32 = 0, b: u32 = 0, c: u32 = 0, to: u32 = 0 }
+
+// Every slot starts as zeros.
+pub data Program { steps: List<Step>, slot_count: Size, output_count: Size }
+
+// What was sent to an output, and how many of its bits are set. The bits past the last position are
+// clear.
+pub data Output { rows: List<Row>, ones: Int }
+
+// Whether a run keeps the rows of its outputs, or only counts their bits.
+pub type Goal = rows | counts
+
+// Runs the program on `size` positions, with a row of each input for each tile.
+pub fn Program.run(self, inputs: [[Row]], size: Size, goal: Goal) -> List<Output> {
+  tile_count = size.ceil_div(tile_size)
+  first_kept = if goal is :rows { 0 } else { size / tile_size }
+  var outputs = List.filled_by(@output_count, _ => {
+    var rows = List<Row>()
+    rows.reserve_exact(tile_count - first_kept)
+    Output { rows, ones: 0 }
+  })
+
+  var slots = List.filled(@slot_count, zeros)
+  run_tiles(@steps, inputs, tile_count, first_kept, edit slots, edit outputs)
+  if size % tile_size != 0 {
+    for edit output in outputs { output.clear_padding(size % tile_size) }
+  }
+
+  outputs
+}
+
+// Clears the last row from position `size` on.
+simd fn Output.clear_padding(edit self, size: Size) {
+  edit row = @rows[@rows.size - 1]
+  @ones -= count_ones(row)
+  row[size / 64] &= (u64(1) << (size % 64)) - 1
+  row[size / 64 + 1..].fill(0)
+  @ones += count_ones(row)
+}
+
+simd fn run_tiles(
+  steps: [Step],
+  inputs: [[Row]],
+  tile_count: Size,
+  first_kept: Size,
+  edit slots: [Row],
+  edit outputs: [Output],
+) {
+  var held = zeros
+  for tile in 0..tile_count {
+    for step in steps {
+      match step.operation {
+        :load => {
+          input = inputs[step.a]
+          input.prefetch(tile + 1)
+          slots[step.to] = input[tile]
+        }
+        :emit => outputs[step.to].emit(slots[step.a], tile >= first_kept)
+        :hold => hold(step, slots, edit held, (a, _, _) => a)
+        :hold_not => hold(step, slots, edit held, (a, _, _) => ~a)
+        :save => write(step, edit slots, held, (_, _, h) => h)
+        :both => write(step, edit slots, held, (a, b, _) => a & b)
+        :both_not_a => write(step, edit slots, held, (a, b, _) => ~a & b)
+        :both_not_either => write(step, edit slots, held, (a, b, _) => ~a & ~b)
+        :choose => write(step, edit slots, held, (a, b, h) => (h & a) | (~h & b))
+        :choose_not_b => write(step, edit slots, held, (a, b, h) => (h & a) | (~h & ~b))
+        :add => add(step, edit slots, edit held, (a, b, _) => (a, b))
+        :add_not_a => add(step, edit slots, edit held, (a, b, _) => (~a, b))
+        :add_not_either => add(step, edit slots, edit held, (a, b, _) => (~a, ~b))
+        :add_product => add(step, edit slots, edit held, (a, b, c) => (a, b & c))
+        :carry => hold(step, slots, edit held, (a, b, h) => majority(a, b, h))
+        :carry_not_a => hold(step, slots, edit held, (a, b, h) => majority(~a, b, h))
+        :carry_not_either => hold(step, slots, edit held, (a, b, h) => majority(~a, ~b, h))
+        :sum => write(step, edit slots, held, (a, b, h) => a ^ b ^ h)
+        :sum_not_a => write(step, edit slots, held, (a, b, h) => ~a ^ b ^ h)
+      }
+    }
+  }
+}
+
+inline fn majority(a: u64, b: u64, c: u64) -> u64 { (a & b) | ((a ^ b) & c) }
+
+inline fn count_ones(row: Row) -> Int {
+  var count = 0
+  for word in row { count += word.count_ones() }
+  count
+}
+
+inline fn Output.emit(edit self, row: Row, is_kept: Bool) {
+  @ones += count_ones(row)
+  if is_kept {
+    @rows.prefetch(@rows.size + 1)
+    @rows.push(row)
+  }
+}
+
+// Holds f of a, b and the held row.
+inline fn hold(step: Step, slots: [Row], edit held: Row, f: fn(u64, u64, u64) -> u64) {
+  a = slots[step.a]
+  b = slots[step.b]
+  for at in 0..row_words { held[at] = f(a[at], b[at], held[at]) }
+}
+
+// Writes f of a, b and the held row. The slots may be the same, so it reads a vector from each
+// before it writes one.
+inline fn write(step: Step, edit slots: [Row], held: Row, f: fn(u64, u64, u64) -> u64) {
+  require step.a < slots.size, step.b < slots.size, step.to < slots.size
+
+  for first in 0..row_words by vector_words {
+    var vector = [u64(0); vector_words]
+    for k in 0..vector_words {
+      vector[k] = f(slots[step.a][first + k], slots[step.b][first + k], held[first + k])
+    }
+
+    for k in 0..vector_words { slots[step.to][first + k] = vector[k] }
+  }
+}
+
+// Adds the held row to the two that `addends` makes from a, b and c.
+inline fn add(
+  step: Step,
+  edit slots: [Row],
+  edit held: Row,
+  addends: fn(u64, u64, u64) -> (u64, u64),
+) {
+  require step.a < slots.size, step.b < slots.size, step.c < slots.size, step.to < slots.size
+
+  for first in 0..row_words by vector_words {
+    var sum = [u64(0); vector_words]
+    for k in 0..vector_words {
+      at = first + k
+      (x, y) = addends(slots[step.a][at], slots[step.b][at], slots[step.c][at])
+      sum[k] = x ^ y ^ held[at]
+
+      // This is the majority. Finding it from the sum takes one instruction fewer.
+      held[at] = (x & held[at]) | ((x ^ held[at]) & ~sum[k])
+    }
+
+    for k in 0..vector_words { slots[step.to][first + k] = sum[k] }
+  }
+}
