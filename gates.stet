@@ -60,7 +60,9 @@ fn Circuit.push(edit self, gate: Gate) -> Wire {
   Wire { code: (@gates.size - 1) * 4 }
 }
 
-fn with_carry(sum: Wire) -> (Wire, Wire) { (sum, Wire { code: sum.code + 2 }) }
+pub fn carry_of(adder: Size) -> Wire { Wire { code: adder * 4 + 2 } }
+
+fn with_carry(sum: Wire) -> (Wire, Wire) { (sum, carry_of(sum.gate())) }
 
 pub fn Circuit.input(edit self, number: Size) -> Wire { @push(Gate { kind: :input(number) }) }
 
