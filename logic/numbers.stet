@@ -1,0 +1,153 @@
+// Numbers on wires, and the circuits that widen, add, compare and select them.
+//
+// Bits are listed lowest first. A result is worked out modulo 2^width, so it's exact if the caller,
+// who knows its range, asks for that range's count of planes.
+
+import ../gates { Circuit, Wire, off, on }
+import ../ranges { Range }
+
+// A value in the range, as its lowest bits in two's complement. There are just enough to tell the
+// range's values apart, so the higher bits follow from them.
+pub data Number { range: Range, bits: List<Wire> } where bits.size == range.plane_count()
+
+pub fn Number.only(value: Int) -> Number { Number { range: Range.only(value), bits: [] } }
+
+// The count of bits in a number that isn't negative.
+pub fn bit_width(number: i128) -> Size {
+  match u64.of(number) {
+    some(word) => word.bit_width()
+    none => 64 + u64(number >> 64).bit_width()
+  }
+}
+
+// The count of bits that two's complement needs for low..=high, with the sign.
+pub fn signed_width(low: i128, high: i128) -> Size { bit_width(max(0, max(-low - 1, high))) + 1 }
+
+fn bit_of(number: i128, place: Size) -> Wire { Wire.of(((number >> place) & 1) != 0) }
+
+pub fn constant(value: i128, width: Size) -> List<Wire> {
+  List.filled_by(width, place => bit_of(value, place))
+}
+
+// Cuts an unsigned number short, or extends it with zeros.
+pub fn resized(bits: [Wire], width: Size) -> List<Wire> {
+  List.filled_by(width, place => bits.get(place) else off)
+}
+
+// The number modulo 2^width.
+pub fn widened(edit circuit: Circuit, number: Number, width: Size) -> List<Wire> {
+  count = number.bits.size
+  if width <= count { return resized(number.bits, width) }
+
+  // The higher bits are either those of the range's low end, or those of its high end.
+  (low, high) = (number.range.low, number.range.high)
+  is_high = if (low >> count) == (high >> count) { off } else { has_wrapped(edit circuit, number) }
+  List.filled_by(width, place => {
+    number.bits.get(place) else circuit.choose(is_high, bit_of(high, place), bit_of(low, place))
+  })
+}
+
+// Whether the number has reached the multiple of 2^bits.size that its range crosses.
+fn has_wrapped(edit circuit: Circuit, number: Number) -> Wire {
+  // Any limit above `last` and up to `first` would do, and the roundest takes the fewest gates.
+  modulus = i128(1) << number.bits.size
+  first = number.range.low & (modulus - 1)
+  last = number.range.high & (modulus - 1)
+  zero_count = bit_width(first ^ last) - 1
+  below_constant(edit circuit, number.bits, (first >> zero_count) << zero_count)
+}
+
+// Whether the unsigned number is less than a limit of up to 2^bits.size.
+pub fn below_constant(edit circuit: Circuit, bits: [Wire], limit: i128) -> Wire {
+  if (limit >> bits.size) > 0 { return on }
+
+  var is_below = off
+  for place, bit in bits {
+    is_below = circuit.add_bits(bit.inverted(), bit_of(limit, place), is_below).1
+  }
+
+  is_below
+}
+
+// Adds b to a, which is no shorter, and returns the carry out of a's top bit.
+pub fn add_to(edit circuit: Circuit, edit a: [Wire], b: [Wire]) -> ignorable Wire {
+  var carry = off
+  for place, edit bit in a {
+    (bit, carry) = circuit.add_bits(bit, b.get(place) else off, carry)
+  }
+
+  carry
+}
+
+// Subtracts b from a, and returns whether that needed no borrow. Any more bits of b are ignored.
+pub fn subtract_from(edit circuit: Circuit, edit a: [Wire], b: [Wire]) -> ignorable Wire {
+  var carry = on
+  for place, edit bit in a {
+    (bit, carry) = circuit.add_bits(bit, (b.get(place) else off).inverted(), carry)
+  }
+
+  carry
+}
+
+pub fn sum(edit circuit: Circuit, a: Number, b: Number, width: Size) -> List<Wire> {
+  var bits = widened(edit circuit, a, width)
+  addend = widened(edit circuit, b, width)
+  add_to(edit circuit, edit bits, addend)
+  bits
+}
+
+pub fn difference(edit circuit: Circuit, a: Number, b: Number, width: Size) -> List<Wire> {
+  var bits = widened(edit circuit, a, width)
+  amount = widened(edit circuit, b, width)
+  subtract_from(edit circuit, edit bits, amount)
+  bits
+}
+
+pub fn is_less(edit circuit: Circuit, a: Number, b: Number) -> Wire {
+  (low, high) = (a.range.low - b.range.high, a.range.high - b.range.low)
+  if high < 0 { return on }
+  if low >= 0 { return off }
+
+  width = signed_width(low, high)
+  difference(edit circuit, a, b, width)[width - 1]
+}
+
+pub fn is_equal(edit circuit: Circuit, a: Number, b: Number) -> Wire {
+  (low, high) = (a.range.low - b.range.high, a.range.high - b.range.low)
+  if high < 0 or low > 0 { return off }
+
+  // Zero is the only multiple of 2^width that the difference can be.
+  width = bit_width(max(-low, high))
+  a_bits = widened(edit circuit, a, width)
+  b_bits = widened(edit circuit, b, width)
+  var differs = off
+  for place in 0..width {
+    here = circuit.differ(a_bits[place], b_bits[place])
+    differs = circuit.either(differs, here)
+  }
+
+  differs.inverted()
+}
+
+pub fn select(edit circuit: Circuit, selector: Wire, if_on: [Wire], if_off: [Wire]) -> List<Wire> {
+  require if_on.size == if_off.size
+
+  List.filled_by(if_on.size, place => circuit.choose(selector, if_on[place], if_off[place]))
+}
+
+// Negates the bits where the selector is on, by flipping those above the lowest that's set.
+pub fn negated_where(edit circuit: Circuit, selector: Wire, bits: [Wire]) -> List<Wire> {
+  var flips = off
+  bits.map(bit => {
+    flipped = circuit.differ(bit, flips)
+    flips = circuit.add_bits(bit, selector, flips).1
+    flipped
+  })
+}
+
+// The absolute value, and whether the number is negative.
+pub fn split_sign(edit circuit: Circuit, number: Number) -> (List<Wire>, Wire) {
+  is_negative = is_less(edit circuit, number, Number.only(0))
+  bits = widened(edit circuit, number, bit_width(max(-number.range.low, number.range.high)))
+  (negated_where(edit circuit, is_negative, bits), is_negative)
+}
