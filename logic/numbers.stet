@@ -151,3 +151,16 @@ pub fn split_sign(edit circuit: Circuit, number: Number) -> (List<Wire>, Wire) {
   bits = widened(edit circuit, number, bit_width(max(-number.range.low, number.range.high)))
   (negated_where(edit circuit, is_negative, bits), is_negative)
 }
+
+// The number as a round constant, and an unsigned number that's added to that.
+pub fn split_base(edit circuit: Circuit, number: Number) -> (i128, List<Wire>) {
+  count = number.bits.size
+  if count == 0 { return (number.range.low, []) }
+
+  // Taking a multiple of the top bit's worth away changes none of the bits below it.
+  top = count - 1
+  base = (number.range.low >> top) << top
+  var bits = widened(edit circuit, number, bit_width(number.range.high - base))
+  subtract_from(edit circuit, edit bits[top..], constant(base >> top, 2))
+  (base, bits)
+}
