@@ -133,6 +133,35 @@ pub fn is_read(reader_counts: [Size], gate: Size) -> Bool {
   reader_counts[2 * gate] > 0 or reader_counts[2 * gate + 1] > 0
 }
 
+// Copies the part of another circuit that the wires depend on, and returns the wires' copies. A
+// gate that's in `copied` already isn't made again.
+pub fn Circuit.include(
+  edit self,
+  source: Circuit,
+  wires: [Wire],
+  edit copied: Map<Gate, Wire>,
+  input: fn(edit Circuit, Size) -> Wire,
+) -> List<Wire> {
+  counts = source.reader_counts(wires)
+  var copies = List.filled(source.gates.size, off)
+  for number, gate in source.gates {
+    if not is_read(counts, number) { continue }
+
+    copies[number] = match gate.kind {
+      :zero => off
+      :input(plane) => input(edit self, plane)
+      else => {
+        moved = Gate { ..gate, operands: arrays.map(gate.operands, wire => wire.moved(copies)) }
+        copied.get_or_insert_by(moved, () => @push(moved))
+      }
+    }
+  }
+
+  wires.map(wire => wire.moved(copies))
+}
+
+fn Wire.moved(self, copies: [Wire]) -> Wire { Wire { code: copies[@gate()].code + (@code & 3) } }
+
 // Works out the wires at a single position, given each input's bit there.
 pub fn Circuit.evaluate(self, wires: [Wire], input_bit: fn(Size) -> Bool) -> List<Bool> {
   var signals = List.filled(2 * @gates.size, false)

@@ -74,20 +74,35 @@ pub fn Program.run(self, inputs: [[Row]], size: Size, goal: Goal) -> List<Output
 
   var slots = List.filled(@slot_count, zeros)
   run_tiles(@steps, inputs, tile_count, first_kept, edit slots, edit outputs)
-  if size % tile_size != 0 {
-    for edit output in outputs { output.clear_padding(size % tile_size) }
-  }
-
+  for edit output in outputs { output.clear_padding(size) }
   outputs
 }
 
-// Clears the last row from position `size` on.
+// Counts the rows' bits, after clearing those from position `size` on.
+pub simd fn Output.of(take rows: List<Row>, size: Size) -> Output {
+  require rows.size == size.ceil_div(tile_size)
+
+  ones = rows.sum(row => count_ones(row))
+  var output = Output { rows, ones }
+  output.clear_padding(size)
+  output
+}
+
 simd fn Output.clear_padding(edit self, size: Size) {
+  if size % tile_size == 0 { return }
+
   edit row = @rows[@rows.size - 1]
   @ones -= count_ones(row)
+  keep_first(edit row, size % tile_size)
+  @ones += count_ones(row)
+}
+
+// Clears every position from `size` on.
+pub inline fn keep_first(edit row: Row, size: Size) {
+  if size >= tile_size { return }
+
   row[size / 64] &= (u64(1) << (size % 64)) - 1
   row[size / 64 + 1..].fill(0)
-  @ones += count_ones(row)
 }
 
 simd fn run_tiles(

@@ -1,0 +1,225 @@
+// How planes are kept in memory, and how the work on them is shared among cores.
+
+import parallel
+
+import ./gates { Circuit, Gate, Wire }
+import ./machine { Goal, Output, Program, Row, tile_size }
+import ./schedule
+
+// A core takes this many tiles at a time.
+pub const batch_tiles = 64
+pub const batch_size = batch_tiles * tile_size
+
+// One bit of every position. Each plane has its own memory, so that arrays can share it, and so
+// that a circuit reads only the planes that it needs.
+type Plane {
+  // A hash of how the plane was made. It's only a hint as to which planes are worth comparing.
+  label: u64,
+  ones: Size,
+  batches: Frozen<List<List<Row>>>,
+}
+
+// Some bits for each position, as the wires of a circuit whose inputs are planes. A bundle is
+// *stored* if each of its wires is just an input or a constant.
+pub type Bundle {
+  pub readonly size: Size,
+  pub readonly wires: List<Wire>,
+  circuit: Circuit,
+  planes: List<Plane>,
+}
+
+// A circuit that's being built on top of other bundles, which all have its size.
+pub type Draft {
+  pub circuit: Circuit = Circuit.new(),
+  size: Size,
+  planes: List<Plane> = [],
+  inputs_by_label: Map<u64, (Size, Wire)> = Map(),
+  copied: Map<Gate, Wire> = Map(),
+}
+
+pub fn Draft.new(size: Size) -> Draft { Draft { size } }
+
+// Returns the bundle's wires in this circuit. Planes and gates that bundles share are used once.
+pub fn Draft.include(edit self, bundle: Bundle) -> List<Wire> {
+  require bundle.size == @size
+
+  @circuit.include(bundle.circuit, bundle.wires, edit @copied, (edit circuit, number) => {
+    plane = bundle.planes[number]
+
+    // Comparing a Frozen with itself doesn't read its contents.
+    if @inputs_by_label.get(plane.label) is some((known, wire)) and @planes[known] == plane {
+      return wire
+    }
+
+    wire = circuit.input(@planes.size)
+    @inputs_by_label[plane.label] = (@planes.size, wire)
+    @planes.push(plane)
+    wire
+  })
+}
+
+pub fn Draft.finished(take self, take wires: List<Wire>) -> Bundle {
+  Draft { circuit, size, planes, .. } = take self
+  Bundle { size, wires, circuit, planes }
+}
+
+// A stored bundle. `fill` returns all its planes for the positions from a start up to an end.
+pub inline fn Bundle.filled_by(
+  size: Size,
+  plane_count: Size,
+  fill: pure fn(Size, Size) -> List<Output>,
+) -> Bundle {
+  planes = if plane_count > 0 { gather(map_batches(size, fill), plane_count, 0) } else { [] }
+  var circuit = Circuit.new()
+  wires = List.filled_by(plane_count, number => circuit.input(number))
+  Bundle { size, wires, circuit, planes }
+}
+
+// Calls f on all cores, with the start and the end of each batch.
+pub inline fn map_batches<R>(size: Size, f: pure fn(Size, Size) -> R) -> List<R> {
+  parallel.filled_by(size.ceil_div(batch_size), number => {
+    f(number * batch_size, min(size, (number + 1) * batch_size))
+  })
+}
+
+// Regroups the outputs of all the batches by plane.
+fn gather(take batches: List<List<Output>>, plane_count: Size, origin: u64) -> List<Plane> {
+  var label = origin
+  for outputs in batches {
+    for output in outputs {
+      label = mixed(mixed(label, u64(output.ones)), output.rows[0][0])
+    }
+  }
+
+  List.filled_by(plane_count, plane => Plane {
+    label: mixed(label, u64(plane)),
+    ones: batches.sum(outputs => outputs[plane].ones),
+    batches: Frozen.of(List.filled_by(batches.size, batch => batches[batch][plane].rows.take())),
+  })
+}
+
+fn mixed(hash: u64, word: u64) -> u64 { (hash.rotate_left(23) ^ word) *% 0x9e37_79b9_7f4a_7c15 }
+
+fn Bundle.is_computed(self, wire: Wire) -> Bool {
+  @circuit.gates[wire.gate()].kind is not :zero | :input(_)
+}
+
+// The same bits, with a new plane for each signal that had to be computed.
+pub fn Bundle.stored(self) -> Bundle {
+  var computed = List<Wire>()
+  for wire in @wires {
+    if @is_computed(wire) { computed.push_unique(wire.upright()) }
+  }
+
+  var made = List<Plane>()
+  if not computed.is_empty() {
+    var origin = u64(@circuit.gates.size)
+    for plane in @planes { origin = mixed(origin, plane.label) }
+    made = gather(@run_all(computed, :rows), computed.size, origin)
+  }
+
+  var circuit = Circuit.new(), planes = List<Plane>(), wires = List<Wire>()
+  for place, wire in @wires {
+    wires.push(
+      if wire.is_constant() {
+        wire
+      } else if @wires[..place].find_where(other => other.signal() == wire.signal())
+          is some(first) {
+        wires[first].upright().inverted_if(wire.is_inverted())
+      } else {
+        planes.push(match @circuit.gates[wire.gate()].kind {
+          :input(number) => @planes[number]
+          else => made[computed.find(wire.upright()) else panic("it was computed above")]
+        })
+
+        circuit.input(planes.size - 1).inverted_if(wire.is_inverted())
+      }
+    )
+  }
+
+  Bundle { size: @size, wires, circuit, planes }
+}
+
+// The same bits, without the gates and the planes that they don't depend on.
+pub fn Bundle.pruned(self) -> Bundle {
+  var draft = Draft.new(@size)
+  wires = draft.include(self)
+  draft.finished(wires)
+}
+
+// How many planes and how many gates it takes to work out the bits.
+pub fn Bundle.demands(self) -> (Size, Size) {
+  counts = @circuit.reader_counts(@wires)
+  var plane_count = 0, gate_count = 0
+  for number, gate in @circuit.gates {
+    if not gates.is_read(counts, number) { continue }
+    match gate.kind {
+      :zero => {}
+      :input(_) => plane_count += 1
+      else => gate_count += 1
+    }
+  }
+
+  (plane_count, gate_count)
+}
+
+// Some of the wires, as a bundle of their own.
+pub fn Bundle.with_wires(self, take wires: List<Wire>) -> Bundle {
+  Bundle { ..self, wires }.pruned()
+}
+
+// The program whose outputs are the wires.
+pub fn Bundle.program(self) -> Program { schedule.compile(@circuit, @wires) }
+
+// Runs one of this bundle's programs on a part of a batch, which starts at a tile.
+pub fn Bundle.run(
+  self,
+  program: Program,
+  start: Size,
+  end: Size,
+  goal: Goal = :rows,
+) -> List<Output> {
+  require start % tile_size == 0, start < end, start / batch_size == (end - 1) / batch_size
+
+  first_tile = start % batch_size / tile_size
+  inputs = @planes.map(plane => plane.batches.value[start / batch_size][first_tile..])
+  program.run(inputs, end - start, goal)
+}
+
+fn Bundle.run_all(self, wires: [Wire], goal: Goal) -> List<List<Output>> {
+  program = schedule.compile(@circuit, wires)
+  map_batches(@size, (start, end) => @run(program, start, end, goal))
+}
+
+// At how many positions each wire is on.
+pub fn Bundle.counts(self) -> List<Size> {
+  computed = @wires.filter(wire => @is_computed(wire)).map(wire => wire.upright())
+  batches = if computed.is_empty() { [] } else { @run_all(computed, :counts) }
+  var next = 0
+  @wires.map(wire => {
+    ones = match @circuit.gates[wire.gate()].kind {
+      :zero => 0
+      :input(number) => @planes[number].ones
+      else => {
+        next += 1
+        batches.sum(outputs => outputs[next - 1].ones)
+      }
+    }
+
+    if wire.is_inverted() { @size - ones } else { ones }
+  })
+}
+
+// The bits at one position, as an unsigned number.
+pub fn Bundle.number_at(self, position: Size) -> u64 {
+  require position < @size
+
+  bits = @circuit.evaluate(@wires, number => {
+    row = @planes[number].batches.value[position / batch_size][position % batch_size / tile_size]
+    ((row[position % tile_size / 64] >> (position % 64)) & 1) != 0
+  })
+
+  var number: u64 = 0
+  for place, bit in bits { number |= u64(Int(bit)) << place }
+  number
+}
