@@ -4,13 +4,17 @@ pub module
 
 part arithmetic, comparisons, division, sums
 
-import ./carry_save
-import ./circuits
+import ./bundles { Bundle, Draft }
 import ./errors
+import ./extremes
+import ./gates { Circuit, Wire }
 import ./integers
+import ./logic/numbers { Number }
+import ./logic/products
+import ./logic/quotients
+import ./logic/sums { Sum }
+import ./machine { row_words }
 import ./ranges
-import ./rows { Row }
-import ./tiles { Scratch, Tiles }
 import ./transpose
 
 pub type PlaneCount = ranges.PlaneCount
@@ -23,51 +27,81 @@ pub type Width = ranges.Width
 pub trait Integer = integers.Integer
 
 // An array of integers that all lie in `range`. It never changes, and its copies share their
-// planes, which hold each value's distance above the range's low end.
-pub type Planes { pub readonly range: Range, offsets: Tiles }
-  where offsets.plane_count == range.plane_count()
+// planes, which hold each value's lowest bits in two's complement.
+pub type Planes { pub readonly range: Range, bits: Frozen<Bundle> }
+  where bits.wires.size == range.plane_count()
 
 // Packs values into planes. The range runs from the least of them to the greatest.
 pub fn Planes.pack<T: Integer>(values: [T]) -> Planes {
   (low, high) = transpose.extremes(values) else return Planes.filled(0, 0)
   range = Range(low.widen(), high.widen()) catch _ { panic("every integer type fits in a word") }
-  Planes { range, offsets: transpose.pack(values, low, range.plane_count()) }
+  Planes { range, bits: Frozen.of(transpose.pack(values, range.plane_count())) }
 }
 
 // The same value at every position. It takes no planes, so it's the way to use a constant.
 pub fn Planes.filled(size: Size, value: Int) -> Planes {
-  Planes.build(size, Range.only(value), (_, edit _, edit _) => {})
+  Planes { range: Range.only(value), bits: Frozen.of(Draft.new(size).finished([])) }
 }
 
-// Has fill write each tile, as distances above the range's low end.
-inline fn Planes.build(
-  size: Size,
-  range: Range,
-  fill: pure fn(Size, edit [Row], edit Scratch),
-) -> Planes {
-  Planes { range, offsets: Tiles.build(size, range.plane_count(), fill) }
+// This array as a number in the draft's circuit.
+fn Planes.number_in(self, edit draft: Draft) -> Number {
+  Number { range: @range, bits: draft.include(@bits.value) }
 }
 
-pub fn Planes.size(self) -> Size { @offsets.size }
+// The wires that f builds on top of this array.
+inline fn Planes.through(self, f: fn(edit Circuit, Number) -> List<Wire>) -> Bundle {
+  var draft = Draft.new(@size())
+  number = @number_in(edit draft)
+  wires = f(edit draft.circuit, number)
+  draft.finished(wires)
+}
 
-pub fn Planes.plane_count(self) -> PlaneCount { @offsets.plane_count }
+// The wires that f builds on top of two arrays of the same size.
+inline fn through_both(
+  a: Planes,
+  b: Planes,
+  f: fn(edit Circuit, Number, Number) -> List<Wire>,
+) -> Bundle {
+  var draft = Draft.new(a.size())
+  x = a.number_in(edit draft)
+  y = b.number_in(edit draft)
+  wires = f(edit draft.circuit, x, y)
+  draft.finished(wires)
+}
+
+fn Planes.of(range: Range, bits: Bundle) -> Planes {
+  Planes { range, bits: Frozen.of(bits.stored()) }
+}
+
+pub fn Planes.size(self) -> Size { @bits.size }
+
+pub fn Planes.plane_count(self) -> PlaneCount { @range.plane_count() }
 
 // One value, or none if there's no such position. To read many, `to_list` is far faster.
 pub fn Planes.get(self, position: Int) -> i128? {
-  if 0 <= position < @size() { @range.low + @offsets.number_at(position) } else { none }
+  if not (0 <= position < @size()) { return none }
+
+  // Just one value in the range has these bits.
+  bits = i128(@bits.number_at(position))
+  @range.low + ((bits - @range.low) & ((i128(1) << @plane_count()) - 1))
+}
+
+// Each value's distance above the range's low end.
+fn Planes.offsets(self) -> Bundle {
+  @through((edit circuit, number) => numbers.offset(edit circuit, number))
 }
 
 // Unpacks all the values, as in `to_list<u8>()`. It fails if one of them doesn't fit a T.
 pub fn Planes.to_list<T: Integer>(self) -> List<T> fails Error {
   if T.narrow(@range.low) is some(low) and T.narrow(@range.high) is not none {
-    return transpose.unpack(@offsets, low)
+    return transpose.unpack(@offsets(), low)
   }
 
   // The values may fit, though the tracked range doesn't.
   tight = @tightened()
   least = T.narrow(tight.range.low) else fail :out_of_range(tight.range.low)
   if T.narrow(tight.range.high) is none { fail :out_of_range(tight.range.high) }
-  transpose.unpack(tight.offsets, least)
+  transpose.unpack(tight.offsets(), least)
 }
 
 // The same values, in the smallest range that has them all. A tracked range allows for the worst
@@ -87,7 +121,7 @@ pub fn Planes.with_range(self, range: Range) -> Planes fails Error {
 
 // From the least value to the greatest, or none if the array is empty.
 fn Planes.measured_range(self) -> Range? {
-  (least, greatest) = try @offsets.extremes()
+  (least, greatest) = try extremes.of_all(@offsets())
   Range(@range.low + least, @range.low + greatest) catch _ {
     panic("every value is inside the tracked range")
   }
@@ -95,13 +129,8 @@ fn Planes.measured_range(self) -> Range? {
 
 // The new range has to have all the values.
 fn Planes.moved_to(self, range: Range) -> Planes {
-  if range.low == @range.low and range.plane_count() == @plane_count() {
-    return Planes { range, offsets: @offsets }
-  }
-
-  Planes.build(@size(), range, (index, edit out, edit _) => {
-    circuits.add_to_constant(@range.low - range.low, @offsets.tile(index), rows.zeros, edit out)
-  })
+  width = range.plane_count()
+  Planes.of(range, @through((edit circuit, number) => numbers.widened(edit circuit, number, width)))
 }
 
 fn common_size(a: Size, b: Size) -> Size fails Error {

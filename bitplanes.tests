@@ -48,7 +48,8 @@ test "a constant takes no planes" {
 }
 
 test "a word holds the same bit of 64 neighbors" {
-  tile = Planes.pack(List.filled_by(64, position => position)).offsets.tile(0).map(row => row[0])
+  bits = Planes.pack(List.filled_by(64, position => position)).bits
+  tile = bits.run(bits.program(), 0, 64).map(plane => plane.rows[0][0])
   expect tile[0] == 0xaaaa_aaaa_aaaa_aaaa and tile[5] == 0xffff_ffff_0000_0000
 }
 
@@ -73,8 +74,8 @@ test "widening and tightening keep the values" (sample: Sample, size_pick: u8) {
 
 test "one stray value is enough to keep a plane" {
   stray: i128 = each(9, 14)
-  var values = List.filled_by(2100, position => i128(10 + position % 4))
-  values[each(0, 63, 64, 1023, 1024, 2099)] = stray
+  var values = List.filled_by(8300, position => i128(10 + position % 4))
+  values[each(0, 63, 64, 1023, 1024, 2099, 4095, 4096, 8299)] = stray
   expect loosely_packed(values).tightened().plane_count() == 3
   expect loosely_packed(values).with_range(Range(10, 13)) fails :out_of_range(_)
 }
@@ -87,7 +88,7 @@ test "values are unpacked if they fit the type, even if their range doesn't" {
 }
 
 test "an array may end on either side of a batch" {
-  size = tiles.batch_size + each(-1, 0, 1)
+  size = bundles.batch_size + each(-1, 0, 1)
   values = List.filled_by(size, position => i128(position + 1))
   array = packed(values)
   expect_values(array.plus(array), values.map(value => 2 * value))

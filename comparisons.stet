@@ -3,70 +3,34 @@
 part of bitplanes
 
 // A yes or a no for each position.
-pub type Mask { bits: Tiles } where bits.plane_count == 1
+pub type Mask { bits: Frozen<Bundle> } where bits.wires.size == 1
 
-inline fn Mask.build(size: Size, row: pure fn(Size, edit Scratch) -> Row) -> Mask {
-  bits =
-    Tiles.build(size, 1, (index, edit out, edit scratch) => { out[0] = row(index, edit scratch) })
-  Mask { bits }
-}
-
-fn Mask.row(self, index: Size) -> Row { @bits.tile(index)[0] }
+fn Mask.of(bits: Bundle) -> Mask { Mask { bits: Frozen.of(bits.stored()) } }
 
 pub fn Planes.less_than(self, other: Planes) -> Mask fails Error {
-  compare(self, other, (a, b) => circuits.below(a, b))
+  compare(self, other, numbers.is_less)
 }
 
 pub fn Planes.at_least(self, other: Planes) -> Mask fails Error {
-  compare(self, other, (a, b) => rows.inverted(circuits.below(a, b)))
+  compare(self, other, (edit circuit, a, b) => numbers.is_less(edit circuit, a, b).inverted())
 }
 
 pub fn Planes.greater_than(self, other: Planes) -> Mask fails Error {
-  compare(self, other, (a, b) => circuits.below(b, a))
+  compare(self, other, (edit circuit, a, b) => numbers.is_less(edit circuit, b, a))
 }
 
 pub fn Planes.at_most(self, other: Planes) -> Mask fails Error {
-  compare(self, other, (a, b) => rows.inverted(circuits.below(b, a)))
+  compare(self, other, (edit circuit, a, b) => numbers.is_less(edit circuit, b, a).inverted())
 }
 
 pub fn Planes.equal_to(self, other: Planes) -> Mask fails Error {
-  compare(self, other, (a, b) => rows.inverted(circuits.unequal(a, b)))
+  compare(self, other, numbers.is_equal)
 }
 
-inline fn compare(a: Planes, b: Planes, holds: pure fn([Row], [Row]) -> Row) -> Mask fails Error {
-  size = common_size(a.size(), b.size())
-  low = min(a.range.low, b.range.low)
-  plane_count = match u64.of(max(a.range.high, b.range.high) - low) {
-    some(span) => span.bit_width()
-    none => 65
-  }
-
-  Mask.build(size, (index, edit scratch) => {
-    with_aligned_tiles(a, b, index, edit scratch.work[..plane_count], holds)
-  })
-}
-
-// Calls f with one tile of each array, both measured from the lower of their low ends. The tile
-// that has to move goes in the buffer.
-inline fn with_aligned_tiles<R: Plain>(
-  a: Planes,
-  b: Planes,
-  index: Size,
-  edit buffer: [Row],
-  f: fn([Row], [Row]) -> R,
-) -> R {
-  a_tile = a.offsets.tile(index)
-  b_tile = b.offsets.tile(index)
-  gap = a.range.low - b.range.low
-  if gap > 0 {
-    circuits.add_to_constant(gap, a_tile, rows.zeros, edit buffer)
-    f(buffer, b_tile)
-  } else if gap < 0 {
-    circuits.add_to_constant(-gap, b_tile, rows.zeros, edit buffer)
-    f(a_tile, buffer)
-  } else {
-    f(a_tile, b_tile)
-  }
+inline fn compare(a: Planes, b: Planes, holds: fn(edit Circuit, Number, Number) -> Wire) -> Mask
+    fails Error {
+  _ = common_size(a.size(), b.size())
+  Mask.of(through_both(a, b, (edit circuit, x, y) => [holds(edit circuit, x, y)]))
 }
 
 pub fn Mask.size(self) -> Size { @bits.size }
@@ -77,62 +41,95 @@ pub fn Mask.get(self, position: Int) -> Bool? {
 }
 
 // How many positions are set.
-pub fn Mask.count(self) -> Int { Int(@bits.total()) }
+pub fn Mask.count(self) -> Int { @bits.counts()[0] }
 
 // Position p is bit p % 64 of word p / 64. The bits past the last position are clear.
-pub fn Mask.words(self) -> List<u64> { List.filled_by(@size().ceil_div(64), at => @word(at)) }
+pub fn Mask.words(self) -> List<u64> {
+  var words = List<u64>()
+  words.reserve_exact(@size().ceil_div(64))
+  @visit_words((_, word) => {
+    words.push(word)
+    true
+  })
 
-fn Mask.word(self, at: Size) -> u64 { @bits.word(0, at) }
+  words
+}
 
 // The first position that's set.
 pub fn Mask.first(self) -> Int? {
-  for at in 0..@size().ceil_div(64) {
-    if @word(at) != 0 { return at * 64 + @word(at).trailing_zeros() }
-  }
+  if @count() == 0 { return none }
 
-  none
+  var first: Int? = none
+  @visit_words((start, word) => {
+    if word != 0 { first = start + word.trailing_zeros() }
+    word == 0
+  })
+
+  first
 }
 
 // The positions that are set, in order.
 pub fn Mask.positions(self) -> List<Int> {
   var found = List<Int>()
-  for at in 0..@size().ceil_div(64) {
-    var left = @word(at)
+  @visit_words((start, word) => {
+    var left = word
     while left != 0 {
       decreases left
 
-      found.push(at * 64 + left.trailing_zeros())
+      found.push(start + left.trailing_zeros())
       left &= left - 1
     }
-  }
+
+    true
+  })
 
   found
 }
 
+// Calls f with each word and its first position, in order, for as long as it returns true.
+inline fn Mask.visit_words(self, f: fn(Size, u64) -> Bool) {
+  program = @bits.program()
+  for start in 0..@size() by bundles.batch_size {
+    end = min(@size(), start + bundles.batch_size)
+    rows = @bits.run(program, start, end)[0].rows
+    for at in 0..(end - start).ceil_div(64) {
+      if not f(start + at * 64, rows[at / row_words][at % row_words]) { return }
+    }
+  }
+}
+
 pub fn Mask.inverted(self) -> Mask {
-  Mask.build(@size(), (index, edit _) => rows.inverted(@row(index)))
+  Mask { bits: Frozen.of(@bits.with_wires([@bits.wires[0].inverted()])) }
 }
 
 pub fn Mask.intersection(self, other: Mask) -> Mask fails Error {
-  size = common_size(@size(), other.size())
-  Mask.build(size, (index, edit _) => rows.both(@row(index), other.row(index)))
+  compare(
+    @to_planes(),
+    other.to_planes(),
+    (edit circuit, a, b) => circuit.both(a.bits[0], b.bits[0]),
+  )
 }
 
 pub fn Mask.union(self, other: Mask) -> Mask fails Error {
-  size = common_size(@size(), other.size())
-  Mask.build(size, (index, edit _) => rows.either(@row(index), other.row(index)))
+  compare(
+    @to_planes(),
+    other.to_planes(),
+    (edit circuit, a, b) => circuit.either(a.bits[0], b.bits[0]),
+  )
 }
 
 // An array with 1 where the mask is set and 0 elsewhere, which shares the mask's plane.
-pub fn Mask.to_planes(self) -> Planes { Planes { range: Range.unsigned(1), offsets: @bits } }
+pub fn Mask.to_planes(self) -> Planes { Planes { range: Range.unsigned(1), bits: @bits } }
 
 // Takes each position from one array or the other. The range covers both of theirs.
 pub fn Mask.select(self, if_set: Planes, if_clear: Planes) -> Planes fails Error {
   size = common_size(@size(), common_size(if_set.size(), if_clear.size()))
   range = if_set.range.union(if_clear.range)
-  Planes.build(size, range, (index, edit out, edit scratch) => {
-    with_aligned_tiles(if_set, if_clear, index, edit scratch.work[..out.size], (a, b) => {
-      circuits.select(@row(index), a, b, edit out)
-    })
-  })
+
+  var draft = Draft.new(size)
+  selector = draft.include(@bits.value)[0]
+  a = if_set.number_in(edit draft)
+  b = if_clear.number_in(edit draft)
+  wires = numbers.select(edit draft.circuit, selector, a, b, range.plane_count())
+  Planes.of(range, draft.finished(wires))
 }

@@ -6,18 +6,23 @@ part of bitplanes
 // should happen to those, with `or_else` or `complete`.
 pub type Partial { pub readonly undefined: Mask, values: Planes }
 
-// Like Planes.build, but the undefined positions get the range's low end, whatever fill writes.
-inline fn Partial.build(
-  undefined: Mask,
-  range: Range,
-  fill: pure fn(Size, edit [Row], edit Scratch),
-) -> Partial {
-  values = Planes.build(undefined.size(), range, (index, edit out, edit scratch) => {
-    fill(index, edit out, edit scratch)
-    circuits.clear_where(undefined.row(index), edit out)
-  })
+// The bundle has the values' bits, and then the mark.
+fn Partial.of(range: Range, marked: Bundle) -> Partial {
+  bundle = marked.stored()
+  width = range.plane_count()
+  Partial {
+    undefined: Mask { bits: Frozen.of(bundle.with_wires([bundle.wires[width]])) },
+    values: Planes { range, bits: Frozen.of(bundle.with_wires(bundle.wires[..width])) },
+  }
+}
 
-  Partial { undefined, values }
+// The bits and then the mark. An undefined position gets the range's low end, whatever it had.
+fn with_mark(edit circuit: Circuit, range: Range, bits: [Wire], is_undefined: Wire) -> List<Wire> {
+  low = numbers.constant(range.low, bits.size)
+  var wires =
+    List.filled_by(bits.size, place => circuit.choose(is_undefined, low[place], bits[place]))
+  wires.push(is_undefined)
+  wires
 }
 
 // One value, or none if it's undefined or there's no such position.
@@ -49,36 +54,20 @@ pub fn Planes.remainder(self, divisor: Planes) -> Partial fails Error {
   divide(self, divisor, :remainder, @range.remainder(divisor.range))
 }
 
-type Wanted = quotient | remainder
-
-fn divide(a: Planes, b: Planes, wanted: Wanted, range: Range) -> Partial fails Error {
-  by_zero = b.equal_to(Planes.filled(b.size(), 0))
-  least_divisor = u64(max(1, max(b.range.low, -b.range.high)))
-  quotient_planes = (a.range.magnitude() / least_divisor).bit_width()
-  Partial.build(by_zero, range, (index, edit out, edit scratch) => {
-    edit rest = scratch.left[..a.magnitude_planes()]
-    edit divisor = scratch.right[..b.magnitude_planes()]
-    edit quotient = scratch.work[..quotient_planes]
-    a_negative = a.split_sign(index, edit rest)
-    negative = rows.differ(a_negative, b.split_sign(index, edit divisor))
-    circuits.divide(edit rest, divisor, edit quotient)
-    match wanted {
-      :quotient => circuits.add_to_constant(-range.low, quotient, negative, edit out)
-      :remainder => circuits.add_to_constant(-range.low, rest, a_negative, edit out)
-    }
-  })
+fn divide(a: Planes, b: Planes, wanted: quotients.Wanted, range: Range) -> Partial {
+  Partial.of(range, through_both(a, b, (edit circuit, x, y) => {
+    is_by_zero = numbers.is_equal(edit circuit, y, Number.only(0))
+    bits = quotients.divide(edit circuit, x, y, wanted, range.plane_count())
+    with_mark(edit circuit, range, bits, is_by_zero)
+  }))
 }
 
 // Rounds down. A position is undefined if its value is negative.
 pub fn Planes.square_root(self) -> Partial {
-  negative = @less_than(Planes.filled(@size(), 0)) catch _ { panic("the sizes are the same") }
   range = @range.square_root()
-  planes = u64(max(@range.high, 0)).bit_width()
-  Partial.build(negative, range, (index, edit out, edit scratch) => {
-    edit rest = scratch.left[..planes]
-    edit trial = scratch.work[..planes.ceil_div(2) + 1]
-    circuits.add_to_constant(@range.low, @offsets.tile(index), rows.zeros, edit rest)
-    circuits.square_root(edit rest, edit trial)
-    circuits.add_to_constant(-range.low, trial[1..], rows.zeros, edit out)
-  })
+  Partial.of(range, @through((edit circuit, number) => {
+    is_negative = numbers.is_less(edit circuit, number, Number.only(0))
+    bits = quotients.square_root(edit circuit, number, range.plane_count())
+    with_mark(edit circuit, range, bits, is_negative)
+  }))
 }

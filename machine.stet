@@ -66,16 +66,19 @@ pub type Goal = rows | counts
 pub fn Program.run(self, inputs: [[Row]], size: Size, goal: Goal) -> List<Output> {
   tile_count = size.ceil_div(tile_size)
   first_kept = if goal is :rows { 0 } else { size / tile_size }
-  var outputs = List.filled_by(@output_count, _ => {
-    var rows = List<Row>()
-    rows.reserve_exact(tile_count - first_kept)
-    Output { rows, ones: 0 }
-  })
-
+  var outputs =
+    List.filled_by(@output_count, _ => Output { rows: room_for(tile_count - first_kept), ones: 0 })
   var slots = List.filled(@slot_count, zeros)
   run_tiles(@steps, inputs, tile_count, first_kept, edit slots, edit outputs)
   for edit output in outputs { output.clear_padding(size) }
   outputs
+}
+
+// An empty list that takes this many rows without growing.
+pub fn room_for(row_count: Size) -> List<Row> {
+  var rows = List<Row>()
+  rows.reserve_exact(row_count)
+  rows
 }
 
 // Counts the rows' bits, after clearing those from position `size` on.

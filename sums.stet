@@ -7,11 +7,25 @@ pub fn Planes.sum(addends: [Planes]) -> Planes fails Error {
   for addend in addends { _ = common_size(first.size(), addend.size()) }
 
   range = Range(addends.sum(addend => addend.range.low), addends.sum(addend => addend.range.high))
-  offsets = addends.map(addend => addend.offsets)
-  Planes.build(first.size(), range, (index, edit out, edit scratch) => {
-    carry_save.add_all(offsets, index, edit out, edit scratch)
-  })
+  var draft = Draft.new(first.size()), sum = Sum.new(range.plane_count())
+  for addend in addends {
+    number = addend.number_in(edit draft)
+    sum.add(edit draft.circuit, number)
+  }
+
+  wires = sum.resolved(edit draft.circuit)
+  Planes.of(range, draft.finished(wires))
 }
 
 // The grand total of all the positions, which always fits an i128.
-pub fn Planes.total(self) -> i128 { @range.low * @size() + @offsets.total() }
+pub fn Planes.total(self) -> i128 {
+  var total: i128 = 0
+  above_base = @through((edit circuit, number) => {
+    (base, bits) = numbers.split_base(edit circuit, number)
+    total = base * @size()
+    bits
+  })
+
+  for place, count in above_base.counts() { total += i128(count) << place }
+  total
+}

@@ -3,10 +3,10 @@
 import masks
 import parallel
 
+import ./bundles { Bundle, batch_size }
 import ./integers { Integer }
+import ./machine { Output, Row, row_words, tile_size, zeros }
 import ./ranges { PlaneCount }
-import ./rows { Row, row_words, tile_size }
-import ./tiles { Tiles, batch_size }
 
 // The least and the greatest of the values.
 pub fn extremes<T: Integer>(values: [T]) -> (T, T)? {
@@ -29,67 +29,82 @@ simd fn batch_extremes<T: Integer>(values: [T]) -> (T, T) {
   (low, high)
 }
 
-// Stores each value's distance above low.
-pub fn pack<T: Integer>(values: [T], low: T, plane_count: PlaneCount) -> Tiles {
-  Tiles.build(values.size, plane_count, (index, edit tile, edit _) => {
-    part = values.chunk_up_to(index, tile_size)
-    if part.size == tile_size {
-      pack_tile(part, low, edit tile)
-    } else {
-      var padded = [low; tile_size]
-      padded[..part.size].copy_from(part)
-      pack_tile(padded, low, edit tile)
-    }
+fn zero<T: Integer>() -> T { T.narrow(0) else panic("every integer type has a zero") }
+
+// Stores each value's lowest bits.
+pub fn pack<T: Integer>(values: [T], plane_count: PlaneCount) -> Bundle {
+  Bundle.filled_by(values.size, plane_count, (start, end) => {
+    pack_batch(values[start..end], plane_count)
   })
 }
 
-simd fn pack_tile<T: Integer>(values: [T], low: T, edit tile: [Row]) {
-  require values.size == tile_size
+fn pack_batch<T: Integer>(values: [T], plane_count: PlaneCount) -> List<Output> {
+  tile_count = values.size.ceil_div(tile_size)
+  var planes = List.filled_by(plane_count, _ => machine.room_for(tile_count))
+  var tile = List.filled(plane_count, zeros)
+  for part in values.chunks(tile_size) {
+    whole = part.size / 64 * 64
+    pack_words(part[..whole], 0, edit tile)
+    if whole < part.size {
+      var padded = [zero<T>(); 64]
+      padded[..part.size - whole].copy_from(part[whole..])
+      pack_words(padded, whole / 64, edit tile)
+    }
 
+    for place, row in tile { planes[place].push(row) }
+  }
+
+  List.filled_by(plane_count, place => Output.of(planes[place].take(), values.size))
+}
+
+// Writes a word of each row for every 64 values.
+simd fn pack_words<T: Integer>(values: [T], first_word: Size, edit tile: [Row]) {
+  require first_word + values.size / 64 <= row_words
+
+  low = zero<T>()
   for first in 0..tile.size by 8 {
-    for at in 0..row_words {
+    for at in 0..values.size / 64 {
+      group = values.chunk(at, 64)
       var bytes = [u8(0); 64]
-      for k in 0..64 { bytes[k] = values[at * 64 + k].byte_above(low, first) }
+      for k in 0..64 { bytes[k] = group[k].byte_above(low, first) }
       for plane in 0..min(8, tile.size - first) {
         bit = u8(1) << plane
-        tile[first + plane][at] = masks.bitmask_x64(k => (bytes[k] & bit) != 0)
+        tile[first + plane][first_word + at] = masks.bitmask_x64(k => (bytes[k] & bit) != 0)
       }
     }
   }
 }
 
 // Adds low to each of the offsets. The sums have to fit a T.
-pub fn unpack<T: Integer>(offsets: Tiles, low: T) -> List<T> {
+pub fn unpack<T: Integer>(offsets: Bundle, low: T) -> List<T> {
+  program = offsets.program()
+
   // A list of zeros costs nothing until the cores write to it.
-  zero = T.narrow(0) else panic("every integer type has a zero")
-  var values = List.filled(offsets.size, zero)
+  var values = List.filled(offsets.size, zero<T>())
   values.parallel_chunks(batch_size, (start, edit batch) => {
-    for at in 0..batch.size.ceil_div(tile_size) {
-      tile = offsets.tile(start / tile_size + at)
-      edit part = batch.chunk_up_to(at, tile_size)
-      if part.size == tile_size {
-        unpack_tile(tile, low, edit part)
-      } else {
-        var padded = [low; tile_size]
-        unpack_tile(tile, low, edit padded)
-        part.copy_from(padded[..part.size])
-      }
+    planes = offsets.run(program, start, start + batch.size)
+    whole = batch.size / 64 * 64
+    unpack_words(planes, 0, low, edit batch[..whole])
+    if whole < batch.size {
+      var padded = [low; 64]
+      unpack_words(planes, whole / 64, low, edit padded)
+      batch[whole..].copy_from(padded[..batch.size - whole])
     }
   })
 
   values
 }
 
-simd fn unpack_tile<T: Integer>(tile: [Row], low: T, edit values: [T]) {
-  require values.size == tile_size
-
-  for at in 0..row_words {
+// Reads a word of each plane for every 64 values.
+simd fn unpack_words<T: Integer>(planes: [Output], first_word: Size, low: T, edit values: [T]) {
+  for at in 0..values.size / 64 {
+    index = first_word + at
     var sums = [low; 64]
-    for first in 0..tile.size by 8 {
+    for first in 0..planes.size by 8 {
       var bytes = [u8(0); 64]
-      for plane in 0..min(8, tile.size - first) {
+      for plane in 0..min(8, planes.size - first) {
         bit = u8(1) << plane
-        word = tile[first + plane][at]
+        word = planes[first + plane].rows[index / row_words][index % row_words]
         for k in 0..64 {
           bytes[k] |= if ((word >> k) & 1) != 0 { bit } else { 0 }
         }
@@ -98,6 +113,7 @@ simd fn unpack_tile<T: Integer>(tile: [Row], low: T, edit values: [T]) {
       for k in 0..64 { sums[k] = sums[k].plus_byte(bytes[k], first) }
     }
 
-    for k in 0..64 { values[at * 64 + k] = sums[k] }
+    edit group = values.chunk(at, 64)
+    for k in 0..64 { group[k] = sums[k] }
   }
 }

@@ -129,10 +129,23 @@ pub fn is_equal(edit circuit: Circuit, a: Number, b: Number) -> Wire {
   differs.inverted()
 }
 
-pub fn select(edit circuit: Circuit, selector: Wire, if_on: [Wire], if_off: [Wire]) -> List<Wire> {
-  require if_on.size == if_off.size
+pub fn select(
+  edit circuit: Circuit,
+  selector: Wire,
+  if_on: Number,
+  if_off: Number,
+  width: Size,
+) -> List<Wire> {
+  on_bits = widened(edit circuit, if_on, width)
+  off_bits = widened(edit circuit, if_off, width)
+  List.filled_by(width, place => circuit.choose(selector, on_bits[place], off_bits[place]))
+}
 
-  List.filled_by(if_on.size, place => circuit.choose(selector, if_on[place], if_off[place]))
+// The number's distance above its range's low end.
+pub fn offset(edit circuit: Circuit, number: Number) -> List<Wire> {
+  var bits = copy number.bits
+  subtract_from(edit circuit, edit bits, constant(number.range.low, bits.size))
+  bits
 }
 
 // Negates the bits where the selector is on, by flipping those above the lowest that's set.

@@ -5,7 +5,7 @@ import random
 import bitplanes { Mask, Partial, Planes }
 
 // Sizes on both sides of the end of a word and of a tile.
-pub const edge_sizes = [0, 1, 63, 64, 65, 1023, 1024, 1025, 2100]
+pub const edge_sizes = [0, 1, 63, 64, 65, 1023, 1024, 1025, 2100, 4095, 4096, 4097, 8300]
 
 // Where a sample's range lies. The last three put it at the limits of an Int or a u64.
 pub type Place = from_zero | around_zero | below_zero | near(i8) | far(i32) | bottom | middle | top
