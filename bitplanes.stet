@@ -111,18 +111,33 @@ pub fn Planes.tightened(self) -> Planes { @moved_to(@measured_range() else Range
 // The same values in a range that you choose. It fails if one of them is outside it.
 pub fn Planes.with_range(self, range: Range) -> Planes fails Error {
   is_covered = range.has(@range.low) and range.has(@range.high)
-  if not is_covered and @measured_range() is some(measured) {
-    if not range.has(measured.low) { fail :out_of_range(measured.low) }
-    if not range.has(measured.high) { fail :out_of_range(measured.high) }
+  if not is_covered and not @is_within(range) and @measured_range() is some(measured) {
+    fail :out_of_range(if range.has(measured.low) { measured.high } else { measured.low })
   }
 
   @moved_to(range)
 }
 
+// This reads only the highest planes if the range's ends are round numbers.
+fn Planes.is_within(self, range: Range) -> Bool {
+  @through((edit circuit, number) => [numbers.is_outside(edit circuit, number, range)]).counts()[0]
+    == 0
+}
+
 // From the least value to the greatest, or none if the array is empty.
 fn Planes.measured_range(self) -> Range? {
-  (least, greatest) = try extremes.of_all(@offsets())
-  Range(@range.low + least, @range.low + greatest) catch _ {
+  offsets = @offsets()
+
+  // Narrow values tend to repeat, so a sample often has both extremes, and checking that is cheap.
+  if extremes.guess(offsets) is some(guess) and @is_within(@range_at(guess)) {
+    return @range_at(guess)
+  }
+
+  @range_at(try extremes.of_all(offsets))
+}
+
+fn Planes.range_at(self, offsets: (u64, u64)) -> Range {
+  Range(@range.low + offsets.0, @range.low + offsets.1) catch _ {
     panic("every value is inside the tracked range")
   }
 }

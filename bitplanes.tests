@@ -96,3 +96,12 @@ test "an array may end on either side of a batch" {
   expect loosely_packed(values).tightened().range == Range(1, size)
   expect array.equal_to(Planes.filled(size, size)).positions() == [size - 1]
 }
+
+test "tightening finds a stray value that its samples miss" {
+  size = 2 * bundles.batch_size + 70
+  var values = List.filled_by(size, position => i8(position % 8))
+  stray: i8 = each(-1, 3, 8)
+  values[each(0, bundles.batch_size - 1, size - 1)] = stray
+  tight = Planes.pack(values).with_range(Range.signed(6)).tightened()
+  expect tight.range == Range(min(stray, 0), max(stray, 7)) and tight.to_list<i8>() == values
+}

@@ -1,7 +1,9 @@
 // Finds the least and the greatest of the unsigned numbers in a bundle.
 
-import ./bundles { Bundle }
+import ./bundles { Bundle, batch_size }
 import ./machine { Output, Row, row_words, tile_size }
+
+const sample_size = 8 * tile_size
 
 // It's none if there are no positions.
 pub fn of_all(numbers: Bundle) -> (u64, u64)? {
@@ -14,6 +16,18 @@ pub fn of_all(numbers: Bundle) -> (u64, u64)? {
   })
 
   (try batches.map(ends => ends.0).min(), try batches.map(ends => ends.1).max())
+}
+
+// The extremes of the first positions, if some in the middle have the same ones. It's none for a
+// bundle that's so small that measuring it all is as quick.
+pub fn guess(numbers: Bundle) -> (u64, u64)? {
+  if numbers.size < 2 * batch_size or numbers.wires.is_empty() { return none }
+
+  program = numbers.program()
+  middle = numbers.size / batch_size / 2 * batch_size
+  first = of_planes(numbers.run(program, 0, sample_size), sample_size)
+  second = of_planes(numbers.run(program, middle, middle + sample_size), sample_size)
+  if first == second { first } else { none }
 }
 
 simd fn of_planes(planes: [Output], size: Size) -> (u64, u64) {

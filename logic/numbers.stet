@@ -129,6 +129,24 @@ pub fn is_equal(edit circuit: Circuit, a: Number, b: Number) -> Wire {
   differs.inverted()
 }
 
+// Whether the number is outside the range.
+pub fn is_outside(edit circuit: Circuit, number: Number, range: Range) -> Wire {
+  low = max(range.low, number.range.low)
+  high = min(range.high, number.range.high)
+  if low > high { return on }
+
+  // The bits of low..=high run from `first` to `last`, and may pass through zero on the way.
+  mask = (i128(1) << number.bits.size) - 1
+  (first, last) = (low & mask, high & mask)
+  is_before = below_constant(edit circuit, number.bits, first)
+  is_after = below_constant(edit circuit, number.bits, last + 1).inverted()
+  if first <= last {
+    circuit.either(is_before, is_after)
+  } else {
+    circuit.both(is_before, is_after)
+  }
+}
+
 pub fn select(
   edit circuit: Circuit,
   selector: Wire,

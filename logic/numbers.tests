@@ -25,3 +25,11 @@ test "a number that fills its planes is widened with no gates" {
   expect widened(edit circuit, Number { range: Range.unsigned(5), bits }, 7)[6] == off
   expect circuit.gates.size == 6
 }
+
+test "whether a number is outside a range" {
+  range = each(Range(-8, 7), Range(0, 3), Range(-2, 5), Range(5, 5), Range(-20, -4), Range(9, 12))
+  expect_bits(
+    (edit circuit, a, _) => [is_outside(edit circuit, a, range)],
+    (x, _) => Int(not range.has(x)),
+  )
+}
