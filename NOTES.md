@@ -16,6 +16,8 @@
 2. Every position gets the result that ordinary arithmetic gives, whatever its neighbors hold.
 3. No value is ever outside its array's tracked range.
 4. An array has just enough planes for its range: none that it needs is dropped, and none is spare.
+   One that's worked out from its operands' planes when it's read keeps no more of those alive than
+   that, except that a mask or a one-plane array may keep two.
 5. Dividing by zero marks the positions with a zero divisor and no others, and I can't mistake a
    marked position for a number.
 6. A total or a count includes each of my positions once, and nothing else.

@@ -70,7 +70,7 @@ inline fn through_both(
 }
 
 fn Planes.of(range: Range, bits: Bundle) -> Planes {
-  Planes { range, bits: Frozen.of(bits.stored()) }
+  Planes { range, bits: Frozen.of(bits.settled()) }
 }
 
 pub fn Planes.size(self) -> Size { @bits.size }
@@ -106,17 +106,26 @@ pub fn Planes.to_list<T: Integer>(self) -> List<T> fails Error {
 
 // The same values, in the smallest range that has them all. A tracked range allows for the worst
 // case, so it keeps growing in a loop unless it's measured again.
-pub fn Planes.tightened(self) -> Planes { @moved_to(@measured_range() else Range.only(0)) }
+pub fn Planes.tightened(self) -> Planes {
+  stored = @stored()
+  stored.moved_to(stored.measured_range() else Range.only(0))
+}
 
 // The same values in a range that you choose. It fails if one of them is outside it.
 pub fn Planes.with_range(self, range: Range) -> Planes fails Error {
-  is_covered = range.has(@range.low) and range.has(@range.high)
-  if not is_covered and not @is_within(range) and @measured_range() is some(measured) {
+  if range.has(@range.low) and range.has(@range.high) { return @moved_to(range) }
+
+  stored = @stored()
+  if not stored.is_within(range) and stored.measured_range() is some(measured) {
     fail :out_of_range(if range.has(measured.low) { measured.high } else { measured.low })
   }
 
-  @moved_to(range)
+  stored.moved_to(range)
 }
+
+// The same array, with its own planes. Some results are worked out again each time that they're
+// read, so this saves time on one that will be read many times.
+pub fn Planes.stored(self) -> Planes { Planes { range: @range, bits: Frozen.of(@bits.stored()) } }
 
 // This reads only the highest planes if the range's ends are round numbers.
 fn Planes.is_within(self, range: Range) -> Bool {

@@ -105,3 +105,33 @@ test "tightening finds a stray value that its samples miss" {
   tight = Planes.pack(values).with_range(Range.signed(6)).tightened()
   expect tight.range == Range(min(stray, 0), max(stray, 7)) and tight.to_list<i8>() == values
 }
+
+test "a result is deferred only if that keeps no more planes than storing it would" {
+  a = packed(Sample { place: :from_zero, bits: 32 }.values(70))
+  b = packed(Sample { place: :from_zero, bits: 32, seed: 1 }.values(70))
+  expect a.times(b).bits.demands().1 > 0 and a.times(b).stored().bits.demands() == (64, 0)
+  expect a.plus(b).bits.demands() == (33, 0) and a.less_than(b).bits.demands() == (1, 0)
+}
+
+test "no result keeps spare planes alive" (first: Sample, second: Sample) {
+  a = packed(first.values(70))
+  b = packed(second.values(70))
+  mask = a.less_than(b).union(a.equal_to(b)).intersection(b.at_most(Planes.filled(70, 5)))
+  var results = [mask.to_planes(), a.remainder(b).values, a.square_root().values].list()
+  results.push(a.minus(b) catch :too_wide { a })
+  results.push(a.times(b) catch :too_wide { a })
+  results.push(mask.select(a, b) catch :too_wide { a })
+  for array in results + results.map(array => array.tightened()) {
+    expect array.bits.planes.size <= max(array.plane_count(), 2)
+  }
+}
+
+test "a deferred circuit doesn't grow without end" {
+  var array = packed([-7, 0, 9])
+  for _ in 0..300 {
+    array = Planes.filled(3, 1).minus(array)
+    expect array.bits.demands().1 <= 20 * array.plane_count()
+  }
+
+  expect_values(array, [-7, 0, 9])
+}

@@ -12,7 +12,7 @@ pub const batch_size = batch_tiles * tile_size
 
 // One bit of every position. Each plane has its own memory, so that arrays can share it, and so
 // that a circuit reads only the planes that it needs.
-type Plane {
+pub type Plane {
   // A hash of how the plane was made. It's only a hint as to which planes are worth comparing.
   label: u64,
   ones: Size,
@@ -25,7 +25,7 @@ pub type Bundle {
   pub readonly size: Size,
   pub readonly wires: List<Wire>,
   circuit: Circuit,
-  planes: List<Plane>,
+  pub readonly planes: List<Plane>,
 }
 
 // A circuit that's being built on top of other bundles, which all have its size.
@@ -138,6 +138,21 @@ pub fn Bundle.stored(self) -> Bundle {
   }
 
   Bundle { size: @size, wires, circuit, planes }
+}
+
+// This is enough for a product of two 32-bit numbers. It also keeps a circuit from growing without
+// end in a loop.
+const max_deferred_gates_per_wire = 20
+
+// The form in which to keep an operation's result. Memory is slower than gates, so a result is
+// *deferred* if that keeps no more planes alive than storing it would: its circuit is kept, and
+// runs as part of whatever reads it. A mask may keep two planes, which lets a pair be joined for
+// free.
+pub fn Bundle.settled(self) -> Bundle {
+  (plane_count, gate_count) = @demands()
+  is_small = plane_count <= max(@wires.size, 2)
+  is_quick = gate_count <= max_deferred_gates_per_wire * @wires.size
+  if is_small and is_quick { @pruned() } else { @stored() }
 }
 
 // The same bits, without the gates and the planes that they don't depend on.

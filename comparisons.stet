@@ -5,7 +5,7 @@ part of bitplanes
 // A yes or a no for each position.
 pub type Mask { bits: Frozen<Bundle> } where bits.wires.size == 1
 
-fn Mask.of(bits: Bundle) -> Mask { Mask { bits: Frozen.of(bits.stored()) } }
+fn Mask.of(bits: Bundle) -> Mask { Mask { bits: Frozen.of(bits.settled()) } }
 
 pub fn Planes.less_than(self, other: Planes) -> Mask fails Error {
   compare(self, other, numbers.is_less)

@@ -5,7 +5,19 @@ import bitplanes { Planes }
 
 import ./samples { Sample, expect_values, packed, pairwise }
 
-type Operation = plus | minus | times | quotient | remainder | root | sum | lesser | tighten
+type Operation =
+  | plus
+  | minus
+  | times
+  | quotient
+  | remainder
+  | root
+  | sum
+  | lesser
+  | tighten
+  | square
+  | negate
+  | store
 
 // The operands are two of the arrays so far, counted back from the newest.
 type Step { operation: Operation, left: u8, right: u8 }
@@ -23,6 +35,9 @@ fn Operation.on_planes(self, a: Planes, b: Planes) -> Planes {
     :sum => Planes.sum([a, b, a])
     :lesser => a.less_than(b).select(a, b)
     :tighten => a.tightened()
+    :square => a.squared()
+    :negate => Planes.filled(a.size(), 0).minus(a)
+    :store => a.stored()
   }
 }
 
@@ -36,7 +51,9 @@ fn Operation.on_numbers(self, x: i128, y: i128) -> i128 {
     :root => if x < 0 { 0 } else { u64(x).isqrt() }
     :sum => x + y + x
     :lesser => min(x, y)
-    :tighten => x
+    :tighten | :store => x
+    :square => x * x
+    :negate => -x
   }
 }
 
