@@ -2,7 +2,7 @@
 
 import parallel
 
-import ./gates { Circuit, Gate, Wire }
+import ./gates { Circuit, Wire }
 import ./machine { Goal, Output, Program, Row, tile_size }
 import ./schedule
 
@@ -34,7 +34,6 @@ pub type Draft {
   size: Size,
   planes: List<Plane> = [],
   inputs_by_label: Map<u64, (Size, Wire)> = Map(),
-  copied: Map<Gate, Wire> = Map(),
 }
 
 pub fn Draft.new(size: Size) -> Draft { Draft { size } }
@@ -43,7 +42,7 @@ pub fn Draft.new(size: Size) -> Draft { Draft { size } }
 pub fn Draft.include(edit self, bundle: Bundle) -> List<Wire> {
   require bundle.size == @size
 
-  @circuit.include(bundle.circuit, bundle.wires, edit @copied, (edit circuit, number) => {
+  @circuit.include(bundle.circuit, bundle.wires, (edit circuit, number) => {
     plane = bundle.planes[number]
 
     // Comparing a Frozen with itself doesn't read its contents.
@@ -229,12 +228,23 @@ pub fn Bundle.counts(self) -> List<Size> {
 pub fn Bundle.number_at(self, position: Size) -> u64 {
   require position < @size
 
-  bits = @circuit.evaluate(@wires, number => {
-    row = @planes[number].batches.value[position / batch_size][position % batch_size / tile_size]
-    ((row[position % tile_size / 64] >> (position % 64)) & 1) != 0
-  })
-
   var number: u64 = 0
-  for place, bit in bits { number |= u64(Int(bit)) << place }
+  if @circuit.gates.size == @planes.size + 1 {
+    // There are no gates to work out.
+    for place, wire in @wires {
+      is_set = @circuit.gates[wire.gate()].kind is :input(plane) and @planes[plane].has(position)
+      number |= u64(Int(is_set != wire.is_inverted())) << place
+    }
+  } else {
+    for place, is_set in @circuit.evaluate(@wires, plane => @planes[plane].has(position)) {
+      number |= u64(Int(is_set)) << place
+    }
+  }
+
   number
+}
+
+fn Plane.has(self, position: Size) -> Bool {
+  row = @batches.value[position / batch_size][position % batch_size / tile_size]
+  ((row[position % tile_size / 64] >> (position % 64)) & 1) != 0
 }

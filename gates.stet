@@ -51,14 +51,21 @@ pub type Kind =
 // The operands come from earlier gates, and any that aren't needed are `off`.
 pub data Gate { kind: Kind, operands: [Wire; 4] = [off; 4] }
 
-pub type Circuit { pub readonly gates: List<Gate> }
+pub type Circuit {
+  pub readonly gates: List<Gate>,
+  // The first few gates, which are only added to this when one is looked for.
+  index: Map<Gate, Wire> = Map(),
+  indexed_count: Size = 0,
+}
 
 pub fn Circuit.new() -> Circuit { Circuit { gates: [Gate { kind: :zero }] } }
 
 fn Circuit.push(edit self, gate: Gate) -> Wire {
   @gates.push(gate)
-  Wire { code: (@gates.size - 1) * 4 }
+  output_of(@gates.size - 1)
 }
+
+fn output_of(gate: Size) -> Wire { Wire { code: gate * 4 } }
 
 pub fn carry_of(adder: Size) -> Wire { Wire { code: adder * 4 + 2 } }
 
@@ -134,15 +141,16 @@ pub fn is_read(reader_counts: [Size], gate: Size) -> Bool {
 }
 
 // Copies the part of another circuit that the wires depend on, and returns the wires' copies. A
-// gate that's in `copied` already isn't made again.
+// gate that this circuit already has isn't made again.
 pub fn Circuit.include(
   edit self,
   source: Circuit,
   wires: [Wire],
-  edit copied: Map<Gate, Wire>,
   input: fn(edit Circuit, Size) -> Wire,
 ) -> List<Wire> {
   counts = source.reader_counts(wires)
+  old_count = @gates.size
+  @gates.reserve(source.gates.size)
   var copies = List.filled(source.gates.size, off)
   for number, gate in source.gates {
     if not is_read(counts, number) { continue }
@@ -152,12 +160,21 @@ pub fn Circuit.include(
       :input(plane) => input(edit self, plane)
       else => {
         moved = Gate { ..gate, operands: arrays.map(gate.operands, wire => wire.moved(copies)) }
-        copied.get_or_insert_by(moved, () => @push(moved))
+
+        // Hashing is slow, and a gate can only be here already if all its operands were.
+        could_be_old = moved.operands.all(wire => wire.gate() < old_count)
+        if could_be_old and @find(moved) is some(wire) { wire } else { @push(moved) }
       }
     }
   }
 
   wires.map(wire => wire.moved(copies))
+}
+
+fn Circuit.find(edit self, gate: Gate) -> Wire? {
+  for number in @indexed_count..@gates.size { @index[@gates[number]] = output_of(number) }
+  @indexed_count = @gates.size
+  @index.get(gate)
 }
 
 fn Wire.moved(self, copies: [Wire]) -> Wire { Wire { code: copies[@gate()].code + (@code & 3) } }

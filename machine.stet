@@ -158,10 +158,7 @@ inline fn count_ones(row: Row) -> Int {
 
 inline fn Output.emit(edit self, row: Row, is_kept: Bool) {
   @ones += count_ones(row)
-  if is_kept {
-    @rows.prefetch(@rows.size + 1)
-    @rows.push(row)
-  }
+  if is_kept { @rows.push(row) }
 }
 
 // Holds f of a, b and the held row.

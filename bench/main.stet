@@ -38,7 +38,7 @@ fn time_planes<T: Integer>(
   bench.time("{name} pack", inputs, input => Planes.pack(input.xs).get(9))
   bench.time("{name} unpack", inputs, input => input.a.to_list<T>())
   bench.time("{name} plus", inputs, input => input.a.plus(input.b).get(9))
-  bench.time("{name} times", inputs, input => input.a.times(input.b).get(9))
+  bench.time("{name} times", inputs, input => input.a.times(input.b).stored().get(9))
   bench.time("{name} divide", inputs, input => input.a.divided_by(input.b).get(9))
   bench.time("{name} root", inputs, input => input.a.square_root().get(9))
   bench.time("{name} less", inputs, input => input.a.less_than(input.b).get(9))
