@@ -38,7 +38,7 @@ pub fn pack<T: Integer>(values: [T], plane_count: PlaneCount) -> Bundle {
   })
 }
 
-fn pack_batch<T: Integer>(values: [T], plane_count: PlaneCount) -> List<Output> {
+simd fn pack_batch<T: Integer>(values: [T], plane_count: PlaneCount) -> List<Output> {
   tile_count = values.size.ceil_div(tile_size)
   var planes = List.filled_by(plane_count, _ => machine.room_for(tile_count))
   var tile = List.filled(plane_count, zeros)
@@ -62,12 +62,13 @@ simd fn pack_words<T: Integer>(values: [T], first_word: Size, edit tile: [Row]) 
   require first_word + values.size / 64 <= row_words
 
   low = zero<T>()
-  for first in 0..tile.size by 8 {
-    for at in 0..values.size / 64 {
-      group = values.chunk(at, 64)
+  for at in 0..values.size / 64 {
+    group = values.chunk(at, 64)
+    for first in 0..tile.size by 8 {
       var bytes = [u8(0); 64]
       for k in 0..64 { bytes[k] = group[k].byte_above(low, first) }
-      for plane in 0..min(8, tile.size - first) {
+      for plane in 0..8 {
+        if first + plane == tile.size { break }
         bit = u8(1) << plane
         tile[first + plane][first_word + at] = masks.bitmask_x64(k => (bytes[k] & bit) != 0)
       }
@@ -82,29 +83,43 @@ pub fn unpack<T: Integer>(offsets: Bundle, low: T) -> List<T> {
   // A list of zeros costs nothing until the cores write to it.
   var values = List.filled(offsets.size, zero<T>())
   values.parallel_chunks(batch_size, (start, edit batch) => {
-    planes = offsets.run(program, start, start + batch.size)
-    whole = batch.size / 64 * 64
-    unpack_words(planes, 0, low, edit batch[..whole])
-    if whole < batch.size {
-      var padded = [low; 64]
-      unpack_words(planes, whole / 64, low, edit padded)
-      batch[whole..].copy_from(padded[..batch.size - whole])
+    // A few tiles at a time stay in the cache between the two stages.
+    for first in 0..batch.size by 8 * tile_size {
+      edit part = batch[first..].first_items(8 * tile_size)
+      unpack_planes(offsets.run(program, start + first, start + first + part.size), low, edit part)
     }
   })
 
   values
 }
 
-// Reads a word of each plane for every 64 values.
-simd fn unpack_words<T: Integer>(planes: [Output], first_word: Size, low: T, edit values: [T]) {
+simd fn unpack_planes<T: Integer>(planes: [Output], low: T, edit values: [T]) {
+  var tile = List.filled(planes.size.round_up(8), zeros)
+  for index in 0..values.size.ceil_div(tile_size) {
+    for place, plane in planes { tile[place] = plane.rows[index] }
+    edit part = values.chunk_up_to(index, tile_size)
+    whole = part.size / 64 * 64
+    unpack_words(tile, 0, low, edit part[..whole])
+    if whole < part.size {
+      var padded = [low; 64]
+      unpack_words(tile, whole / 64, low, edit padded)
+      part[whole..].copy_from(padded[..part.size - whole])
+    }
+  }
+}
+
+// Reads a word of each row for every 64 values.
+simd fn unpack_words<T: Integer>(tile: [Row], first_word: Size, low: T, edit values: [T]) {
+  require first_word + values.size / 64 <= row_words
+
   for at in 0..values.size / 64 {
-    index = first_word + at
     var sums = [low; 64]
-    for first in 0..planes.size by 8 {
+    for first in 0..tile.size by 8 {
       var bytes = [u8(0); 64]
-      for plane in 0..min(8, planes.size - first) {
+      eight = tile[first..first + 8]
+      for plane in 0..8 {
         bit = u8(1) << plane
-        word = planes[first + plane].rows[index / row_words][index % row_words]
+        word = eight[plane][first_word + at]
         for k in 0..64 {
           bytes[k] |= if ((word >> k) & 1) != 0 { bit } else { 0 }
         }
