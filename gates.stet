@@ -4,8 +4,6 @@
 // A gate whose answer is plain from its operands is never made. That's why constants, shifts and
 // planes of zeros cost little or nothing.
 
-import arrays
-
 // One of a gate's outputs. Gate g has the signal 2g, and an adder's carry is 2g + 1.
 pub type Signal = Size
 
@@ -50,6 +48,10 @@ pub type Kind =
 
 // The operands come from earlier gates, and any that aren't needed are `off`.
 pub data Gate { kind: Kind, operands: [Wire; 4] = [off; 4] }
+
+inline fn Gate.map_operands<R: Plain>(self, f: fn(Wire) -> R) -> [R; 4] {
+  [f(@operands[0]), f(@operands[1]), f(@operands[2]), f(@operands[3])]
+}
 
 pub type Circuit {
   pub readonly gates: List<Gate>,
@@ -159,7 +161,7 @@ pub fn Circuit.include(
       :zero => off
       :input(plane) => input(edit self, plane)
       else => {
-        moved = Gate { ..gate, operands: arrays.map(gate.operands, wire => wire.moved(copies)) }
+        moved = Gate { ..gate, operands: gate.map_operands(wire => wire.moved(copies)) }
 
         // Hashing is slow, and a gate can only be here already if all its operands were.
         could_be_old = moved.operands.all(wire => wire.gate() < old_count)
@@ -183,7 +185,7 @@ fn Wire.moved(self, copies: [Wire]) -> Wire { Wire { code: copies[@gate()].code 
 pub fn Circuit.evaluate(self, wires: [Wire], input_bit: fn(Size) -> Bool) -> List<Bool> {
   var signals = List.filled(2 * @gates.size, false)
   for number, gate in @gates {
-    [a, b, c, d] = arrays.map(gate.operands, wire => signals[wire.signal()] != wire.is_inverted())
+    [a, b, c, d] = gate.map_operands(wire => signals[wire.signal()] != wire.is_inverted())
     value = match gate.kind {
       :zero => 0
       :input(input) => Int(input_bit(input))

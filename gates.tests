@@ -1,5 +1,3 @@
-import arrays
-
 // Calls check with a circuit of three inputs, and with every four wires that can be picked from
 // the inputs, the constants and their opposites.
 fn each_four_wires<E>(check: fn(edit Circuit, [Wire; 4]) fails E) fails E {
@@ -7,9 +5,11 @@ fn each_four_wires<E>(check: fn(edit Circuit, [Wire; 4]) fails E) fails E {
   wires = [off, start.input(0), start.input(1), start.input(2)]
   for picks in 0..1 << 12 {
     var circuit = copy start
-    check(edit circuit, arrays.map([0, 3, 6, 9], shift => {
+    picked = [0, 3, 6, 9].map(shift => {
       wires[(picks >> shift) & 3].inverted_if(((picks >> shift) & 4) != 0)
-    }))
+    })
+
+    check(edit circuit, [picked[0], picked[1], picked[2], picked[3]])
   }
 }
 

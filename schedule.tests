@@ -1,4 +1,3 @@
-import arrays
 import masks
 import random
 
@@ -11,11 +10,12 @@ fn random_circuit(edit rng: random.Rng, gate_count: Size) -> (Circuit, List<Wire
   var circuit = Circuit.new()
   var wires = [off].list() + List.filled_by(input_count, input => circuit.input(input))
   for _ in 0..gate_count {
-    [a, b, c, d] = arrays.map([0; 4], _ => {
+    picked = List.filled_by(4, _ => {
       back = rng.below(if rng.below(2) == 0 { 3 } else { wires.size })
       wires[wires.size - 1 - back].inverted_if(rng.below(4) == 0)
     })
 
+    (a, b, c, d) = (picked[0], picked[1], picked[2], picked[3])
     (sum, carry) = match rng.below(4) {
       0 => (a, circuit.both(a, b))
       1 => (a, circuit.choose(a, b, c))
