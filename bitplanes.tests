@@ -88,7 +88,7 @@ test "values are unpacked if they fit the type, even if their range doesn't" {
 }
 
 test "an array may end on either side of a batch" {
-  size = bundles.batch_size + each(-1, 0, 1)
+  size = 2 * bundles.batch_size(0) + each(-1, 0, 1)
   values = List.filled_by(size, position => i128(position + 1))
   array = packed(values)
   expect_values(array.plus(array), values.map(value => 2 * value))
@@ -98,10 +98,10 @@ test "an array may end on either side of a batch" {
 }
 
 test "tightening finds a stray value that its samples miss" {
-  size = 2 * bundles.batch_size + 70
+  size = (1 << 19) + 70
   var values = List.filled_by(size, position => i8(position % 8))
   stray: i8 = each(-1, 3, 8)
-  values[each(0, bundles.batch_size - 1, size - 1)] = stray
+  values[each(0, (1 << 18) - 1, size - 1)] = stray
   tight = Planes.pack(values).with_range(Range.signed(6)).tightened()
   expect tight.range == Range(min(stray, 0), max(stray, 7)) and tight.to_list<i8>() == values
 }

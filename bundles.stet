@@ -6,9 +6,11 @@ import ./gates { Circuit, Wire }
 import ./machine { Goal, Output, Program, Row, tile_size }
 import ./schedule
 
-// A core takes this many tiles at a time.
-pub const batch_tiles = 64
-pub const batch_size = batch_tiles * tile_size
+// How many of an array's positions a core takes at a time, as a power of two. Each batch of each
+// plane has to be allocated and freed, so they're larger in an array that has enough to go around.
+fn batch_bits(size: Size) -> Size { (u64(size).bit_width() - 4).clamp(16, 18) }
+
+pub fn batch_size(size: Size) -> Size { 1 << batch_bits(size) }
 
 // One bit of every position. Each plane has its own memory, so that arrays can share it, and so
 // that a circuit reads only the planes that it needs.
@@ -76,8 +78,9 @@ pub inline fn Bundle.filled_by(
 
 // Calls f on all cores, with the start and the end of each batch.
 pub inline fn map_batches<R>(size: Size, f: pure fn(Size, Size) -> R) -> List<R> {
-  parallel.filled_by(size.ceil_div(batch_size), number => {
-    f(number * batch_size, min(size, (number + 1) * batch_size))
+  step = batch_size(size)
+  parallel.filled_by(size.ceil_div(step), number => {
+    f(number * step, min(size, (number + 1) * step))
   })
 }
 
@@ -193,11 +196,16 @@ pub fn Bundle.run(
   end: Size,
   goal: Goal = :rows,
 ) -> List<Output> {
-  require start % tile_size == 0, start < end, start / batch_size == (end - 1) / batch_size
+  require start % tile_size == 0, start < end
 
-  first_tile = start % batch_size / tile_size
-  inputs = @planes.map(plane => plane.batches.value[start / batch_size][first_tile..])
+  (batch, first) = @batch_at(start)
+  inputs = @planes.map(plane => plane.batches.value[batch][first / tile_size..])
   program.run(inputs, end - start, goal)
+}
+
+// The batch that has a position, and the position within that batch.
+fn Bundle.batch_at(self, position: Size) -> (Size, Size) {
+  (position >> batch_bits(@size), position & (batch_size(@size) - 1))
 }
 
 fn Bundle.run_all(self, wires: [Wire], goal: Goal) -> List<List<Output>> {
@@ -228,15 +236,16 @@ pub fn Bundle.counts(self) -> List<Size> {
 pub fn Bundle.number_at(self, position: Size) -> u64 {
   require position < @size
 
+  (batch, at) = @batch_at(position)
   var number: u64 = 0
   if @circuit.gates.size == @planes.size + 1 {
     // There are no gates to work out.
     for place, wire in @wires {
-      is_set = @circuit.gates[wire.gate()].kind is :input(plane) and @planes[plane].has(position)
+      is_set = @circuit.gates[wire.gate()].kind is :input(plane) and @planes[plane].has(batch, at)
       number |= u64(Int(is_set != wire.is_inverted())) << place
     }
   } else {
-    for place, is_set in @circuit.evaluate(@wires, plane => @planes[plane].has(position)) {
+    for place, is_set in @circuit.evaluate(@wires, plane => @planes[plane].has(batch, at)) {
       number |= u64(Int(is_set)) << place
     }
   }
@@ -244,7 +253,7 @@ pub fn Bundle.number_at(self, position: Size) -> u64 {
   number
 }
 
-fn Plane.has(self, position: Size) -> Bool {
-  row = @batches.value[position / batch_size][position % batch_size / tile_size]
+fn Plane.has(self, batch: Size, position: Size) -> Bool {
+  row = @batches.value[batch][position / tile_size]
   ((row[position % tile_size / 64] >> (position % 64)) & 1) != 0
 }

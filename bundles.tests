@@ -9,7 +9,7 @@ fn repeating(size: Size, words: [u64]) -> Bundle {
 }
 
 test "storing a bundle keeps its bits, and shares the planes that it can" {
-  size = each(0, 4, tile_size + 4, batch_size + 4)
+  size = each(0, 4, tile_size + 4, batch_size(0) + 4)
   var draft = Draft.new(size)
   [a, b] = draft.include(repeating(size, [0xaaaa_aaaa_aaaa_aaaa, 0xcccc_cccc_cccc_cccc])) else {
     panic("there are two planes")

@@ -89,8 +89,9 @@ pub fn Mask.positions(self) -> List<Int> {
 // Calls f with each word and its first position, in order, for as long as it returns true.
 inline fn Mask.visit_words(self, f: fn(Size, u64) -> Bool) {
   program = @bits.program()
-  for start in 0..@size() by bundles.batch_size {
-    end = min(@size(), start + bundles.batch_size)
+  step = bundles.batch_size(@size())
+  for start in 0..@size() by step {
+    end = min(@size(), start + step)
     rows = @bits.run(program, start, end)[0].rows
     for at in 0..(end - start).ceil_div(64) {
       if not f(start + at * 64, rows[at / row_words][at % row_words]) { return }

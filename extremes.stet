@@ -1,8 +1,9 @@
 // Finds the least and the greatest of the unsigned numbers in a bundle.
 
-import ./bundles { Bundle, batch_size }
+import ./bundles { Bundle }
 import ./machine { Output, Row, row_words, tile_size }
 
+// This divides the size of every batch.
 const sample_size = 8 * tile_size
 
 // It's none if there are no positions.
@@ -21,10 +22,10 @@ pub fn of_all(numbers: Bundle) -> (u64, u64)? {
 // The extremes of the first positions, if some in the middle have the same ones. It's none for a
 // bundle that's so small that measuring it all is as quick.
 pub fn guess(numbers: Bundle) -> (u64, u64)? {
-  if numbers.size < 2 * batch_size or numbers.wires.is_empty() { return none }
+  if numbers.size < 8 * sample_size or numbers.wires.is_empty() { return none }
 
   program = numbers.program()
-  middle = numbers.size / batch_size / 2 * batch_size
+  middle = numbers.size / sample_size / 2 * sample_size
   first = of_planes(numbers.run(program, 0, sample_size), sample_size)
   second = of_planes(numbers.run(program, middle, middle + sample_size), sample_size)
   if first == second { first } else { none }

@@ -1,19 +1,15 @@
 // Turns ordinary integers into planes and back, eight planes of 64 values at a time.
 
 import masks
-import parallel
 
-import ./bundles { Bundle, batch_size }
+import ./bundles { Bundle }
 import ./integers { Integer }
 import ./machine { Output, Row, row_words, tile_size, zeros }
 import ./ranges { PlaneCount }
 
 // The least and the greatest of the values.
 pub fn extremes<T: Integer>(values: [T]) -> (T, T)? {
-  batches = parallel.filled_by(values.size.ceil_div(batch_size), index => {
-    batch_extremes(values.chunk_up_to(index, batch_size))
-  })
-
+  batches = bundles.map_batches(values.size, (start, end) => batch_extremes(values[start..end]))
   (try batches.map(ends => ends.0).min(), try batches.map(ends => ends.1).max())
 }
 
@@ -82,7 +78,7 @@ pub fn unpack<T: Integer>(offsets: Bundle, low: T) -> List<T> {
 
   // A list of zeros costs nothing until the cores write to it.
   var values = List.filled(offsets.size, zero<T>())
-  values.parallel_chunks(batch_size, (start, edit batch) => {
+  values.parallel_chunks(bundles.batch_size(offsets.size), (start, edit batch) => {
     // A few tiles at a time stay in the cache between the two stages.
     for first in 0..batch.size by 8 * tile_size {
       edit part = batch[first..].first_items(8 * tile_size)

@@ -5,7 +5,7 @@ import random
 
 import bitplanes { Planes }
 
-const size = 2_000_003
+const size = 2_200_003
 
 data Mismatch { operation: Text }
 
