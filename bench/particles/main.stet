@@ -79,27 +79,36 @@ fn Extras.report(self) -> Text {
   "totals {totals}"
 }
 
-fn main() {
-  size = match Env.args() {
-    [count] => Size.of(count.to_int() else 0) else 0
-    else => 10_000_000
-  }
-
-  start = Clock.monotonic()
-  var gas = Gas {
+fn Gas.new(size: Size) -> Gas {
+  Gas {
     axes: List.filled_by(3, axis => Axis {
       position: random_planes<u16>(size, axis, low_wall, high_wall),
       velocity: random_planes<i8>(size, 3 + axis, -15, 15),
     }),
     mass: random_planes<u8>(size, 6, 0, 31),
   }
+}
 
-  extras = Extras {
+fn Extras.new(size: Size) -> Extras {
+  Extras {
     addends: List.filled_by(32, n => random_planes<u8>(size, 9 + n, 0, 31)),
     left: random_planes<u32>(size, 7, 0, u32.max_value()),
     right: random_planes<u32>(size, 8, 0, u32.max_value()),
   }
+}
 
+data InvalidCount {}
+
+fn main() {
+  size = match Env.args() {
+    [] => 10_000_000
+    [text] if text.to_int() is some(count) and count > 0 => count
+    else => fail InvalidCount {}
+  }
+
+  start = Clock.monotonic()
+  var gas = Gas.new(size)
+  extras = Extras.new(size)
   packed = Clock.monotonic()
   for step in 1..=step_count {
     Console.print("step {step}: {gas.step()}")
