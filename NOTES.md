@@ -9,6 +9,10 @@
 - **Are the numbers signed?** The spec doesn't say. They may be, since a difference has to be exact.
   Division then rounds toward zero, as Stet's `/` does, and the square root of a negative number
   marks its position, as division by zero does.
+- **Does each of an array's planes need memory of its own?** The spec says that a plane is dropped
+  only when the range shows that it carries no information. An array always has its range's count of
+  planes, but one may be shared with another array, be worked out when it's read, or be a constant
+  that the arithmetic guarantees, as the second bit of a square is.
 
 ## Rules that must always hold
 

@@ -40,35 +40,50 @@ demo/main.stet simulates a million particles: `stet build demo/main.stet -o tmp/
 | Use a `Partial` | Its `undefined` is a mask of the zero divisors, or of the negative numbers under a root. `or_else(value)` fills those in, `complete()` fails if there are any, and `get` returns none for them |
 | Compare | `less_than`, `at_most`, `equal_to`, `at_least` and `greater_than` return a `Mask` |
 | Use a `Mask` | `count`, `get`, `first`, `positions`, `words`, `inverted`, `intersection`, `union`, `to_planes` and `select(if_set, if_clear)` |
+| Keep a result that you'll read many times | `stored()`, which changes only the speed (see below) |
 | Change a range | `tightened()` measures the values again. `with_range(range)` takes a `Range(low, high)`, `Range.unsigned(width)` or `Range.signed(width)`, and fails if a value is outside it |
 
 Nothing wraps. A result may grow past 32 bits, and an operation fails with `:too_wide` if its range
-would fit neither an Int nor a u64. A range allows for the worst case, so in a loop, call `tightened`
-or `with_range` on what you carry to the next step. Operands have to be the same size.
+would fit neither an Int nor a u64. A range allows for the worst case, so in a loop, call
+`tightened` or `with_range` on what you carry to the next step. Operands have to be the same size.
 
-Planes hold each value's distance above the range's low end, so 1023..=1026 takes two. Arrays never
-change, and copying one or adding a constant to it copies no planes.
+Planes hold each value's lowest bits, and the range supplies the rest, so 1023..=1026 takes two.
+Arrays never change. Copying one copies no planes, and tightening one only drops some.
 
 ## Speed
 
-Operations use AVX2 or AVX-512 where there is one, and every core. These are rough milliseconds for
-ten million values on a shared Xeon with AVX-512, as one core / four cores / an ordinary loop over
-u8s, u16s or u32s on one core. bench/main.stet measures them, and is built like the demo.
+Each operation builds a circuit of gates, which is compiled and run on 4,096 positions at a time,
+with AVX2 or AVX-512 where there is one, and on every core.
+
+Memory is slower than gates, so a result is *deferred* if its operands have no more planes than it
+would, as is usual for a negation, a square or a product. It then shares their planes, and is worked
+out as part of whatever reads it. So `a.times(b).total()` never writes the product to memory. The
+work is done again for each read, so call `stored()` on a result that you'll read more than twice,
+or by many calls of `get`. That takes 8 µs a call on a deferred product of 32-bit numbers, and 0.2
+µs on a stored array.
+
+These are rough milliseconds for ten million values on a shared Xeon with AVX-512, as one core /
+four cores / an ordinary loop over u8s, u16s or u32s on one core. Each includes storing the result.
+bench/main.stet measures them, and is built like the demo.
 
 | | 5 bits | 11 bits | 32 bits |
 |-|-|-|-|
-| `pack` | 2.1 / 0.5 | 5.8 / 1.1 | 16 / 4.5 |
-| `to_list` | 2.8 / 0.7 | 6.1 / 1.3 | 17 / 8.0 |
-| `plus` | 1.1 / 0.3 / 1.6 | 4.2 / 0.7 / 4.3 | 14 / 3.8 / 42 |
-| `times` | 2.6 / 0.6 / 2.8 | 9.0 / 1.9 / 12 | 56 / 15 / 26 |
-| `divided_by` | 3.0 / 0.7 / 3.4 | 9.3 / 1.9 / 5.4 | 48 / 12 / 32 |
-| `square_root` | 2.0 / 0.5 / 46 | 5.4 / 1.1 / 41 | 21 / 5.3 / 46 |
-| `less_than` | 0.7 / 0.2 / 1.7 | 1.8 / 0.4 / 3.9 | 9.0 / 2.3 / 6.9 |
-| `total` | 0.3 / 0.07 | 0.7 / 0.2 | 5.4 / 0.7 |
+| `pack` | 1.1 / 0.3 | 2.5 / 0.7 | 14 / 2.5 |
+| `to_list` | 1.4 / 0.4 | 3.3 / 0.9 | 13 / 4.8 |
+| `plus` | 0.8 / 0.2 / 1.1 | 1.7 / 0.5 / 2.3 | 8.5 / 1.8 / 32 |
+| `times` | 1.2 / 0.4 / 1.4 | 4.0 / 1.1 / 7.4 | 37 / 8.3 / 15 |
+| `divided_by` | 1.0 / 0.3 / 1.7 | 3.1 / 0.9 / 2.4 | 19 / 4.9 / 26 |
+| `square_root` | 0.3 / 0.1 / 25 | 0.9 / 0.3 / 21 | 4.9 / 1.4 / 28 |
+| `less_than` | 0.5 / 0.1 / 1.1 | 1.1 / 0.3 / 1.8 | 3.3 / 0.9 / 4.6 |
+
+A stored plane knows how many of its bits are set, so the `total` of a packed array usually takes
+about a microsecond. bench/particles/main.stet bounces ten million particles around a box for 200
+steps, which takes 2.2 s and 420 MB on four cores.
 
 The gain is greatest for narrow values. On one core, an ordinary loop divides 11-bit values faster,
 and multiplies 32-bit ones faster. Packing costs more than an addition, so keep values in planes
-between steps.
+between steps. Building a circuit takes from 2 µs for 5-bit numbers to 100 µs for a product of
+32-bit ones, which is most of the time for an array of under 100,000 values.
 
 ## What's proved, and what's tested
 
@@ -82,8 +97,10 @@ These are proved, for every range (ranges.stet):
 
 That an array has its range's count of planes is checked whenever one is made.
 
-The work on the planes is only tested: packing, the arithmetic, masks, marks, totals, tightening, and
-`Planes.sum` with its range. The tests compare it with ordinary arithmetic. Operations on two arrays
-get every pair of small ranges, samples of every pair of widths, and generated ranges of up to 64
-bits. Other tests cover chains of operations, sizes around each boundary of the layout, and two
-million values on several cores. Indexes in that code that aren't proved safe are checked as it runs.
+The work on the planes is only tested: packing, the circuits and their compiler, masks, marks,
+totals, tightening, `Planes.sum` with its range, and that a deferred result keeps no spare planes
+alive. The tests compare it with ordinary arithmetic. Operations on two arrays get every pair of
+small ranges, samples of every pair of widths, and generated ranges of up to 64 bits. Other tests
+cover chains of operations, random circuits, sizes around each boundary of the layout, the particle
+benchmark beside a plain simulation, and two million values on several cores. Indexes in that code
+that aren't proved safe are checked as it runs.
