@@ -87,6 +87,13 @@ test "values are unpacked if they fit the type, even if their range doesn't" {
   expect Planes.filled(0, -1).to_list<u8>() == []
 }
 
+test "the tests of large arrays have every size of batch" {
+  for (size, batch) in samples.batch_sizes { expect bundles.batch_size(size) == batch }
+  for power in 0..=56 {
+    expect samples.batch_sizes.any(((_, batch)) => batch == bundles.batch_size(1 << power))
+  }
+}
+
 test "an array may end on either side of a batch" {
   size = 2 * bundles.batch_size(0) + each(-1, 0, 1)
   values = List.filled_by(size, position => i128(position + 1))

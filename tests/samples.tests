@@ -7,6 +7,14 @@ import bitplanes { Mask, Partial, Planes }
 // Sizes on both sides of the end of a word and of a tile.
 pub const edge_sizes = [0, 1, 63, 64, 65, 1023, 1024, 1025, 2100, 4095, 4096, 4097, 8300]
 
+// Sizes on both sides of each point where the batches get larger, and the size of a batch at each.
+pub const batch_sizes = [
+  ((1 << 20) - 1, 1 << 16),
+  (1 << 20, 1 << 17),
+  ((1 << 21) - 1, 1 << 17),
+  ((1 << 21) + 70, 1 << 18),
+]
+
 // Where a sample's range lies. The last three put it at the limits of an Int or a u64.
 pub type Place = from_zero | around_zero | below_zero | near(i8) | far(i32) | bottom | middle | top
 

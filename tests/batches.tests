@@ -1,0 +1,65 @@
+// Arrays of many batches, at each size that a batch can have.
+
+import bitplanes { Mask, Planes, Range }
+
+import ./samples { batch_sizes }
+
+// The positions on both sides of every place where a batch of any size could start, one more inside
+// each such batch, and the last of all.
+fn landmarks(size: Size) -> List<Int> {
+  var positions = [size - 1].list()
+  for start in 0..size by batch_sizes[0].1 { positions.extend([start - 1, start, start + 12_345]) }
+
+  positions.filter(position => 0 <= position < size)
+}
+
+// A number from -15 to 15. No two batches have the same one at the same place in them, unless
+// they're 31 batches apart.
+fn value_at(position: Int) -> i8 { i8(position % 31 - 15) }
+
+test "one position can be read from any batch, whether it's stored or deferred" {
+  (size, _) = each(batch_sizes)
+  array = Planes.pack(List.filled_by(size, value_at))
+  squares = array.squared()
+  is_negative = array.less_than(Planes.filled(size, 0))
+  roots = array.square_root()
+  for position in landmarks(size) {
+    value = Int(value_at(position))
+    expect array.get(position) == value and squares.get(position) == value * value
+    expect is_negative.get(position) == (value < 0)
+    expect roots.get(position) == if value >= 0 { some(i128(value.isqrt())) } else { none }
+  }
+}
+
+fn expect_only(mask: Mask, positions: [Int]) {
+  var words = List.filled(mask.size().ceil_div(64), u64(0))
+  for position in positions { words[position / 64] += u64(1) << (position % 64) }
+
+  expect mask.first() == positions.first()
+  expect mask.positions() == positions and mask.count() == positions.size
+  expect mask.words() == words
+}
+
+test "the first zero divisor is reported from any batch, though later batches have more" {
+  (size, batch) = each(batch_sizes)
+  zeros = [batch - 1, batch, batch + 64, 3 * batch + 4097, size - 1]
+  var divisors = List.filled(size, u8(1))
+  for first, position in reverse zeros {
+    divisors[position] = 0
+    answer = Planes.filled(size, 1).divided_by(Planes.pack(divisors))
+    expect answer.complete() fails :undefined_at(position)
+    expect_only(answer.undefined, zeros[first..])
+  }
+}
+
+test "every batch is unpacked, totaled and measured" {
+  (size, batch) = each(batch_sizes)
+  var values = List.filled_by(size, value_at)
+  values[batch] = -17
+  values[size - 1] = 20
+  array = Planes.pack(values).with_range(Range.signed(8))
+  expect array.to_list<i8>() == values
+  expect array.total() == values.sum(value => Int(value))
+  expect array.squared().total() == values.sum(value => Int(value) * value)
+  expect array.tightened().range == Range(-17, 20)
+}
