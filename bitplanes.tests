@@ -120,16 +120,55 @@ test "a result is deferred only if that keeps no more planes than storing it wou
   expect a.plus(b).bits.demands() == (33, 0) and a.less_than(b).bits.demands() == (1, 0)
 }
 
-test "no result keeps spare planes alive" (first: Sample, second: Sample) {
-  a = packed(first.values(70))
-  b = packed(second.values(70))
-  mask = a.less_than(b).union(a.equal_to(b)).intersection(b.at_most(Planes.filled(70, 5)))
-  var results = [mask.to_planes(), a.remainder(b).values, a.square_root().values].list()
+// What every operation makes of two arrays. One that's refused gives `a` instead.
+fn all_results(a: Planes, b: Planes) -> List<Planes> {
+  (less, equal) = (a.less_than(b), a.equal_to(b))
+  is_small = b.at_most(Planes.filled(b.size(), 5))
+  joined = less.union(equal).intersection(is_small)
+  var masks = [less, equal, is_small, a.at_least(b), a.greater_than(b)].list()
+  masks.extend([less.union(equal), joined, joined.inverted()])
+
+  var results = [a.stored(), a.tightened(), a.with_range(a.tightened().range)].list()
+  results.push(a.plus(b) catch :too_wide { a })
   results.push(a.minus(b) catch :too_wide { a })
   results.push(a.times(b) catch :too_wide { a })
-  results.push(mask.select(a, b) catch :too_wide { a })
-  for array in results + results.map(array => array.tightened()) {
-    expect array.bits.planes.size <= max(array.plane_count(), 2)
+  results.push(a.squared() catch :too_wide { a })
+  results.push(Planes.sum([a]))
+  results.push(Planes.sum([a, b, less.to_planes()]) catch :too_wide { a })
+  results.push(joined.select(a, b) catch :too_wide { a })
+  results.push(a.with_range(a.range.union(b.range)) catch :too_wide { a })
+
+  quotient = a.divided_by(b) catch :too_wide { a.remainder(b) }
+  for answer in [quotient, a.remainder(b), a.square_root()] {
+    masks.push(answer.undefined)
+    results.push(answer.values)
+    for fallback in [0, 1, 77] { results.push(answer.or_else(fallback)) }
+  }
+
+  results + masks.map(mask => mask.to_planes())
+}
+
+// Checks every result, both as it is and once its range is narrowed in either way.
+fn expect_no_spare_planes(a: Planes, b: Planes) {
+  for answer in all_results(a, b) {
+    tight = answer.tightened()
+    for array in [answer, tight, answer.with_range(tight.range)] {
+      expect array.bits.planes.size
+        <= if array.plane_count() == 1 { 2 } else { array.plane_count() }
+    }
+  }
+}
+
+test "no result keeps spare planes alive" (first: Sample, second: Sample) {
+  expect_no_spare_planes(packed(first.values(70)), packed(second.values(70)))
+}
+
+test "no result keeps spare planes alive when its operands are narrow or deferred" {
+  a = packed(Sample { place: :around_zero, bits: each(0..=3) }.values(70))
+  b = packed(Sample { place: :from_zero, bits: each(0..=3), seed: 1 }.values(70))
+  expect_no_spare_planes(a, b)
+  for operand in all_results(a, b) {
+    for other in [operand, b, Planes.filled(70, 0)] { expect_no_spare_planes(operand, other) }
   }
 }
 
