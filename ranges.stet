@@ -56,8 +56,8 @@ pub fn Range.only(value: Int) -> Range { Range { low: value, high: value } }
 
 pub fn Range.has(self, value: i128) -> Bool { @low <= value <= @high }
 
-// How many planes an array of this range takes. It stores each value's distance above the low end,
-// so 1023..=1026 takes two, and a range of one value takes none.
+// How many planes an array of this range takes. They hold each value's lowest bits, and the range
+// supplies the rest, so 1023..=1026 takes two, and a range of one value takes none.
 pub fn Range.plane_count(self) -> PlaneCount {
   // There are enough to tell all the values apart, and one fewer wouldn't be.
   claim @high - @low < 1 << result
@@ -86,6 +86,24 @@ pub fn Range.plus(self, other: Range) -> Range fails Error {
   }
 
   Range(@low + other.low, @high + other.high)
+}
+
+// The sums of one value from each range. Only the whole sum has to fit a word, and not its parts.
+internal fn Range.sum(addends: [Range]) -> Range fails Error {
+  spec least = addends.sum(addend => addend.low)
+  spec greatest = addends.sum(addend => addend.high)
+
+  claim succeeds == one_type_holds(least, greatest)
+  claim if succeeds { result.low == least and result.high == greatest }
+  claim if succeeds {
+    every values: List<i128> {
+      if values.size == addends.size and every at, addend in addends { addend.has(values[at]) } {
+        result.low <= values.sum() <= result.high
+      }
+    }
+  }
+
+  Range(addends.sum(addend => addend.low), addends.sum(addend => addend.high))
 }
 
 pub fn Range.minus(self, other: Range) -> Range fails Error {
@@ -129,6 +147,9 @@ fn Range.scaled(self, factor: i128) -> Range fails Error {
 }
 
 pub fn Range.squared(self) -> Range fails Error {
+  spec nearest = if @low > 0 { @low } else { min(@high, 0) }
+  spec farthest = if -@low > @high { @low } else { @high }
+
   claim succeeds == (@magnitude() < 1 << 32)
   claim if succeeds {
     every x: i128 {
@@ -136,8 +157,14 @@ pub fn Range.squared(self) -> Range fails Error {
     }
   }
 
-  absolute = Range(max(0, max(@low, -@high)), @magnitude())
-  absolute.times(absolute)
+  // Each end is the square of a value, so no smaller range would do.
+  claim if succeeds {
+    result.low == nearest * nearest and result.high == farthest * farthest
+  }
+
+  (least, greatest) = (max(0, max(@low, -@high)), i128(@magnitude()))
+  if greatest >= 1 << 32 { fail :too_wide }
+  Range(least * least, greatest * greatest)
 }
 
 // The smallest range that has all the values of both.
@@ -158,6 +185,24 @@ pub fn Range.divided_by(self, divisor: Range) -> Range fails Error {
     }
   }
 
+  // Each end is a quotient, so no smaller range would do. With no quotients, it takes no planes.
+  claim if succeeds {
+    if divisor.magnitude() == 0 {
+      result.low == result.high
+    } else {
+      any_quotient(self, divisor, q => q == result.low)
+        and any_quotient(self, divisor, q => q == result.high)
+    }
+  }
+
+  // It's refused only if it has a quotient that's below any Int, or else has both a negative one
+  // and one that's above any Int.
+  claim if fails {
+    any_quotient(self, divisor, q => q < Int.min_value())
+      or (any_quotient(self, divisor, q => q < 0)
+        and any_quotient(self, divisor, q => q > Int.max_value()))
+  }
+
   claim if divisor.low >= 0 or @magnitude() <= Int.max_value() { succeeds }
 
   // Here both 1 and -1 are divisors.
@@ -173,6 +218,13 @@ pub fn Range.divided_by(self, divisor: Range) -> Range fails Error {
   Range.only(0)
 }
 
+// Whether one of a few quotients passes a test. They're the ones that may be least or greatest.
+spec fn any_quotient(dividend: Range, divisor: Range, passes: fn(Int) -> Bool) -> Bool {
+  any y in [divisor.low, -1, 1, divisor.high] {
+    y != 0 and divisor.has(y) and (passes(dividend.low / y) or passes(dividend.high / y))
+  }
+}
+
 // The quotients of low..=high by the positive divisors least..=greatest.
 fn quotients(low: i128, high: i128, least: i128, greatest: i128) -> Range fails Error {
   require 0 < least <= greatest
@@ -185,8 +237,19 @@ fn quotients(low: i128, high: i128, least: i128, greatest: i128) -> Range fails 
 
 // The remainders by every divisor but zero, which have the sign of the dividend.
 pub fn Range.remainder(self, divisor: Range) -> Range {
+  spec largest = if -divisor.low > divisor.high { divisor.low } else { divisor.high }
+
   claim every x: i128, y: i128 {
     if @has(x) and divisor.has(y) and y != 0 { result.has(x % y) }
+  }
+
+  // It goes no further from zero than the dividends do, and stops short of the largest divisor.
+  claim min(@low, 0) <= result.low and result.high <= max(@high, 0)
+  claim result.magnitude() < max(divisor.magnitude(), 1)
+
+  // So if zero is among the dividends, each end is a remainder, and no smaller range would do.
+  claim if @has(0) and largest != 0 {
+    every end in [result.low, result.high] { @has(end) and end % largest == end }
   }
 
   limit = max(i128(divisor.magnitude()) - 1, 0)
@@ -199,5 +262,13 @@ pub fn Range.square_root(self) -> Range {
     if @has(x) and root * root <= x < (root + 1) * (root + 1) { result.has(root) }
   }
 
+  // Each end is the root of a value, so no smaller range would do. With no roots, it's 0..=0.
+  claim is_root(result.low, max(@low, 0)) and is_root(result.high, max(@high, 0))
+
   Range { low: u64(max(@low, 0)).isqrt(), high: u64(max(@high, 0)).isqrt() }
+}
+
+// Whether this is the value's square root, rounded down.
+pub spec fn is_root(root: Int, value: Int) -> Bool {
+  root >= 0 and root * root <= value < (root + 1) * (root + 1)
 }

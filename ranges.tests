@@ -19,4 +19,9 @@ test "a range has some values, and they fit one type of word" {
   expect Range(i128.min_value(), 0) fails :too_wide
 }
 
+test "a remainder by a power of two takes no spare plane" {
+  width = each(0..=11)
+  expect Range.unsigned(11).remainder(Range.only(1 << width)).plane_count() == width
+}
+
 expect "{Range.signed(5)}" == "-16..=15"

@@ -6,7 +6,7 @@ pub fn Planes.sum(addends: [Planes]) -> Planes fails Error {
   first = addends.first() else fail :no_addends
   for addend in addends { _ = common_size(first.size(), addend.size()) }
 
-  range = Range(addends.sum(addend => addend.range.low), addends.sum(addend => addend.range.high))
+  range = Range.sum(addends.map(addend => addend.range))
   var draft = Draft.new(first.size()), sum = Sum.new(range.plane_count())
   for addend in addends {
     number = addend.number_in(edit draft)
