@@ -4,6 +4,8 @@
 // A gate whose answer is plain from its operands is never made. That's why constants, shifts and
 // planes of zeros cost little or nothing.
 
+part states
+
 // One of a gate's outputs. Gate g has the signal 2g, and an adder's carry is 2g + 1.
 pub type Signal = Size
 
@@ -17,19 +19,31 @@ pub fn Wire.of(is_on: Bool) -> Wire {
   if is_on { on } else { off }
 }
 
-pub fn Wire.signal(self) -> Signal { @code >> 1 }
+pub fn Wire.signal(self) -> Signal {
+  claim @code == 2 * result + Int(@is_inverted())
 
-pub fn Wire.gate(self) -> Size { @code >> 2 }
+  @code >> 1
+}
+
+pub fn Wire.gate(self) -> Size {
+  claim result == @signal() / 2
+
+  @code >> 2
+}
 
 pub fn Wire.is_constant(self) -> Bool { @gate() == 0 }
 
 pub fn Wire.is_inverted(self) -> Bool { (@code & 1) != 0 }
 
-pub fn Wire.inverted(self) -> Wire { Wire { code: @code ^ 1 } }
+pub fn Wire.inverted(self) -> Wire { @inverted_if(true) }
 
 pub fn Wire.upright(self) -> Wire { @inverted_if(@is_inverted()) }
 
-pub fn Wire.inverted_if(self, condition: Bool) -> Wire { Wire { code: @code ^ Int(condition) } }
+pub fn Wire.inverted_if(self, condition: Bool) -> Wire {
+  claim result.signal() == @signal() and result.is_inverted() == (@is_inverted() != condition)
+
+  Wire { code: @code ^ Int(condition) }
+}
 
 // What a gate does with its operands a, b, c and d.
 pub type Kind =
@@ -49,6 +63,11 @@ pub type Kind =
 // The operands come from earlier gates, and any that aren't needed are `off`.
 pub data Gate { kind: Kind, operands: [Wire; 4] = [off; 4] }
 
+fn Gate.reads_before(self, number: Size) -> Bool {
+  [a, b, c, d] = @operands
+  a.gate() < number and b.gate() < number and c.gate() < number and d.gate() < number
+}
+
 inline fn Gate.map_operands<R: Plain>(self, f: fn(Wire) -> R) -> [R; 4] {
   [f(@operands[0]), f(@operands[1]), f(@operands[2]), f(@operands[3])]
 }
@@ -59,10 +78,19 @@ pub type Circuit {
   index: Map<Gate, Wire> = Map(),
   indexed_count: Size = 0,
 }
+  claim @gates.size > 0 and @gates[0].kind is :zero
+  claim every number, gate in @gates { number == 0 or gate.reads_before(number) }
 
 pub fn Circuit.new() -> Circuit { Circuit { gates: [Gate { kind: :zero }] } }
 
 fn Circuit.push(edit self, gate: Gate) -> Wire {
+  require gate.reads_before(@gates.size)
+  claim @gates == old @gates + [gate] and result.code == 4 * old @gates.size
+  claim @extends(old self)
+  claim every s: State {
+    if @allows(s) { s.obeys(result.gate(), gate) }
+  }
+
   @gates.push(gate)
   output_of(@gates.size - 1)
 }
@@ -73,9 +101,21 @@ pub fn carry_of(adder: Size) -> Wire { Wire { code: adder * 4 + 2 } }
 
 fn with_carry(sum: Wire) -> (Wire, Wire) { (sum, carry_of(sum.gate())) }
 
-pub fn Circuit.input(edit self, number: Size) -> Wire { @push(Gate { kind: :input(number) }) }
+pub fn Circuit.input(edit self, number: Size) -> Wire {
+  claim @extends(old self)
+  claim every s: State {
+    if @allows(s) { s.is_on(result) == s.input(number) }
+  }
+
+  @push(Gate { kind: :input(number) })
+}
 
 pub fn Circuit.both(edit self, a: Wire, b: Wire) -> Wire {
+  claim @extends(old self)
+  claim every s: State {
+    if @allows(s) { s.is_on(result) == (s.is_on(a) and s.is_on(b)) }
+  }
+
   if a == off or b == off or a == b.inverted() { return off }
   if a == on or a == b { return b }
   if b == on { return a }
@@ -83,12 +123,31 @@ pub fn Circuit.both(edit self, a: Wire, b: Wire) -> Wire {
 }
 
 pub fn Circuit.either(edit self, a: Wire, b: Wire) -> Wire {
+  claim @extends(old self)
+  claim every s: State {
+    if @allows(s) { s.is_on(result) == (s.is_on(a) or s.is_on(b)) }
+  }
+
   @both(a.inverted(), b.inverted()).inverted()
 }
 
-pub fn Circuit.differ(edit self, a: Wire, b: Wire) -> Wire { @add_bits(a, b, off).0 }
+pub fn Circuit.differ(edit self, a: Wire, b: Wire) -> Wire {
+  claim @extends(old self)
+  claim every s: State {
+    if @allows(s) { s.is_on(result) == (s.is_on(a) != s.is_on(b)) }
+  }
+
+  @add_bits(a, b, off).0
+}
 
 pub fn Circuit.choose(edit self, selector: Wire, if_on: Wire, if_off: Wire) -> Wire {
+  claim @extends(old self)
+  claim every s: State {
+    if @allows(s) {
+      s.is_on(result) == if s.is_on(selector) { s.is_on(if_on) } else { s.is_on(if_off) }
+    }
+  }
+
   if selector == on { return if_on }
   if selector == off or if_on == if_off { return if_off }
   if if_on == off { return @both(selector.inverted(), if_off) }
@@ -104,6 +163,13 @@ pub fn Circuit.choose(edit self, selector: Wire, if_on: Wire, if_off: Wire) -> W
 
 // The sum and the carry of three bits.
 pub fn Circuit.add_bits(edit self, a: Wire, b: Wire, c: Wire) -> (Wire, Wire) {
+  claim @extends(old self)
+  claim every s: State {
+    if @allows(s) {
+      s.bit(result.0) + 2 * s.bit(result.1) == s.bit(a) + s.bit(b) + s.bit(c)
+    }
+  }
+
   if a.signal() == b.signal() { return add_to_pair(a, b, c) }
   if a.signal() == c.signal() { return add_to_pair(a, c, b) }
   if b.signal() == c.signal() { return add_to_pair(b, c, a) }
@@ -117,6 +183,13 @@ fn add_to_pair(a: Wire, b: Wire, other: Wire) -> (Wire, Wire) {
 
 // The sum and the carry of a + b + c * d.
 pub fn Circuit.add_product(edit self, a: Wire, b: Wire, c: Wire, d: Wire) -> (Wire, Wire) {
+  claim @extends(old self)
+  claim every s: State {
+    if @allows(s) {
+      s.bit(result.0) + 2 * s.bit(result.1) == s.bit(a) + s.bit(b) + Int(s.is_on(c) and s.is_on(d))
+    }
+  }
+
   operands = [a, b, c, d]
   if operands.any(wire => wire.is_constant() or wire.is_inverted()) {
     product = @both(c, d)
@@ -183,8 +256,21 @@ fn Wire.moved(self, copies: [Wire]) -> Wire { Wire { code: copies[@gate()].code 
 
 // Works out the wires at a single position, given each input's bit there.
 pub fn Circuit.evaluate(self, wires: [Wire], input_bit: fn(Size) -> Bool) -> List<Bool> {
+  claim result.size == wires.size
+  claim every s: State {
+    if @allows(s) and @is_fed(s, input_bit) {
+      every at, wire in wires { result[at] == s.is_on(wire) }
+    }
+  }
+
   var signals = List.filled(2 * @gates.size, false)
   for number, gate in @gates {
+    invariant every s: State {
+      if @allows(s) and @is_fed(s, input_bit) {
+        every done in 0..2 * number { signals[done] == s.signal(done) }
+      }
+    }
+
     [a, b, c, d] = gate.map_operands(wire => signals[wire.signal()] != wire.is_inverted())
     value = match gate.kind {
       :zero => 0
