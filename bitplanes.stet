@@ -79,11 +79,7 @@ pub fn Planes.plane_count(self) -> PlaneCount { @range.plane_count() }
 
 // One value, or none if there's no such position. To read many, `to_list` is far faster.
 pub fn Planes.get(self, position: Int) -> i128? {
-  if not (0 <= position < @size()) { return none }
-
-  // Just one value in the range has these bits.
-  bits = i128(@bits.number_at(position))
-  @range.low + ((bits - @range.low) & ((i128(1) << @plane_count()) - 1))
+  if 0 <= position < @size() { @range.decode(@bits.number_at(position)) } else { none }
 }
 
 // Each value's distance above the range's low end.

@@ -2,6 +2,7 @@
 
 must not panic
 
+import ./binary { low_bits }
 import ./errors { Error }
 
 // The width of a narrow integer, in bits.
@@ -64,6 +65,53 @@ pub fn Range.plane_count(self) -> PlaneCount {
   claim result == 0 or @high - @low >= 1 << (result - 1)
 
   u64(@high - @low).bit_width()
+}
+
+// The value that a position has, if its planes hold these bits.
+internal spec fn Range.value_of(self, bits: Int) -> Int {
+  opaque
+
+  claim result >= @low
+
+  @low + low_bits(bits - @low, @plane_count())
+}
+
+// Keeping only a value's lowest bits loses nothing.
+internal proof fn value_comes_back(range: Range, value: Int) {
+  require range.low <= value <= range.high
+  claim range.value_of(low_bits(value, range.plane_count())) == value
+
+  count = range.plane_count()
+  unfold range.value_of(low_bits(value, count))
+  pow2_is_shift(count)
+  binary.fewer_bits(value, count, count)
+  binary.same_low_bits(low_bits(value, count), range.low, value, range.low, count)
+  binary.fits(value - range.low, count)
+}
+
+internal proof fn value_has_bits(range: Range, bits: Int) {
+  require 0 <= bits < pow2(range.plane_count())
+  claim low_bits(range.value_of(bits), range.plane_count()) == bits
+
+  count = range.plane_count()
+  unfold range.value_of(bits)
+  binary.fewer_bits(bits - range.low, count, count)
+  binary.same_low_bits(
+    low_bits(bits - range.low, count),
+    range.low,
+    bits - range.low,
+    range.low,
+    count,
+  )
+  binary.fits(bits, count)
+}
+
+// The one value in the range that has these lowest bits.
+internal fn Range.decode(self, bits: u64) -> i128 {
+  claim result == @value_of(bits)
+
+  proof binary.shifts(bits - @low, @plane_count())
+  @low + ((i128(bits) - @low) & ((i128(1) << @plane_count()) - 1))
 }
 
 // The greatest absolute value in the range.
