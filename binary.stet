@@ -158,3 +158,16 @@ pub proof fn goes_up(from: Int, to: Int, count: Int) {
     splits_as(to, count, high_bits(from, count) + 1, low - pow2(count))
   }
 }
+
+// Two values that are less than 2^count apart can be told apart by their low bits.
+pub proof fn are_near(a: Int, b: Int, count: Int) {
+  gap = low_bits(a, count) - low_bits(b, count)
+
+  require -pow2(count) < a - b < pow2(count)
+
+  claim gap == a - b
+    or (a > b and gap == a - b - pow2(count))
+    or (a < b and gap == a - b + pow2(count))
+
+  if a <= b { goes_up(a, b, count) } else { goes_up(b, a, count) }
+}

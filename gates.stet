@@ -6,6 +6,8 @@
 
 part states
 
+import ./binary { low_bits }
+
 // One of a gate's outputs. Gate g has the signal 2g, and an adder's carry is 2g + 1.
 pub type Signal = Size
 

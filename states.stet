@@ -23,6 +23,24 @@ pub spec fn State.is_on(self, wire: Wire) -> Bool { @signal(wire.signal()) != wi
 
 pub spec fn State.bit(self, wire: Wire) -> Int { Int(@is_on(wire)) }
 
+// What a wire adds to a number if it's at this place.
+pub spec fn State.worth(self, wire: Wire, place: Int) -> Int {
+  if @is_on(wire) { pow2(place) } else { 0 }
+}
+
+// The unsigned number on some wires, which are listed lowest first.
+pub spec fn State.number(self, bits: [Wire]) -> Int {
+  claim 0 <= result < pow2(bits.size)
+
+  top = bits.size - 1
+  if top < 0 { 0 } else { @number(bits[..top]) + @worth(bits[top], top) }
+}
+
+// Whether the wires have the value's lowest bits.
+pub spec fn State.spells(self, bits: [Wire], value: Int) -> Bool {
+  @number(bits) == low_bits(value, bits.size)
+}
+
 // What a gate should give, from 0 to 3.
 pub spec fn State.answer(self, gate: Gate) -> Int {
   [a, b, c, d] = gate.operands

@@ -3,67 +3,204 @@
 // Bits are listed lowest first. A result is worked out modulo 2^width, so it's exact if the caller,
 // who knows its range, asks for that range's count of planes.
 
-import ../gates { Circuit, Wire, off, on }
-import ../ranges { Range }
+part proofs/numbers
+
+import ../binary { bit_at, high_bits, low_bits }
+import ../gates { Circuit, State, Wire, off, on }
+import ../proofs/wires
+import ../ranges { PlaneCount, Range }
 
 // A value in the range, as its lowest bits in two's complement. There are just enough to tell the
 // range's values apart, so the higher bits follow from them.
 pub data Number { range: Range, bits: List<Wire> } where bits.size == range.plane_count()
 
-pub fn Number.only(value: Int) -> Number { Number { range: Range.only(value), bits: [] } }
+pub spec fn Number.value(self, s: State) -> Int { @range.value_of(s.number(@bits)) }
+
+pub spec fn Number.is_in_range(self, s: State) -> Bool { @range.low <= @value(s) <= @range.high }
+
+pub fn Number.only(value: Int) -> Number {
+  claim every s: State { result.value(s) == value and result.is_in_range(s) }
+
+  proof ranges.value_comes_back(Range.only(value), value)
+  Number { range: Range.only(value), bits: [] }
+}
 
 // The count of bits in a number that isn't negative.
 pub fn bit_width(number: i128) -> Size {
-  match u64.of(number) {
+  require number >= 0
+  claim number < pow2(result) and result < 128
+  claim result == 0 or pow2(result - 1) <= number
+
+  width = match u64.of(number) {
     some(word) => word.bit_width()
     none => 64 + u64(number >> 64).bit_width()
   }
+
+  prove number >> width == 0 and (width == 0 or number >> (width - 1) == 1) by bits
+  proof {
+    binary.shifts(number, width)
+    binary.splits(number, width)
+  }
+
+  proof if width > 0 {
+    binary.shifts(number, width - 1)
+    binary.splits(number, width - 1)
+  }
+
+  width
 }
 
 // The count of bits that two's complement needs for low..=high, with the sign.
-pub fn signed_width(low: i128, high: i128) -> Size { bit_width(max(0, max(-low - 1, high))) + 1 }
+pub fn signed_width(low: i128, high: i128) -> Size {
+  claim result > 0 and -pow2(result - 1) <= low and high < pow2(result - 1)
 
-fn bit_of(number: i128, place: Size) -> Wire { Wire.of(((number >> place) & 1) != 0) }
+  bit_width(max(0, max(-low - 1, high))) + 1
+}
+
+fn bit_of(number: i128, place: Size) -> Wire {
+  require place < 128
+  claim result == Wire.of(bit_at(number, place))
+
+  proof binary.shifts(number, place)
+  Wire.of(((number >> place) & 1) != 0)
+}
 
 pub fn constant(value: i128, width: Size) -> List<Wire> {
+  claim result.size == width
+  claim every s: State { s.spells(result, value) } by { wires.spelled_by_bits(s, result, value) }
+
   List.filled_by(width, place => bit_of(value, place))
 }
 
 // Cuts an unsigned number short, or extends it with zeros.
 pub fn resized(bits: [Wire], width: Size) -> List<Wire> {
+  claim result.size == width
+  claim every s: State { s.spells(result, s.number(bits)) } by {
+    prove every place, wire in result { s.is_on(wire) == bit_at(s.number(bits), place) } by {
+      wires.bit(bits, place)
+    }
+
+    wires.spelled_by_bits(s, result, s.number(bits))
+  }
+
   List.filled_by(width, place => bits.get(place) else off)
 }
 
 // The number modulo 2^width.
 pub fn widened(edit circuit: Circuit, number: Number, width: Size) -> List<Wire> {
-  count = number.bits.size
-  if width <= count { return resized(number.bits, width) }
+  claim circuit.extends(old circuit) and result.size == width
+  claim every s: State {
+    if circuit.allows(s) and number.is_in_range(s) { s.spells(result, number.value(s)) }
+  } by {
+    wires.spelled_by_bits(s, result, number.value(s))
+  }
 
   // The higher bits are either those of the range's low end, or those of its high end.
-  (low, high) = (number.range.low, number.range.high)
-  is_high = if (low >> count) == (high >> count) { off } else { has_wrapped(edit circuit, number) }
-  List.filled_by(width, place => {
-    number.bits.get(place) else circuit.choose(is_high, bit_of(high, place), bit_of(low, place))
-  })
+  (low, high, count) = (number.range.low, number.range.high, number.bits.size)
+  is_plain = width <= count or (low >> count) == (high >> count)
+  is_high = if is_plain { off } else { has_wrapped(edit circuit, number) }
+  proof {
+    binary.shifts(low, count)
+    binary.shifts(high, count)
+  }
+
+  spec before = circuit
+
+  var bits = List.filled(width, off)
+  for place in 0..width {
+    invariant circuit.extends(before)
+    invariant every s: State {
+      if circuit.allows(s) and number.is_in_range(s) {
+        every done in 0..place { s.is_on(bits[done]) == bit_at(number.value(s), done) }
+      }
+    }
+
+    bits[place] =
+      number.bits.get(place) else circuit.choose(is_high, bit_of(high, place), bit_of(low, place))
+    prove every s: State {
+      if circuit.allows(s) and number.is_in_range(s) {
+        s.is_on(bits[place]) == bit_at(number.value(s), place)
+      }
+    } by {
+      lies_between(s, number)
+      bit_follows(s, number, place)
+    }
+  }
+
+  bits
 }
 
 // Whether the number has reached the multiple of 2^bits.size that its range crosses.
 fn has_wrapped(edit circuit: Circuit, number: Number) -> Wire {
+  spec count = number.bits.size
+
+  proved require (number.range.low >> count) != (number.range.high >> count)
+  claim circuit.extends(old circuit)
+  claim every s: State {
+    if circuit.allows(s) and number.is_in_range(s) {
+      s.is_on(result) == (s.number(number.bits) < low_bits(number.range.low, count))
+    }
+  } by {
+    lies_between(s, number)
+  }
+
   // Any limit above `last` and up to `first` would do, and the roundest takes the fewest gates.
-  modulus = i128(1) << number.bits.size
-  first = number.range.low & (modulus - 1)
-  last = number.range.high & (modulus - 1)
-  zero_count = bit_width(first ^ last) - 1
-  below_constant(edit circuit, number.bits, (first >> zero_count) << zero_count)
+  first = lowest(number.range.low, number.bits.size)
+  last = lowest(number.range.high, number.bits.size)
+  proof {
+    binary.shifts(number.range.low, count)
+    binary.shifts(number.range.high, count)
+    binary.goes_up(number.range.low, number.range.high, count)
+  }
+
+  below_constant(edit circuit, number.bits, roundest(last, first))
+}
+
+fn lowest(value: i128, count: PlaneCount) -> u64 {
+  claim result == low_bits(value, count)
+
+  proof binary.shifts(value, count)
+  u64(value & ((i128(1) << count) - 1))
+}
+
+// The number in this span that ends with the most zeros.
+fn roundest(above: u64, up_to: u64) -> u64 {
+  proved require above < up_to
+  claim above < result <= up_to
+
+  zero_count = (above ^ up_to).bit_width() - 1
+  (up_to >> zero_count) << zero_count
 }
 
 // Whether the unsigned number is less than a limit of up to 2^bits.size.
 pub fn below_constant(edit circuit: Circuit, bits: [Wire], limit: i128) -> Wire {
+  require limit >= 0, bits.size < 128
+  claim circuit.extends(old circuit)
+  claim every s: State {
+    if circuit.allows(s) { s.is_on(result) == (s.number(bits) < limit) }
+  }
+
+  proof {
+    binary.shifts(limit, bits.size)
+    binary.splits(limit, bits.size)
+  }
+
   if (limit >> bits.size) > 0 { return on }
 
   var is_below = off
   for place, bit in bits {
+    invariant circuit.extends(old circuit)
+    invariant every s: State {
+      if circuit.allows(s) {
+        s.is_on(is_below) == (s.number(bits[..place]) < low_bits(limit, place))
+      }
+    }
+
     is_below = circuit.add_bits(bit.inverted(), bit_of(limit, place), is_below).1
+    proof {
+      binary.next_bit(limit, place)
+      wires.one_more(bits, place)
+    }
   }
 
   is_below
@@ -131,15 +268,22 @@ pub fn is_equal(edit circuit: Circuit, a: Number, b: Number) -> Wire {
 
 // Whether the number is outside the range.
 pub fn is_outside(edit circuit: Circuit, number: Number, range: Range) -> Wire {
+  claim circuit.extends(old circuit)
+  claim every s: State {
+    if circuit.allows(s) and number.is_in_range(s) {
+      s.is_on(result) == not (range.low <= number.value(s) <= range.high)
+    }
+  }
+
   low = max(range.low, number.range.low)
   high = min(range.high, number.range.high)
   if low > high { return on }
 
   // The bits of low..=high run from `first` to `last`, and may pass through zero on the way.
-  mask = (i128(1) << number.bits.size) - 1
-  (first, last) = (low & mask, high & mask)
+  (first, last) = (lowest(low, number.bits.size), lowest(high, number.bits.size))
+  proof bits_show_if_inside(number, low, high)
   is_before = below_constant(edit circuit, number.bits, first)
-  is_after = below_constant(edit circuit, number.bits, last + 1).inverted()
+  is_after = below_constant(edit circuit, number.bits, i128(last) + 1).inverted()
   if first <= last {
     circuit.either(is_before, is_after)
   } else {
