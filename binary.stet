@@ -171,3 +171,15 @@ pub proof fn are_near(a: Int, b: Int, count: Int) {
 
   if a <= b { goes_up(a, b, count) } else { goes_up(b, a, count) }
 }
+
+// So operands may be cut short first.
+pub proof fn cut_first(x: Int, y: Int, count: Int) {
+  (a, b) = (low_bits(x, count), low_bits(y, count))
+
+  claim low_bits(a + b, count) == low_bits(x + y, count)
+  claim low_bits(a - b, count) == low_bits(x - y, count)
+
+  fits(a, count)
+  fits(b, count)
+  same_low_bits(a, b, x, y, count)
+}

@@ -206,27 +206,97 @@ pub fn below_constant(edit circuit: Circuit, bits: [Wire], limit: i128) -> Wire 
   is_below
 }
 
-// Adds b to a, which is no shorter, and returns the carry out of a's top bit.
-pub fn add_to(edit circuit: Circuit, edit a: [Wire], b: [Wire]) -> ignorable Wire {
-  var carry = off
-  for place, edit bit in a {
-    (bit, carry) = circuit.add_bits(bit, b.get(place) else off, carry)
+// Adds b to a, and drops the carry out of a's top bit.
+pub fn add_to(edit circuit: Circuit, edit a: [Wire], b: [Wire]) {
+  claim circuit.extends(old circuit)
+  claim every s: State {
+    if circuit.allows(s) { s.spells(a, s.number(old a) + s.number(b)) }
   }
 
-  carry
+  var carry = off
+  for place in 0..a.size {
+    invariant circuit.extends(old circuit) and a[place..] == (old a)[place..]
+    invariant every s: State {
+      if circuit.allows(s) {
+        s.number(a[..place]) + s.worth(carry, place)
+          == s.number((old a)[..place]) + low_bits(s.number(b), place)
+      }
+    }
+
+    (a[place], carry) = circuit.add_bits(a[place], b.get(place) else off, carry)
+    proof {
+      wires.one_more(a, place)
+      wires.one_more(old a, place)
+      wires.bit(b, place)
+    }
+  }
+
+  prove every s: State {
+    if circuit.allows(s) { s.spells(a, s.number(old a) + s.number(b)) }
+  } by {
+    binary.splits(s.number(b), a.size)
+    binary.splits_as(
+      s.number(old a) + s.number(b),
+      a.size,
+      high_bits(s.number(b), a.size) + s.bit(carry),
+      s.number(a),
+    )
+  }
 }
 
 // Subtracts b from a, and returns whether that needed no borrow. Any more bits of b are ignored.
 pub fn subtract_from(edit circuit: Circuit, edit a: [Wire], b: [Wire]) -> ignorable Wire {
+  claim circuit.extends(old circuit)
+  claim every s: State {
+    if circuit.allows(s) {
+      s.spells(a, s.number(old a) - s.number(b))
+        and s.is_on(result) == (s.number(old a) >= low_bits(s.number(b), a.size))
+    }
+  }
+
   var carry = on
-  for place, edit bit in a {
-    (bit, carry) = circuit.add_bits(bit, (b.get(place) else off).inverted(), carry)
+  for place in 0..a.size {
+    invariant circuit.extends(old circuit) and a[place..] == (old a)[place..]
+    invariant every s: State {
+      if circuit.allows(s) {
+        s.number(a[..place]) + s.worth(carry, place) - pow2(place)
+          == s.number((old a)[..place]) - low_bits(s.number(b), place)
+      }
+    }
+
+    (a[place], carry) = circuit.add_bits(a[place], (b.get(place) else off).inverted(), carry)
+    proof {
+      wires.one_more(a, place)
+      wires.one_more(old a, place)
+      wires.bit(b, place)
+    }
+  }
+
+  prove every s: State {
+    if circuit.allows(s) { s.spells(a, s.number(old a) - s.number(b)) }
+  } by {
+    binary.splits(s.number(b), a.size)
+    binary.splits_as(
+      s.number(old a) - s.number(b),
+      a.size,
+      s.bit(carry) - 1 - high_bits(s.number(b), a.size),
+      s.number(a),
+    )
   }
 
   carry
 }
 
 pub fn sum(edit circuit: Circuit, a: Number, b: Number, width: Size) -> List<Wire> {
+  claim circuit.extends(old circuit) and result.size == width
+  claim every s: State {
+    if circuit.allows(s) and a.is_in_range(s) and b.is_in_range(s) {
+      s.spells(result, a.value(s) + b.value(s))
+    }
+  } by {
+    binary.cut_first(a.value(s), b.value(s), width)
+  }
+
   var bits = widened(edit circuit, a, width)
   addend = widened(edit circuit, b, width)
   add_to(edit circuit, edit bits, addend)
@@ -234,6 +304,15 @@ pub fn sum(edit circuit: Circuit, a: Number, b: Number, width: Size) -> List<Wir
 }
 
 pub fn difference(edit circuit: Circuit, a: Number, b: Number, width: Size) -> List<Wire> {
+  claim circuit.extends(old circuit) and result.size == width
+  claim every s: State {
+    if circuit.allows(s) and a.is_in_range(s) and b.is_in_range(s) {
+      s.spells(result, a.value(s) - b.value(s))
+    }
+  } by {
+    binary.cut_first(a.value(s), b.value(s), width)
+  }
+
   var bits = widened(edit circuit, a, width)
   amount = widened(edit circuit, b, width)
   subtract_from(edit circuit, edit bits, amount)
@@ -241,15 +320,38 @@ pub fn difference(edit circuit: Circuit, a: Number, b: Number, width: Size) -> L
 }
 
 pub fn is_less(edit circuit: Circuit, a: Number, b: Number) -> Wire {
+  claim circuit.extends(old circuit)
+  claim every s: State {
+    if circuit.allows(s) and a.is_in_range(s) and b.is_in_range(s) {
+      s.is_on(result) == (a.value(s) < b.value(s))
+    }
+  }
+
   (low, high) = (a.range.low - b.range.high, a.range.high - b.range.low)
   if high < 0 { return on }
   if low >= 0 { return off }
 
   width = signed_width(low, high)
-  difference(edit circuit, a, b, width)[width - 1]
+  bits = difference(edit circuit, a, b, width)
+  prove every s: State {
+    if circuit.allows(s) and a.is_in_range(s) and b.is_in_range(s) {
+      s.is_on(bits[width - 1]) == (a.value(s) < b.value(s))
+    }
+  } by {
+    top_is_sign(s, bits, a.value(s) - b.value(s))
+  }
+
+  bits[width - 1]
 }
 
 pub fn is_equal(edit circuit: Circuit, a: Number, b: Number) -> Wire {
+  claim circuit.extends(old circuit)
+  claim every s: State {
+    if circuit.allows(s) and a.is_in_range(s) and b.is_in_range(s) {
+      s.is_on(result) == (a.value(s) == b.value(s))
+    }
+  }
+
   (low, high) = (a.range.low - b.range.high, a.range.high - b.range.low)
   if high < 0 or low > 0 { return off }
 
@@ -257,10 +359,31 @@ pub fn is_equal(edit circuit: Circuit, a: Number, b: Number) -> Wire {
   width = bit_width(max(-low, high))
   a_bits = widened(edit circuit, a, width)
   b_bits = widened(edit circuit, b, width)
+  spec before = circuit
   var differs = off
   for place in 0..width {
+    invariant circuit.extends(before)
+    invariant every s: State {
+      if circuit.allows(s) {
+        s.is_on(differs) == (s.number(a_bits[..place]) != s.number(b_bits[..place]))
+      }
+    }
+
+    proof {
+      wires.one_more(a_bits, place)
+      wires.one_more(b_bits, place)
+    }
+
     here = circuit.differ(a_bits[place], b_bits[place])
     differs = circuit.either(differs, here)
+  }
+
+  prove every s: State {
+    if circuit.allows(s) and a.is_in_range(s) and b.is_in_range(s) {
+      s.is_on(differs) == (a.value(s) != b.value(s))
+    }
+  } by {
+    binary.are_near(a.value(s), b.value(s), width)
   }
 
   differs.inverted()
@@ -298,13 +421,59 @@ pub fn select(
   if_off: Number,
   width: Size,
 ) -> List<Wire> {
+  claim circuit.extends(old circuit) and result.size == width
+  claim every s: State {
+    if circuit.allows(s) and if_on.is_in_range(s) and if_off.is_in_range(s) {
+      s.spells(result, if s.is_on(selector) { if_on.value(s) } else { if_off.value(s) })
+    }
+  }
+
   on_bits = widened(edit circuit, if_on, width)
-  off_bits = widened(edit circuit, if_off, width)
-  List.filled_by(width, place => circuit.choose(selector, on_bits[place], off_bits[place]))
+  var bits = widened(edit circuit, if_off, width)
+  replace_where(edit circuit, selector, edit bits, on_bits)
+  bits
+}
+
+// Replaces the bits with the others, where the selector is on.
+pub fn replace_where(edit circuit: Circuit, selector: Wire, edit bits: [Wire], others: [Wire]) {
+  require others.size == bits.size
+  claim circuit.extends(old circuit)
+  claim every s: State {
+    if circuit.allows(s) {
+      s.number(bits) == if s.is_on(selector) { s.number(others) } else { s.number(old bits) }
+    }
+  } by {
+    wires.same_bits(s, bits, s, if s.is_on(selector) { others } else { old bits })
+  }
+
+  for place in 0..bits.size {
+    invariant circuit.extends(old circuit) and bits[place..] == (old bits)[place..]
+    invariant every s: State {
+      if circuit.allows(s) {
+        every done in 0..place {
+          s.is_on(bits[done])
+            == s.is_on(if s.is_on(selector) { others[done] } else { (old bits)[done] })
+        }
+      }
+    }
+
+    bits[place] = circuit.choose(selector, others[place], bits[place])
+  }
 }
 
 // The number's distance above its range's low end.
 pub fn offset(edit circuit: Circuit, number: Number) -> List<Wire> {
+  claim circuit.extends(old circuit) and result.size == number.bits.size
+  claim every s: State {
+    if circuit.allows(s) and number.is_in_range(s) {
+      s.number(result) == number.value(s) - number.range.low
+    }
+  } by {
+    has_low_bits(s, number)
+    binary.cut_first(number.value(s), number.range.low, result.size)
+    binary.fits(number.value(s) - number.range.low, result.size)
+  }
+
   var bits = copy number.bits
   subtract_from(edit circuit, edit bits, constant(number.range.low, bits.size))
   bits
@@ -312,16 +481,52 @@ pub fn offset(edit circuit: Circuit, number: Number) -> List<Wire> {
 
 // Negates the bits where the selector is on, by flipping those above the lowest that's set.
 pub fn negated_where(edit circuit: Circuit, selector: Wire, bits: [Wire]) -> List<Wire> {
-  var flips = off
-  bits.map(bit => {
-    flipped = circuit.differ(bit, flips)
+  claim circuit.extends(old circuit) and result.size == bits.size
+  claim every s: State {
+    if circuit.allows(s) {
+      s.spells(result, if s.is_on(selector) { -s.number(bits) } else { s.number(bits) })
+    }
+  } by {
+    binary.fits(s.number(result), bits.size)
+    binary.ignores_multiple(-s.number(bits), bits.size, 1)
+  }
+
+  var negated = copy bits, flips = off
+  for place, bit in bits {
+    invariant circuit.extends(old circuit)
+    invariant every s: State {
+      if circuit.allows(s) {
+        done = s.number(bits[..place])
+        s.is_on(flips) == (s.is_on(selector) and done > 0)
+          and s.number(negated[..place]) == if s.is_on(flips) { pow2(place) - done } else { done }
+      }
+    }
+
+    negated[place] = circuit.differ(bit, flips)
     flips = circuit.add_bits(bit, selector, flips).1
-    flipped
-  })
+    proof {
+      wires.one_more(bits, place)
+      wires.one_more(negated, place)
+    }
+  }
+
+  negated
 }
 
 // The absolute value, and whether the number is negative.
 pub fn split_sign(edit circuit: Circuit, number: Number) -> (List<Wire>, Wire) {
+  claim circuit.extends(old circuit)
+  claim every s: State {
+    if circuit.allows(s) and number.is_in_range(s) {
+      s.number(result.0) == number.value(s).abs() and s.is_on(result.1) == (number.value(s) < 0)
+    }
+  } by {
+    width = result.0.size
+    binary.fits(0, width)
+    binary.cut_first(0, number.value(s), width)
+    binary.fits(number.value(s).abs(), width)
+  }
+
   is_negative = is_less(edit circuit, number, Number.only(0))
   bits = widened(edit circuit, number, bit_width(max(-number.range.low, number.range.high)))
   (negated_where(edit circuit, is_negative, bits), is_negative)
@@ -329,13 +534,22 @@ pub fn split_sign(edit circuit: Circuit, number: Number) -> (List<Wire>, Wire) {
 
 // The number as a round constant, and an unsigned number that's added to that.
 pub fn split_base(edit circuit: Circuit, number: Number) -> (i128, List<Wire>) {
+  claim circuit.extends(old circuit)
+  claim every s: State {
+    if circuit.allows(s) and number.is_in_range(s) {
+      result.0 + s.number(result.1) == number.value(s)
+    }
+  } by {
+    binary.cut_first(number.value(s), result.0, result.1.size)
+    binary.fits(number.value(s) - result.0, result.1.size)
+  }
+
   count = number.bits.size
   if count == 0 { return (number.range.low, []) }
 
-  // Taking a multiple of the top bit's worth away changes none of the bits below it.
-  top = count - 1
-  base = (number.range.low >> top) << top
+  // Taking away a multiple of the top bit's worth needs no gates for the bits below it.
+  base = number.range.low - lowest(number.range.low, count - 1)
   var bits = widened(edit circuit, number, bit_width(number.range.high - base))
-  subtract_from(edit circuit, edit bits[top..], constant(base >> top, 2))
+  subtract_from(edit circuit, edit bits, constant(base, bits.size))
   (base, bits)
 }
