@@ -183,3 +183,20 @@ pub proof fn cut_first(x: Int, y: Int, count: Int) {
   fits(b, count)
   same_low_bits(a, b, x, y, count)
 }
+
+pub proof fn add_after_cut(value: Int, amount: Int, count: Int) {
+  claim low_bits(low_bits(value, count) + amount, count) == low_bits(value + amount, count)
+
+  fits(low_bits(value, count), count)
+  same_low_bits(low_bits(value, count), amount, value, amount, count)
+}
+
+pub proof fn ignores_high_bit(value: Int, count: Int, place: Int) {
+  require 0 <= count <= place
+  claim low_bits(value + pow2(place), count) == low_bits(value, count)
+  claim low_bits(value - pow2(place), count) == low_bits(value, count)
+
+  pow2_of_sum(place - count, count)
+  ignores_multiple(value, count, pow2(place - count))
+  ignores_multiple(value, count, -pow2(place - count))
+}

@@ -4,20 +4,55 @@
 // into one that stays and a carry, which arrives at the next column. Every adder gets rid of one
 // bit, so the whole sum costs about one adder for each plane of the addends, however wide it grows.
 
-import ../gates { Circuit, Wire, off }
+import ../binary { low_bits }
+import ../gates { Circuit, State, Wire, off }
+import ../proofs/wires
 import ./numbers { Number }
 
-// The sum is running + waiting + constant, modulo 2^width. A place that's free is `off`.
+// A place that's free is `off`.
 pub type Sum { running: List<Wire>, waiting: List<Wire>, constant: i128 = 0 }
+  claim @waiting.size == @running.size
+
+pub spec fn Sum.width(self) -> Int { @running.size }
+
+spec fn Sum.on_wires(self, s: State) -> Int { s.number(@running) + s.number(@waiting) }
+
+// The lowest bits of the sum so far.
+pub spec fn Sum.value(self, s: State) -> Int { low_bits(@on_wires(s) + @constant, @width()) }
 
 pub fn Sum.new(width: Size) -> Sum {
+  claim result.width() == width
+  claim every s: State { result.value(s) == low_bits(0, width) } by {
+    wires.all_off(s, result.running)
+  }
+
   Sum { running: List.filled(width, off), waiting: List.filled(width, off) }
 }
 
 // Adds a bit that's worth 2^place.
 pub fn Sum.add_bit(edit self, edit circuit: Circuit, bit: Wire, place: Size) {
+  claim circuit.extends(old circuit)
+    and @width() == (old self).width()
+    and @constant == old @constant
+  claim every s: State {
+    if circuit.allows(s) {
+      @value(s) == low_bits((old self).value(s) + s.worth(bit, place), @width())
+    }
+  } by {
+    binary.add_after_cut((old self).on_wires(s) + @constant, s.worth(bit, place), @width())
+    binary.ignores_high_bit(@on_wires(s) + @constant, @width(), max(place, @width()))
+  }
+
   var arriving = bit
   for column in place..@running.size {
+    invariant circuit.extends(old circuit)
+    invariant every s: State {
+      if circuit.allows(s) {
+        @on_wires(s) + s.worth(arriving, column) == (old self).on_wires(s) + s.worth(bit, place)
+      }
+    }
+
+    spec before = self
     if arriving == off { return }
     if @running[column] == off {
       swap(edit @running[column], edit arriving)
@@ -27,20 +62,80 @@ pub fn Sum.add_bit(edit self, edit circuit: Circuit, bit: Wire, place: Size) {
       (@running[column], arriving) = circuit.add_bits(@running[column], @waiting[column], arriving)
       @waiting[column] = off
     }
+
+    proof wires.replaced(before.running, @running, column)
+    proof wires.replaced(before.waiting, @waiting, column)
+  }
+}
+
+fn Sum.add_unsigned(edit self, edit circuit: Circuit, bits: [Wire]) {
+  claim circuit.extends(old circuit)
+    and @width() == (old self).width()
+    and @constant == old @constant
+  claim every s: State {
+    if circuit.allows(s) {
+      @value(s) == low_bits((old self).value(s) + s.number(bits), @width())
+    }
+  }
+
+  prove every s: State { @value(s) == low_bits(@value(s), @width()) } by {
+    binary.fits(@value(s), @width())
+  }
+
+  for place, bit in bits {
+    invariant circuit.extends(old circuit)
+      and @width() == (old self).width()
+      and @constant == old @constant
+    invariant every s: State {
+      if circuit.allows(s) {
+        @value(s) == low_bits((old self).value(s) + s.number(bits[..place]), @width())
+      }
+    }
+
+    @add_bit(edit circuit, bit, place)
+    prove every s: State {
+      if circuit.allows(s) {
+        @value(s) == low_bits((old self).value(s) + s.number(bits[..place + 1]), @width())
+      }
+    } by {
+      binary.add_after_cut(
+        (old self).value(s) + s.number(bits[..place]),
+        s.worth(bit, place),
+        @width(),
+      )
+    }
   }
 }
 
 // Adds the number as a constant and a few bits above it, which saves extending its sign.
 pub fn Sum.add(edit self, edit circuit: Circuit, number: Number) {
+  claim circuit.extends(old circuit) and @width() == (old self).width()
+  claim every s: State {
+    if circuit.allows(s) and number.is_in_range(s) {
+      @value(s) == low_bits((old self).value(s) + number.value(s), @width())
+    }
+  } by {
+    (before, base) = ((old self).on_wires(s) + old @constant, @constant - old @constant)
+    binary.add_after_cut(before, number.value(s), @width())
+    binary.add_after_cut(before + base, number.value(s) - base, @width())
+  }
+
   (base, bits) = numbers.split_base(edit circuit, number)
   @constant += base
-  for place, bit in bits { @add_bit(edit circuit, bit, place) }
+  @add_unsigned(edit circuit, bits)
 }
 
 pub fn Sum.resolved(take self, edit circuit: Circuit) -> List<Wire> {
-  for place, bit in numbers.constant(@constant, @running.size) {
-    @add_bit(edit circuit, bit, place)
+  claim circuit.extends(old circuit) and result.size == @width()
+  claim every s: State {
+    if circuit.allows(s) { s.number(result) == @value(s) }
+  } by {
+    binary.add_after_cut(@constant, @on_wires(s), @width())
+    binary.add_after_cut(@on_wires(s), low_bits(@constant, @width()), @width())
   }
+
+  constant = numbers.constant(replace(edit @constant, 0), @running.size)
+  @add_unsigned(edit circuit, constant)
 
   Sum { running, waiting, .. } = take self
   var bits = running

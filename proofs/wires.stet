@@ -85,3 +85,21 @@ pub proof fn same_bits(s: State, a: [Wire], t: State, b: [Wire]) {
 
   if a.size > 0 { same_bits(s, a[..a.size - 1], t, b[..a.size - 1]) }
 }
+
+pub proof fn replaced(before: [Wire], after: [Wire], place: Int) {
+  require 0 <= place < before.size, after.size == before.size
+  require every other in 0..after.size { other == place or after[other] == before[other] }
+  claim every s: State {
+    s.number(after) - s.worth(after[place], place)
+      == s.number(before) - s.worth(before[place], place)
+  } by {
+    split(s, before, place + 1)
+    split(s, after, place + 1)
+    prove after[..place] == before[..place] and after[place + 1..] == before[place + 1..]
+  }
+}
+
+pub proof fn all_off(s: State, bits: [Wire]) {
+  require every wire in bits { wire == off }
+  claim s.number(bits) == 0
+}
