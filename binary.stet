@@ -200,3 +200,10 @@ pub proof fn ignores_high_bit(value: Int, count: Int, place: Int) {
   ignores_multiple(value, count, pow2(place - count))
   ignores_multiple(value, count, -pow2(place - count))
 }
+
+pub proof fn add_to_both(a: Int, b: Int, amount: Int, count: Int) {
+  require low_bits(a, count) == low_bits(b, count)
+  claim low_bits(a + amount, count) == low_bits(b + amount, count)
+
+  same_low_bits(a, amount, b, amount, count)
+}
