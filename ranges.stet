@@ -320,3 +320,30 @@ pub fn Range.square_root(self) -> Range {
 pub spec fn is_root(root: Int, value: Int) -> Bool {
   root >= 0 and root * root <= value < (root + 1) * (root + 1)
 }
+
+// A value's square root, rounded down, or 0 if it has none.
+pub spec fn root_of(value: Int) -> Int {
+  opaque
+
+  decreases max(value, 0)
+  claim is_root(result, max(value, 0))
+
+  if value <= 0 { return 0 }
+  next = root_of(value - 1) + 1
+  if next * next <= value { next } else { next - 1 }
+}
+
+internal proof fn root_is_unique(root: Int, value: Int) {
+  require is_root(root, value)
+  claim root == root_of(value)
+
+  roots_grow(root, value, root_of(value), value)
+  roots_grow(root_of(value), value, root, value)
+}
+
+internal proof fn roots_grow(root: Int, value: Int, other_root: Int, larger: Int) {
+  require is_root(root, value), is_root(other_root, larger), value <= larger
+  claim root <= other_root
+
+  product_grows(other_root + 1, other_root + 1, root, root)
+}

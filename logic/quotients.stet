@@ -1,9 +1,25 @@
 // Circuits that divide and take square roots.
 
-import ../gates { Circuit, Wire, off, on }
+part proofs/quotients
+
+import ../binary { low_bits }
+import ../gates { Circuit, State, Wire, off, on }
+import ../proofs/wires
+import ../ranges { is_root, root_of }
 import ./numbers { Number }
 
 pub type Wanted = quotient | remainder
+
+pub spec fn Wanted.of(self, dividend: Int, divisor: Int) -> Int {
+  opaque
+
+  require divisor != 0
+
+  match self {
+    :quotient => dividend / divisor
+    :remainder => dividend % divisor
+  }
+}
 
 // Rounds toward zero. The answer means nothing where b is zero.
 pub fn divide(
@@ -13,19 +29,54 @@ pub fn divide(
   wanted: Wanted,
   width: Size,
 ) -> List<Wire> {
+  claim circuit.extends(old circuit) and result.size == width
+  claim every s: State {
+    if circuit.allows(s) and a.is_in_range(s) and b.is_in_range(s) and b.value(s) != 0 {
+      s.spells(result, wanted.of(a.value(s), b.value(s)))
+    }
+  }
+
   (dividend, a_is_negative) = numbers.split_sign(edit circuit, a)
   (divisor, b_is_negative) = numbers.split_sign(edit circuit, b)
   least_divisor = max(1, max(b.range.low, -b.range.high))
   quotient_width = numbers.bit_width(i128(a.range.magnitude()) / least_divisor)
 
+  prove every s: State {
+    if circuit.allows(s) and a.is_in_range(s) and b.is_in_range(s) and b.value(s) != 0 {
+      s.number(dividend) < shifted(s.number(divisor), quotient_width)
+    }
+  } by {
+    quotient_fits(
+      s.number(dividend),
+      s.number(divisor),
+      a.range.magnitude(),
+      least_divisor,
+      quotient_width,
+    )
+  }
+
   var rest = dividend
   quotient = divide_unsigned(edit circuit, edit rest, divisor, quotient_width)
+  spec answers = (quotient, rest)
   (magnitude, is_negative) = match wanted {
     :quotient => (quotient, circuit.differ(a_is_negative, b_is_negative))
     :remainder => (rest, a_is_negative)
   }
 
-  numbers.negated_where(edit circuit, is_negative, numbers.resized(magnitude, width))
+  bits = numbers.resized(magnitude, width)
+  prove every s: State {
+    if circuit.allows(s) and a.is_in_range(s) and b.is_in_range(s) and b.value(s) != 0 {
+      low_bits(if s.is_on(is_negative) { -s.number(bits) } else { s.number(bits) }, width)
+        == low_bits(wanted.of(a.value(s), b.value(s)), width)
+    }
+  } by {
+    has_sign(a.value(s), b.value(s), s.number(answers.0), s.number(answers.1), wanted)
+    binary.fits(0, width)
+    binary.cut_first(0, s.number(magnitude), width)
+    binary.fits(s.number(bits), width)
+  }
+
+  numbers.negated_where(edit circuit, is_negative, bits)
 }
 
 // Long division. `rest` starts as the dividend, and ends as the remainder. The width has to be
@@ -37,23 +88,139 @@ fn divide_unsigned(
   width: Size,
 ) -> List<Wire> {
   require width <= rest.size
+  claim circuit.extends(old circuit)
+  claim every s: State {
+    if circuit.allows(s) and s.number(old rest) < shifted(s.number(divisor), width) {
+      is_divided(s.number(old rest), s.number(divisor), s.number(result), s.number(rest), 0)
+    }
+  }
 
-  // This says, for each place, whether the divisor has a bit there or higher. It lets each step
-  // work on just the planes that the shifted divisor shares with the dividend.
-  var reaches = List.filled(divisor.size + 1, off)
-  for place, bit in reverse divisor { reaches[place] = circuit.either(bit, reaches[place + 1]) }
+  // This lets each step work on just the planes that the shifted divisor shares with the dividend.
+  reaches = places_reached(edit circuit, divisor)
+  spec before = circuit
 
   var quotient = List.filled(width, off)
+  prove every s: State {
+    if s.number(old rest) < shifted(s.number(divisor), width) {
+      is_divided(s.number(rest), s.number(divisor), 0, s.number(rest), width)
+    }
+  } by {
+    unfold is_divided(s.number(rest), s.number(divisor), 0, s.number(rest), width)
+  }
+
   for shift in reverse 0..width {
-    // What's left is less than twice the shifted divisor, so it has at most one more plane. It's
-    // then less than the divisor itself.
-    edit window = rest[shift..].first_items(divisor.size + 1)
-    sticks_out = reaches.get(window.size) else off
-    quotient[shift] = subtract_if_it_fits(edit circuit, edit window, divisor, sticks_out.inverted())
-    if edit window.get(divisor.size) is some(top) { top = off }
+    invariant circuit.extends(before)
+    invariant every s: State {
+      if circuit.allows(s) and s.number(old rest) < shifted(s.number(divisor), width) {
+        is_divided(
+          s.number(old rest),
+          s.number(divisor),
+          s.number(quotient[shift..]),
+          s.number(rest),
+          shift,
+        )
+      }
+    }
+
+    // What's left is less than twice the shifted divisor, so it has at most one more plane.
+    spec earlier = rest
+    end = min(shift + divisor.size + 1, rest.size)
+    sticks_out = reaches.get(end - shift) else off
+    quotient[shift] = divide_once(edit circuit, edit rest[shift..end], divisor, sticks_out)
+    prove every s: State {
+      if circuit.allows(s) and s.number(old rest) < shifted(s.number(divisor), width) {
+        is_divided(
+          s.number(old rest),
+          s.number(divisor),
+          s.number(quotient[shift..]),
+          s.number(rest),
+          shift,
+        )
+      }
+    } by {
+      one_below(s, quotient, shift)
+      division_step(
+        s,
+        s.number(old rest),
+        divisor,
+        s.number(quotient[shift + 1..]),
+        earlier,
+        rest,
+        shift,
+        s.is_on(quotient[shift]),
+      )
+    }
   }
 
   quotient
+}
+
+// For each place, whether the number has a bit there or higher.
+fn places_reached(edit circuit: Circuit, bits: [Wire]) -> List<Wire> {
+  claim circuit.extends(old circuit) and result.size == bits.size + 1
+  claim every s: State {
+    if circuit.allows(s) {
+      every place, wire in result { s.is_on(wire) == (s.number(bits) >= pow2(place)) }
+    }
+  } by {
+    prove every place, wire in result { s.is_on(wire) == (s.number(bits) >= pow2(place)) } by {
+      wires.split(s, bits, place)
+    }
+  }
+
+  var reaches = List.filled(bits.size + 1, off)
+  for place in reverse 0..bits.size {
+    invariant circuit.extends(old circuit)
+    invariant every s: State {
+      if circuit.allows(s) {
+        every done in place..bits.size + 1 {
+          s.is_on(reaches[done]) == (s.number(bits[done..]) > 0)
+        }
+      }
+    }
+
+    reaches[place] = circuit.either(bits[place], reaches[place + 1])
+    prove every s: State {
+      if circuit.allows(s) { s.is_on(reaches[place]) == (s.number(bits[place..]) > 0) }
+    } by {
+      one_below(s, bits, place)
+    }
+  }
+
+  reaches
+}
+
+// Divides a number that's less than twice the divisor. `sticks_out` says whether the divisor has
+// bits past the window's end.
+fn divide_once(
+  edit circuit: Circuit,
+  edit window: [Wire],
+  divisor: [Wire],
+  sticks_out: Wire,
+) -> Wire {
+  proved require every s: State {
+    if circuit.allows(s) {
+      s.is_on(sticks_out) == (s.number(divisor) >= pow2(window.size))
+    }
+  }
+
+  claim circuit.extends(old circuit)
+  claim every s: State {
+    if circuit.allows(s) and s.number(old window) < 2 * s.number(divisor) {
+      is_reduced(s.number(old window), s.number(divisor), s.is_on(result), s.number(window))
+    }
+  }
+
+  fits = subtract_if_it_fits(edit circuit, edit window, divisor, sticks_out.inverted())
+
+  // What's left is less than the divisor, so it has no more planes.
+  if window.size == divisor.size + 1 {
+    spec before = window
+    window[divisor.size] = off
+    proof wires.replaced(before, window, divisor.size)
+  }
+
+  fits
 }
 
 // Where it's allowed, subtracts the amount from the window if it's no larger, and returns whether
@@ -64,28 +231,97 @@ fn subtract_if_it_fits(
   amount: [Wire],
   is_allowed: Wire,
 ) -> Wire {
+  claim circuit.extends(old circuit)
+  claim every s: State {
+    if circuit.allows(s) and s.is_on(is_allowed) == (s.number(amount) < pow2(window.size)) {
+      is_reduced(s.number(old window), s.number(amount), s.is_on(result), s.number(window))
+    }
+  } by {
+    if s.is_on(is_allowed) { binary.fits(s.number(amount), window.size) }
+    if s.number(amount) <= s.number(old window) {
+      binary.fits(s.number(old window) - s.number(amount), window.size)
+    }
+  }
+
   var less = copy window
   has_enough = numbers.subtract_from(edit circuit, edit less, amount)
 
   // An adder's carry stays in the machine's registers, where the choices below need it.
   (_, fits) = circuit.add_bits(is_allowed, off, has_enough)
-  for place, edit bit in window { bit = circuit.choose(fits, less[place], bit) }
+  numbers.replace_where(edit circuit, fits, edit window, less)
   fits
 }
 
-// Finds a square root one bit at a time. It means nothing where the number is negative.
+// Rounds down. The answer means nothing where the number is negative.
+pub fn square_root(edit circuit: Circuit, number: Number, width: Size) -> List<Wire> {
+  claim circuit.extends(old circuit) and result.size == width
+  claim every s: State {
+    if circuit.allows(s) and number.is_in_range(s) and number.value(s) >= 0 {
+      s.spells(result, root_of(number.value(s)))
+    }
+  }
+
+  bits = numbers.widened(edit circuit, number, numbers.bit_width(max(number.range.high, 0)))
+  root = unsigned_root(edit circuit, bits)
+  prove every s: State {
+    if circuit.allows(s) and number.is_in_range(s) and number.value(s) >= 0 {
+      s.number(root) == root_of(number.value(s))
+    }
+  } by {
+    binary.fits(number.value(s), bits.size)
+    ranges.root_is_unique(s.number(root), number.value(s))
+  }
+
+  numbers.resized(root, width)
+}
+
+// Finds a square root one bit at a time.
 //
 // Setting bit b of the root r adds (2r + 2^b) * 2^b to its square. `trial` holds 2r, so with bit b
 // set it's the first of those factors.
-pub fn square_root(edit circuit: Circuit, number: Number, width: Size) -> List<Wire> {
-  var rest = numbers.widened(edit circuit, number, numbers.bit_width(max(number.range.high, 0)))
-  var trial = List.filled(rest.size.ceil_div(2) + 1, off)
-  for bit in reverse 0..trial.size - 1 {
-    trial[bit] = on
-    trial[bit + 1] = off
-    end = min(bit + trial.size + 1, rest.size)
-    trial[bit + 1] = subtract_if_it_fits(edit circuit, edit rest[2 * bit..end], trial[bit..], on)
+fn unsigned_root(edit circuit: Circuit, bits: [Wire]) -> List<Wire> {
+  claim circuit.extends(old circuit)
+  claim every s: State {
+    if circuit.allows(s) { is_root(s.number(result), s.number(bits)) }
   }
 
-  numbers.resized(trial[1..], width)
+  var rest = copy bits, trial = List.filled(bits.size.ceil_div(2) + 1, off)
+  proof root_starts(bits, trial.size - 1)
+  for bit in reverse 0..trial.size - 1 {
+    invariant circuit.extends(old circuit)
+    invariant every s: State {
+      if circuit.allows(s) {
+        is_rooted(s.number(bits), s.number(trial[bit + 1..]), s.number(rest), bit)
+      }
+    }
+
+    spec (earlier, found) = (rest, trial[bit + 2..])
+    trial[bit] = on
+    trial[bit + 1] = off
+    prove trial[bit + 2..] == found
+    prove every s: State { s.number(trial[bit..]) == 4 * s.number(found) + 1 } by {
+      one_below(s, trial, bit)
+      one_below(s, trial, bit + 1)
+    }
+
+    end = min(bit + trial.size + 1, rest.size)
+    trial[bit + 1] = subtract_if_it_fits(edit circuit, edit rest[2 * bit..end], trial[bit..], on)
+    prove trial[bit + 2..] == found
+    prove every s: State {
+      if circuit.allows(s) {
+        is_rooted(s.number(bits), s.number(trial[bit + 1..]), s.number(rest), bit)
+      }
+    } by {
+      one_below(s, trial, bit + 1)
+      root_step(s, s.number(bits), found, earlier, rest, bit, s.is_on(trial[bit + 1]))
+    }
+  }
+
+  prove every s: State {
+    if circuit.allows(s) { is_root(s.number(trial[1..]), s.number(bits)) }
+  } by {
+    root_ends(s.number(bits), s.number(trial[1..]), s.number(rest))
+  }
+
+  trial[1..]
 }
