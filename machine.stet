@@ -4,6 +4,8 @@
 // stays in vector registers. A carry is held as it ripples from plane to plane, and a mask is held
 // while it selects.
 
+part proofs/rows
+
 // A vector is what AVX-512 works on at once.
 const vector_words = 8
 const row_vectors = 8
@@ -16,6 +18,25 @@ pub const tile_size = row_words * 64
 pub type Row = [u64; row_words]
 
 pub const zeros: Row = [0; row_words]
+
+pub spec fn row_has(row: Row, position: Int) -> Bool {
+  0 <= position < tile_size and has_bit(row[position / 64], position % 64)
+}
+
+// Whether a position is set, in rows that follow each other. None is set past their end.
+pub spec fn rows_have(rows: [Row], position: Int) -> Bool {
+  opaque
+
+  0 <= position < rows.size * tile_size
+    and row_has(rows[position / tile_size], position % tile_size)
+}
+
+// How many of the first positions are set.
+pub spec fn ones_before(rows: [Row], end: Int) -> Int {
+  decreases max(end, 0)
+
+  if end <= 0 { 0 } else { ones_before(rows, end - 1) + Int(rows_have(rows, end - 1)) }
+}
 
 // What a step does. Its a, b, c and `to` are slots, except where this says otherwise. Each pattern
 // of inverted operands has its own case, which makes the inversions free.
@@ -55,9 +76,22 @@ pub data Step { operation: Operation, a: u32 = 0, b: u32 = 0, c: u32 = 0, to: u3
 // Every slot starts as zeros.
 pub data Program { steps: List<Step>, slot_count: Size, output_count: Size }
 
-// What was sent to an output, and how many of its bits are set. The bits past the last position are
-// clear.
-pub data Output { rows: List<Row>, ones: Int }
+// What was sent to an output, and how many of its bits are set.
+pub data Output {
+  rows: List<Row>,
+  ones: Int,
+  // The earlier rows, which were only counted.
+  dropped: ProofOnly<List<Row>> = proof_only([]),
+}
+
+pub spec fn Output.sent(self) -> [Row] { @dropped + @rows }
+
+// Whether it has this many positions, has counted each of them once, and has no bits past them.
+pub spec fn Output.is_complete(self, size: Int) -> Bool {
+  @sent().size == size.ceil_div(tile_size)
+    and @ones == ones_before(@sent(), size)
+    and every position in size..@sent().size * tile_size { not rows_have(@sent(), position) }
+}
 
 // Whether a run keeps the rows of its outputs, or only counts their bits.
 pub type Goal = rows | counts
@@ -84,14 +118,35 @@ pub fn room_for(row_count: Size) -> List<Row> {
 // Counts the rows' bits, after clearing those from position `size` on.
 pub simd fn Output.of(take rows: List<Row>, size: Size) -> Output {
   require rows.size == size.ceil_div(tile_size)
+  claim result.is_complete(size) and result.dropped.is_empty()
+  claim every position in 0..size {
+    rows_have(result.rows, position) == rows_have(rows, position)
+  }
 
-  ones = rows.sum(row => count_ones(row))
+  var ones = 0
+  for tile, row in rows {
+    invariant ones == ones_in(rows[..tile])
+
+    ones += count_ones(row)
+  }
+
   var output = Output { rows, ones }
   output.clear_padding(size)
   output
 }
 
 simd fn Output.clear_padding(edit self, size: Size) {
+  spec before = (old self).sent()
+  spec is_counted = before.size == size.ceil_div(tile_size) and old @ones == ones_in(before)
+
+  claim @dropped == old @dropped
+  claim if is_counted {
+    @is_complete(size)
+      and every position in 0..size { rows_have(@sent(), position) == rows_have(before, position) }
+  } by {
+    padding_is_cleared(before, @sent(), size)
+  }
+
   if size % tile_size == 0 { return }
 
   edit row = @rows[@rows.size - 1]
@@ -102,6 +157,12 @@ simd fn Output.clear_padding(edit self, size: Size) {
 
 // Clears every position from `size` on.
 pub inline fn keep_first(edit row: Row, size: Size) {
+  claim every position in 0..tile_size {
+    row_has(row, position) == (position < size and row_has(old row, position))
+  } by {
+    keeps_low_bits((old row)[position / 64], size % 64, position % 64)
+  }
+
   if size >= tile_size { return }
 
   row[size / 64] &= (u64(1) << (size % 64)) - 1
@@ -151,6 +212,8 @@ simd fn run_tiles(
 inline fn majority(a: u64, b: u64, c: u64) -> u64 { (a & b) | ((a ^ b) & c) }
 
 inline fn count_ones(row: Row) -> Int {
+  claim result == row_ones(row)
+
   var count = 0
   for word in row { count += word.count_ones() }
   count
