@@ -4,7 +4,7 @@
 // stays in vector registers. A carry is held as it ripples from plane to plane, and a mask is held
 // while it selects.
 
-part proofs/rows
+part lanes, proofs/rows, proofs/steps
 
 // A vector is what AVX-512 works on at once.
 const vector_words = 8
@@ -98,18 +98,45 @@ pub type Goal = rows | counts
 
 // Runs the program on `size` positions, with a row of each input for each tile.
 pub fn Program.run(self, inputs: [[Row]], size: Size, goal: Goal) -> List<Output> {
+  claim result.size == @output_count
+  claim if @is_sound() {
+    every number, output in result {
+      output.is_complete(size)
+        and output.follows(@steps, inputs, number, size)
+        and (goal is :counts or output.dropped.is_empty())
+    }
+  }
+
   tile_count = size.ceil_div(tile_size)
   first_kept = if goal is :rows { 0 } else { size / tile_size }
   var outputs =
     List.filled_by(@output_count, _ => Output { rows: room_for(tile_count - first_kept), ones: 0 })
-  var slots = List.filled(@slot_count, zeros)
-  run_tiles(@steps, inputs, tile_count, first_kept, edit slots, edit outputs)
-  for edit output in outputs { output.clear_padding(size) }
+  run_tiles(self, inputs, tile_count, first_kept, edit outputs)
+  spec padded = outputs
+  for number in 0..outputs.size {
+    invariant every later in number..outputs.size { identical(outputs[later], padded[later]) }
+    invariant if @is_sound() {
+      every done in 0..number {
+        outputs[done].is_complete(size)
+          and outputs[done].follows(@steps, inputs, done, size)
+          and outputs[done].dropped.size <= first_kept
+      }
+    }
+
+    proof if @is_sound() {
+      by_position(outputs[number], @steps, inputs, number, tile_count, first_kept)
+    }
+
+    outputs[number].clear_padding(size)
+  }
+
   outputs
 }
 
 // An empty list that takes this many rows without growing.
 pub fn room_for(row_count: Size) -> List<Row> {
+  claim result.is_empty()
+
   var rows = List<Row>()
   rows.reserve_exact(row_count)
   rows
@@ -170,42 +197,153 @@ pub inline fn keep_first(edit row: Row, size: Size) {
 }
 
 simd fn run_tiles(
-  steps: [Step],
+  program: Program,
   inputs: [[Row]],
   tile_count: Size,
   first_kept: Size,
-  edit slots: [Row],
   edit outputs: [Output],
 ) {
-  var held = zeros
+  proved require outputs.size == program.output_count
+  proved require every output in outputs { output.sent().size == 0 and output.ones == 0 }
+  claim if program.is_sound() {
+    every number, output in outputs {
+      output.has_tiles(program.steps, inputs, number, tile_count, first_kept)
+    }
+  }
+
+  var slots = List.filled(program.slot_count, zeros), held = zeros
   for tile in 0..tile_count {
-    for step in steps {
-      match step.operation {
-        :load => {
-          input = inputs[step.a]
-          input.prefetch(tile + 1)
-          slots[step.to] = input[tile]
-        }
-        :emit => outputs[step.to].emit(slots[step.a], tile >= first_kept)
-        :hold => hold(step, slots, edit held, (a, _, _) => a)
-        :hold_not => hold(step, slots, edit held, (a, _, _) => ~a)
-        :save => write(step, edit slots, held, (_, _, h) => h)
-        :both => write(step, edit slots, held, (a, b, _) => a & b)
-        :both_not_a => write(step, edit slots, held, (a, b, _) => ~a & b)
-        :both_not_either => write(step, edit slots, held, (a, b, _) => ~a & ~b)
-        :choose => write(step, edit slots, held, (a, b, h) => (h & a) | (~h & b))
-        :choose_not_b => write(step, edit slots, held, (a, b, h) => (h & a) | (~h & ~b))
-        :add => add(step, edit slots, edit held, (a, b, _) => (a, b))
-        :add_not_a => add(step, edit slots, edit held, (a, b, _) => (~a, b))
-        :add_not_either => add(step, edit slots, edit held, (a, b, _) => (~a, ~b))
-        :add_product => add(step, edit slots, edit held, (a, b, c) => (a, b & c))
-        :carry => hold(step, slots, edit held, (a, b, h) => majority(a, b, h))
-        :carry_not_a => hold(step, slots, edit held, (a, b, h) => majority(~a, b, h))
-        :carry_not_either => hold(step, slots, edit held, (a, b, h) => majority(~a, ~b, h))
-        :sum => write(step, edit slots, held, (a, b, h) => a ^ b ^ h)
-        :sum_not_a => write(step, edit slots, held, (a, b, h) => ~a ^ b ^ h)
+    invariant if program.is_sound() { slots.size == 0 or slots[0] == zeros }
+    invariant if program.is_sound() {
+      every number, output in outputs {
+        output.has_tiles(program.steps, inputs, number, tile, first_kept)
       }
     }
+
+    spec before = outputs
+    run_tile(program, inputs, tile, tile >= first_kept, edit slots, edit held, edit outputs)
+    proof if program.is_sound() {
+      prove every number, output in outputs {
+        output.has_tiles(program.steps, inputs, number, tile + 1, first_kept)
+      } by {
+        one_more_tile(before[number], output, program.steps, inputs, number, tile, first_kept)
+      }
+    }
+  }
+}
+
+inline fn run_tile(
+  program: Program,
+  inputs: [[Row]],
+  tile: Size,
+  is_kept: Bool,
+  edit slots: [Row],
+  edit held: Row,
+  edit outputs: [Output],
+) {
+  spec is_ready = program.is_sound() and (slots.size == 0 or (old slots)[0] == zeros)
+
+  proved require outputs.size == program.output_count
+  claim if is_ready { slots.size == 0 or slots[0] == zeros }
+  claim if is_ready {
+    every number, output in outputs {
+      (old outputs)[number].with_row(output.newest(is_kept), is_kept, output)
+    }
+  }
+
+  claim every number, output in outputs {
+    if is_ready {
+      may_send_row(program.steps, inputs, number, tile, output.newest(is_kept))
+    }
+  }
+
+  spec start = Tile { inputs, number: tile, slots, held }
+  proof start.begins()
+  for done, step in program.steps {
+    invariant if is_ready { slots.size == 0 or slots[0] == zeros }
+    invariant start.leads_to(program.steps[..done], slots, held)
+    invariant every number, output in outputs {
+      start.sends(program.steps[..done], number, is_kept, (old outputs)[number], output)
+    }
+
+    spec before = (slots, held, outputs)
+    run_step(step, inputs, tile, is_kept, edit slots, edit held, edit outputs)
+    prove program.steps[..done + 1] == program.steps[..done] + [step]
+    proof start.goes_on(program.steps[..done], step, before.0, before.1, slots, held)
+    prove every number, output in outputs {
+      start.sends(program.steps[..done + 1], number, is_kept, (old outputs)[number], output)
+    } by {
+      start.sends_on(
+        program.steps[..done],
+        step,
+        before.0,
+        before.1,
+        number,
+        is_kept,
+        (old outputs)[number],
+        before.2[number],
+        output,
+      )
+    }
+  }
+
+  prove every number, output in outputs {
+    if is_ready {
+      (old outputs)[number].with_row(output.newest(is_kept), is_kept, output)
+        and may_send_row(program.steps, inputs, number, tile, output.newest(is_kept))
+    }
+  } by {
+    start.ends(program.steps, number, is_kept, (old outputs)[number], output)
+  }
+}
+
+inline fn run_step(
+  step: Step,
+  inputs: [[Row]],
+  tile: Size,
+  is_kept: Bool,
+  edit slots: [Row],
+  edit held: Row,
+  edit outputs: [Output],
+) {
+  claim every at in 0..tile_size {
+    is_stepped(step, bits_at(inputs, tile * tile_size + at), old slots, old held, slots, held, at)
+  } by {
+    if step.operation is :load { unfold rows_have(inputs[step.a], tile * tile_size + at) }
+  }
+
+  claim every number in 0..slots.size {
+    (step.writes() and number == step.to) or slots[number] == (old slots)[number]
+  }
+
+  claim every number, output in outputs {
+    is_sent(step, old slots, number, is_kept, (old outputs)[number], output)
+  }
+
+  match step.operation {
+    :load => {
+      input = inputs[step.a]
+      input.prefetch(tile + 1)
+      slots[step.to] = input[tile]
+    }
+    :emit => outputs[step.to].emit(slots[step.a], is_kept)
+    :hold => hold(step, slots, edit held, (a, _, _) => a)
+    :hold_not => hold(step, slots, edit held, (a, _, _) => ~a)
+    :save => write(step, edit slots, held, (_, _, h) => h)
+    :both => write(step, edit slots, held, (a, b, _) => a & b)
+    :both_not_a => write(step, edit slots, held, (a, b, _) => ~a & b)
+    :both_not_either => write(step, edit slots, held, (a, b, _) => ~a & ~b)
+    :choose => write(step, edit slots, held, (a, b, h) => (h & a) | (~h & b))
+    :choose_not_b => write(step, edit slots, held, (a, b, h) => (h & a) | (~h & ~b))
+    :add => add(step, edit slots, edit held, (a, b, _) => (a, b))
+    :add_not_a => add(step, edit slots, edit held, (a, b, _) => (~a, b))
+    :add_not_either => add(step, edit slots, edit held, (a, b, _) => (~a, ~b))
+    :add_product => add(step, edit slots, edit held, (a, b, c) => (a, b & c))
+    :carry => hold(step, slots, edit held, (a, b, h) => majority(a, b, h))
+    :carry_not_a => hold(step, slots, edit held, (a, b, h) => majority(~a, b, h))
+    :carry_not_either => hold(step, slots, edit held, (a, b, h) => majority(~a, ~b, h))
+    :sum => write(step, edit slots, held, (a, b, h) => a ^ b ^ h)
+    :sum_not_a => write(step, edit slots, held, (a, b, h) => ~a ^ b ^ h)
   }
 }
 
@@ -221,11 +359,16 @@ inline fn count_ones(row: Row) -> Int {
 
 inline fn Output.emit(edit self, row: Row, is_kept: Bool) {
   @ones += count_ones(row)
-  if is_kept { @rows.push(row) }
+  if is_kept { @rows.push(row) } else { @dropped = proof_only(@dropped + [row]) }
 }
 
 // Holds f of a, b and the held row.
 inline fn hold(step: Step, slots: [Row], edit held: Row, f: fn(u64, u64, u64) -> u64) {
+  require step.a < slots.size, step.b < slots.size
+  claim every at in 0..row_words {
+    held[at] == f(slots[step.a][at], slots[step.b][at], (old held)[at])
+  }
+
   a = slots[step.a]
   b = slots[step.b]
   for at in 0..row_words { held[at] = f(a[at], b[at], held[at]) }
@@ -235,8 +378,26 @@ inline fn hold(step: Step, slots: [Row], edit held: Row, f: fn(u64, u64, u64) ->
 // before it writes one.
 inline fn write(step: Step, edit slots: [Row], held: Row, f: fn(u64, u64, u64) -> u64) {
   require step.a < slots.size, step.b < slots.size, step.to < slots.size
+  claim every at in 0..row_words {
+    slots[step.to][at] == f((old slots)[step.a][at], (old slots)[step.b][at], held[at])
+  }
+
+  claim every other in 0..slots.size { other == step.to or slots[other] == (old slots)[other] }
 
   for first in 0..row_words by vector_words {
+    invariant every at in 0..row_words {
+      slots[step.to][at]
+        == if at < first {
+          f((old slots)[step.a][at], (old slots)[step.b][at], held[at])
+        } else {
+          (old slots)[step.to][at]
+        }
+    }
+
+    invariant every other in 0..slots.size {
+      other == step.to or slots[other] == (old slots)[other]
+    }
+
     var vector = [u64(0); vector_words]
     for k in 0..vector_words {
       vector[k] = f(slots[step.a][first + k], slots[step.b][first + k], held[first + k])
@@ -254,10 +415,51 @@ inline fn add(
   addends: fn(u64, u64, u64) -> (u64, u64),
 ) {
   require step.a < slots.size, step.b < slots.size, step.c < slots.size, step.to < slots.size
+  claim every at in 0..row_words {
+    is_added(
+      addends((old slots)[step.a][at], (old slots)[step.b][at], (old slots)[step.c][at]),
+      (old held)[at],
+      slots[step.to][at],
+      held[at],
+    )
+  }
+
+  claim every other in 0..slots.size { other == step.to or slots[other] == (old slots)[other] }
 
   for first in 0..row_words by vector_words {
+    invariant every at in 0..first {
+      is_added(
+        addends((old slots)[step.a][at], (old slots)[step.b][at], (old slots)[step.c][at]),
+        (old held)[at],
+        slots[step.to][at],
+        held[at],
+      )
+    }
+
+    invariant every at in first..row_words {
+      slots[step.to][at] == (old slots)[step.to][at] and held[at] == (old held)[at]
+    }
+
+    invariant every other in 0..slots.size {
+      other == step.to or slots[other] == (old slots)[other]
+    }
+
     var sum = [u64(0); vector_words]
+    spec before = held
     for k in 0..vector_words {
+      invariant every word in 0..row_words {
+        if first <= word < first + k {
+          is_added(
+            addends(slots[step.a][word], slots[step.b][word], slots[step.c][word]),
+            before[word],
+            sum[word - first],
+            held[word],
+          )
+        } else {
+          held[word] == before[word]
+        }
+      }
+
       at = first + k
       (x, y) = addends(slots[step.a][at], slots[step.b][at], slots[step.c][at])
       sum[k] = x ^ y ^ held[at]
