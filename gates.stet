@@ -65,6 +65,16 @@ pub type Kind =
 // The operands come from earlier gates, and any that aren't needed are `off`.
 pub data Gate { kind: Kind, operands: [Wire; 4] = [off; 4] }
 
+// Whether only those operands are inverted that its kind allows.
+pub spec fn Gate.is_well_formed(self) -> Bool {
+  [a, b, c, d] = @operands
+  match @kind {
+    :choice => not (a.is_inverted() or b.is_inverted())
+    :product_adder => not (a.is_inverted() or b.is_inverted() or c.is_inverted() or d.is_inverted())
+    else => true
+  }
+}
+
 fn Gate.reads_before(self, number: Size) -> Bool {
   [a, b, c, d] = @operands
   a.gate() < number and b.gate() < number and c.gate() < number and d.gate() < number
@@ -77,16 +87,19 @@ inline fn Gate.map_operands<R: Plain>(self, f: fn(Wire) -> R) -> [R; 4] {
 pub type Circuit {
   pub readonly gates: List<Gate>,
   // The first few gates, which are only added to this when one is looked for.
-  index: Map<Gate, Wire> = Map(),
+  index: Map<Gate, Size> = Map(),
   indexed_count: Size = 0,
 }
-  claim @gates.size > 0 and @gates[0].kind is :zero
+  claim @gates.size > 0 and @gates[0] == Gate { kind: :zero }
   claim every number, gate in @gates { number == 0 or gate.reads_before(number) }
+  claim every gate in @gates { gate.is_well_formed() }
+  claim every gate, number in @index { @gates.get(number) == gate }
 
 pub fn Circuit.new() -> Circuit { Circuit { gates: [Gate { kind: :zero }] } }
 
 fn Circuit.push(edit self, gate: Gate) -> Wire {
   require gate.reads_before(@gates.size)
+  proved require gate.is_well_formed()
   claim @gates == old @gates + [gate] and result.code == 4 * old @gates.size
   claim @extends(old self)
   claim every s: State {
@@ -106,10 +119,25 @@ fn with_carry(sum: Wire) -> (Wire, Wire) { (sum, carry_of(sum.gate())) }
 pub fn Circuit.input(edit self, number: Size) -> Wire {
   claim @extends(old self)
   claim every s: State {
-    if @allows(s) { s.is_on(result) == s.input(number) }
+    if @allows(s) {
+      s.is_on(result) == s.input(number) and s.output(result.gate()) == s.bit(result)
+    }
   }
 
   @push(Gate { kind: :input(number) })
+}
+
+// The number of the input that a wire comes straight from, if it does.
+pub fn Circuit.input_of(self, wire: Wire) -> Size? {
+  claim every s: State {
+    if @allows(s) and result is some(number) {
+      s.signal(wire.signal()) == s.input(number) and s.output(wire.gate()) == Int(s.input(number))
+    }
+  }
+
+  :input(number) = @gates[wire.gate()].kind else return none
+  proof obeys_gate(self, wire.gate())
+  if wire.signal() % 2 == 0 { number } else { none }
 }
 
 pub fn Circuit.both(edit self, a: Wire, b: Wire) -> Wire {
@@ -203,58 +231,99 @@ pub fn Circuit.add_product(edit self, a: Wire, b: Wire, c: Wire, d: Wire) -> (Wi
 
 // How many times each signal is read, by the outputs and by the gates that they depend on.
 pub fn Circuit.reader_counts(self, outputs: [Wire]) -> List<Size> {
+  claim result.size == 2 * @gates.size
+  claim every wire in outputs { wire.is_counted(result) }
+  claim every number, gate in @gates {
+    if number > 0 and is_read(result, number) { gate.is_counted(result) }
+  }
+
   var counts = List<Size>.filled(2 * @gates.size, 0)
-  for wire in outputs { counts[wire.signal()] += 1 }
+  count_reads(edit counts, outputs)
   for number, gate in reverse @gates {
-    if not is_read(counts, number) { continue }
-    for wire in gate.operands { counts[wire.signal()] += 1 }
+    invariant every wire in outputs { wire.is_counted(counts) }
+    invariant every done in max(number, 1)..@gates.size {
+      if is_read(counts, done) { @gates[done].is_counted(counts) }
+    }
+
+    if is_read(counts, number) { count_reads(edit counts, gate.operands) }
   }
 
   counts
+}
+
+inline fn count_reads(edit counts: [Size], wires: [Wire]) {
+  claim every wire in wires { wire.is_counted(counts) }
+  claim every signal, count in counts { count >= (old counts)[signal] }
+  claim every signal, count in counts {
+    count == (old counts)[signal] or any wire in wires { wire.signal() == signal }
+  }
+
+  for wire in wires { counts[wire.signal()] += 1 }
+}
+
+pub spec fn Wire.is_counted(self, counts: [Size]) -> Bool {
+  @signal() < counts.size and counts[@signal()] > 0
+}
+
+pub spec fn Gate.is_counted(self, counts: [Size]) -> Bool {
+  [a, b, c, d] = @operands
+  a.is_counted(counts) and b.is_counted(counts) and c.is_counted(counts) and d.is_counted(counts)
 }
 
 pub fn is_read(reader_counts: [Size], gate: Size) -> Bool {
   reader_counts[2 * gate] > 0 or reader_counts[2 * gate + 1] > 0
 }
 
-// Copies the part of another circuit that the wires depend on, and returns the wires' copies. A
-// gate that this circuit already has isn't made again.
-pub fn Circuit.include(
-  edit self,
-  source: Circuit,
-  wires: [Wire],
-  input: fn(edit Circuit, Size) -> Wire,
-) -> List<Wire> {
-  counts = source.reader_counts(wires)
-  old_count = @gates.size
-  @gates.reserve(source.gates.size)
-  var copies = List.filled(source.gates.size, off)
-  for number, gate in source.gates {
-    if not is_read(counts, number) { continue }
-
-    copies[number] = match gate.kind {
-      :zero => off
-      :input(plane) => input(edit self, plane)
-      else => {
-        moved = Gate { ..gate, operands: gate.map_operands(wire => wire.moved(copies)) }
-
-        // Hashing is slow, and a gate can only be here already if all its operands were.
-        could_be_old = moved.operands.all(wire => wire.gate() < old_count)
-        if could_be_old and @find(moved) is some(wire) { wire } else { @push(moved) }
-      }
+// Copies a gate of another circuit, given the copies of the gates before it. It isn't made again if
+// it's among the first `old_count` gates of this one.
+pub fn Circuit.copy_gate(edit self, gate: Gate, copies: [Wire], old_count: Size) -> Wire {
+  proved require gate.is_well_formed() and gate.kind is not :input(_)
+  claim @extends(old self)
+  claim every s: State, source: State {
+    if @allows(s) and gate.has_copies(s, source, copies) {
+      s.output(result.gate()) == source.answer(gate)
     }
   }
 
-  wires.map(wire => wire.moved(copies))
+  moved = gate.moved(copies)
+
+  // Hashing is slow, and a gate can only be here already if all its operands were.
+  if moved.reads_before(old_count) and @find(moved) is some(number) {
+    proof obeys_gate(self, number)
+    return output_of(number)
+  }
+
+  @push(moved)
 }
 
-fn Circuit.find(edit self, gate: Gate) -> Wire? {
-  for number in @indexed_count..@gates.size { @index[@gates[number]] = output_of(number) }
+fn Circuit.find(edit self, gate: Gate) -> Size? {
+  claim @gates == old @gates and @extends(old self)
+  claim if result is some(number) { @gates.get(number) == gate }
+
+  for number in @indexed_count..@gates.size { @index[@gates[number]] = number }
   @indexed_count = @gates.size
   @index.get(gate)
 }
 
-fn Wire.moved(self, copies: [Wire]) -> Wire { Wire { code: copies[@gate()].code + (@code & 3) } }
+inline fn Gate.moved(self, copies: [Wire]) -> Gate {
+  proved require @kind is not :input(_)
+  claim result.is_well_formed() == @is_well_formed()
+  claim every s: State, source: State {
+    if @has_copies(s, source, copies) { s.answer(result) == source.answer(self) }
+  }
+
+  Gate { ..self, operands: @map_operands(wire => wire.moved(copies)) }
+}
+
+// The same output of its gate's copy.
+pub fn Wire.moved(self, copies: [Wire]) -> Wire {
+  claim result.is_inverted() == @is_inverted()
+  claim every s: State, source: State {
+    if @has_copy(s, source, copies) { s.is_on(result) == source.is_on(self) }
+  }
+
+  Wire { code: 4 * copies[@gate()].gate() + @code % 4 }
+}
 
 // Works out the wires at a single position, given each input's bit there.
 pub fn Circuit.evaluate(self, wires: [Wire], input_bit: fn(Size) -> Bool) -> List<Bool> {

@@ -54,9 +54,12 @@ pub spec fn State.answer(self, gate: Gate) -> Int {
   }
 }
 
-pub spec fn State.obeys(self, number: Int, gate: Gate) -> Bool {
-  Int(@signal(2 * number)) + 2 * Int(@signal(2 * number + 1)) == @answer(gate)
+// The number on a gate's two signals.
+pub spec fn State.output(self, gate: Int) -> Int {
+  Int(@signal(2 * gate)) + 2 * Int(@signal(2 * gate + 1))
 }
+
+pub spec fn State.obeys(self, number: Int, gate: Gate) -> Bool { @output(number) == @answer(gate) }
 
 // Whether each gate's signals have its answer.
 pub spec fn Circuit.allows(self, state: State) -> Bool {
@@ -105,4 +108,26 @@ pub spec fn Circuit.is_fed(self, state: State, input_bit: fn(Size) -> Bool) -> B
   every gate in @gates {
     if gate.kind is :input(number) { state.input(number) == input_bit(number) }
   }
+}
+
+pub proof fn obeys_gate(circuit: Circuit, number: Int) {
+  require 0 <= number < circuit.gates.size
+  claim every s: State {
+    if circuit.allows(s) { s.obeys(number, circuit.gates[number]) }
+  } by {
+    unfold circuit.allows(s)
+  }
+}
+
+// Whether the copy of a wire's gate has, in one state, what that gate has in its own circuit's.
+pub spec fn Wire.has_copy(self, s: State, source: State, copies: [Wire]) -> Bool {
+  @gate() < copies.size and s.output(copies[@gate()].gate()) == source.output(@gate())
+}
+
+pub spec fn Gate.has_copies(self, s: State, source: State, copies: [Wire]) -> Bool {
+  [a, b, c, d] = @operands
+  a.has_copy(s, source, copies)
+    and b.has_copy(s, source, copies)
+    and c.has_copy(s, source, copies)
+    and d.has_copy(s, source, copies)
 }

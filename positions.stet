@@ -1,0 +1,48 @@
+// What a bundle has at each position. Nothing here is compiled.
+
+part of bundles
+
+spec fn Plane.bit(self, size: Size, position: Int) -> Bool {
+  opaque
+
+  step = batch_size(size)
+  @batches.value.get(position / step) is some(rows) and rows_have(rows, position % step)
+}
+
+// The state of its circuit, whose inputs are its planes' bits at this position and no other.
+pub spec fn Bundle.state_at(self, position: Int) -> State {
+  opaque
+
+  claim @circuit.allows(result) and result.inputs.size == @planes.size
+  claim feeds(@planes, @size, position, result)
+
+  @circuit.state_for(@planes.map(plane => plane.bit(@size, position)))
+}
+
+spec fn feeds(planes: [Plane], size: Size, position: Int, s: State) -> Bool {
+  every number, plane in planes { s.input(number) == plane.bit(size, position) }
+}
+
+// The unsigned number on its wires.
+pub spec fn Bundle.number(self, position: Int) -> Int { @state_at(position).number(@wires) }
+
+pub spec fn Bundle.has_same_bits(self, other: Bundle) -> Bool {
+  @size == other.size
+    and @wires.size == other.wires.size
+    and every position in 0..@size { @number(position) == other.number(position) }
+}
+
+// Whether a state has the bits of the draft's planes at this position.
+pub spec fn Draft.feeds(self, position: Int, s: State) -> Bool {
+  feeds(@planes, @size, position, s)
+}
+
+pub spec fn Draft.is_at(self, position: Int, s: State) -> Bool {
+  @circuit.allows(s) and @feeds(position, s)
+}
+
+pub spec fn Draft.extends(self, earlier: Draft) -> Bool {
+  @size == earlier.size
+    and @circuit.extends(earlier.circuit)
+    and earlier.planes.is_prefix_of(@planes)
+}
