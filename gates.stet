@@ -35,6 +35,8 @@ pub fn Wire.gate(self) -> Size {
 
 pub fn Wire.is_constant(self) -> Bool { @gate() == 0 }
 
+pub fn Wire.is_carry(self) -> Bool { @signal() % 2 == 1 }
+
 pub fn Wire.is_inverted(self) -> Bool { (@code & 1) != 0 }
 
 pub fn Wire.inverted(self) -> Wire { @inverted_if(true) }
@@ -137,7 +139,7 @@ pub fn Circuit.input_of(self, wire: Wire) -> Size? {
 
   :input(number) = @gates[wire.gate()].kind else return none
   proof obeys_gate(self, wire.gate())
-  if wire.signal() % 2 == 0 { number } else { none }
+  if wire.is_carry() { none } else { number }
 }
 
 pub fn Circuit.both(edit self, a: Wire, b: Wire) -> Wire {
