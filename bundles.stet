@@ -1,6 +1,6 @@
 // How planes are kept in memory, and how the work on them is shared among cores.
 
-part positions
+part positions, proofs/batches
 
 import parallel
 
@@ -13,7 +13,11 @@ import ./schedule
 // plane has to be allocated and freed, so they're larger in an array that has enough to go around.
 fn batch_bits(size: Size) -> Size { (u64(size).bit_width() - 4).clamp(16, 18) }
 
-pub fn batch_size(size: Size) -> Size { 1 << batch_bits(size) }
+pub fn batch_size(size: Size) -> Size {
+  claim result == 1 << 16 or result == 1 << 17 or result == 1 << 18
+
+  1 << batch_bits(size)
+}
 
 // One bit of every position. Each plane has its own memory, so that arrays can share it, and so
 // that a circuit reads only the planes that it needs.
@@ -32,6 +36,7 @@ pub type Bundle {
   circuit: Circuit,
   pub readonly planes: List<Plane>,
 }
+  claim every plane in @planes { plane.is_counted(@size) }
 
 // A circuit that's being built on top of other bundles, which all have its size.
 pub type Draft {
@@ -40,6 +45,7 @@ pub type Draft {
   planes: List<Plane> = [],
   inputs_by_label: Map<u64, Wire> = Map(),
 }
+  claim every plane in @planes { plane.is_counted(@size) }
 
 pub fn Draft.new(size: Size) -> Draft { Draft { size } }
 
@@ -115,6 +121,7 @@ inline fn Draft.copy_gate(
 
 // The input that reads this plane, which is made if there's none yet.
 fn Draft.input_for(edit self, plane: Plane) -> Wire {
+  proved require plane.is_counted(@size)
   claim @extends(old self)
   claim every position: Size, s: State {
     if @is_at(position, s) { s.output(result.gate()) == Int(plane.bit(@size, position)) }
@@ -133,6 +140,7 @@ fn Draft.input_for(edit self, plane: Plane) -> Wire {
 }
 
 fn Draft.add_plane(edit self, plane: Plane) -> Wire {
+  proved require plane.is_counted(@size)
   claim @extends(old self)
   claim every position: Size, s: State {
     if @is_at(position, s) {
@@ -152,16 +160,35 @@ pub fn Draft.finished(take self, take wires: List<Wire>) -> Bundle {
   Bundle { size, wires, circuit, planes }
 }
 
-// A stored bundle. `fill` returns all its planes for the positions from a start up to an end.
-pub inline fn Bundle.filled_by(
+// A stored bundle, with a plane for each output.
+pub fn Bundle.of_batches(
   size: Size,
   plane_count: Size,
-  fill: pure fn(Size, Size) -> List<Output>,
+  take batches: List<List<Output>>,
 ) -> Bundle {
-  planes = if plane_count > 0 { gather(map_batches(size, fill), plane_count, 0) } else { [] }
-  var circuit = Circuit.new()
-  wires = List.filled_by(plane_count, number => circuit.input(number))
-  Bundle { size, wires, circuit, planes }
+  proved require are_batches(batches, size, plane_count)
+    and every outputs in batches { are_kept(outputs) }
+  claim result.size == size and result.wires.size == plane_count
+  claim every position in 0..size {
+    every place, wire in result.wires {
+      result.state_at(position).is_on(wire) == batches_have(batches, size, place, position)
+    }
+  }
+
+  planes = gather(batches, size, plane_count, 0)
+  var draft = Draft.new(size), wires = List.filled(plane_count, off)
+  for place, plane in planes {
+    invariant draft.size == size
+    invariant every position: Size, s: State {
+      if draft.is_at(position, s) {
+        every done in 0..place { s.is_on(wires[done]) == planes[done].bit(size, position) }
+      }
+    }
+
+    wires[place] = draft.add_plane(plane)
+  }
+
+  draft.finished(wires)
 }
 
 // Calls f on all cores, with the start and the end of each batch.
@@ -173,7 +200,17 @@ pub inline fn map_batches<R>(size: Size, f: pure fn(Size, Size) -> R) -> List<R>
 }
 
 // Regroups the outputs of all the batches by plane.
-fn gather(take batches: List<List<Output>>, plane_count: Size, origin: u64) -> List<Plane> {
+fn gather(
+  take batches: List<List<Output>>,
+  size: Size,
+  plane_count: Size,
+  origin: u64,
+) -> List<Plane> {
+  proved require are_batches(batches, size, plane_count)
+    and every outputs in batches { are_kept(outputs) }
+  claim result.size == plane_count
+    and every number, plane in result { plane.is_from(batches, size, number) }
+
   var label = origin
   for outputs in batches {
     for output in outputs {
@@ -181,53 +218,141 @@ fn gather(take batches: List<List<Output>>, plane_count: Size, origin: u64) -> L
     }
   }
 
-  List.filled_by(plane_count, plane => Plane {
-    label: mixed(label, u64(plane)),
-    ones: batches.sum(outputs => outputs[plane].ones),
-    batches: Frozen.of(List.filled_by(batches.size, batch => batches[batch][plane].rows.take())),
-  })
+  spec given = batches
+  ones = total_ones(batches, size, plane_count)
+  var planes = List<Plane>()
+  planes.reserve_exact(plane_count)
+  for number in 0..plane_count {
+    invariant planes.size == number
+      and every done, plane in planes { plane.is_from(given, size, done) }
+    invariant are_same_from(number, batches, given)
+
+    rows = take_rows(edit batches, number)
+    plane = Plane { label: mixed(label, u64(number)), ones: ones[number], batches: Frozen.of(rows) }
+    proof is_gathered(plane, given, size, plane_count, number)
+    planes.push(plane)
+  }
+
+  planes
+}
+
+// Moves one output's rows out of each batch.
+fn take_rows(edit batches: [List<Output>], number: Size) -> List<List<Row>> {
+  claim are_same_from(number + 1, batches, old batches) and result.size == batches.size
+  claim every batch, outputs in old batches {
+    number < outputs.size and result[batch] == outputs[number].rows
+  }
+
+  var taken = List<List<Row>>()
+  taken.reserve_exact(batches.size)
+  for batch in 0..batches.size {
+    invariant are_same_from(number + 1, batches, old batches) and taken.size == batch
+    invariant every later in batch..batches.size { identical(batches[later], (old batches)[later]) }
+    invariant every done in 0..batch {
+      number < (old batches)[done].size and taken[done] == (old batches)[done][number].rows
+    }
+
+    taken.push(batches[batch][number].rows.take())
+  }
+
+  taken
+}
+
+// How many bits each output has set, in all the batches.
+fn total_ones(batches: [List<Output>], _size: Size, output_count: Size) -> List<Size> {
+  proved require are_batches(batches, _size, output_count)
+  claim result.size == output_count
+    and every number, ones in result { ones == ones_in_batches(batches, _size, number, _size) }
+
+  var totals = List<Size>.filled(output_count, 0)
+  for number in 0..output_count {
+    invariant every done in 0..number {
+      totals[done] == ones_in_batches(batches, _size, done, _size)
+    }
+
+    var total = 0
+    for batch, outputs in batches {
+      invariant total == ones_in_batches(batches, _size, number, batches_end(_size, batch))
+
+      total += outputs[number].ones
+      proof counts_batch(batches, _size, number, batch, batches_end(_size, batch + 1))
+    }
+
+    totals[number] = total
+  }
+
+  totals
 }
 
 fn mixed(hash: u64, word: u64) -> u64 { (hash.rotate_left(23) ^ word) *% 0x9e37_79b9_7f4a_7c15 }
 
 fn Bundle.is_computed(self, wire: Wire) -> Bool {
-  @circuit.gates[wire.gate()].kind is not :zero | :input(_)
+  not wire.is_constant() and @circuit.input_of(wire) is none
 }
 
-// The same bits, with a new plane for each signal that had to be computed.
-pub fn Bundle.stored(self) -> Bundle {
+// The signals that have to be worked out, each once.
+fn Bundle.computed(self) -> List<Wire> {
   var computed = List<Wire>()
   for wire in @wires {
     if @is_computed(wire) { computed.push_unique(wire.upright()) }
   }
 
-  var made = List<Plane>()
-  if not computed.is_empty() {
-    var origin = u64(@circuit.gates.size)
-    for plane in @planes { origin = mixed(origin, plane.label) }
-    made = gather(@run_all(computed, :rows), computed.size, origin)
+  computed
+}
+
+// The same bits, with a new plane for each signal that had to be computed.
+pub fn Bundle.stored(self) -> Bundle {
+  claim result.size == @size and result.wires.size == @wires.size
+  claim every position in 0..@size { result.number(position) == @number(position) } by {
+    wire_lemmas.same_bits(result.state_at(position), result.wires, @state_at(position), @wires)
   }
 
-  var circuit = Circuit.new(), planes = List<Plane>(), wires = List<Wire>()
+  computed = @computed()
+  made = @planes_for(computed)
+  var draft = Draft.new(@size), wires = List.filled(@wires.size, off)
   for place, wire in @wires {
-    wires.push(
-      if wire.is_constant() {
-        wire
-      } else if @wires[..place].find_where(other => other.signal() == wire.signal())
-          is some(first) {
-        wires[first].upright().inverted_if(wire.is_inverted())
-      } else {
-        planes.push(match @circuit.gates[wire.gate()].kind {
-          :input(number) => @planes[number]
-          else => made[computed.find(wire.upright()) else panic("it was computed above")]
-        })
-
-        circuit.input(planes.size - 1).inverted_if(wire.is_inverted())
+    invariant draft.size == @size
+    invariant every position: Size, s: State {
+      if position < @size and draft.is_at(position, s) {
+        every done in 0..place {
+          s.is_on(wires[done]) == @state_at(position).is_on(@wires[done])
+        }
       }
-    )
+    }
+
+    wires[place] = if wire.is_constant() {
+      wire
+    } else if @wires[..place].find_where(other => other.signal() == wire.signal()) is some(first) {
+      wires[first].inverted_if(@wires[first].is_inverted() != wire.is_inverted())
+    } else {
+      draft.add_plane(@plane_of(wire.upright(), computed, made)).inverted_if(wire.is_inverted())
+    }
   }
 
-  Bundle { size: @size, wires, circuit, planes }
+  draft.finished(wires)
+}
+
+// Works out a new plane for each wire.
+fn Bundle.planes_for(self, wires: [Wire]) -> List<Plane> {
+  claim result.size == wires.size
+    and every number, plane in result { @is_stored_in(wires[number], plane) }
+
+  if wires.is_empty() { return [] }
+
+  var origin = u64(@circuit.gates.size)
+  for plane in @planes { origin = mixed(origin, plane.label) }
+  gather(@run_all(wires, :rows), @size, wires.size, origin)
+}
+
+// A signal's plane, which is either an input or one of those that were made.
+fn Bundle.plane_of(self, wire: Wire, computed: [Wire], made: [Plane]) -> Plane {
+  proved require not wire.is_inverted()
+  proved require made.size == computed.size
+    and every number, plane in made { @is_stored_in(computed[number], plane) }
+  claim @is_stored_in(wire, result)
+
+  if @circuit.input_of(wire) is some(number) { return @planes[number] }
+  made[computed.find(wire) else panic("any other signal was computed")]
 }
 
 // This is enough for a product of two 32-bit numbers. It also keeps a circuit from growing without
@@ -239,6 +364,8 @@ const max_deferred_gates_per_wire = 20
 // runs as part of whatever reads it. A mask may keep two planes, which lets a pair be joined for
 // free.
 pub fn Bundle.settled(self) -> Bundle {
+  claim result.has_same_bits(self)
+
   (plane_count, gate_count) = @demands()
   is_small = plane_count <= max(@wires.size, 2)
   is_quick = gate_count <= max_deferred_gates_per_wire * @wires.size
@@ -272,11 +399,26 @@ pub fn Bundle.demands(self) -> (Size, Size) {
 
 // Some of the wires, as a bundle of their own.
 pub fn Bundle.with_wires(self, take wires: List<Wire>) -> Bundle {
-  Bundle { ..self, wires }.pruned()
+  claim result.size == @size and result.wires.size == wires.size
+  claim every position in 0..@size { result.number(position) == @state_at(position).number(wires) }
+
+  rewired = Bundle { ..self, wires }
+  prove every position in 0..@size {
+    identical(rewired.state_at(position), @state_at(position))
+  } by {
+    unfold rewired.state_at(position)
+    unfold @state_at(position)
+  }
+
+  rewired.pruned()
 }
 
 // The program whose outputs are the wires.
-pub fn Bundle.program(self) -> Program { schedule.compile(@circuit, @wires) }
+pub fn Bundle.program(self) -> Program {
+  claim @is_program_for(@wires, result)
+
+  schedule.compile(@circuit, @wires)
+}
 
 // Runs one of this bundle's programs on a part of a batch, which starts at a tile.
 pub fn Bundle.run(
@@ -286,64 +428,148 @@ pub fn Bundle.run(
   end: Size,
   goal: Goal = :rows,
 ) -> List<Output> {
-  require start % tile_size == 0, start < end
+  require start % tile_size == 0, start < end, @batch_at(start).1 + end - start <= batch_size(@size)
+  claim every wires: List<Wire> {
+    if @is_program_for(wires, program) {
+      @gives(wires, start, end, result) and (goal is :counts or are_kept(result))
+    }
+  } by {
+    unfold @is_program_for(wires, program)
+  }
 
   (batch, first) = @batch_at(start)
   inputs = @planes.map(plane => plane.batches.value[batch][first / tile_size..])
+  prove every position in start..end {
+    machine.bits_at(inputs, position - start) == @state_at(position).inputs
+  } by {
+    prove every number, plane in @planes {
+      machine.bits_at(inputs, position - start)[number] == @state_at(position).inputs[number]
+    } by {
+      is_in_batch(plane, @size, start, position - start)
+    }
+  }
+
   program.run(inputs, end - start, goal)
 }
 
 // The batch that has a position, and the position within that batch.
 fn Bundle.batch_at(self, position: Size) -> (Size, Size) {
+  claim result.0 == position / batch_size(@size) and result.1 == position % batch_size(@size)
+
   (position >> batch_bits(@size), position & (batch_size(@size) - 1))
 }
 
 fn Bundle.run_all(self, wires: [Wire], goal: Goal) -> List<List<Output>> {
+  claim are_batches(result, @size, wires.size)
+  claim goal is :counts or every outputs in result { are_kept(outputs) }
+  claim every position in 0..@size {
+    every number, wire in wires {
+      batches_have(result, @size, number, position) == @state_at(position).is_on(wire)
+    }
+  } by {
+    unfold batches_have(result, @size, number, position)
+  }
+
   program = schedule.compile(@circuit, wires)
-  map_batches(@size, (start, end) => @run(program, start, end, goal))
+  prove @is_program_for(wires, program)
+  batches = map_batches(@size, (start, end) => @run(program, start, end, goal))
+  prove every batch, outputs in batches {
+    @gives(wires, batches_end(@size, batch), batches_end(@size, batch + 1), outputs)
+      and (goal is :counts or are_kept(outputs))
+  }
+
+  batches
 }
 
 // At how many positions each wire is on.
 pub fn Bundle.counts(self) -> List<Size> {
-  computed = @wires.filter(wire => @is_computed(wire)).map(wire => wire.upright())
-  batches = if computed.is_empty() { [] } else { @run_all(computed, :counts) }
-  var next = 0
-  @wires.map(wire => {
-    ones = match @circuit.gates[wire.gate()].kind {
-      :zero => 0
-      :input(number) => @planes[number].ones
-      else => {
-        next += 1
-        batches.sum(outputs => outputs[next - 1].ones)
-      }
+  claim result.size == @wires.size and every place, wire in @wires { result[place] == @ones(wire) }
+
+  computed = @computed()
+  totals = @counts_for(computed)
+  var counts = List<Size>.filled(@wires.size, 0)
+  for place, wire in @wires {
+    invariant every done in 0..place { counts[done] == @ones(@wires[done]) }
+
+    ones = if wire.is_constant() {
+      0
+    } else if @circuit.input_of(wire) is some(number) {
+      plane = @planes[number]
+      prove @is_stored_in(wire.upright(), plane)
+      proof unfold plane.is_counted(@size)
+      plane.ones
+    } else {
+      totals[computed.find(wire.upright()) else panic("any other signal was computed")]
     }
 
-    if wire.is_inverted() { @size - ones } else { ones }
-  })
+    prove ones == @ones(wire.upright())
+    proof counts_opposite(self, wire)
+    counts[place] = if wire.is_inverted() { @size - ones } else { ones }
+  }
+
+  counts
+}
+
+fn Bundle.counts_for(self, wires: [Wire]) -> List<Size> {
+  claim result.size == wires.size and every number, wire in wires { result[number] == @ones(wire) }
+
+  if wires.is_empty() { [] } else { total_ones(@run_all(wires, :counts), @size, wires.size) }
 }
 
 // The bits at one position, as an unsigned number.
 pub fn Bundle.number_at(self, position: Size) -> u64 {
   require position < @size
+  claim result == @number(position)
 
   (batch, at) = @batch_at(position)
   var number: u64 = 0
-  if @circuit.gates.size == @planes.size + 1 {
-    // There are no gates to work out.
-    for place, wire in @wires {
-      is_set = @circuit.gates[wire.gate()].kind is :input(plane) and @planes[plane].has(batch, at)
-      number |= u64(Int(is_set != wire.is_inverted())) << place
+  for place, wire in @wires {
+    invariant number == @state_at(position).number(@wires[..place])
+
+    is_set = match @circuit.input_of(wire) {
+      some(plane) => {
+        proof if plane < @planes.size { unfold @planes[plane].bit(@size, position) }
+        @planes[plane].has(batch, at)
+      }
+      none if wire.is_constant() => false
+      none => return @computed_at(position)
     }
-  } else {
-    for place, is_set in @circuit.evaluate(@wires, plane => @planes[plane].has(batch, at)) {
-      number |= u64(Int(is_set)) << place
-    }
+
+    number = with_top_bit(number, place, is_set != wire.is_inverted())
   }
 
   number
 }
 
+fn Bundle.computed_at(self, position: Size) -> u64 {
+  claim result == @number(position)
+
+  (batch, at) = @batch_at(position)
+  inputs = @planes.map(plane => plane.has(batch, at))
+  prove every number, plane in @planes { inputs[number] == @state_at(position).input(number) } by {
+    unfold plane.bit(@size, position)
+  }
+
+  var number: u64 = 0
+  for place, is_set in @circuit.evaluate(@wires, input => inputs[input]) {
+    invariant number == @state_at(position).number(@wires[..place])
+
+    number = with_top_bit(number, place, is_set)
+  }
+
+  number
+}
+
+inline fn with_top_bit(number: u64, place: Size, is_set: Bool) -> u64 {
+  require place < 64
+  claim result == number + if is_set { pow2(place) } else { 0 } by { pow2_is_shift(place) }
+
+  number + (u64(Int(is_set)) << place)
+}
+
 fn Plane.has(self, batch: Size, position: Size) -> Bool {
+  claim batch < @batches.value.size and result == rows_have(@batches.value[batch], position)
+
   row = @batches.value[batch][position / tile_size]
   ((row[position % tile_size / 64] >> (position % 64)) & 1) != 0
 }

@@ -3,9 +3,11 @@ import ./machine { row_words }
 
 // Plane k has the k-th word at every 64 positions.
 fn repeating(size: Size, words: [u64]) -> Bundle {
-  Bundle.filled_by(size, words.size, (start, end) => words.map(word => {
+  batches = map_batches(size, (start, end) => words.map(word => {
     Output.of(List.filled((end - start).ceil_div(tile_size), [word; row_words]), end - start)
   }))
+
+  Bundle.of_batches(size, words.size, batches)
 }
 
 test "storing a bundle keeps its bits, and shares the planes that it can" {

@@ -9,6 +9,12 @@ spec fn Plane.bit(self, size: Size, position: Int) -> Bool {
   @batches.value.get(position / step) is some(rows) and rows_have(rows, position % step)
 }
 
+spec fn Plane.is_counted(self, size: Size) -> Bool {
+  opaque
+
+  @ones == range_list(0, size).count(position => @bit(size, position))
+}
+
 // The state of its circuit, whose inputs are its planes' bits at this position and no other.
 pub spec fn Bundle.state_at(self, position: Int) -> State {
   opaque
@@ -25,6 +31,37 @@ spec fn feeds(planes: [Plane], size: Size, position: Int, s: State) -> Bool {
 
 // The unsigned number on its wires.
 pub spec fn Bundle.number(self, position: Int) -> Int { @state_at(position).number(@wires) }
+
+// At how many positions a wire is on.
+pub spec fn Bundle.ones(self, wire: Wire) -> Int {
+  range_list(0, @size).count(position => @state_at(position).is_on(wire))
+}
+
+pub spec fn Bundle.is_program_for(self, wires: [Wire], program: Program) -> Bool {
+  opaque
+
+  schedule.computes(program, @circuit, wires)
+}
+
+// Whether the outputs have just what the wires do, from one position up to another.
+pub spec fn Bundle.gives(self, wires: [Wire], start: Int, end: Int, outputs: [Output]) -> Bool {
+  outputs.size == wires.size and every number, output in outputs {
+    output.is_complete(end - start) and every position in start..end {
+      rows_have(output.sent(), position - start) == @state_at(position).is_on(wires[number])
+    }
+  }
+}
+
+pub spec fn are_kept(outputs: [Output]) -> Bool {
+  every output in outputs { output.sent() == output.rows }
+}
+
+// Whether a plane has what a wire does.
+spec fn Bundle.is_stored_in(self, wire: Wire, plane: Plane) -> Bool {
+  plane.is_counted(@size) and every position in 0..@size {
+    plane.bit(@size, position) == @state_at(position).is_on(wire)
+  }
+}
 
 pub spec fn Bundle.has_same_bits(self, other: Bundle) -> Bool {
   @size == other.size

@@ -106,7 +106,7 @@ spec fn State.with_answer(self, answer: Int) -> State {
 // Whether the state has these bits at the inputs that the circuit reads.
 pub spec fn Circuit.is_fed(self, state: State, input_bit: fn(Size) -> Bool) -> Bool {
   every gate in @gates {
-    if gate.kind is :input(number) { state.input(number) == input_bit(number) }
+    if gate.kind is :input(number) and input_bit(number) returns bit { state.input(number) == bit }
   }
 }
 

@@ -29,12 +29,17 @@ fn zero<T: Integer>() -> T { T.narrow(0) else panic("every integer type has a ze
 
 // Stores each value's lowest bits.
 pub fn pack<T: Integer>(values: [T], plane_count: PlaneCount) -> Bundle {
-  Bundle.filled_by(values.size, plane_count, (start, end) => {
+  batches = bundles.map_batches(values.size, (start, end) => {
     pack_batch(values[start..end], plane_count)
   })
+
+  Bundle.of_batches(values.size, plane_count, batches)
 }
 
 simd fn pack_batch<T: Integer>(values: [T], plane_count: PlaneCount) -> List<Output> {
+  claim result.size == plane_count and bundles.are_kept(result)
+  claim every output in result { output.is_complete(values.size) }
+
   tile_count = values.size.ceil_div(tile_size)
   var planes = List.filled_by(plane_count, _ => machine.room_for(tile_count))
   var tile = List.filled(plane_count, zeros)
@@ -50,7 +55,15 @@ simd fn pack_batch<T: Integer>(values: [T], plane_count: PlaneCount) -> List<Out
     for place, row in tile { planes[place].push(row) }
   }
 
-  List.filled_by(plane_count, place => Output.of(planes[place].take(), values.size))
+  var outputs = List<Output>()
+  for place, rows in take planes {
+    invariant outputs.size == place and bundles.are_kept(outputs)
+    invariant every output in outputs { output.is_complete(values.size) }
+
+    outputs.push(Output.of(rows, values.size))
+  }
+
+  outputs
 }
 
 // Writes a word of each row for every 64 values.

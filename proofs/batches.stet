@@ -1,0 +1,118 @@
+// Why the batches together have each position once.
+
+part of bundles
+
+// How many positions are in the first few batches.
+pub spec fn batches_end(size: Size, count: Int) -> Int { min(size, count * batch_size(size)) }
+
+pub spec fn batch_of(size: Size, position: Int) -> Int {
+  opaque
+
+  claim if 0 <= position < size {
+    0 <= result < size.ceil_div(batch_size(size))
+      and batches_end(size, result) <= position < batches_end(size, result + 1)
+  }
+
+  position / batch_size(size)
+}
+
+pub spec fn are_batches(batches: [List<Output>], size: Size, output_count: Int) -> Bool {
+  batches.size == size.ceil_div(batch_size(size)) and every batch, outputs in batches {
+    outputs.size == output_count and every output in outputs {
+      output.is_complete(batches_end(size, batch + 1) - batches_end(size, batch))
+    }
+  }
+}
+
+pub spec fn batches_have(batches: [List<Output>], size: Size, number: Int, position: Int) -> Bool {
+  opaque
+
+  batch = batch_of(size, position)
+  batches.get(batch) is some(outputs)
+    and outputs.get(number) is some(output)
+    and rows_have(output.sent(), position - batches_end(size, batch))
+}
+
+spec fn ones_in_batches(batches: [List<Output>], size: Size, number: Int, end: Int) -> Int {
+  range_list(0, end).count(position => batches_have(batches, size, number, position))
+}
+
+proof fn counts_batch(batches: [List<Output>], size: Size, number: Int, batch: Int, end: Int) {
+  start = batches_end(size, batch)
+
+  require 0 <= batch < batches.size,
+    0 <= number < batches[batch].size,
+    start <= end <= batches_end(size, batch + 1)
+  decreases end
+
+  claim ones_in_batches(batches, size, number, end)
+    == ones_in_batches(batches, size, number, start)
+      + machine.ones_before(batches[batch][number].sent(), end - start)
+
+  if end > start {
+    counts_batch(batches, size, number, batch, end - 1)
+    prove batch_of(size, end - 1) == batch by { unfold batch_of(size, end - 1) }
+    unfold batches_have(batches, size, number, end - 1)
+  }
+}
+
+proof fn is_in_batch(plane: Plane, size: Size, start: Size, at: Int) {
+  (batch, first) = (start / batch_size(size), start % batch_size(size))
+
+  require start % tile_size == 0, 0 <= at, first + at < batch_size(size)
+  require batch < plane.batches.value.size, first / tile_size <= plane.batches.value[batch].size
+
+  claim rows_have(plane.batches.value[batch][first / tile_size..], at)
+    == plane.bit(size, start + at)
+
+  rows = plane.batches.value[batch]
+  division_is_unique(start + at, batch_size(size), batch, first + at)
+  prove first % tile_size == 0
+  unfold plane.bit(size, start + at)
+  unfold rows_have(rows, first + at)
+  unfold rows_have(rows[first / tile_size..], at)
+}
+
+proof fn counts_opposite(bundle: Bundle, wire: Wire) {
+  claim bundle.ones(wire)
+    == if wire.is_inverted() {
+      bundle.size - bundle.ones(wire.upright())
+    } else {
+      bundle.ones(wire.upright())
+    }
+
+  cases wire.is_inverted()
+}
+
+spec fn Plane.is_from(self, batches: [List<Output>], size: Size, number: Int) -> Bool {
+  @is_counted(size) and every position in 0..size {
+    @bit(size, position) == batches_have(batches, size, number, position)
+  }
+}
+
+spec fn are_same_from(first: Int, batches: [List<Output>], earlier: [List<Output>]) -> Bool {
+  batches.size == earlier.size and every batch, outputs in batches {
+    outputs.size == earlier[batch].size and every number, output in outputs {
+      number < first or identical(output, earlier[batch][number])
+    }
+  }
+}
+
+proof fn is_gathered(plane: Plane, batches: [List<Output>], size: Size, count: Int, number: Int) {
+  require are_batches(batches, size, count),
+    0 <= number < count,
+    plane.batches.value.size == batches.size
+  require every batch, outputs in batches { plane.batches.value[batch] == outputs[number].sent() }
+  require plane.ones == ones_in_batches(batches, size, number, size)
+  claim plane.is_from(batches, size, number)
+
+  prove every position in 0..size {
+    plane.bit(size, position) == batches_have(batches, size, number, position)
+  } by {
+    unfold plane.bit(size, position)
+    unfold batches_have(batches, size, number, position)
+    unfold batch_of(size, position)
+  }
+
+  unfold plane.is_counted(size)
+}
