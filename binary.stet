@@ -207,3 +207,34 @@ pub proof fn add_to_both(a: Int, b: Int, amount: Int, count: Int) {
 
   same_low_bits(a, amount, b, amount, count)
 }
+
+pub proof fn bit_of_low_bits(value: Int, count: Int, place: Int) {
+  require 0 <= place < count
+  claim bit_at(low_bits(value, count), place) == bit_at(value, place)
+
+  fewer_bits(value, count, place)
+  fewer_bits(value, count, place + 1)
+  next_bit(value, place)
+  next_bit(low_bits(value, count), place)
+}
+
+pub proof fn bit_of_high_bits(value: Int, count: Int, place: Int) {
+  high = high_bits(value, count)
+
+  require count >= 0, place >= 0
+  decreases place
+
+  claim high_bits(high, place) == high_bits(value, count + place)
+  claim bit_at(high, place) == bit_at(value, count + place)
+
+  if place == 0 {
+    splits(high, 0)
+  } else {
+    bit_of_high_bits(value, count, place - 1)
+    next_bit(high, place - 1)
+    next_bit(value, count + place - 1)
+  }
+
+  unfold bit_at(high, place)
+  unfold bit_at(value, count + place)
+}

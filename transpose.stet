@@ -1,23 +1,59 @@
 // Turns ordinary integers into planes and back, eight planes of 64 values at a time.
 
+part proofs/transpose
+
 import masks
 
+import ./binary { bit_at, low_bits }
 import ./bundles { Bundle }
 import ./integers { Integer }
-import ./machine { Output, Row, row_words, tile_size, zeros }
+import ./machine { Output, Row, row_words, rows_have, tile_size, zeros }
+import ./proofs/wires
 import ./ranges { PlaneCount }
 
-// The least and the greatest of the values.
-pub fn extremes<T: Integer>(values: [T]) -> (T, T)? {
-  batches = bundles.map_batches(values.size, (start, end) => batch_extremes(values[start..end]))
-  (try batches.map(ends => ends.0).min(), try batches.map(ends => ends.1).max())
+// Whether these are the least and the greatest of the values from one position up to another.
+pub spec fn are_extremes<T: Integer>(ends: (T, T), values: [T], start: Int, end: Int) -> Bool {
+  0 <= start
+    and end <= values.size
+    and (every at in start..end { ends.0.widen() <= values[at].widen() <= ends.1.widen() })
+    and (any at in start..end { values[at].widen() == ends.0.widen() })
+    and any at in start..end { values[at].widen() == ends.1.widen() }
 }
 
-simd fn batch_extremes<T: Integer>(values: [T]) -> (T, T) {
-  require values.size > 0
+pub fn extremes<T: Integer>(values: [T]) -> (T, T)? {
+  claim if result is some(ends) {
+    are_extremes(ends, values, 0, values.size)
+  } else {
+    values.is_empty()
+  }
 
-  var low = values[0], high = values[0]
-  for value in values {
+  batches = bundles.map_batches(values.size, (start, end) => batch_extremes(values, start, end))
+  var ends = try batches.first()
+  for batch, (low, high) in batches {
+    invariant are_extremes(ends, values, 0, bundles.batches_end(values.size, max(batch, 1)))
+
+    prove are_extremes(
+      (low, high),
+      values,
+      bundles.batches_end(values.size, batch),
+      bundles.batches_end(values.size, batch + 1),
+    )
+    if low < ends.0 { ends.0 = low }
+    if high > ends.1 { ends.1 = high }
+  }
+
+  ends
+}
+
+simd fn batch_extremes<T: Integer>(values: [T], start: Size, end: Size) -> (T, T) {
+  require start < end <= values.size
+  claim are_extremes(result, values, start, end)
+
+  var low = values[start], high = values[start]
+  for at in start..end {
+    invariant are_extremes((low, high), values, start, max(at, start + 1))
+
+    value = values[at]
     low = if value < low { value } else { low }
     high = if value > high { value } else { high }
   }
@@ -29,59 +65,144 @@ fn zero<T: Integer>() -> T { T.narrow(0) else panic("every integer type has a ze
 
 // Stores each value's lowest bits.
 pub fn pack<T: Integer>(values: [T], plane_count: PlaneCount) -> Bundle {
+  claim result.size == values.size and result.wires.size == plane_count
+  claim every position, value in values {
+    result.number(position) == low_bits(value.widen(), plane_count)
+  } by {
+    wires.spelled_by_bits(result.state_at(position), result.wires, value.widen())
+  }
+
   batches = bundles.map_batches(values.size, (start, end) => {
     pack_batch(values[start..end], plane_count)
   })
+
+  prove every batch, outputs in batches {
+    are_packed(
+      outputs,
+      values[bundles.batches_end(values.size, batch)..bundles.batches_end(values.size, batch + 1)],
+      plane_count,
+    )
+  }
+
+  prove every position, value in values {
+    every place in 0..plane_count {
+      bundles.batches_have(batches, values.size, place, position) == bit_at(value.widen(), place)
+    }
+  } by {
+    batch = bundles.batch_of(values.size, position)
+    (start, end) =
+      (bundles.batches_end(values.size, batch), bundles.batches_end(values.size, batch + 1))
+    unfold bundles.batches_have(batches, values.size, place, position)
+    unfold are_rows_of(batches[batch][place].rows, values[start..end], place)
+  }
 
   Bundle.of_batches(values.size, plane_count, batches)
 }
 
 simd fn pack_batch<T: Integer>(values: [T], plane_count: PlaneCount) -> List<Output> {
-  claim result.size == plane_count and bundles.are_kept(result)
-  claim every output in result { output.is_complete(values.size) }
+  claim are_packed(result, values, plane_count)
 
   tile_count = values.size.ceil_div(tile_size)
   var planes = List.filled_by(plane_count, _ => machine.room_for(tile_count))
   var tile = List.filled(plane_count, zeros)
-  for part in values.chunks(tile_size) {
-    whole = part.size / 64 * 64
-    pack_words(part[..whole], 0, edit tile)
-    if whole < part.size {
-      var padded = [zero<T>(); 64]
-      padded[..part.size - whole].copy_from(part[whole..])
-      pack_words(padded, whole / 64, edit tile)
+  for index in 0..tile_count {
+    invariant every place, rows in planes {
+      rows.size == index and are_rows_of(rows, values, place)
     }
 
-    for place, row in tile { planes[place].push(row) }
+    start = index * tile_size
+    pack_tile(values[start..min(values.size, start + tile_size)], edit tile)
+    for place, row in tile {
+      invariant every other, rows in planes {
+        rows.size == index + Int(other < place) and are_rows_of(rows, values, other)
+      }
+
+      proof one_more_row(planes[place], row, values, place)
+      planes[place].push(row)
+    }
   }
 
   var outputs = List<Output>()
   for place, rows in take planes {
-    invariant outputs.size == place and bundles.are_kept(outputs)
-    invariant every output in outputs { output.is_complete(values.size) }
+    invariant are_packed(outputs, values, place)
 
+    proof unfold are_rows_of(rows, values, place)
     outputs.push(Output.of(rows, values.size))
+    proof unfold are_rows_of(outputs[place].rows, values, place)
   }
 
   outputs
 }
 
+// Anything may be left in the rows past the last value.
+inline fn pack_tile<T: Integer>(values: [T], edit tile: [Row]) {
+  proved require tile.size <= 64
+  claim every place, row in tile { is_row_of(row, values, place) }
+
+  whole = values.size / 64 * 64
+  pack_words(values, 0, edit tile)
+  if whole < values.size {
+    var padded = [zero<T>(); 64]
+    padded[..values.size - whole].copy_from(values[whole..])
+    pack_words(padded, whole / 64, edit tile)
+    prove every place, row in tile { is_word_of(row[whole / 64], values, whole, place) } by {
+      same_word(row[whole / 64], padded, values, whole, place)
+    }
+  }
+}
+
 // Writes a word of each row for every 64 values.
 simd fn pack_words<T: Integer>(values: [T], first_word: Size, edit tile: [Row]) {
   require first_word + values.size / 64 <= row_words
+  proved require tile.size <= 64
+  claim has_words(tile, old tile, values, first_word, values.size / 64)
 
-  low = zero<T>()
   for at in 0..values.size / 64 {
+    invariant has_words(tile, old tile, values, first_word, at)
+
     group = values.chunk(at, 64)
-    for first in 0..tile.size by 8 {
-      var bytes = [u8(0); 64]
-      for k in 0..64 { bytes[k] = group[k].byte_above(low, first) }
-      for plane in 0..8 {
-        if first + plane == tile.size { break }
-        bit = u8(1) << plane
-        tile[first + plane][first_word + at] = masks.bitmask_x64(k => (bytes[k] & bit) != 0)
-      }
+    spec before = tile
+    for byte in 0..tile.size.ceil_div(8) {
+      invariant has_planes(tile, before, group, first_word + at, 8 * byte)
+
+      pack_byte(group, 8 * byte, first_word + at, edit tile)
     }
+
+    prove every place, row in tile { is_word_of(row[first_word + at], values, 64 * at, place) } by {
+      same_word(row[first_word + at], group, values, 64 * at, place)
+    }
+  }
+}
+
+// Writes a word of up to eight rows, from the row `first` on.
+inline fn pack_byte<T: Integer>(group: [T], first: Size, word: Size, edit tile: [Row]) {
+  require group.size == 64, word < row_words, first < tile.size
+  proved require first % 8 == 0 and tile.size <= 64
+  proved require has_planes(tile, tile, group, word, first)
+  claim has_planes(tile, old tile, group, word, first + 8)
+
+  var bytes = [u8(0); 64]
+  for k in 0..64 {
+    invariant every done in 0..k { bytes[done] == u8.wrap(group[done].widen() >> first) }
+
+    bytes[k] = group[k].byte_at(first)
+  }
+
+  for plane in 0..8 {
+    invariant first + plane <= tile.size and has_planes(tile, old tile, group, word, first + plane)
+
+    if first + plane == tile.size { break }
+    bit = u8(1) << plane
+    mask = masks.bitmask_x64(k => (bytes[k] & bit) != 0)
+    prove is_word_of(mask, group, 0, first + plane) by {
+      prove every k in 0..64 { has_bit(mask, k) == bit_at(group[k].widen(), first + plane) } by {
+        byte_has_bit(group[k].widen(), first, plane)
+      }
+
+      unfold is_word_of(mask, group, 0, first + plane)
+    }
+
+    tile[first + plane][word] = mask
   }
 }
 
