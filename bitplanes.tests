@@ -49,7 +49,7 @@ test "a constant takes no planes" {
 
 test "a word holds the same bit of 64 neighbors" {
   bits = Planes.pack(List.filled_by(64, position => position)).bits
-  tile = bits.run(bits.program(), 0, 64).map(plane => plane.rows[0][0])
+  tile = bits.rows_of(bits.program(), 0, 64).map(plane => plane.rows[0][0])
   expect tile[0] == 0xaaaa_aaaa_aaaa_aaaa and tile[5] == 0xffff_ffff_0000_0000
 }
 

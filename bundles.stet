@@ -421,13 +421,7 @@ pub fn Bundle.program(self) -> Program {
 }
 
 // Runs one of this bundle's programs on a part of a batch, which starts at a tile.
-pub fn Bundle.run(
-  self,
-  program: Program,
-  start: Size,
-  end: Size,
-  goal: Goal = :rows,
-) -> List<Output> {
+fn Bundle.run(self, program: Program, start: Size, end: Size, goal: Goal) -> List<Output> {
   require start % tile_size == 0, start < end, @batch_at(start).1 + end - start <= batch_size(@size)
   claim every wires: List<Wire> {
     if @is_program_for(wires, program) {
@@ -450,6 +444,20 @@ pub fn Bundle.run(
   }
 
   program.run(inputs, end - start, goal)
+}
+
+// Runs the bundle's own program on a part of a batch, which starts at a tile.
+pub fn Bundle.rows_of(self, program: Program, start: Size, end: Size) -> List<Output> {
+  proved require @is_program_for(@wires, program)
+  claim result.size == @wires.size and are_kept(result)
+  claim every output in result { output.is_complete(end - start) }
+  claim every position in start..end {
+    machine.number_in(result, position - start) == @number(position)
+  } by {
+    has_number(result, position - start, @state_at(position), @wires)
+  }
+
+  @run(program, start, end, :rows)
 }
 
 // The batch that has a position, and the position within that batch.

@@ -92,7 +92,7 @@ inline fn Mask.visit_words(self, f: fn(Size, u64) -> Bool) {
   step = bundles.batch_size(@size())
   for start in 0..@size() by step {
     end = min(@size(), start + step)
-    rows = @bits.run(program, start, end)[0].rows
+    rows = @bits.rows_of(program, start, end)[0].rows
     for at in 0..(end - start).ceil_div(64) {
       if not f(start + at * 64, rows[at / row_words][at % row_words]) { return }
     }

@@ -13,7 +13,7 @@ pub fn of_all(numbers: Bundle) -> (u64, u64)? {
 
   program = numbers.program()
   batches = bundles.map_batches(numbers.size, (start, end) => {
-    of_planes(numbers.run(program, start, end), end - start)
+    of_planes(numbers.rows_of(program, start, end), end - start)
   })
 
   (try batches.map(ends => ends.0).min(), try batches.map(ends => ends.1).max())
@@ -26,8 +26,8 @@ pub fn guess(numbers: Bundle) -> (u64, u64)? {
 
   program = numbers.program()
   middle = numbers.size / sample_size / 2 * sample_size
-  first = of_planes(numbers.run(program, 0, sample_size), sample_size)
-  second = of_planes(numbers.run(program, middle, middle + sample_size), sample_size)
+  first = of_planes(numbers.rows_of(program, 0, sample_size), sample_size)
+  second = of_planes(numbers.rows_of(program, middle, middle + sample_size), sample_size)
   if first == second { first } else { none }
 }
 

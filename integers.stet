@@ -16,6 +16,12 @@ pub trait Integer: Plain + Ordered {
 
   // The byte may reach a signed type's sign bit, which is why this wraps.
   pure plus_byte(self, byte: u8, shift: Int) -> Self
+    claim if 0 <= shift < 64 and shift % 8 == 0 {
+      every high: Self {
+        @widen() + (Int(byte) << shift) > high.widen()
+          or result.widen() == @widen() + (Int(byte) << shift)
+      }
+    }
 }
 
 pub u8 is Integer {

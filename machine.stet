@@ -86,6 +86,16 @@ pub data Output {
 
 pub spec fn Output.sent(self) -> [Row] { @dropped + @rows }
 
+// The unsigned number that has a bit in each output, lowest first.
+pub spec fn number_in(outputs: [Output], position: Int) -> Int {
+  claim 0 <= result < pow2(outputs.size)
+
+  top = outputs.size - 1
+  if top < 0 { return 0 }
+  number_in(outputs[..top], position)
+    + if rows_have(outputs[top].rows, position) { pow2(top) } else { 0 }
+}
+
 // Whether it has this many positions, has counted each of them once, and has no bits past them.
 pub spec fn Output.is_complete(self, size: Int) -> Bool {
   @sent().size == size.ceil_div(tile_size)

@@ -7,7 +7,7 @@ import masks
 import ./binary { bit_at, low_bits }
 import ./bundles { Bundle }
 import ./integers { Integer }
-import ./machine { Output, Row, row_words, rows_have, tile_size, zeros }
+import ./machine { Output, Row, number_in, row_has, row_words, rows_have, tile_size, zeros }
 import ./proofs/wires
 import ./ranges { PlaneCount }
 
@@ -206,59 +206,176 @@ inline fn pack_byte<T: Integer>(group: [T], first: Size, word: Size, edit tile: 
   }
 }
 
+// Whether the value is low + offset, if any T is that large.
+pub spec fn is_sum<T: Integer>(value: T, low: T, offset: Int) -> Bool {
+  opaque
+
+  every high: T {
+    low.widen() + offset > high.widen() or value.widen() == low.widen() + offset
+  }
+}
+
 // Adds low to each of the offsets. The sums have to fit a T.
 pub fn unpack<T: Integer>(offsets: Bundle, low: T) -> List<T> {
+  require offsets.wires.size <= 64
+  claim result.size == offsets.size
+  claim every position, value in result { is_sum(value, low, offsets.number(position)) }
+
   program = offsets.program()
 
   // A list of zeros costs nothing until the cores write to it.
   var values = List.filled(offsets.size, zero<T>())
   values.parallel_chunks(bundles.batch_size(offsets.size), (start, edit batch) => {
-    // A few tiles at a time stay in the cache between the two stages.
-    for first in 0..batch.size by 8 * tile_size {
-      edit part = batch[first..].first_items(8 * tile_size)
-      unpack_planes(offsets.run(program, start + first, start + first + part.size), low, edit part)
+    invariant every position in 0..min(start, values.size) {
+      is_sum(values[position], low, offsets.number(position))
     }
+
+    unpack_batch(offsets, program, start, low, edit batch)
   })
 
   values
 }
 
+fn unpack_batch<T: Integer>(
+  offsets: Bundle,
+  program: machine.Program,
+  start: Size,
+  low: T,
+  edit values: [T],
+) {
+  proved require offsets.is_program_for(offsets.wires, program) and offsets.wires.size <= 64
+  claim every at, value in values { is_sum(value, low, offsets.number(start + at)) }
+
+  // A few tiles at a time stay in the cache between the two stages.
+  var first: Size = 0
+  while first < values.size {
+    invariant first <= values.size
+      and every at in 0..first { is_sum(values[at], low, offsets.number(start + at)) }
+
+    end = min(first + 8 * tile_size, values.size)
+    planes = offsets.rows_of(program, start + first, start + end)
+    unpack_planes(planes, low, edit values[first..end])
+    prove every at in first..end { number_in(planes, at - first) == offsets.number(start + at) }
+    first = end
+  }
+}
+
 simd fn unpack_planes<T: Integer>(planes: [Output], low: T, edit values: [T]) {
+  proved require planes.size <= 64
+  claim every position, value in values { is_sum(value, low, number_in(planes, position)) }
+
   var tile = List.filled(planes.size.round_up(8), zeros)
   for index in 0..values.size.ceil_div(tile_size) {
-    for place, plane in planes { tile[place] = plane.rows[index] }
-    edit part = values.chunk_up_to(index, tile_size)
-    whole = part.size / 64 * 64
-    unpack_words(tile, 0, low, edit part[..whole])
-    if whole < part.size {
-      var padded = [low; 64]
-      unpack_words(tile, whole / 64, low, edit padded)
-      part[whole..].copy_from(padded[..part.size - whole])
+    invariant every place in planes.size..tile.size { tile[place] == zeros }
+    invariant every position in 0..min(index * tile_size, values.size) {
+      is_sum(values[position], low, number_in(planes, position))
     }
+
+    for place, plane in planes {
+      invariant every above in planes.size..tile.size { tile[above] == zeros }
+      invariant every done in 0..place { planes[done].rows.get(index) == tile[done] }
+
+      tile[place] = plane.rows[index]
+    }
+
+    (start, end) = (index * tile_size, min((index + 1) * tile_size, values.size))
+    unpack_tile(tile, low, edit values[start..end])
+    prove every position in start..end {
+      column(tile, position - start) == number_in(planes, position)
+    } by {
+      is_tile_of(tile, planes, index, position - start)
+    }
+  }
+}
+
+inline fn unpack_tile<T: Integer>(tile: [Row], low: T, edit values: [T]) {
+  proved require tile.size <= 64
+  claim every position, value in values { is_sum(value, low, column(tile, position)) }
+
+  whole = values.size / 64 * 64
+  unpack_words(tile, 0, low, edit values)
+  if whole < values.size {
+    var padded = [low; 64]
+    unpack_words(tile, whole / 64, low, edit padded)
+    values[whole..].copy_from(padded[..values.size - whole])
   }
 }
 
 // Reads a word of each row for every 64 values.
 simd fn unpack_words<T: Integer>(tile: [Row], first_word: Size, low: T, edit values: [T]) {
   require first_word + values.size / 64 <= row_words
+  proved require tile.size <= 64
+  claim every done in 0..values.size / 64 * 64 {
+    is_sum(values[done], low, column(tile, 64 * first_word + done))
+  }
 
   for at in 0..values.size / 64 {
-    var sums = [low; 64]
-    for first in 0..tile.size by 8 {
-      var bytes = [u8(0); 64]
-      eight = tile[first..first + 8]
-      for plane in 0..8 {
-        bit = u8(1) << plane
-        word = eight[plane][first_word + at]
-        for k in 0..64 {
-          bytes[k] |= if ((word >> k) & 1) != 0 { bit } else { 0 }
-        }
-      }
-
-      for k in 0..64 { sums[k] = sums[k].plus_byte(bytes[k], first) }
+    invariant every done in 0..64 * at {
+      is_sum(values[done], low, column(tile, 64 * first_word + done))
     }
 
+    sums = unpack_group(tile, first_word + at, low)
     edit group = values.chunk(at, 64)
     for k in 0..64 { group[k] = sums[k] }
   }
+}
+
+inline fn unpack_group<T: Integer>(tile: [Row], word: Size, low: T) -> [T; 64] {
+  require word < row_words
+  proved require tile.size <= 64
+  claim every k in 0..64 { is_sum(result[k], low, column(tile, 64 * word + k)) }
+
+  var sums = [low; 64]
+  for byte in 0..tile.size.ceil_div(8) {
+    invariant 8 * byte <= tile.size and every k in 0..64 {
+      is_sum(sums[k], low, column(tile[..8 * byte], 64 * word + k))
+    }
+
+    first = 8 * byte
+    bytes = unpack_byte(tile[first..first + 8], word)
+    for k in 0..64 {
+      invariant every done in 0..k {
+        is_sum(sums[done], low, column(tile[..first + 8], 64 * word + done))
+      }
+
+      invariant every later in k..64 {
+        is_sum(sums[later], low, column(tile[..first], 64 * word + later))
+      }
+
+      sum = sums[k].plus_byte(bytes[k], first)
+      prove is_sum(sum, low, column(tile[..first + 8], 64 * word + k)) by {
+        splits_column(tile, 64 * word + k, first, first + 8)
+        pow2_is_shift(first)
+        prove Int(bytes[k]) << first == bytes[k] * pow2(first)
+        unfold is_sum(sums[k], low, column(tile[..first], 64 * word + k))
+        unfold is_sum(sum, low, column(tile[..first + 8], 64 * word + k))
+      }
+
+      sums[k] = sum
+    }
+  }
+
+  sums
+}
+
+inline fn unpack_byte(eight: [Row], word: Size) -> [u8; 64] {
+  require eight.size == 8, word < row_words
+  claim every k in 0..64 { result[k] == column(eight, 64 * word + k) }
+
+  var bytes = [u8(0); 64]
+  for plane in 0..8 {
+    invariant every k in 0..64 { bytes[k] == column(eight[..plane], 64 * word + k) }
+
+    bit = u8(1) << plane
+    mask = eight[plane][word]
+    for k in 0..64 {
+      invariant every done in 0..k { bytes[done] == column(eight[..plane + 1], 64 * word + done) }
+      invariant every later in k..64 { bytes[later] == column(eight[..plane], 64 * word + later) }
+
+      proof one_more_plane(bytes[k], eight, plane, word, k)
+      bytes[k] |= if ((mask >> k) & 1) != 0 { bit } else { 0 }
+    }
+  }
+
+  bytes
 }

@@ -116,3 +116,14 @@ proof fn is_gathered(plane: Plane, batches: [List<Output>], size: Size, count: I
 
   unfold plane.is_counted(size)
 }
+
+proof fn has_number(outputs: [Output], position: Int, s: State, wires: [Wire]) {
+  require outputs.size == wires.size,
+    every place, output in outputs { rows_have(output.rows, position) == s.is_on(wires[place]) }
+  decreases wires.size
+  claim machine.number_in(outputs, position) == s.number(wires)
+
+  if wires.size > 0 {
+    has_number(outputs[..wires.size - 1], position, s, wires[..wires.size - 1])
+  }
+}
