@@ -5,33 +5,91 @@
 part of bitplanes
 
 pub fn Planes.plus(self, other: Planes) -> Planes fails Error {
+  claim succeeds == (@size() == other.size() and @range.plus(other.range) succeeds)
+  claim if succeeds {
+    result.size() == @size() and result.range == @range.plus(other.range)
+  }
+
+  claim if succeeds {
+    every position in 0..@size() { result.at(position) == @at(position) + other.at(position) }
+  }
+
   _ = common_size(@size(), other.size())
-  combine(self, other, @range.plus(other.range), numbers.sum)
+  range = @range.plus(other.range)
+  bits = combine(self, other, range.plane_count(), numbers.sum)
+  proof has_values(range, bits, position => @at(position) + other.at(position))
+  Planes.of(range, bits)
 }
 
 pub fn Planes.minus(self, other: Planes) -> Planes fails Error {
+  claim succeeds == (@size() == other.size() and @range.minus(other.range) succeeds)
+  claim if succeeds {
+    result.size() == @size() and result.range == @range.minus(other.range)
+  }
+
+  claim if succeeds {
+    every position in 0..@size() { result.at(position) == @at(position) - other.at(position) }
+  }
+
   _ = common_size(@size(), other.size())
-  combine(self, other, @range.minus(other.range), numbers.difference)
+  range = @range.minus(other.range)
+  bits = combine(self, other, range.plane_count(), numbers.difference)
+  proof has_values(range, bits, position => @at(position) - other.at(position))
+  Planes.of(range, bits)
 }
 
 pub fn Planes.times(self, other: Planes) -> Planes fails Error {
+  claim succeeds == (@size() == other.size() and @range.times(other.range) succeeds)
+  claim if succeeds {
+    result.size() == @size() and result.range == @range.times(other.range)
+  }
+
+  claim if succeeds {
+    every position in 0..@size() { result.at(position) == @at(position) * other.at(position) }
+  }
+
   _ = common_size(@size(), other.size())
-  combine(self, other, @range.times(other.range), products.product)
+  range = @range.times(other.range)
+  prove every position in 0..@size() {
+    range.low <= @at(position) * other.at(position) <= range.high
+  } by {
+    ranges.has_product(@range, other.range, i128(@at(position)), i128(other.at(position)))
+  }
+
+  bits = combine(self, other, range.plane_count(), products.product)
+  proof has_values(range, bits, position => @at(position) * other.at(position))
+  Planes.of(range, bits)
 }
 
 // Like `x.times(x)`, but its range shows that a square is never negative.
 pub fn Planes.squared(self) -> Planes fails Error {
+  claim succeeds == (@range.squared() succeeds)
+  claim if succeeds {
+    result.size() == @size() and result.range == @range.squared()
+  }
+
+  claim if succeeds {
+    every position in 0..@size() { result.at(position) == @at(position) * @at(position) }
+  }
+
   range = @range.squared()
   width = range.plane_count()
-  Planes.of(range, @through((edit circuit, number) => products.square(edit circuit, number, width)))
+  bits = @through((edit circuit, number) => products.square(edit circuit, number, width))
+  prove every position in 0..@size() {
+    range.low <= @at(position) * @at(position) <= range.high
+  } by {
+    ranges.has_product(@range, @range, i128(@at(position)), i128(@at(position)))
+  }
+
+  proof has_values(range, bits, position => @at(position) * @at(position))
+  Planes.of(range, bits)
 }
 
 inline fn combine(
   a: Planes,
   b: Planes,
-  range: Range,
+  width: Size,
   f: fn(edit Circuit, Number, Number, Size) -> List<Wire>,
-) -> Planes {
-  width = range.plane_count()
-  Planes.of(range, through_both(a, b, (edit circuit, x, y) => f(edit circuit, x, y, width)))
+) -> Bundle {
+  through_both(a, b, (edit circuit, x, y) => f(edit circuit, x, y, width))
 }

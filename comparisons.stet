@@ -5,25 +5,75 @@ part of bitplanes
 // A yes or a no for each position.
 pub type Mask { bits: Frozen<Bundle> } where bits.wires.size == 1
 
-fn Mask.of(bits: Bundle) -> Mask { Mask { bits: Frozen.of(bits.settled()) } }
+// Whether a position is set, for claims. It's what `get` returns.
+pub spec fn Mask.has(self, position: Int) -> Bool {
+  0 <= position < @size() and @bits.number(position) == 1
+}
+
+// Whether it has this many positions, and just those that pass the test are set.
+pub spec fn Mask.marks(self, size: Int, passes: fn(Int) -> Bool) -> Bool {
+  @size() == size and every position in 0..size { @has(position) == passes(position) }
+}
+
+fn Mask.of(bits: Bundle) -> Mask {
+  claim bits.wires.size == 1
+    and result.marks(bits.size, position => bits.state_at(position).is_on(bits.wires[0]))
+
+  Mask { bits: Frozen.of(bits.settled()) }
+}
+
+// This mask as a wire in the draft's circuit.
+fn Mask.wire_in(self, edit draft: Draft) -> Wire {
+  claim draft.extends(old draft) and draft.size == @size()
+  claim every position: Size, s: State {
+    if position < @size() and draft.is_at(position, s) { s.is_on(result) == @has(position) }
+  }
+
+  draft.include(@bits.value)[0]
+}
 
 pub fn Planes.less_than(self, other: Planes) -> Mask fails Error {
+  claim succeeds == (@size() == other.size())
+  claim if succeeds {
+    result.marks(@size(), position => @at(position) < other.at(position))
+  }
+
   compare(self, other, numbers.is_less)
 }
 
 pub fn Planes.at_least(self, other: Planes) -> Mask fails Error {
+  claim succeeds == (@size() == other.size())
+  claim if succeeds {
+    result.marks(@size(), position => @at(position) >= other.at(position))
+  }
+
   compare(self, other, (edit circuit, a, b) => numbers.is_less(edit circuit, a, b).inverted())
 }
 
 pub fn Planes.greater_than(self, other: Planes) -> Mask fails Error {
+  claim succeeds == (@size() == other.size())
+  claim if succeeds {
+    result.marks(@size(), position => @at(position) > other.at(position))
+  }
+
   compare(self, other, (edit circuit, a, b) => numbers.is_less(edit circuit, b, a))
 }
 
 pub fn Planes.at_most(self, other: Planes) -> Mask fails Error {
+  claim succeeds == (@size() == other.size())
+  claim if succeeds {
+    result.marks(@size(), position => @at(position) <= other.at(position))
+  }
+
   compare(self, other, (edit circuit, a, b) => numbers.is_less(edit circuit, b, a).inverted())
 }
 
 pub fn Planes.equal_to(self, other: Planes) -> Mask fails Error {
+  claim succeeds == (@size() == other.size())
+  claim if succeeds {
+    result.marks(@size(), position => @at(position) == other.at(position))
+  }
+
   compare(self, other, numbers.is_equal)
 }
 
@@ -37,6 +87,8 @@ pub fn Mask.size(self) -> Size { @bits.size }
 
 // Whether a position is set, or none if there's no such position.
 pub fn Mask.get(self, position: Int) -> Bool? {
+  claim result == if 0 <= position < @size() { some(@has(position)) } else { none }
+
   if 0 <= position < @size() { @bits.number_at(position) == 1 } else { none }
 }
 
@@ -100,37 +152,81 @@ inline fn Mask.visit_words(self, f: fn(Size, u64) -> Bool) {
 }
 
 pub fn Mask.inverted(self) -> Mask {
+  claim result.marks(@size(), position => not @has(position))
+
   Mask { bits: Frozen.of(@bits.with_wires([@bits.wires[0].inverted()])) }
 }
 
 pub fn Mask.intersection(self, other: Mask) -> Mask fails Error {
-  compare(
-    @to_planes(),
-    other.to_planes(),
-    (edit circuit, a, b) => circuit.both(a.bits[0], b.bits[0]),
-  )
+  claim succeeds == (@size() == other.size())
+  claim if succeeds {
+    result.marks(@size(), position => @has(position) and other.has(position))
+  }
+
+  join(self, other, (edit circuit, a, b) => circuit.both(a, b))
 }
 
 pub fn Mask.union(self, other: Mask) -> Mask fails Error {
-  compare(
-    @to_planes(),
-    other.to_planes(),
-    (edit circuit, a, b) => circuit.either(a.bits[0], b.bits[0]),
-  )
+  claim succeeds == (@size() == other.size())
+  claim if succeeds {
+    result.marks(@size(), position => @has(position) or other.has(position))
+  }
+
+  join(self, other, (edit circuit, a, b) => circuit.either(a, b))
+}
+
+inline fn join(a: Mask, b: Mask, gate: fn(edit Circuit, Wire, Wire) -> Wire) -> Mask fails Error {
+  var draft = Draft.new(common_size(a.size(), b.size()))
+  x = a.wire_in(edit draft)
+  y = b.wire_in(edit draft)
+  wire = gate(edit draft.circuit, x, y)
+  Mask.of(draft.finished([wire]))
 }
 
 // An array with 1 where the mask is set and 0 elsewhere, which shares the mask's plane.
-pub fn Mask.to_planes(self) -> Planes { Planes { range: Range.unsigned(1), bits: @bits } }
+pub fn Mask.to_planes(self) -> Planes {
+  claim result.size() == @size() and result.range == Range.unsigned(1)
+  claim every position in 0..@size() { result.at(position) == Int(@has(position)) }
+
+  proof {
+    binary.fits(0, 1)
+    binary.fits(1, 1)
+  }
+
+  Planes { range: Range.unsigned(1), bits: @bits }
+}
 
 // Takes each position from one array or the other. The range covers both of theirs.
 pub fn Mask.select(self, if_set: Planes, if_clear: Planes) -> Planes fails Error {
+  claim succeeds
+    == (@size() == if_set.size()
+      and @size() == if_clear.size()
+      and if_set.range.union(if_clear.range) succeeds)
+  claim if succeeds {
+    result.size() == @size() and result.range == if_set.range.union(if_clear.range)
+  }
+
+  claim if succeeds {
+    every position in 0..@size() {
+      result.at(position)
+        == if @has(position) { if_set.at(position) } else { if_clear.at(position) }
+    }
+  }
+
   size = common_size(@size(), common_size(if_set.size(), if_clear.size()))
   range = if_set.range.union(if_clear.range)
 
   var draft = Draft.new(size)
-  selector = draft.include(@bits.value)[0]
+  selector = @wire_in(edit draft)
   a = if_set.number_in(edit draft)
   b = if_clear.number_in(edit draft)
   wires = numbers.select(edit draft.circuit, selector, a, b, range.plane_count())
-  Planes.of(range, draft.finished(wires))
+  bits = draft.finished(wires)
+  proof has_values(range, bits, position => if @has(position) {
+    if_set.at(position)
+  } else {
+    if_clear.at(position)
+  })
+
+  Planes.of(range, bits)
 }

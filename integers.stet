@@ -3,12 +3,12 @@
 
 pub trait Integer: Plain + Ordered {
   pure widen(self) -> i128
-    claim every other: Self {
-      (self < other) == (result < other.widen()) and (self > other) == (result > other.widen())
-    }
+
+  pure is_below(self, other: Self) -> Bool
+    claim result == (@widen() < other.widen())
 
   pure narrow(value: i128) -> Self?
-    claim if result is some(narrowed) { narrowed.widen() == value }
+    claim if result is some(narrowed) { narrowed.widen() == value } else { value != 0 }
 
   // Eight of its bits in two's complement, from bit `shift` on.
   pure byte_at(self, shift: Int) -> u8
@@ -26,6 +26,7 @@ pub trait Integer: Plain + Ordered {
 
 pub u8 is Integer {
   fn widen(self) -> i128 { self }
+  fn is_below(self, other: u8) -> Bool { self < other }
   fn narrow(value: i128) -> u8? { u8.of(value) }
   fn byte_at(self, shift: Int) -> u8 { self >> shift }
   fn plus_byte(self, byte: u8, shift: Int) -> u8 { self +% (byte <<% shift) }
@@ -33,6 +34,7 @@ pub u8 is Integer {
 
 pub u16 is Integer {
   fn widen(self) -> i128 { self }
+  fn is_below(self, other: u16) -> Bool { self < other }
   fn narrow(value: i128) -> u16? { u16.of(value) }
   fn byte_at(self, shift: Int) -> u8 { u8.wrap(self >> shift) }
   fn plus_byte(self, byte: u8, shift: Int) -> u16 { self +% (u16(byte) <<% shift) }
@@ -40,6 +42,7 @@ pub u16 is Integer {
 
 pub u32 is Integer {
   fn widen(self) -> i128 { self }
+  fn is_below(self, other: u32) -> Bool { self < other }
   fn narrow(value: i128) -> u32? { u32.of(value) }
   fn byte_at(self, shift: Int) -> u8 { u8.wrap(self >> shift) }
   fn plus_byte(self, byte: u8, shift: Int) -> u32 { self +% (u32(byte) <<% shift) }
@@ -47,6 +50,7 @@ pub u32 is Integer {
 
 pub u64 is Integer {
   fn widen(self) -> i128 { self }
+  fn is_below(self, other: u64) -> Bool { self < other }
   fn narrow(value: i128) -> u64? { u64.of(value) }
   fn byte_at(self, shift: Int) -> u8 { u8.wrap(self >> shift) }
   fn plus_byte(self, byte: u8, shift: Int) -> u64 { self +% (u64(byte) <<% shift) }
@@ -54,6 +58,7 @@ pub u64 is Integer {
 
 pub i8 is Integer {
   fn widen(self) -> i128 { self }
+  fn is_below(self, other: i8) -> Bool { self < other }
   fn narrow(value: i128) -> i8? { i8.of(value) }
   fn byte_at(self, shift: Int) -> u8 { u8.wrap(self >> shift) }
   fn plus_byte(self, byte: u8, shift: Int) -> i8 { self +% i8.wrap(byte <<% shift) }
@@ -61,6 +66,7 @@ pub i8 is Integer {
 
 pub i16 is Integer {
   fn widen(self) -> i128 { self }
+  fn is_below(self, other: i16) -> Bool { self < other }
   fn narrow(value: i128) -> i16? { i16.of(value) }
   fn byte_at(self, shift: Int) -> u8 { u8.wrap(self >> shift) }
   fn plus_byte(self, byte: u8, shift: Int) -> i16 { self +% i16.wrap(u16(byte) <<% shift) }
@@ -68,6 +74,7 @@ pub i16 is Integer {
 
 pub i32 is Integer {
   fn widen(self) -> i128 { self }
+  fn is_below(self, other: i32) -> Bool { self < other }
   fn narrow(value: i128) -> i32? { i32.of(value) }
   fn byte_at(self, shift: Int) -> u8 { u8.wrap(self >> shift) }
   fn plus_byte(self, byte: u8, shift: Int) -> i32 { self +% i32.wrap(u32(byte) <<% shift) }
@@ -75,6 +82,7 @@ pub i32 is Integer {
 
 pub Int is Integer {
   fn widen(self) -> i128 { self }
+  fn is_below(self, other: Int) -> Bool { self < other }
   fn narrow(value: i128) -> Int? { Int.of(value) }
   fn byte_at(self, shift: Int) -> u8 { u8.wrap(self >> shift) }
   fn plus_byte(self, byte: u8, shift: Int) -> Int { self +% Int.wrap(u64(byte) <<% shift) }

@@ -89,6 +89,18 @@ internal proof fn value_comes_back(range: Range, value: Int) {
   binary.fits(value - range.low, count)
 }
 
+// The same, wherever a proof has a value's lowest bits.
+internal proof fn decodes(range: Range, bits: Int, value: Int, count: Int) {
+  about range.value_of(bits), low_bits(value, count)
+  claim if range.low <= value <= range.high
+      and count == range.plane_count()
+      and bits == low_bits(value, count) {
+    range.value_of(bits) == value
+  }
+
+  if range.low <= value <= range.high { value_comes_back(range, value) }
+}
+
 internal proof fn value_has_bits(range: Range, bits: Int) {
   require 0 <= bits < pow2(range.plane_count())
   claim low_bits(range.value_of(bits), range.plane_count()) == bits
@@ -213,6 +225,12 @@ pub fn Range.squared(self) -> Range fails Error {
   (least, greatest) = (max(0, max(@low, -@high)), i128(@magnitude()))
   if greatest >= 1 << 32 { fail :too_wide }
   Range(least * least, greatest * greatest)
+}
+
+internal proof fn has_product(a: Range, b: Range, x: i128, y: i128) {
+  require a.has(x), b.has(y)
+  claim if a.times(b) returns range { range.low <= x * y <= range.high }
+  claim if a.squared() returns range { range.low <= x * x <= range.high }
 }
 
 // The smallest range that has all the values of both.

@@ -3,18 +3,53 @@ part of bitplanes
 // Adds arrays position by position. Unlike a chain of `plus`, it reads each addend once, makes no
 // arrays along the way, and resolves the carries only at the end.
 pub fn Planes.sum(addends: [Planes]) -> Planes fails Error {
+  spec sizes_agree = addends.size > 0
+    and every addend in addends { addend.size() == addends[0].size() }
+
+  claim succeeds == (sizes_agree and Range.sum(addends.map(addend => addend.range)) succeeds)
+  claim if succeeds {
+    result.size() == addends[0].size()
+      and result.range == Range.sum(addends.map(addend => addend.range))
+  }
+
+  claim if succeeds {
+    every position in 0..result.size() { result.at(position) == sum_at(addends, position) }
+  }
+
   first = addends.first() else fail :no_addends
   for addend in addends { _ = common_size(first.size(), addend.size()) }
 
   range = Range.sum(addends.map(addend => addend.range))
   var draft = Draft.new(first.size()), sum = Sum.new(range.plane_count())
-  for addend in addends {
+  for done, addend in addends {
+    invariant draft.size == first.size() and sum.width() == range.plane_count()
+    invariant every position: Size, s: State {
+      if position < draft.size and draft.is_at(position, s) {
+        sum.value(s) == low_bits(sum_at(addends[..done], position), sum.width())
+      }
+    }
+
     number = addend.number_in(edit draft)
     sum.add(edit draft.circuit, number)
+    prove every position: Size, s: State {
+      if position < draft.size and draft.is_at(position, s) {
+        sum.value(s) == low_bits(sum_at(addends[..done + 1], position), sum.width())
+      }
+    } by {
+      binary.add_after_cut(sum_at(addends[..done], position), addend.at(position), sum.width())
+    }
   }
 
+  prove every position in 0..first.size() { range.low <= sum_at(addends, position) <= range.high }
+
   wires = sum.resolved(edit draft.circuit)
-  Planes.of(range, draft.finished(wires))
+  bits = draft.finished(wires)
+  proof has_values(range, bits, position => sum_at(addends, position))
+  Planes.of(range, bits)
+}
+
+pub spec fn sum_at(addends: [Planes], position: Int) -> Int {
+  addends.sum(addend => addend.at(position))
 }
 
 // The grand total of all the positions, which always fits an i128.

@@ -38,8 +38,8 @@ pub fn extremes<T: Integer>(values: [T]) -> (T, T)? {
       bundles.batches_end(values.size, batch),
       bundles.batches_end(values.size, batch + 1),
     )
-    if low < ends.0 { ends.0 = low }
-    if high > ends.1 { ends.1 = high }
+    if low.is_below(ends.0) { ends.0 = low }
+    if ends.1.is_below(high) { ends.1 = high }
   }
 
   ends
@@ -54,8 +54,8 @@ simd fn batch_extremes<T: Integer>(values: [T], start: Size, end: Size) -> (T, T
     invariant are_extremes((low, high), values, start, max(at, start + 1))
 
     value = values[at]
-    low = if value < low { value } else { low }
-    high = if value > high { value } else { high }
+    low = if value.is_below(low) { value } else { low }
+    high = if high.is_below(value) { value } else { high }
   }
 
   (low, high)
