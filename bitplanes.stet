@@ -14,9 +14,9 @@ import ./logic/numbers { Number }
 import ./logic/products
 import ./logic/quotients
 import ./logic/sums { Sum }
-import ./machine { row_words }
 import ./ranges
 import ./transpose
+import ./words
 
 pub type PlaneCount = ranges.PlaneCount
 

@@ -93,62 +93,39 @@ pub fn Mask.get(self, position: Int) -> Bool? {
 }
 
 // How many positions are set.
-pub fn Mask.count(self) -> Int { @bits.counts()[0] }
+pub fn Mask.count(self) -> Int {
+  claim result == range_list(0, @size()).count(position => @has(position))
+
+  prove every position in 0..@size() {
+    @has(position) == @bits.state_at(position).is_on(@bits.wires[0])
+  }
+
+  @bits.counts()[0]
+}
 
 // Position p is bit p % 64 of word p / 64. The bits past the last position are clear.
 pub fn Mask.words(self) -> List<u64> {
-  var words = List<u64>()
-  words.reserve_exact(@size().ceil_div(64))
-  @visit_words((_, word) => {
-    words.push(word)
-    true
-  })
+  claim result.size == @size().ceil_div(64)
+  claim every position in 0..64 * result.size {
+    has_bit(result[position / 64], position % 64) == @has(position)
+  }
 
-  words
+  words.all(@bits.value)
 }
 
 // The first position that's set.
 pub fn Mask.first(self) -> Int? {
-  if @count() == 0 { return none }
+  claim if result is some(first) { @has(first) }
+  claim every position in 0..(result else @size()) { not @has(position) }
 
-  var first: Int? = none
-  @visit_words((start, word) => {
-    if word != 0 { first = start + word.trailing_zeros() }
-    word == 0
-  })
-
-  first
+  if @count() == 0 { none } else { words.first_set(@bits.value) }
 }
 
 // The positions that are set, in order.
 pub fn Mask.positions(self) -> List<Int> {
-  var found = List<Int>()
-  @visit_words((start, word) => {
-    var left = word
-    while left != 0 {
-      decreases left
+  claim result == range_list(0, @size()).filter(position => @has(position))
 
-      found.push(start + left.trailing_zeros())
-      left &= left - 1
-    }
-
-    true
-  })
-
-  found
-}
-
-// Calls f with each word and its first position, in order, for as long as it returns true.
-inline fn Mask.visit_words(self, f: fn(Size, u64) -> Bool) {
-  program = @bits.program()
-  step = bundles.batch_size(@size())
-  for start in 0..@size() by step {
-    end = min(@size(), start + step)
-    rows = @bits.rows_of(program, start, end)[0].rows
-    for at in 0..(end - start).ceil_div(64) {
-      if not f(start + at * 64, rows[at / row_words][at % row_words]) { return }
-    }
-  }
+  words.all_set(@bits.value)
 }
 
 pub fn Mask.inverted(self) -> Mask {

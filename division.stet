@@ -101,6 +101,21 @@ pub fn Partial.or_else(self, fallback: Int) -> Planes fails Error {
 
 // The values, if none is undefined. Otherwise it fails with the first position that is.
 pub fn Partial.complete(self) -> Planes fails Error {
+  claim succeeds == every position in 0..@undefined.size() { not @undefined.has(position) }
+  claim if succeeds {
+    result.size() == @undefined.size() and result.range == @range()
+  }
+
+  claim if succeeds {
+    every position in 0..result.size() { result.at(position) == @at(position) }
+  }
+
+  claim if fails {
+    fails :undefined_at(first)
+      and @undefined.has(first)
+      and every position in 0..first { not @undefined.has(position) }
+  }
+
   if @undefined.first() is some(position) { fail :undefined_at(position) }
   @values
 }
