@@ -524,6 +524,24 @@ fn Bundle.counts_for(self, wires: [Wire]) -> List<Size> {
   if wires.is_empty() { [] } else { total_ones(@run_all(wires, :counts), @size, wires.size) }
 }
 
+// The sum of all the positions' unsigned numbers.
+pub fn Bundle.total(self) -> i128 {
+  claim result == range_list(0, @size).sum(position => @number(position))
+
+  var total: i128 = 0
+  for place, count in @counts() {
+    invariant total == @total_below(place, @size)
+
+    total += i128(count) << place
+    proof {
+      totals_by_plane(self, place, @size)
+      pow2_is_shift(place)
+    }
+  }
+
+  total
+}
+
 // The bits at one position, as an unsigned number.
 pub fn Bundle.number_at(self, position: Size) -> u64 {
   require position < @size

@@ -54,13 +54,21 @@ pub spec fn sum_at(addends: [Planes], position: Int) -> Int {
 
 // The grand total of all the positions, which always fits an i128.
 pub fn Planes.total(self) -> i128 {
-  var total: i128 = 0
-  above_base = @through((edit circuit, number) => {
-    (base, bits) = numbers.split_base(edit circuit, number)
-    total = base * @size()
-    bits
-  })
+  claim result == range_list(0, @size()).sum(position => @at(position))
 
-  for place, count in above_base.counts() { total += i128(count) << place }
-  total
+  var draft = Draft.new(@size())
+  number = @number_in(edit draft)
+  (base, wires) = numbers.split_base(edit draft.circuit, number)
+  above_base = draft.finished(wires)
+  proof adds_base(self, base, above_base, @size())
+  base * @size() + above_base.total()
+}
+
+proof fn adds_base(array: Planes, base: Int, above: Bundle, end: Int) {
+  require end >= 0, every position in 0..end { array.at(position) == base + above.number(position) }
+  decreases end
+  claim range_list(0, end).sum(position => array.at(position))
+    == base * end + range_list(0, end).sum(position => above.number(position))
+
+  if end > 0 { adds_base(array, base, above, end - 1) }
 }

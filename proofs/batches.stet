@@ -127,3 +127,25 @@ proof fn has_number(outputs: [Output], position: Int, s: State, wires: [Wire]) {
     has_number(outputs[..wires.size - 1], position, s, wires[..wires.size - 1])
   }
 }
+
+// The sum of the first positions' lowest bits.
+spec fn Bundle.total_below(self, place: Int, end: Int) -> Int {
+  require 0 <= place <= @wires.size
+
+  range_list(0, end).sum(position => @state_at(position).number(@wires[..place]))
+}
+
+proof fn totals_by_plane(bundle: Bundle, place: Int, end: Int) {
+  require 0 <= place < bundle.wires.size, end >= 0
+  decreases end
+  claim bundle.total_below(place + 1, end)
+    == bundle.total_below(place, end)
+      + range_list(0, end).count(position => bundle.state_at(position).is_on(bundle.wires[place]))
+        * pow2(place)
+
+  if end > 0 {
+    totals_by_plane(bundle, place, end - 1)
+    wire_lemmas.one_more(bundle.wires, place)
+    cases bundle.state_at(end - 1).is_on(bundle.wires[place])
+  }
+}
