@@ -33,6 +33,8 @@ pub type Planes { pub readonly range: Range, bits: Frozen<Bundle> }
   where bits.wires.size == range.plane_count()
   // No value is ever outside the range.
   claim all_decode(@range, @bits.value)
+  // It keeps no spare planes alive.
+  claim @bits.is_lean()
 
 spec fn all_decode(range: Range, bits: Bundle) -> Bool {
   every position in 0..bits.size {

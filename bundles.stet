@@ -53,6 +53,12 @@ pub fn Draft.new(size: Size) -> Draft { Draft { size } }
 pub fn Draft.include(edit self, bundle: Bundle) -> List<Wire> {
   require bundle.size == @size
   claim @extends(old self) and result.size == bundle.wires.size
+  claim @planes.size
+    <= old @planes.size + inputs_read(
+      bundle.circuit,
+      bundle.circuit.reader_counts(bundle.wires),
+      bundle.circuit.gates.size,
+    )
   claim every position: Size, s: State {
     if @is_at(position, s) { s.number(result) == bundle.number(position) }
   } by {
@@ -64,6 +70,7 @@ pub fn Draft.include(edit self, bundle: Bundle) -> List<Wire> {
   var copies = List.filled(bundle.circuit.gates.size, off)
   for number, gate in bundle.circuit.gates {
     invariant @extends(old self)
+    invariant @planes.size <= old @planes.size + inputs_read(bundle.circuit, counts, number)
     invariant every position: Size, s: State {
       if @is_at(position, s) {
         every done in 0..number {
@@ -97,7 +104,7 @@ inline fn Draft.copy_gate(
   old_count: Size,
 ) -> Wire {
   proved require gate.is_well_formed() and bundle.size == @size
-  claim @extends(old self)
+  claim @extends(old self) and @planes.size <= old @planes.size + Int(gate.kind is :input(_))
   claim every position: Size, s: State {
     source = bundle.state_at(position)
     if @is_at(position, s) and (gate.kind is :zero or gate.has_copies(s, source, copies)) {
@@ -122,7 +129,7 @@ inline fn Draft.copy_gate(
 // The input that reads this plane, which is made if there's none yet.
 fn Draft.input_for(edit self, plane: Plane) -> Wire {
   proved require plane.is_counted(@size)
-  claim @extends(old self)
+  claim @extends(old self) and @planes.size <= old @planes.size + 1
   claim every position: Size, s: State {
     if @is_at(position, s) { s.output(result.gate()) == Int(plane.bit(@size, position)) }
   }
@@ -141,7 +148,7 @@ fn Draft.input_for(edit self, plane: Plane) -> Wire {
 
 fn Draft.add_plane(edit self, plane: Plane) -> Wire {
   proved require plane.is_counted(@size)
-  claim @extends(old self)
+  claim @extends(old self) and @planes.size == old @planes.size + 1
   claim every position: Size, s: State {
     if @is_at(position, s) {
       s.is_on(result) == plane.bit(@size, position) and s.output(result.gate()) == s.bit(result)
@@ -153,7 +160,7 @@ fn Draft.add_plane(edit self, plane: Plane) -> Wire {
 }
 
 pub fn Draft.finished(take self, take wires: List<Wire>) -> Bundle {
-  claim result.size == @size and result.wires == wires
+  claim result.size == @size and result.wires == wires and result.planes == @planes
   claim every position: Size { @is_at(position, result.state_at(position)) }
 
   Draft { circuit, size, planes, .. } = take self
@@ -168,7 +175,7 @@ pub fn Bundle.of_batches(
 ) -> Bundle {
   proved require are_batches(batches, size, plane_count)
     and every outputs in batches { are_kept(outputs) }
-  claim result.size == size and result.wires.size == plane_count
+  claim result.size == size and result.wires.size == plane_count and result.is_lean()
   claim every position in 0..size {
     every place, wire in result.wires {
       result.state_at(position).is_on(wire) == batches_have(batches, size, place, position)
@@ -178,7 +185,7 @@ pub fn Bundle.of_batches(
   planes = gather(batches, size, plane_count, 0)
   var draft = Draft.new(size), wires = List.filled(plane_count, off)
   for place, plane in planes {
-    invariant draft.size == size
+    invariant draft.size == size and draft.planes.size == place
     invariant every position: Size, s: State {
       if draft.is_at(position, s) {
         every done in 0..place { s.is_on(wires[done]) == planes[done].bit(size, position) }
@@ -302,6 +309,7 @@ fn Bundle.computed(self) -> List<Wire> {
 
 // The same bits, with a new plane for each signal that had to be computed.
 pub fn Bundle.stored(self) -> Bundle {
+  claim result.planes.size <= @wires.size
   claim result.size == @size and result.wires.size == @wires.size
   claim every position in 0..@size { result.number(position) == @number(position) } by {
     wire_lemmas.same_bits(result.state_at(position), result.wires, @state_at(position), @wires)
@@ -311,7 +319,7 @@ pub fn Bundle.stored(self) -> Bundle {
   made = @planes_for(computed)
   var draft = Draft.new(@size), wires = List.filled(@wires.size, off)
   for place, wire in @wires {
-    invariant draft.size == @size
+    invariant draft.size == @size and draft.planes.size <= place
     invariant every position: Size, s: State {
       if position < @size and draft.is_at(position, s) {
         every done in 0..place {
@@ -364,16 +372,18 @@ const max_deferred_gates_per_wire = 20
 // runs as part of whatever reads it. A mask may keep two planes, which lets a pair be joined for
 // free.
 pub fn Bundle.settled(self) -> Bundle {
-  claim result.has_same_bits(self)
+  claim result.has_same_bits(self) and result.is_lean()
 
   (plane_count, gate_count) = @demands()
-  is_small = plane_count <= max(@wires.size, 2)
+  is_small = plane_count <= if @wires.size == 1 { 2 } else { @wires.size }
   is_quick = gate_count <= max_deferred_gates_per_wire * @wires.size
   if is_small and is_quick { @pruned() } else { @stored() }
 }
 
 // The same bits, without the gates and the planes that they don't depend on.
 pub fn Bundle.pruned(self) -> Bundle {
+  claim result.planes.size
+    <= inputs_read(@circuit, @circuit.reader_counts(@wires), @circuit.gates.size)
   claim result.has_same_bits(self)
 
   var draft = Draft.new(@size)
@@ -383,9 +393,13 @@ pub fn Bundle.pruned(self) -> Bundle {
 
 // How many planes and how many gates it takes to work out the bits.
 pub fn Bundle.demands(self) -> (Size, Size) {
+  claim result.0 == inputs_read(@circuit, @circuit.reader_counts(@wires), @circuit.gates.size)
+
   counts = @circuit.reader_counts(@wires)
   var plane_count = 0, gate_count = 0
   for number, gate in @circuit.gates {
+    invariant plane_count == inputs_read(@circuit, counts, number)
+
     if not gates.is_read(counts, number) { continue }
     match gate.kind {
       :zero => {}
@@ -399,7 +413,7 @@ pub fn Bundle.demands(self) -> (Size, Size) {
 
 // Some of the wires, as a bundle of their own.
 pub fn Bundle.with_wires(self, take wires: List<Wire>) -> Bundle {
-  claim result.size == @size and result.wires.size == wires.size
+  claim result.size == @size and result.wires.size == wires.size and result.is_lean()
   claim every position in 0..@size { result.number(position) == @state_at(position).number(wires) }
 
   rewired = Bundle { ..self, wires }
@@ -410,7 +424,7 @@ pub fn Bundle.with_wires(self, take wires: List<Wire>) -> Bundle {
     unfold @state_at(position)
   }
 
-  rewired.pruned()
+  rewired.settled()
 }
 
 // The program whose outputs are the wires.

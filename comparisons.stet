@@ -4,6 +4,7 @@ part of bitplanes
 
 // A yes or a no for each position.
 pub type Mask { bits: Frozen<Bundle> } where bits.wires.size == 1
+  claim @bits.is_lean()
 
 // Whether a position is set, for claims. It's what `get` returns.
 pub spec fn Mask.has(self, position: Int) -> Bool {

@@ -63,6 +63,11 @@ spec fn Bundle.is_stored_in(self, wire: Wire, plane: Plane) -> Bool {
   }
 }
 
+// Whether it keeps no more planes alive than it has wires, except that one wire may keep two.
+pub spec fn Bundle.is_lean(self) -> Bool {
+  @planes.size <= @wires.size or (@wires.size == 1 and @planes.size == 2)
+}
+
 pub spec fn Bundle.has_same_bits(self, other: Bundle) -> Bool {
   @size == other.size
     and @wires.size == other.wires.size
@@ -82,4 +87,15 @@ pub spec fn Draft.extends(self, earlier: Draft) -> Bool {
   @size == earlier.size
     and @circuit.extends(earlier.circuit)
     and earlier.planes.is_prefix_of(@planes)
+}
+
+// How many of the first gates are inputs that are read.
+spec fn inputs_read(circuit: Circuit, reader_counts: [Size], end: Int) -> Int {
+  decreases max(end, 0)
+  require end <= circuit.gates.size, reader_counts.size == 2 * circuit.gates.size
+
+  if end <= 0 { return 0 }
+  is_input = circuit.gates[end - 1].kind is :input(_)
+  inputs_read(circuit, reader_counts, end - 1)
+    + Int(is_input and reader_counts[2 * end - 2] + reader_counts[2 * end - 1] > 0)
 }

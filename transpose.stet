@@ -65,7 +65,7 @@ fn zero<T: Integer>() -> T { T.narrow(0) else panic("every integer type has a ze
 
 // Stores each value's lowest bits.
 pub fn pack<T: Integer>(values: [T], plane_count: PlaneCount) -> Bundle {
-  claim result.size == values.size and result.wires.size == plane_count
+  claim result.size == values.size and result.wires.size == plane_count and result.is_lean()
   claim every position, value in values {
     result.number(position) == low_bits(value.widen(), plane_count)
   } by {
