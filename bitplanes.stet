@@ -61,8 +61,11 @@ pub spec fn Planes.has_value(self, value: Int) -> Bool {
 pub fn Planes.pack<T: Integer>(values: [T]) -> Planes {
   claim result.size() == values.size
     and every position, value in values { result.at(position) == value.widen() }
-  claim values.is_empty()
-    or (result.has_value(result.range.low) and result.has_value(result.range.high))
+  claim if values.is_empty() {
+    result.range == Range.only(0)
+  } else {
+    result.has_value(result.range.low) and result.has_value(result.range.high)
+  }
 
   (low, high) = transpose.extremes(values) else return Planes.filled(0, 0)
   range = Range(low.widen(), high.widen()) catch _ { panic("every integer type fits in a word") }
