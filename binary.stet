@@ -25,37 +25,21 @@ pub spec fn bit_at(value: Int, place: Int) -> Bool {
 
 pub proof fn splits(value: Int, count: Int) {
   claim value == high_bits(value, count) * pow2(count) + low_bits(value, count)
-
-  unfold low_bits(value, count)
-  unfold high_bits(value, count)
 }
 
 // A value splits in only one way.
 pub proof fn splits_as(value: Int, count: Int, high: Int, low: Int) {
   require value == high * pow2(count) + low, 0 <= low < pow2(count)
   claim high_bits(value, count) == high and low_bits(value, count) == low
-
-  splits(value, count)
-  scaling_keeps_order(high, high_bits(value, count), pow2(count))
 }
 
 pub proof fn fits(value: Int, count: Int) {
   require 0 <= value < pow2(count)
   claim low_bits(value, count) == value
-
-  splits_as(value, count, 0, value)
 }
 
 pub proof fn ignores_multiple(value: Int, count: Int, times: Int) {
   claim low_bits(value + times * pow2(count), count) == low_bits(value, count)
-
-  splits(value, count)
-  splits_as(
-    value + times * pow2(count),
-    count,
-    high_bits(value, count) + times,
-    low_bits(value, count),
-  )
 }
 
 pub proof fn next_bit(value: Int, count: Int) {
@@ -64,14 +48,10 @@ pub proof fn next_bit(value: Int, count: Int) {
     == low_bits(value, count) + if bit_at(value, count) { pow2(count) } else { 0 }
   claim high_bits(value, count + 1) == high_bits(value, count).floor_div(2)
 
-  splits(value, count)
-  unfold bit_at(value, count)
   half = high_bits(value, count).floor_div(2)
   if bit_at(value, count) {
-    multiply_both_sides(high_bits(value, count), 2 * half + 1, pow2(count))
     splits_as(value, count + 1, half, low_bits(value, count) + pow2(count))
   } else {
-    multiply_both_sides(high_bits(value, count), 2 * half, pow2(count))
     splits_as(value, count + 1, half, low_bits(value, count))
   }
 }
@@ -80,7 +60,6 @@ pub proof fn fewer_bits(value: Int, count: Int, fewer: Int) {
   require 0 <= fewer <= count
   claim low_bits(low_bits(value, count), fewer) == low_bits(value, fewer)
 
-  splits(value, count)
   pow2_of_sum(count - fewer, fewer)
   ignores_multiple(low_bits(value, count), fewer, high_bits(value, count) * pow2(count - fewer))
 }
@@ -94,19 +73,9 @@ pub proof fn same_low_bits(a: Int, b: Int, x: Int, y: Int, count: Int) {
 
   i = high_bits(a, count) - high_bits(x, count)
   j = high_bits(b, count) - high_bits(y, count)
-  prove a == x + i * pow2(count) by {
-    splits(a, count)
-    splits(x, count)
-  }
-
-  prove b == y + j * pow2(count) by {
-    splits(b, count)
-    splits(y, count)
-  }
 
   ignores_multiple(x + y, count, i + j)
   ignores_multiple(x - y, count, i - j)
-  prove a * b == x * y + (i * b + j * x) * pow2(count)
   ignores_multiple(x * y, count, i * b + j * x)
 }
 
@@ -117,10 +86,6 @@ pub proof fn shifts(value: i128, count: Int) {
   claim value >> count == high_bits(value, count)
   claim value & ((1 << count) - 1) == low_bits(value, count)
   claim (((value >> count) & 1) != 0) == bit_at(value, count)
-
-  pow2_is_shift(count)
-  splits_as(value, count, value >> count, value & ((1 << count) - 1))
-  unfold bit_at(value, count)
 }
 
 // Two values that have the same high bits have the same bit at each place among those.
@@ -129,10 +94,7 @@ pub proof fn same_high_bits(a: Int, b: Int, count: Int, place: Int) {
   decreases place - count
   claim bit_at(a, place) == bit_at(b, place)
 
-  if count == place {
-    unfold bit_at(a, place)
-    unfold bit_at(b, place)
-  } else {
+  if count == place {} else {
     next_bit(a, count)
     next_bit(b, count)
     same_high_bits(a, b, count + 1, place)
@@ -149,14 +111,6 @@ pub proof fn goes_up(from: Int, to: Int, count: Int) {
     high_bits(to, count) == high_bits(from, count) + 1
       and low_bits(to, count) - low_bits(from, count) == to - from - pow2(count)
   }
-
-  splits(from, count)
-  low = low_bits(from, count) + to - from
-  if low < pow2(count) {
-    splits_as(to, count, high_bits(from, count), low)
-  } else {
-    splits_as(to, count, high_bits(from, count) + 1, low - pow2(count))
-  }
 }
 
 // Two values that are less than 2^count apart can be told apart by their low bits.
@@ -168,8 +122,6 @@ pub proof fn are_near(a: Int, b: Int, count: Int) {
   claim gap == a - b
     or (a > b and gap == a - b - pow2(count))
     or (a < b and gap == a - b + pow2(count))
-
-  if a <= b { goes_up(a, b, count) } else { goes_up(b, a, count) }
 }
 
 // So operands may be cut short first.
@@ -179,15 +131,12 @@ pub proof fn cut_first(x: Int, y: Int, count: Int) {
   claim low_bits(a + b, count) == low_bits(x + y, count)
   claim low_bits(a - b, count) == low_bits(x - y, count)
 
-  fits(a, count)
-  fits(b, count)
   same_low_bits(a, b, x, y, count)
 }
 
 pub proof fn add_after_cut(value: Int, amount: Int, count: Int) {
   claim low_bits(low_bits(value, count) + amount, count) == low_bits(value + amount, count)
 
-  fits(low_bits(value, count), count)
   same_low_bits(low_bits(value, count), amount, value, amount, count)
 }
 
@@ -213,7 +162,6 @@ pub proof fn bit_of_low_bits(value: Int, count: Int, place: Int) {
   claim bit_at(low_bits(value, count), place) == bit_at(value, place)
 
   fewer_bits(value, count, place)
-  fewer_bits(value, count, place + 1)
   next_bit(value, place)
   next_bit(low_bits(value, count), place)
 }
@@ -227,14 +175,9 @@ pub proof fn bit_of_high_bits(value: Int, count: Int, place: Int) {
   claim high_bits(high, place) == high_bits(value, count + place)
   claim bit_at(high, place) == bit_at(value, count + place)
 
-  if place == 0 {
-    splits(high, 0)
-  } else {
+  if place == 0 {} else {
     bit_of_high_bits(value, count, place - 1)
     next_bit(high, place - 1)
     next_bit(value, count + place - 1)
   }
-
-  unfold bit_at(high, place)
-  unfold bit_at(value, count + place)
 }

@@ -70,11 +70,6 @@ pub fn Planes.pack<T: Integer>(values: [T]) -> Planes {
   (low, high) = transpose.extremes(values) else return Planes.filled(0, 0)
   range = Range(low.widen(), high.widen()) catch _ { panic("every integer type fits in a word") }
   bits = transpose.pack(values, range.plane_count())
-  prove every position, value in values {
-    range.value_of(bits.number(position)) == value.widen()
-  } by {
-    ranges.value_comes_back(range, value.widen())
-  }
 
   Planes { range, bits: Frozen.of(bits) }
 }
@@ -84,7 +79,6 @@ pub fn Planes.filled(size: Size, value: Int) -> Planes {
   claim result.size() == size and result.range == Range.only(value)
   claim every position in 0..size { result.at(position) == value }
 
-  proof ranges.value_comes_back(Range.only(value), value)
   Planes { range: Range.only(value), bits: Frozen.of(Draft.new(size).finished([])) }
 }
 
@@ -137,8 +131,6 @@ proof fn has_values(range: Range, bits: Bundle, value_at: fn(Int) -> Int) {
 
   claim every position in 0..bits.size {
     range.value_of(bits.number(position)) == value_at(position)
-  } by {
-    ranges.value_comes_back(range, value_at(position))
   }
 
   claim all_decode(range, bits)

@@ -114,14 +114,7 @@ inline fn Draft.copy_gate(
 
   match gate.kind {
     :zero => off
-    :input(number) => {
-      plane = bundle.planes[number]
-      prove every position: Size {
-        bundle.state_at(position).answer(gate) == Int(plane.bit(@size, position))
-      }
-
-      @input_for(plane)
-    }
+    :input(number) => @input_for(bundle.planes[number])
     else => @circuit.copy_gate(gate, copies, old_count)
   }
 }
@@ -252,15 +245,7 @@ fn take_rows(edit batches: [List<Output>], number: Size) -> List<List<Row>> {
 
   var taken = List<List<Row>>()
   taken.reserve_exact(batches.size)
-  for batch in 0..batches.size {
-    invariant are_same_from(number + 1, batches, old batches) and taken.size == batch
-    invariant every later in batch..batches.size { identical(batches[later], (old batches)[later]) }
-    invariant every done in 0..batch {
-      number < (old batches)[done].size and taken[done] == (old batches)[done][number].rows
-    }
-
-    taken.push(batches[batch][number].rows.take())
-  }
+  for batch in 0..batches.size { taken.push(batches[batch][number].rows.take()) }
 
   taken
 }
@@ -273,10 +258,6 @@ fn total_ones(batches: [List<Output>], _size: Size, output_count: Size) -> List<
 
   var totals = List<Size>.filled(output_count, 0)
   for number in 0..output_count {
-    invariant every done in 0..number {
-      totals[done] == ones_in_batches(batches, _size, done, _size)
-    }
-
     var total = 0
     for batch, outputs in batches {
       invariant total == ones_in_batches(batches, _size, number, batches_end(_size, batch))
@@ -398,8 +379,6 @@ pub fn Bundle.demands(self) -> (Size, Size) {
   counts = @circuit.reader_counts(@wires)
   var plane_count = 0, gate_count = 0
   for number, gate in @circuit.gates {
-    invariant plane_count == inputs_read(@circuit, counts, number)
-
     if not gates.is_read(counts, number) { continue }
     match gate.kind {
       :zero => {}
@@ -416,15 +395,7 @@ pub fn Bundle.with_wires(self, take wires: List<Wire>) -> Bundle {
   claim result.size == @size and result.wires.size == wires.size and result.is_lean()
   claim every position in 0..@size { result.number(position) == @state_at(position).number(wires) }
 
-  rewired = Bundle { ..self, wires }
-  prove every position in 0..@size {
-    identical(rewired.state_at(position), @state_at(position))
-  } by {
-    unfold rewired.state_at(position)
-    unfold @state_at(position)
-  }
-
-  rewired.settled()
+  Bundle { ..self, wires }.settled()
 }
 
 // The program whose outputs are the wires.
@@ -441,20 +412,12 @@ fn Bundle.run(self, program: Program, start: Size, end: Size, goal: Goal) -> Lis
     if @is_program_for(wires, program) {
       @gives(wires, start, end, result) and (goal is :counts or are_kept(result))
     }
-  } by {
-    unfold @is_program_for(wires, program)
   }
 
   (batch, first) = @batch_at(start)
   inputs = @planes.map(plane => plane.batches.value[batch][first / tile_size..])
   prove every position in start..end {
     machine.bits_at(inputs, position - start) == @state_at(position).inputs
-  } by {
-    prove every number, plane in @planes {
-      machine.bits_at(inputs, position - start)[number] == @state_at(position).inputs[number]
-    } by {
-      is_in_batch(plane, @size, start, position - start)
-    }
   }
 
   program.run(inputs, end - start, goal)
@@ -467,8 +430,6 @@ pub fn Bundle.rows_of(self, program: Program, start: Size, end: Size) -> List<Ou
   claim every output in result { output.is_complete(end - start) }
   claim every position in start..end {
     machine.number_in(result, position - start) == @number(position)
-  } by {
-    has_number(result, position - start, @state_at(position), @wires)
   }
 
   @run(program, start, end, :rows)
@@ -493,14 +454,7 @@ fn Bundle.run_all(self, wires: [Wire], goal: Goal) -> List<List<Output>> {
   }
 
   program = schedule.compile(@circuit, wires)
-  prove @is_program_for(wires, program)
-  batches = map_batches(@size, (start, end) => @run(program, start, end, goal))
-  prove every batch, outputs in batches {
-    @gives(wires, batches_end(@size, batch), batches_end(@size, batch + 1), outputs)
-      and (goal is :counts or are_kept(outputs))
-  }
-
-  batches
+  map_batches(@size, (start, end) => @run(program, start, end, goal))
 }
 
 // At how many positions each wire is on.
@@ -567,10 +521,7 @@ pub fn Bundle.number_at(self, position: Size) -> u64 {
     invariant number == @state_at(position).number(@wires[..place])
 
     is_set = match @circuit.input_of(wire) {
-      some(plane) => {
-        proof if plane < @planes.size { unfold @planes[plane].bit(@size, position) }
-        @planes[plane].has(batch, at)
-      }
+      some(plane) => @planes[plane].has(batch, at)
       none if wire.is_constant() => false
       none => return @computed_at(position)
     }

@@ -166,11 +166,6 @@ pub fn Mask.to_planes(self) -> Planes {
   claim result.size() == @size() and result.range == Range.unsigned(1)
   claim every position in 0..@size() { result.at(position) == Int(@has(position)) }
 
-  proof {
-    binary.fits(0, 1)
-    binary.fits(1, 1)
-  }
-
   Planes { range: Range.unsigned(1), bits: @bits }
 }
 

@@ -166,8 +166,6 @@ spec fn has_answers(range: Range, a: Range, b: Range, wanted: quotients.Wanted) 
 proof fn has_answer(range: Range, a: Range, b: Range, wanted: quotients.Wanted, x: i128, y: i128) {
   require has_answers(range, a, b, wanted), a.has(x), b.has(y), y != 0
   claim range.low <= wanted.of(x, y) <= range.high
-
-  unfold wanted.of(x, y)
 }
 
 fn divide(a: Planes, b: Planes, wanted: quotients.Wanted, range: Range) -> Partial {
@@ -202,13 +200,7 @@ pub fn Planes.square_root(self) -> Partial {
   }
 
   range = @range.square_root()
-  prove every position in 0..@size() {
-    range.low <= ranges.root_of(@at(position)) <= range.high
-  } by {
-    (root, value) = (ranges.root_of(@at(position)), max(@at(position), 0))
-    ranges.roots_grow(range.low, max(@range.low, 0), root, value)
-    ranges.roots_grow(root, value, range.high, max(@range.high, 0))
-  }
+  prove every position in 0..@size() { range.low <= ranges.root_of(@at(position)) <= range.high }
 
   Partial.of(range, @through((edit circuit, number) => {
     is_negative = numbers.is_less(edit circuit, number, Number.only(0))

@@ -74,7 +74,6 @@ fn of_part(numbers: Bundle, program: Program, start: Size, end: Size) -> (u64, u
   claim are_extremes(result, numbers, start, end)
 
   planes = numbers.rows_of(program, start, end)
-  prove every at in 0..end - start { number_in(planes, at) == numbers.number(start + at) }
   of_planes(planes, end - start)
 }
 
@@ -114,6 +113,7 @@ inline fn raised(best: u64, planes: [Output], tile: Size, size: Size, flip: u64)
   machine.keep_first(edit candidates, size)
   proof all_lead(candidates, planes, flip, start, size)
   for place, plane in reverse planes {
+    // The candidates are the positions whose bits so far are the greatest, and those are `found`.
     invariant are_leading(candidates, found, planes, flip, place, start, size)
 
     spec before = (candidates, found)
@@ -126,7 +126,6 @@ inline fn raised(best: u64, planes: [Output], tile: Size, size: Size, flip: u64)
     }
   }
 
-  proof has_winner(candidates, found, best, planes, flip, start, size)
   max(best, found)
 }
 

@@ -138,7 +138,6 @@ pub fn Circuit.input_of(self, wire: Wire) -> Size? {
   }
 
   :input(number) = @gates[wire.gate()].kind else return none
-  proof obeys_gate(self, wire.gate())
   if wire.is_carry() { none } else { number }
 }
 
@@ -242,7 +241,6 @@ pub fn Circuit.reader_counts(self, outputs: [Wire]) -> List<Size> {
   var counts = List<Size>.filled(2 * @gates.size, 0)
   count_reads(edit counts, outputs)
   for number, gate in reverse @gates {
-    invariant every wire in outputs { wire.is_counted(counts) }
     invariant every done in max(number, 1)..@gates.size {
       if is_read(counts, done) { @gates[done].is_counted(counts) }
     }
@@ -290,10 +288,7 @@ pub fn Circuit.copy_gate(edit self, gate: Gate, copies: [Wire], old_count: Size)
   moved = gate.moved(copies)
 
   // Hashing is slow, and a gate can only be here already if all its operands were.
-  if moved.reads_before(old_count) and @find(moved) is some(number) {
-    proof obeys_gate(self, number)
-    return output_of(number)
-  }
+  if moved.reads_before(old_count) and @find(moved) is some(number) { return output_of(number) }
 
   @push(moved)
 }

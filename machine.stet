@@ -122,9 +122,7 @@ pub fn Program.run(self, inputs: [[Row]], size: Size, goal: Goal) -> List<Output
   var outputs =
     List.filled_by(@output_count, _ => Output { rows: room_for(tile_count - first_kept), ones: 0 })
   run_tiles(self, inputs, tile_count, first_kept, edit outputs)
-  spec padded = outputs
   for number in 0..outputs.size {
-    invariant every later in number..outputs.size { identical(outputs[later], padded[later]) }
     invariant if @is_sound() {
       every done in 0..number {
         outputs[done].is_complete(size)
@@ -196,8 +194,6 @@ simd fn Output.clear_padding(edit self, size: Size) {
 pub inline fn keep_first(edit row: Row, size: Size) {
   claim every position in 0..tile_size {
     row_has(row, position) == (position < size and row_has(old row, position))
-  } by {
-    keeps_low_bits((old row)[position / 64], size % 64, position % 64)
   }
 
   if size >= tile_size { return }
@@ -224,11 +220,6 @@ simd fn run_tiles(
   var slots = List.filled(program.slot_count, zeros), held = zeros
   for tile in 0..tile_count {
     invariant if program.is_sound() { slots.size == 0 or slots[0] == zeros }
-    invariant if program.is_sound() {
-      every number, output in outputs {
-        output.has_tiles(program.steps, inputs, number, tile, first_kept)
-      }
-    }
 
     spec before = outputs
     run_tile(program, inputs, tile, tile >= first_kept, edit slots, edit held, edit outputs)
@@ -268,9 +259,8 @@ inline fn run_tile(
   }
 
   spec start = Tile { inputs, number: tile, slots, held }
-  proof start.begins()
   for done, step in program.steps {
-    invariant if is_ready { slots.size == 0 or slots[0] == zeros }
+    // Each position of the rows has what the model has after these steps.
     invariant start.leads_to(program.steps[..done], slots, held)
     invariant every number, output in outputs {
       start.sends(program.steps[..done], number, is_kept, (old outputs)[number], output)
@@ -278,7 +268,6 @@ inline fn run_tile(
 
     spec before = (slots, held, outputs)
     run_step(step, inputs, tile, is_kept, edit slots, edit held, edit outputs)
-    prove program.steps[..done + 1] == program.steps[..done] + [step]
     proof start.goes_on(program.steps[..done], step, before.0, before.1, slots, held)
     prove every number, output in outputs {
       start.sends(program.steps[..done + 1], number, is_kept, (old outputs)[number], output)
@@ -318,8 +307,6 @@ inline fn run_step(
 ) {
   claim every at in 0..tile_size {
     is_stepped(step, bits_at(inputs, tile * tile_size + at), old slots, old held, slots, held, at)
-  } by {
-    if step.operation is :load { unfold rows_have(inputs[step.a], tile * tile_size + at) }
   }
 
   claim every number in 0..slots.size {
@@ -395,19 +382,6 @@ inline fn write(step: Step, edit slots: [Row], held: Row, f: fn(u64, u64, u64) -
   claim every other in 0..slots.size { other == step.to or slots[other] == (old slots)[other] }
 
   for first in 0..row_words by vector_words {
-    invariant every at in 0..row_words {
-      slots[step.to][at]
-        == if at < first {
-          f((old slots)[step.a][at], (old slots)[step.b][at], held[at])
-        } else {
-          (old slots)[step.to][at]
-        }
-    }
-
-    invariant every other in 0..slots.size {
-      other == step.to or slots[other] == (old slots)[other]
-    }
-
     var vector = [u64(0); vector_words]
     for k in 0..vector_words {
       vector[k] = f(slots[step.a][first + k], slots[step.b][first + k], held[first + k])

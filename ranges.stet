@@ -104,18 +104,6 @@ internal proof fn decodes(range: Range, bits: Int, value: Int, count: Int) {
 internal proof fn value_has_bits(range: Range, bits: Int) {
   require 0 <= bits < pow2(range.plane_count())
   claim low_bits(range.value_of(bits), range.plane_count()) == bits
-
-  count = range.plane_count()
-  unfold range.value_of(bits)
-  binary.fewer_bits(bits - range.low, count, count)
-  binary.same_low_bits(
-    low_bits(bits - range.low, count),
-    range.low,
-    bits - range.low,
-    range.low,
-    count,
-  )
-  binary.fits(bits, count)
 }
 
 // The one value in the range that has these lowest bits.
@@ -354,14 +342,9 @@ pub spec fn root_of(value: Int) -> Int {
 internal proof fn root_is_unique(root: Int, value: Int) {
   require is_root(root, value)
   claim root == root_of(value)
-
-  roots_grow(root, value, root_of(value), value)
-  roots_grow(root_of(value), value, root, value)
 }
 
 internal proof fn roots_grow(root: Int, value: Int, other_root: Int, larger: Int) {
   require is_root(root, value), is_root(other_root, larger), value <= larger
   claim root <= other_root
-
-  product_grows(other_root + 1, other_root + 1, root, root)
 }

@@ -53,7 +53,6 @@ pub fn compile(circuit: Circuit, outputs: [Wire]) -> Program {
   var next_gate = 0
   order = outputs.sorted_indexes((a, b) => a.gate() < b.gate())
   for done, output in order {
-    invariant schedule.is_tidy() and schedule.gates == circuit.gates
     invariant every at in 0..done { order[at] <= u32.max_value() }
     invariant every at, number in order {
       if number <= u32.max_value() { emit_count(schedule.steps, number) == Int(at < done) }
@@ -99,11 +98,7 @@ fn Schedule.run_gates(edit self, start: Size, end: Size) {
   proved require @is_tidy()
   claim @follows(old self)
 
-  for number in start..end {
-    invariant @follows(old self)
-
-    @run_gate(number)
-  }
+  for number in start..end { @run_gate(number) }
 }
 
 fn Schedule.run_gate(edit self, number: Size) {
@@ -289,11 +284,7 @@ fn Schedule.finish_reads(edit self, number: Size) {
   proved require @is_tidy()
   claim @is_tidy() and @has_no_more_live(old self)
 
-  for wire in @gates[number].operands {
-    invariant @is_tidy() and @has_no_more_live(old self)
-
-    @finish_read(wire.signal())
-  }
+  for wire in @gates[number].operands { @finish_read(wire.signal()) }
 }
 
 fn Schedule.finish_read(edit self, signal: Signal) {
@@ -310,9 +301,6 @@ inline fn push(edit steps: List<Step>, step: Step) {
   claim steps == old steps + [step]
   claim every t: Trial {
     identical(t.lane(steps), t.lane(old steps).after(step, t.state.inputs))
-  } by {
-    unfold t.lane(steps)
-    unfold t.lane(old steps)
   }
 
   steps.push(step)

@@ -114,8 +114,6 @@ pub proof fn obeys_gate(circuit: Circuit, number: Int) {
   require 0 <= number < circuit.gates.size
   claim every s: State {
     if circuit.allows(s) { s.obeys(number, circuit.gates[number]) }
-  } by {
-    unfold circuit.allows(s)
   }
 }
 

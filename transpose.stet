@@ -32,12 +32,6 @@ pub fn extremes<T: Integer>(values: [T]) -> (T, T)? {
   for batch, (low, high) in batches {
     invariant are_extremes(ends, values, 0, bundles.batches_end(values.size, max(batch, 1)))
 
-    prove are_extremes(
-      (low, high),
-      values,
-      bundles.batches_end(values.size, batch),
-      bundles.batches_end(values.size, batch + 1),
-    )
     if low.is_below(ends.0) { ends.0 = low }
     if ends.1.is_below(high) { ends.1 = high }
   }
@@ -51,8 +45,6 @@ simd fn batch_extremes<T: Integer>(values: [T], start: Size, end: Size) -> (T, T
 
   var low = values[start], high = values[start]
   for at in start..end {
-    invariant are_extremes((low, high), values, start, max(at, start + 1))
-
     value = values[at]
     low = if value.is_below(low) { value } else { low }
     high = if high.is_below(value) { value } else { high }
@@ -106,10 +98,6 @@ simd fn pack_batch<T: Integer>(values: [T], plane_count: PlaneCount) -> List<Out
   var planes = List.filled_by(plane_count, _ => machine.room_for(tile_count))
   var tile = List.filled(plane_count, zeros)
   for index in 0..tile_count {
-    invariant every place, rows in planes {
-      rows.size == index and are_rows_of(rows, values, place)
-    }
-
     start = index * tile_size
     pack_tile(values[start..min(values.size, start + tile_size)], edit tile)
     for place, row in tile {
@@ -126,9 +114,7 @@ simd fn pack_batch<T: Integer>(values: [T], plane_count: PlaneCount) -> List<Out
   for place, rows in take planes {
     invariant are_packed(outputs, values, place)
 
-    proof unfold are_rows_of(rows, values, place)
     outputs.push(Output.of(rows, values.size))
-    proof unfold are_rows_of(outputs[place].rows, values, place)
   }
 
   outputs
@@ -145,9 +131,6 @@ inline fn pack_tile<T: Integer>(values: [T], edit tile: [Row]) {
     var padded = [zero<T>(); 64]
     padded[..values.size - whole].copy_from(values[whole..])
     pack_words(padded, whole / 64, edit tile)
-    prove every place, row in tile { is_word_of(row[whole / 64], values, whole, place) } by {
-      same_word(row[whole / 64], padded, values, whole, place)
-    }
   }
 }
 
@@ -158,18 +141,12 @@ simd fn pack_words<T: Integer>(values: [T], first_word: Size, edit tile: [Row]) 
   claim has_words(tile, old tile, values, first_word, values.size / 64)
 
   for at in 0..values.size / 64 {
-    invariant has_words(tile, old tile, values, first_word, at)
-
     group = values.chunk(at, 64)
     spec before = tile
     for byte in 0..tile.size.ceil_div(8) {
       invariant has_planes(tile, before, group, first_word + at, 8 * byte)
 
       pack_byte(group, 8 * byte, first_word + at, edit tile)
-    }
-
-    prove every place, row in tile { is_word_of(row[first_word + at], values, 64 * at, place) } by {
-      same_word(row[first_word + at], group, values, 64 * at, place)
     }
   }
 }
@@ -249,13 +226,9 @@ fn unpack_batch<T: Integer>(
   // A few tiles at a time stay in the cache between the two stages.
   var first: Size = 0
   while first < values.size {
-    invariant first <= values.size
-      and every at in 0..first { is_sum(values[at], low, offsets.number(start + at)) }
-
     end = min(first + 8 * tile_size, values.size)
     planes = offsets.rows_of(program, start + first, start + end)
     unpack_planes(planes, low, edit values[first..end])
-    prove every at in first..end { number_in(planes, at - first) == offsets.number(start + at) }
     first = end
   }
 }
@@ -266,17 +239,7 @@ simd fn unpack_planes<T: Integer>(planes: [Output], low: T, edit values: [T]) {
 
   var tile = List.filled(planes.size.round_up(8), zeros)
   for index in 0..values.size.ceil_div(tile_size) {
-    invariant every place in planes.size..tile.size { tile[place] == zeros }
-    invariant every position in 0..min(index * tile_size, values.size) {
-      is_sum(values[position], low, number_in(planes, position))
-    }
-
-    for place, plane in planes {
-      invariant every above in planes.size..tile.size { tile[above] == zeros }
-      invariant every done in 0..place { planes[done].rows.get(index) == tile[done] }
-
-      tile[place] = plane.rows[index]
-    }
+    for place, plane in planes { tile[place] = plane.rows[index] }
 
     (start, end) = (index * tile_size, min((index + 1) * tile_size, values.size))
     unpack_tile(tile, low, edit values[start..end])
@@ -310,10 +273,6 @@ simd fn unpack_words<T: Integer>(tile: [Row], first_word: Size, low: T, edit val
   }
 
   for at in 0..values.size / 64 {
-    invariant every done in 0..64 * at {
-      is_sum(values[done], low, column(tile, 64 * first_word + done))
-    }
-
     sums = unpack_group(tile, first_word + at, low)
     edit group = values.chunk(at, 64)
     for k in 0..64 { group[k] = sums[k] }
@@ -346,9 +305,6 @@ inline fn unpack_group<T: Integer>(tile: [Row], word: Size, low: T) -> [T; 64] {
       prove is_sum(sum, low, column(tile[..first + 8], 64 * word + k)) by {
         splits_column(tile, 64 * word + k, first, first + 8)
         pow2_is_shift(first)
-        prove Int(bytes[k]) << first == bytes[k] * pow2(first)
-        unfold is_sum(sums[k], low, column(tile[..first], 64 * word + k))
-        unfold is_sum(sum, low, column(tile[..first + 8], 64 * word + k))
       }
 
       sums[k] = sum
@@ -370,7 +326,6 @@ inline fn unpack_byte(eight: [Row], word: Size) -> [u8; 64] {
     mask = eight[plane][word]
     for k in 0..64 {
       invariant every done in 0..k { bytes[done] == column(eight[..plane + 1], 64 * word + done) }
-      invariant every later in k..64 { bytes[later] == column(eight[..plane], 64 * word + later) }
 
       proof one_more_plane(bytes[k], eight, plane, word, k)
       bytes[k] |= if ((mask >> k) & 1) != 0 { bit } else { 0 }

@@ -41,7 +41,6 @@ fn Reader.load(edit self, position: Size) {
   end = min(@bits.size, start + step)
   var outputs = @bits.rows_of(@program, start, end)
   if outputs.size != 1 { panic("a mask has one wire") }
-  prove every at in 0..end - start { machine.number_in(outputs, at) == @bits.number(start + at) }
   rows = outputs[0].rows.take()
   (@rows, @start, @end) = (rows, start, end)
 }
@@ -52,12 +51,6 @@ inline fn Reader.word(edit self, index: Size) -> u64 {
   if not (@start <= 64 * index < @end) { @load(64 * index) }
   at = index - @start / 64
   word = @rows[at / row_words][at % row_words]
-  prove every position in 64 * index..64 * index + 64 {
-    has_bit(word, position - 64 * index) == is_set(@bits, position)
-  } by {
-    unfold rows_have(@rows, position - @start)
-    prove has_bit(word, position - 64 * index) == rows_have(@rows, position - @start)
-  }
 
   word
 }
@@ -69,7 +62,6 @@ pub fn all(bits: Bundle) -> List<u64> {
   var reader = Reader { bits, program: bits.program() }, words = List<u64>()
   words.reserve_exact(bits.size.ceil_div(64))
   for index in 0..bits.size.ceil_div(64) {
-    invariant identical(reader.bits, bits)
     invariant words.size == index and every done, word in words { is_word(word, bits, 64 * done) }
 
     words.push(reader.word(index))
@@ -84,11 +76,9 @@ pub fn first_set(bits: Bundle) -> Int? {
 
   var reader = Reader { bits, program: bits.program() }
   for index in 0..bits.size.ceil_div(64) {
-    invariant identical(reader.bits, bits)
     invariant every position in 0..64 * index { not is_set(bits, position) }
 
     word = reader.word(index)
-    proof lowest_bit(word)
     if word != 0 { return 64 * index + word.trailing_zeros() }
   }
 

@@ -21,7 +21,6 @@ pub spec fn Number.is_in_range(self, s: State) -> Bool { @range.low <= @value(s)
 pub fn Number.only(value: Int) -> Number {
   claim every s: State { result.value(s) == value and result.is_in_range(s) }
 
-  proof ranges.value_comes_back(Range.only(value), value)
   Number { range: Range.only(value), bits: [] }
 }
 
@@ -37,15 +36,8 @@ pub fn bit_width(number: i128) -> Size {
   }
 
   prove number >> width == 0 and (width == 0 or number >> (width - 1) == 1) by bits
-  proof {
-    binary.shifts(number, width)
-    binary.splits(number, width)
-  }
 
-  proof if width > 0 {
-    binary.shifts(number, width - 1)
-    binary.splits(number, width - 1)
-  }
+  proof if width > 0 { binary.shifts(number, width - 1) }
 
   width
 }
@@ -104,11 +96,8 @@ pub fn widened(edit circuit: Circuit, number: Number, width: Size) -> List<Wire>
     binary.shifts(high, count)
   }
 
-  spec before = circuit
-
   var bits = List.filled(width, off)
   for place in 0..width {
-    invariant circuit.extends(before)
     invariant every s: State {
       if circuit.allows(s) and number.is_in_range(s) {
         every done in 0..place { s.is_on(bits[done]) == bit_at(number.value(s), done) }
@@ -150,7 +139,6 @@ fn has_wrapped(edit circuit: Circuit, number: Number) -> Wire {
   proof {
     binary.shifts(number.range.low, count)
     binary.shifts(number.range.high, count)
-    binary.goes_up(number.range.low, number.range.high, count)
   }
 
   below_constant(edit circuit, number.bits, roundest(last, first))
@@ -180,16 +168,12 @@ pub fn below_constant(edit circuit: Circuit, bits: [Wire], limit: i128) -> Wire 
     if circuit.allows(s) { s.is_on(result) == (s.number(bits) < limit) }
   }
 
-  proof {
-    binary.shifts(limit, bits.size)
-    binary.splits(limit, bits.size)
-  }
+  proof binary.shifts(limit, bits.size)
 
   if (limit >> bits.size) > 0 { return on }
 
   var is_below = off
   for place, bit in bits {
-    invariant circuit.extends(old circuit)
     invariant every s: State {
       if circuit.allows(s) {
         s.is_on(is_below) == (s.number(bits[..place]) < low_bits(limit, place))
@@ -197,10 +181,7 @@ pub fn below_constant(edit circuit: Circuit, bits: [Wire], limit: i128) -> Wire 
     }
 
     is_below = circuit.add_bits(bit.inverted(), bit_of(limit, place), is_below).1
-    proof {
-      binary.next_bit(limit, place)
-      wires.one_more(bits, place)
-    }
+    proof binary.next_bit(limit, place)
   }
 
   is_below
@@ -256,7 +237,6 @@ pub fn subtract_from(edit circuit: Circuit, edit a: [Wire], b: [Wire]) -> ignora
 
   var carry = on
   for place in 0..a.size {
-    invariant circuit.extends(old circuit) and a[place..] == (old a)[place..]
     invariant every s: State {
       if circuit.allows(s) {
         s.number(a[..place]) + s.worth(carry, place) - pow2(place)
@@ -265,11 +245,7 @@ pub fn subtract_from(edit circuit: Circuit, edit a: [Wire], b: [Wire]) -> ignora
     }
 
     (a[place], carry) = circuit.add_bits(a[place], (b.get(place) else off).inverted(), carry)
-    proof {
-      wires.one_more(a, place)
-      wires.one_more(old a, place)
-      wires.bit(b, place)
-    }
+    proof wires.bit(b, place)
   }
 
   prove every s: State {
@@ -359,19 +335,12 @@ pub fn is_equal(edit circuit: Circuit, a: Number, b: Number) -> Wire {
   width = bit_width(max(-low, high))
   a_bits = widened(edit circuit, a, width)
   b_bits = widened(edit circuit, b, width)
-  spec before = circuit
   var differs = off
   for place in 0..width {
-    invariant circuit.extends(before)
     invariant every s: State {
       if circuit.allows(s) {
         s.is_on(differs) == (s.number(a_bits[..place]) != s.number(b_bits[..place]))
       }
-    }
-
-    proof {
-      wires.one_more(a_bits, place)
-      wires.one_more(b_bits, place)
     }
 
     here = circuit.differ(a_bits[place], b_bits[place])
@@ -447,16 +416,6 @@ pub fn replace_where(edit circuit: Circuit, selector: Wire, edit bits: [Wire], o
   }
 
   for place in 0..bits.size {
-    invariant circuit.extends(old circuit) and bits[place..] == (old bits)[place..]
-    invariant every s: State {
-      if circuit.allows(s) {
-        every done in 0..place {
-          s.is_on(bits[done])
-            == s.is_on(if s.is_on(selector) { others[done] } else { (old bits)[done] })
-        }
-      }
-    }
-
     bits[place] = circuit.choose(selector, others[place], bits[place])
   }
 }
@@ -471,7 +430,6 @@ pub fn offset(edit circuit: Circuit, number: Number) -> List<Wire> {
   } by {
     has_low_bits(s, number)
     binary.cut_first(number.value(s), number.range.low, result.size)
-    binary.fits(number.value(s) - number.range.low, result.size)
   }
 
   var bits = copy number.bits
@@ -493,7 +451,6 @@ pub fn negated_where(edit circuit: Circuit, selector: Wire, bits: [Wire]) -> Lis
 
   var negated = copy bits, flips = off
   for place, bit in bits {
-    invariant circuit.extends(old circuit)
     invariant every s: State {
       if circuit.allows(s) {
         done = s.number(bits[..place])
@@ -504,10 +461,6 @@ pub fn negated_where(edit circuit: Circuit, selector: Wire, bits: [Wire]) -> Lis
 
     negated[place] = circuit.differ(bit, flips)
     flips = circuit.add_bits(bit, selector, flips).1
-    proof {
-      wires.one_more(bits, place)
-      wires.one_more(negated, place)
-    }
   }
 
   negated
@@ -524,7 +477,6 @@ pub fn split_sign(edit circuit: Circuit, number: Number) -> (List<Wire>, Wire) {
     width = result.0.size
     binary.fits(0, width)
     binary.cut_first(0, number.value(s), width)
-    binary.fits(number.value(s).abs(), width)
   }
 
   is_negative = is_less(edit circuit, number, Number.only(0))

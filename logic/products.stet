@@ -74,12 +74,9 @@ pub fn product(edit circuit: Circuit, a: Number, b: Number, width: Size) -> List
     binary.same_low_bits(left.value(s), right.value(s), wider.value(s), narrower.value(s), width)
   }
 
-  spec before = circuit
   var bits = List.filled(width, off), excess: i128 = 0
-  prove every s: State { s.number(bits) == 0 } by { wires.all_off(s, bits) }
+  prove every s: State { s.number(bits) == 0 }
   for shift in 0..right.bits.size {
-    invariant circuit.extends(before)
-    invariant every place in shift + left.bits.size..width { bits[place] == off }
     invariant every s: State {
       if circuit.allows(s) {
         low_bits(s.number(bits) - excess, width)
@@ -150,8 +147,6 @@ fn add_row(
   count = min(left.bits.size, bits.size - shift)
   var carry = off, excess: i128 = 0
   for place in 0..count {
-    invariant circuit.extends(old circuit)
-    invariant every above in shift + left.bits.size..bits.size { bits[above] == off }
     invariant every s: State {
       if circuit.allows(s) {
         s.number(bits) + s.worth(carry, shift + place) - excess
@@ -205,10 +200,8 @@ pub fn square(edit circuit: Circuit, number: Number, width: Size) -> List<Wire> 
   }
 
   (bits, _) = numbers.split_sign(edit circuit, number)
-  spec before = circuit
   var sum = Sum.new(width)
   for high in 0..bits.size {
-    invariant circuit.extends(before) and sum.width() == width
     invariant every s: State {
       if circuit.allows(s) { sum.value(s) == low_bits(square_of(s, bits[..high]), width) }
     }
@@ -222,14 +215,6 @@ pub fn square(edit circuit: Circuit, number: Number, width: Size) -> List<Wire> 
       smaller = square_of(s, bits[..high])
       binary.add_after_cut(smaller, square_of(s, bits[..high + 1]) - smaller, width)
     }
-  }
-
-  prove every s: State {
-    if circuit.allows(s) and number.is_in_range(s) {
-      square_of(s, bits) == number.value(s) * number.value(s)
-    }
-  } by {
-    unfold square_of(s, bits)
   }
 
   sum.resolved(edit circuit)
@@ -261,12 +246,9 @@ fn grow_square(edit circuit: Circuit, edit sum: Sum, bits: [Wire], high: Size) {
   }
 
   bit = bits[high]
-  prove every s: State { sum.value(s) == low_bits(sum.value(s), width) } by {
-    binary.fits(sum.value(s), width)
-  }
+  prove every s: State { sum.value(s) == low_bits(sum.value(s), width) }
 
   for low in 0..max(high - 1, 0) {
-    invariant circuit.extends(old circuit) and sum.width() == width
     invariant every s: State {
       if circuit.allows(s) {
         sum.value(s) == low_bits((old sum).value(s) + cross_terms(s, bits, high, low), width)

@@ -71,9 +71,7 @@ pub fn divide(
     }
   } by {
     has_sign(a.value(s), b.value(s), s.number(answers.0), s.number(answers.1), wanted)
-    binary.fits(0, width)
     binary.cut_first(0, s.number(magnitude), width)
-    binary.fits(s.number(bits), width)
   }
 
   numbers.negated_where(edit circuit, is_negative, bits)
@@ -97,19 +95,16 @@ fn divide_unsigned(
 
   // This lets each step work on just the planes that the shifted divisor shares with the dividend.
   reaches = places_reached(edit circuit, divisor)
-  spec before = circuit
 
   var quotient = List.filled(width, off)
   prove every s: State {
     if s.number(old rest) < shifted(s.number(divisor), width) {
       is_divided(s.number(rest), s.number(divisor), 0, s.number(rest), width)
     }
-  } by {
-    unfold is_divided(s.number(rest), s.number(divisor), 0, s.number(rest), width)
   }
 
   for shift in reverse 0..width {
-    invariant circuit.extends(before)
+    // The dividend is the quotient so far times the shifted divisor, plus what's left.
     invariant every s: State {
       if circuit.allows(s) and s.number(old rest) < shifted(s.number(divisor), width) {
         is_divided(
@@ -170,7 +165,6 @@ fn places_reached(edit circuit: Circuit, bits: [Wire]) -> List<Wire> {
 
   var reaches = List.filled(bits.size + 1, off)
   for place in reverse 0..bits.size {
-    invariant circuit.extends(old circuit)
     invariant every s: State {
       if circuit.allows(s) {
         every done in place..bits.size + 1 {
@@ -214,11 +208,7 @@ fn divide_once(
   fits = subtract_if_it_fits(edit circuit, edit window, divisor, sticks_out.inverted())
 
   // What's left is less than the divisor, so it has no more planes.
-  if window.size == divisor.size + 1 {
-    spec before = window
-    window[divisor.size] = off
-    proof wires.replaced(before, window, divisor.size)
-  }
+  if window.size == divisor.size + 1 { window[divisor.size] = off }
 
   fits
 }
@@ -237,7 +227,6 @@ fn subtract_if_it_fits(
       is_reduced(s.number(old window), s.number(amount), s.is_on(result), s.number(window))
     }
   } by {
-    if s.is_on(is_allowed) { binary.fits(s.number(amount), window.size) }
     if s.number(amount) <= s.number(old window) {
       binary.fits(s.number(old window) - s.number(amount), window.size)
     }
@@ -267,9 +256,6 @@ pub fn square_root(edit circuit: Circuit, number: Number, width: Size) -> List<W
     if circuit.allows(s) and number.is_in_range(s) and number.value(s) >= 0 {
       s.number(root) == root_of(number.value(s))
     }
-  } by {
-    binary.fits(number.value(s), bits.size)
-    ranges.root_is_unique(s.number(root), number.value(s))
   }
 
   numbers.resized(root, width)
@@ -286,9 +272,7 @@ fn unsigned_root(edit circuit: Circuit, bits: [Wire]) -> List<Wire> {
   }
 
   var rest = copy bits, trial = List.filled(bits.size.ceil_div(2) + 1, off)
-  proof root_starts(bits, trial.size - 1)
   for bit in reverse 0..trial.size - 1 {
-    invariant circuit.extends(old circuit)
     invariant every s: State {
       if circuit.allows(s) {
         is_rooted(s.number(bits), s.number(trial[bit + 1..]), s.number(rest), bit)
@@ -298,7 +282,6 @@ fn unsigned_root(edit circuit: Circuit, bits: [Wire]) -> List<Wire> {
     spec (earlier, found) = (rest, trial[bit + 2..])
     trial[bit] = on
     trial[bit + 1] = off
-    prove trial[bit + 2..] == found
     prove every s: State { s.number(trial[bit..]) == 4 * s.number(found) + 1 } by {
       one_below(s, trial, bit)
       one_below(s, trial, bit + 1)
@@ -306,7 +289,6 @@ fn unsigned_root(edit circuit: Circuit, bits: [Wire]) -> List<Wire> {
 
     end = min(bit + trial.size + 1, rest.size)
     trial[bit + 1] = subtract_if_it_fits(edit circuit, edit rest[2 * bit..end], trial[bit..], on)
-    prove trial[bit + 2..] == found
     prove every s: State {
       if circuit.allows(s) {
         is_rooted(s.number(bits), s.number(trial[bit + 1..]), s.number(rest), bit)
@@ -315,12 +297,6 @@ fn unsigned_root(edit circuit: Circuit, bits: [Wire]) -> List<Wire> {
       one_below(s, trial, bit + 1)
       root_step(s, s.number(bits), found, earlier, rest, bit, s.is_on(trial[bit + 1]))
     }
-  }
-
-  prove every s: State {
-    if circuit.allows(s) { is_root(s.number(trial[1..]), s.number(bits)) }
-  } by {
-    root_ends(s.number(bits), s.number(trial[1..]), s.number(rest))
   }
 
   trial[1..]

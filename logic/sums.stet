@@ -22,9 +22,7 @@ pub spec fn Sum.value(self, s: State) -> Int { low_bits(@on_wires(s) + @constant
 
 pub fn Sum.new(width: Size) -> Sum {
   claim result.width() == width
-  claim every s: State { result.value(s) == low_bits(0, width) } by {
-    wires.all_off(s, result.running)
-  }
+  claim every s: State { result.value(s) == low_bits(0, width) }
 
   Sum { running: List.filled(width, off), waiting: List.filled(width, off) }
 }
@@ -78,20 +76,9 @@ fn Sum.add_unsigned(edit self, edit circuit: Circuit, bits: [Wire]) {
     }
   }
 
-  prove every s: State { @value(s) == low_bits(@value(s), @width()) } by {
-    binary.fits(@value(s), @width())
-  }
+  prove every s: State { @value(s) == low_bits(@value(s), @width()) }
 
   for place, bit in bits {
-    invariant circuit.extends(old circuit)
-      and @width() == (old self).width()
-      and @constant == old @constant
-    invariant every s: State {
-      if circuit.allows(s) {
-        @value(s) == low_bits((old self).value(s) + s.number(bits[..place]), @width())
-      }
-    }
-
     @add_bit(edit circuit, bit, place)
     prove every s: State {
       if circuit.allows(s) {

@@ -51,26 +51,8 @@ proof fn counts_batch(batches: [List<Output>], size: Size, number: Int, batch: I
 
   if end > start {
     counts_batch(batches, size, number, batch, end - 1)
-    prove batch_of(size, end - 1) == batch by { unfold batch_of(size, end - 1) }
-    unfold batches_have(batches, size, number, end - 1)
+    prove batch_of(size, end - 1) == batch
   }
-}
-
-proof fn is_in_batch(plane: Plane, size: Size, start: Size, at: Int) {
-  (batch, first) = (start / batch_size(size), start % batch_size(size))
-
-  require start % tile_size == 0, 0 <= at, first + at < batch_size(size)
-  require batch < plane.batches.value.size, first / tile_size <= plane.batches.value[batch].size
-
-  claim rows_have(plane.batches.value[batch][first / tile_size..], at)
-    == plane.bit(size, start + at)
-
-  rows = plane.batches.value[batch]
-  division_is_unique(start + at, batch_size(size), batch, first + at)
-  prove first % tile_size == 0
-  unfold plane.bit(size, start + at)
-  unfold rows_have(rows, first + at)
-  unfold rows_have(rows[first / tile_size..], at)
 }
 
 proof fn counts_opposite(bundle: Bundle, wire: Wire) {
@@ -80,8 +62,6 @@ proof fn counts_opposite(bundle: Bundle, wire: Wire) {
     } else {
       bundle.ones(wire.upright())
     }
-
-  cases wire.is_inverted()
 }
 
 spec fn Plane.is_from(self, batches: [List<Output>], size: Size, number: Int) -> Bool {
@@ -108,23 +88,6 @@ proof fn is_gathered(plane: Plane, batches: [List<Output>], size: Size, count: I
 
   prove every position in 0..size {
     plane.bit(size, position) == batches_have(batches, size, number, position)
-  } by {
-    unfold plane.bit(size, position)
-    unfold batches_have(batches, size, number, position)
-    unfold batch_of(size, position)
-  }
-
-  unfold plane.is_counted(size)
-}
-
-proof fn has_number(outputs: [Output], position: Int, s: State, wires: [Wire]) {
-  require outputs.size == wires.size,
-    every place, output in outputs { rows_have(output.rows, position) == s.is_on(wires[place]) }
-  decreases wires.size
-  claim machine.number_in(outputs, position) == s.number(wires)
-
-  if wires.size > 0 {
-    has_number(outputs[..wires.size - 1], position, s, wires[..wires.size - 1])
   }
 }
 

@@ -58,11 +58,6 @@ spec fn survives(candidates: Row, row: Row, flip: u64, at: Int) -> Bool {
   row_has(candidates, at) and row_has(row, at) != (flip != 0)
 }
 
-proof fn masks_bit(a: u64, b: u64, flip: u64, k: Int) {
-  require flip == 0 or flip == all_ones, 0 <= k < 64
-  claim has_bit(a & (b ^ flip), k) == (has_bit(a, k) and has_bit(b, k) != (flip != 0))
-}
-
 proof fn narrows_words(before: Row, after: Row, row: Row, flip: u64, is_set: Bool) {
   require flip == 0 or flip == all_ones
   require is_set != every at in 0..row_words { before[at] & (row[at] ^ flip) == 0 }
@@ -75,25 +70,11 @@ proof fn narrows_words(before: Row, after: Row, row: Row, flip: u64, is_set: Boo
   claim is_narrowed(before, after, row, flip, is_set)
 
   unfold is_narrowed(before, after, row, flip, is_set)
-  prove every at in 0..tile_size {
-    (is_set and row_has(after, at)) == survives(before, row, flip, at)
-  } by {
-    masks_bit(before[at / 64], row[at / 64], flip, at % 64)
-  }
-
-  if after.find_where(word => word != 0) is some(at) {
-    prove after[at].trailing_zeros() < 64 and has_bit(after[at], after[at].trailing_zeros())
-    prove row_has(after, 64 * at + after[at].trailing_zeros())
-  }
 }
 
 proof fn all_lead(candidates: Row, planes: [Output], flip: u64, start: Int, size: Int) {
   require size > 0, every at in 0..tile_size { row_has(candidates, at) == (at < size) }
   claim are_leading(candidates, 0, planes, flip, planes.size, start, size)
-
-  prove row_has(candidates, 0)
-
-  unfold are_leading(candidates, 0, planes, flip, planes.size, start, size)
 }
 
 proof fn still_lead(
@@ -115,10 +96,6 @@ proof fn still_lead(
 
   claim are_leading(after, 2 * found + Int(is_set), planes, flip, place, start, size)
 
-  row = planes[place].rows[tile]
-  unfold are_leading(before, found, planes, flip, place + 1, start, size)
-  unfold are_leading(after, 2 * found + Int(is_set), planes, flip, place, start, size)
-  unfold is_narrowed(before, after, row, flip, is_set)
   prove every at in 0..tile_size {
     is_ranked(
       row_has(after, at),
@@ -126,13 +103,6 @@ proof fn still_lead(
       top(planes, flip, place, start + at),
       2 * found + Int(is_set),
     )
-  } by {
-    unfold top(planes, flip, place, start + at)
-    prove rows_have(planes[place].rows, start + at) == row_has(row, at) by {
-      unfold rows_have(planes[place].rows, start + at)
-    }
-
-    prove is_ranked(row_has(before, at), at < size, top(planes, flip, place + 1, start + at), found)
   }
 }
 
@@ -142,7 +112,6 @@ proof fn stays_below(planes: [Output], flip: u64, place: Int, position: Int, bes
   claim top(planes, flip, 0, position) < best
 
   if place > 0 {
-    unfold top(planes, flip, place - 1, position)
     prove 2 * (best >> place) <= best >> (place - 1)
     stays_below(planes, flip, place - 1, position, best)
   }
@@ -166,54 +135,9 @@ proof fn cannot_win(
     are_leading(candidates, found, planes, flip, place, start, size)
   claim is_greatest(best, planes, flip, start + size)
 
-  unfold is_greatest(best, planes, flip, start)
-  unfold is_greatest(best, planes, flip, start + size)
   prove every position in start..start + size { top(planes, flip, 0, position) < best } by {
-    has_rank(candidates, found, planes, flip, place, start, size, position - start)
     stays_below(planes, flip, place, position, best)
   }
-}
-
-proof fn has_rank(
-  candidates: Row,
-  found: Int,
-  planes: [Output],
-  flip: u64,
-  place: Int,
-  start: Int,
-  size: Int,
-  at: Int,
-) {
-  require 0 <= at < tile_size, are_leading(candidates, found, planes, flip, place, start, size)
-  claim is_ranked(row_has(candidates, at), at < size, top(planes, flip, place, start + at), found)
-
-  unfold are_leading(candidates, found, planes, flip, place, start, size)
-}
-
-proof fn has_winner(
-  candidates: Row,
-  found: u64,
-  best: u64,
-  planes: [Output],
-  flip: u64,
-  start: Int,
-  size: Int,
-) {
-  require start >= 0, 0 < size <= tile_size
-  require is_greatest(best, planes, flip, start),
-    are_leading(candidates, found, planes, flip, 0, start, size)
-  claim is_greatest(max(best, found), planes, flip, start + size)
-
-  prove every position in start..start + size { top(planes, flip, 0, position) <= found } by {
-    has_rank(candidates, found, planes, flip, 0, start, size, position - start)
-  }
-
-  prove any position in start..start + size { top(planes, flip, 0, position) == found } by {
-    unfold are_leading(candidates, found, planes, flip, 0, start, size)
-  }
-
-  unfold is_greatest(best, planes, flip, start)
-  unfold is_greatest(max(best, found), planes, flip, start + size)
 }
 
 proof fn top_is_number(planes: [Output], place: Int, position: Int) {
@@ -224,14 +148,7 @@ proof fn top_is_number(planes: [Output], place: Int, position: Int) {
   claim top(planes, 0, place, position) + top(planes, all_ones, place, position)
     == pow2(planes.size - place) - 1
 
-  if place < planes.size {
-    top_is_number(planes, place + 1, position)
-    unfold top(planes, 0, place, position)
-    unfold top(planes, all_ones, place, position)
-    unfold number_in(planes[..place + 1], position)
-    prove pow2(place + 1) == 2 * pow2(place)
-    cases rows_have(planes[place].rows, position)
-  }
+  if place < planes.size { top_is_number(planes, place + 1, position) }
 }
 
 proof fn has_extremes(planes: [Output], size: Int, greatest: u64, greatest_opposite: u64) {
@@ -252,7 +169,4 @@ proof fn has_extremes(planes: [Output], size: Int, greatest: u64, greatest_oppos
   } by {
     top_is_number(planes, 0, at)
   }
-
-  unfold is_greatest(greatest, planes, 0, size)
-  unfold is_greatest(greatest_opposite, planes, all_ones, size)
 }

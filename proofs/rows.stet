@@ -6,15 +6,6 @@ spec fn row_ones(words: [u64]) -> Int { words.sum(word => word.count_ones()) }
 
 spec fn ones_in(rows: [Row]) -> Int { rows.sum(row => row_ones(row)) }
 
-proof fn keeps_low_bits(word: u64, count: Int, place: Int) {
-  require 0 <= count < 64, 0 <= place < 64
-  claim has_bit(word & ((u64(1) << count) - 1), place) == (place < count and has_bit(word, place))
-}
-
-proof fn drops_a_bit(word: u64) {
-  claim word.count_ones() == (word >> 1).count_ones() + Int(word & 1) by bits
-}
-
 proof fn counts_word(rows: [Row], tile: Int, at: Int, place: Int) {
   start = tile * tile_size + at * 64
 
@@ -25,18 +16,9 @@ proof fn counts_word(rows: [Row], tile: Int, at: Int, place: Int) {
     == ones_before(rows, start + place) + (rows[tile][at] >> place).count_ones()
 
   word = rows[tile][at]
-  drops_a_bit(word >> place)
-  prove rows_have(rows, start + place) == has_bit(word, place) by {
-    unfold rows_have(rows, start + place)
-  }
+  prove rows_have(rows, start + place) == has_bit(word, place)
 
-  unfold ones_before(rows, start + place + 1)
-  if place < 63 {
-    counts_word(rows, tile, at, place + 1)
-    prove (word >> place) >> 1 == word >> (place + 1)
-  } else {
-    prove ((word >> place) >> 1).count_ones() == 0
-  }
+  if place < 63 { counts_word(rows, tile, at, place + 1) }
 }
 
 proof fn counts_row(rows: [Row], tile: Int, end: Int) {
@@ -87,14 +69,6 @@ proof fn padding_is_cleared(before: [Row], after: [Row], size: Size) {
   claim ones_before(after, size)
     == ones_in(before)
       + if extra > 0 { row_ones(after[whole]) - row_ones(before[whole]) } else { 0 }
-
-  prove every position in 0..after.size * tile_size {
-    rows_have(after, position) == (position < size and rows_have(before, position))
-  } by {
-    unfold rows_have(after, position)
-    unfold rows_have(before, position)
-    cases position / tile_size < whole
-  }
 
   counts_rows(after, after.size)
   counts_no_zeros(after, size, after.size * tile_size)

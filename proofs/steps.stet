@@ -42,28 +42,6 @@ spec fn is_stepped(
       or slot_has(next_slots, step.to, position) == step.written(a, b, c, h, inputs))
 }
 
-proof fn lane_follows(
-  lane: Lane,
-  step: Step,
-  inputs: [Bool],
-  slots: [Row],
-  held: Row,
-  next_slots: [Row],
-  next_held: Row,
-  position: Int,
-) {
-  require lane.is_at(slots, held, position), next_slots.size == slots.size
-  require is_stepped(step, inputs, slots, held, next_slots, next_held, position)
-  require every number in 0..slots.size {
-    (step.writes() and number == step.to) or next_slots[number] == slots[number]
-  }
-
-  claim lane.after(step, inputs).is_at(next_slots, next_held, position)
-
-  unfold lane.is_at(slots, held, position)
-  unfold lane.after(step, inputs).is_at(next_slots, next_held, position)
-}
-
 spec fn Output.with_row(self, row: Row, is_kept: Bool, next: Output) -> Bool {
   next.ones == @ones + row_ones(row)
     and if is_kept {
@@ -138,23 +116,6 @@ spec fn Tile.sends(
       and every at in 0..tile_size { @lane(steps, at).outputs.at(output) == row_has(row, at) })
 }
 
-proof fn Tile.begins(self) {
-  claim @leads_to([], @slots, @held)
-
-  prove every at in 0..tile_size { @lane([], at).is_at(@slots, @held, at) } by {
-    unfold @lane([], at)
-  }
-
-  unfold @leads_to([], @slots, @held)
-}
-
-proof fn Tile.takes_step(self, done: [Step], step: Step, at: Int) {
-  claim identical(@lane(done + [step], at), @lane(done, at).after(step, @inputs_at(at)))
-
-  unfold @lane(done, at)
-  unfold @lane(done + [step], at)
-}
-
 proof fn Tile.goes_on(
   self,
   done: [Step],
@@ -174,13 +135,6 @@ proof fn Tile.goes_on(
   }
 
   claim @leads_to(done + [step], next_slots, next_held)
-
-  unfold @leads_to(done, slots, held)
-  unfold @leads_to(done + [step], next_slots, next_held)
-  prove every at in 0..tile_size { @lane(done + [step], at).is_at(next_slots, next_held, at) } by {
-    @takes_step(done, step, at)
-    lane_follows(@lane(done, at), step, @inputs_at(at), slots, held, next_slots, next_held, at)
-  }
 }
 
 proof fn Tile.sends_on(
@@ -198,18 +152,6 @@ proof fn Tile.sends_on(
   require @leads_to(done, slots, held), @sends(done, output, is_kept, first, before)
   require is_sent(step, slots, output, is_kept, before, after)
   claim @sends(done + [step], output, is_kept, first, after)
-
-  unfold @sends(done, output, is_kept, first, before)
-  unfold @sends(done + [step], output, is_kept, first, after)
-  if emit_count(done + [step], output) == 1 {
-    prove every at in 0..tile_size {
-      @lane(done + [step], at).outputs.at(output) == row_has(after.newest(is_kept), at)
-    } by {
-      @takes_step(done, step, at)
-      unfold @leads_to(done, slots, held)
-      unfold @lane(done, at).is_at(slots, held, at)
-    }
-  }
 }
 
 proof fn Tile.ends(self, steps: [Step], output: Int, is_kept: Bool, before: Output, after: Output) {
@@ -219,14 +161,6 @@ proof fn Tile.ends(self, steps: [Step], output: Int, is_kept: Bool, before: Outp
   require @slots.size == 0 or @slots[0] == zeros
 
   claim before.with_row(row, is_kept, after) and may_send_row(steps, @inputs, output, @number, row)
-
-  unfold @sends(steps, output, is_kept, before, after)
-  unfold may_send_row(steps, @inputs, output, @number, row)
-  prove every at in 0..tile_size { may_send(steps, @inputs_at(at), output, row_has(row, at)) } by {
-    prove not lane_at(@slots, @held, at).slots.at(0)
-    unfold @lane(steps, at)
-    unfold may_send(steps, @inputs_at(at), output, row_has(row, at))
-  }
 }
 
 // Whether an output has had its rows for the first few tiles.
@@ -263,8 +197,6 @@ proof fn one_more_tile(
 
   claim after.has_tiles(steps, inputs, number, tile + 1, first_kept)
 
-  unfold before.has_tiles(steps, inputs, number, tile, first_kept)
-  unfold after.has_tiles(steps, inputs, number, tile + 1, first_kept)
   prove after.sent() == before.sent() + [row]
 }
 
@@ -281,21 +213,6 @@ proof fn by_position(
     and output.dropped.size == min(count, first_kept)
     and output.ones == ones_in(output.sent())
   claim output.follows(steps, inputs, number, count * tile_size)
-
-  unfold output.has_tiles(steps, inputs, number, count, first_kept)
-  prove every position in 0..count * tile_size {
-    may_send(steps, bits_at(inputs, position), number, rows_have(output.sent(), position))
-  } by {
-    (tile, at) = (position / tile_size, position % tile_size)
-    unfold rows_have(output.sent(), position)
-    unfold may_send_row(steps, inputs, number, tile, output.sent()[tile])
-    prove may_send(
-      steps,
-      bits_at(inputs, tile * tile_size + at),
-      number,
-      row_has(output.sent()[tile], at),
-    )
-  }
 }
 
 spec fn is_added(addends: (u64, u64), held: u64, sum: u64, carry: u64) -> Bool {

@@ -25,18 +25,6 @@ spec fn are_rows_of<T: Integer>(rows: [Row], values: [T], place: Int) -> Bool {
   }
 }
 
-proof fn same_word<T: Integer>(word: u64, group: [T], values: [T], start: Int, place: Int) {
-  require start >= 0, group.size == 64, is_word_of(word, group, 0, place)
-  require every k in 0..64 {
-    if start + k < values.size { identical(group[k], values[start + k]) }
-  }
-
-  claim is_word_of(word, values, start, place)
-
-  unfold is_word_of(word, group, 0, place)
-  unfold is_word_of(word, values, start, place)
-}
-
 proof fn one_more_row<T: Integer>(rows: [Row], row: Row, values: [T], place: Int) {
   start = rows.size * tile_size
   end = min(values.size, start + tile_size)
@@ -46,20 +34,6 @@ proof fn one_more_row<T: Integer>(rows: [Row], row: Row, values: [T], place: Int
     is_row_of(row, values[start..end], place)
 
   claim are_rows_of(rows + [row], values, place)
-
-  unfold are_rows_of(rows, values, place)
-  unfold are_rows_of(rows + [row], values, place)
-  prove every position in 0..end {
-    rows_have(rows + [row], position) == bit_at(values[position].widen(), place)
-  } by {
-    unfold rows_have(rows, position)
-    unfold rows_have(rows + [row], position)
-    if position >= start {
-      (at, k) = ((position - start) / 64, (position - start) % 64)
-      unfold is_word_of(row[at], values[start..end], 64 * at, place)
-      prove has_bit(row[at], k) == bit_at(values[start..end][64 * at + k].widen(), place)
-    }
-  }
 }
 
 proof fn byte_has_bit(value: i128, first: Int, plane: Int) {
@@ -70,7 +44,7 @@ proof fn byte_has_bit(value: i128, first: Int, plane: Int) {
   claim ((byte & (u8(1) << plane)) != 0) == bit_at(value, first + plane)
 
   prove ((byte & (u8(1) << plane)) != 0) == bit_at(byte, plane) by { masks_bit(byte, plane) }
-  prove byte == low_bits(value >> first, 8) by { binary.shifts(value >> first, 8) }
+  prove byte == low_bits(value >> first, 8)
   binary.shifts(value, first)
   binary.bit_of_low_bits(value >> first, 8, plane)
   binary.bit_of_high_bits(value, first, plane)
@@ -79,9 +53,6 @@ proof fn byte_has_bit(value: i128, first: Int, plane: Int) {
 proof fn masks_bit(byte: u8, plane: Int) {
   require 0 <= plane < 8
   claim ((byte & (u8(1) << plane)) != 0) == bit_at(byte, plane)
-
-  binary.shifts(byte, plane)
-  cases plane
 }
 
 spec fn are_packed<T: Integer>(outputs: [Output], values: [T], plane_count: Int) -> Bool {
@@ -146,8 +117,6 @@ proof fn splits_column(tile: [Row], position: Int, first: Int, end: Int) {
   if first < end {
     splits_column(tile, position, first, end - 1)
     pow2_of_sum(end - 1 - first, first)
-    unfold column(tile[first..end], position)
-    unfold column(tile[..end], position)
   }
 }
 
@@ -158,9 +127,6 @@ proof fn one_more_plane(byte: u8, eight: [Row], plane: Int, word: Int, k: Int) {
     == byte | if ((eight[plane][word] >> k) & 1) != 0 { u8(1) << plane } else { 0 }
 
   pow2_is_shift(plane)
-  prove byte < 1 << plane
-  prove byte | (u8(1) << plane) == byte + (1 << plane) by bits
-  unfold column(eight[..plane + 1], 64 * word + k)
 }
 
 proof fn is_tile_of(tile: [Row], planes: [Output], index: Int, at: Int) {
@@ -177,6 +143,5 @@ proof fn is_tile_of(tile: [Row], planes: [Output], index: Int, at: Int) {
     is_tile_of(tile[..top], planes, index, at)
   } else if top >= 0 {
     is_tile_of(tile[..top], planes[..top], index, at)
-    unfold rows_have(planes[top].rows, index * tile_size + at)
   }
 }

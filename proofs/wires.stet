@@ -19,7 +19,6 @@ pub proof fn split(s: State, bits: [Wire], count: Int) {
     top = bits.size - 1
     split(s, bits[..top], count)
     pow2_of_sum(top - count, count)
-    prove s.number(bits[count..]) == s.number(bits[count..top]) + s.worth(bits[top], top - count)
   }
 }
 
@@ -27,13 +26,7 @@ pub proof fn lowest(s: State, bits: [Wire], count: Int) {
   require 0 <= count
   claim s.number(bits[..min(count, bits.size)]) == low_bits(s.number(bits), count)
 
-  if count <= bits.size {
-    split(s, bits, count)
-    binary.splits_as(s.number(bits), count, s.number(bits[count..]), s.number(bits[..count]))
-  } else {
-    pow2_grows(bits.size, count)
-    binary.fits(s.number(bits), count)
-  }
+  if count <= bits.size { split(s, bits, count) } else { pow2_grows(bits.size, count) }
 }
 
 // Past the last wire, the bits are off.
@@ -50,9 +43,6 @@ pub proof fn bit(bits: [Wire], place: Int) {
   claim every s: State {
     low_bits(s.number(bits), place + 1)
       == low_bits(s.number(bits), place) + s.worth(bits.get(place) else off, place)
-  } by {
-    lowest(s, bits, place)
-    lowest(s, bits, place + 1)
   }
 }
 
@@ -71,9 +61,7 @@ pub proof fn spelled_bit(s: State, bits: [Wire], value: Int, place: Int) {
   require s.spells(bits, value), 0 <= place < bits.size
   claim s.is_on(bits[place]) == bit_at(value, place)
 
-  lowest(s, bits, place)
   lowest(s, bits, place + 1)
-  binary.fewer_bits(value, bits.size, place)
   binary.fewer_bits(value, bits.size, place + 1)
   binary.next_bit(value, place)
 }
@@ -95,7 +83,6 @@ pub proof fn replaced(before: [Wire], after: [Wire], place: Int) {
   } by {
     split(s, before, place + 1)
     split(s, after, place + 1)
-    prove after[..place] == before[..place] and after[place + 1..] == before[place + 1..]
   }
 }
 

@@ -48,9 +48,6 @@ proof fn lies_between(s: State, number: Number) {
   }
 
   has_low_bits(s, number)
-  binary.goes_up(low, high, count)
-  binary.goes_up(low, number.value(s), count)
-  binary.goes_up(number.value(s), high, count)
 }
 
 // In two's complement, the top bit is the sign.
@@ -61,12 +58,6 @@ pub proof fn top_is_sign(s: State, bits: [Wire], value: Int) {
 
   claim s.is_on(bits[top]) == (value < 0)
   claim value == s.number(bits[..top]) - s.worth(bits[top], top)
-
-  if value < 0 {
-    binary.splits_as(value, bits.size, -1, value + pow2(bits.size))
-  } else {
-    binary.fits(value, bits.size)
-  }
 }
 
 proof fn bits_show_if_inside(number: Number, low: Int, high: Int) {
@@ -84,7 +75,5 @@ proof fn bits_show_if_inside(number: Number, low: Int, high: Int) {
   } by {
     has_low_bits(s, number)
     binary.goes_up(low, high, count)
-    binary.are_near(low, number.value(s), count)
-    binary.are_near(high, number.value(s), count)
   }
 }

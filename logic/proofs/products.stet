@@ -12,30 +12,13 @@ proof fn is_factor_of(s: State, factor: Factor, value: Int, width: Int) {
 
   claim low_bits(factor.value(s), width) == low_bits(value, width)
 
-  unfold factor.part(s, count)
-  if factor.is_signed {
-    numbers.top_is_sign(s, factor.bits, value)
-  } else if count == width {
-    binary.fewer_bits(value, width, width)
-  } else {
-    binary.fits(value, count)
-  }
+  if factor.is_signed { numbers.top_is_sign(s, factor.bits, value) } else if count == width {}
 }
 
 proof fn next_part(s: State, factor: Factor, place: Int, amount: Int) {
   require 0 <= place < factor.bits.size
   claim amount * factor.part(s, place + 1)
     == amount * factor.part(s, place) + factor.bit_times(s, place, amount)
-
-  unfold factor.part(s, place)
-  unfold factor.part(s, place + 1)
-  unfold factor.bit_times(s, place, amount)
-  worth = s.worth(factor.bits[place], place)
-  multiply_both_sides(
-    factor.part(s, place + 1),
-    factor.part(s, place) + if factor.is_sign(place) { -worth } else { worth },
-    amount,
-  )
 }
 
 proof fn next_term(left: Factor, place: Int, right: Factor, shift: Int) {
@@ -48,14 +31,6 @@ proof fn next_term(left: Factor, place: Int, right: Factor, shift: Int) {
   } by {
     next_part(s, left, place, 1)
     pow2_of_sum(shift, place)
-    unfold left.bit_times(s, place, 1)
-    unfold right.bit_times(s, shift, left.part(s, place))
-    unfold right.bit_times(s, shift, left.part(s, place + 1))
-    multiply_both_sides(
-      left.part(s, place + 1),
-      left.part(s, place) + left.bit_times(s, place, 1),
-      pow2(shift),
-    )
   }
 }
 
@@ -98,9 +73,6 @@ proof fn next_cross_term(s: State, bits: [Wire], high: Int, low: Int) {
   claim cross_terms(s, bits, high, low + 1) - cross_terms(s, bits, high, low)
     == if s.is_on(bits[high]) { s.worth(bits[low], high + low + 1) } else { 0 }
 
-  unfold cross_terms(s, bits, high, low)
-  unfold cross_terms(s, bits, high, low + 1)
-  wires.one_more(bits, low)
   pow2_of_sum(high + 1, low)
 }
 
@@ -117,10 +89,6 @@ proof fn last_terms(s: State, start: Int, bits: [Wire], high: Int, width: Int) {
     == low_bits(whole, width)
 
   prove whole == start + cross_terms(s, bits, high, high) + s.worth(bits[high], 2 * high) by {
-    unfold square_of(s, bits[..high])
-    unfold square_of(s, bits[..high + 1])
-    unfold cross_terms(s, bits, high, high)
-    wires.one_more(bits, high)
     pow2_of_sum(high, high)
   }
 

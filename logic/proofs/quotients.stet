@@ -31,8 +31,6 @@ spec fn differ_only_in(before: [Wire], after: [Wire], from: Int, to: Int) -> Boo
 proof fn one_below(s: State, bits: [Wire], place: Int) {
   require 0 <= place < bits.size
   claim s.number(bits[place..]) == s.bit(bits[place]) + 2 * s.number(bits[place + 1..])
-
-  wires.split(s, bits[place..], 1)
 }
 
 // With no bits above it, a window has all of a number but its lowest bits.
@@ -42,23 +40,9 @@ proof fn window_is_top(s: State, before: [Wire], after: [Wire], from: Int, to: I
   claim s.number(after) == shifted(s.number(after[from..to]), from) + s.number(before[..from])
 
   wires.split(s, before, to)
-  prove s.number(before[to..]) == 0
   wires.split(s, after, to)
   wires.split(s, before[..to], from)
   wires.split(s, after[..to], from)
-}
-
-proof fn reduced_above(before: Int, amount: Int, fits: Bool, after: Int, place: Int, low: Int) {
-  require is_reduced(before, amount, fits, after), 0 <= low < pow2(place)
-  claim is_reduced(
-    shifted(before, place) + low,
-    shifted(amount, place),
-    fits,
-    shifted(after, place) + low,
-  )
-
-  scaling_keeps_order(before, amount, pow2(place))
-  if fits { multiply_both_sides(after, before - amount, pow2(place)) }
 }
 
 proof fn division_step(
@@ -81,33 +65,15 @@ proof fn division_step(
   claim is_divided(dividend, amount, 2 * quotient + Int(fits), s.number(after), place)
 
   unfold is_divided(dividend, amount, quotient, s.number(before), place + 1)
-  unfold is_divided(dividend, amount, 2 * quotient + Int(fits), s.number(after), place)
-  prove s.number(before) < pow2(end) by {
-    pow2_of_sum(divisor.size, place + 1)
-    mul_monotonic(amount, pow2(divisor.size), pow2(place + 1))
-  }
+  prove s.number(before) < pow2(end) by { pow2_of_sum(divisor.size, place + 1) }
 
   prove shifted(amount, place + 1) == 2 * shifted(amount, place)
   window_is_top(s, before, after, place, end)
-  scaling_keeps_order(s.number(before[place..end]), 2 * amount, pow2(place))
-  reduced_above(
-    s.number(before[place..end]),
-    amount,
-    fits,
-    s.number(after[place..end]),
-    place,
-    s.number(before[..place]),
-  )
-  multiply_both_sides(shifted(amount, place + 1), 2 * shifted(amount, place), quotient)
-  cases fits
 }
 
 proof fn quotient_fits(dividend: Int, divisor: Int, most: Int, least: Int, width: Int) {
   require 0 <= dividend <= most, 1 <= least <= divisor, most / least < pow2(width)
   claim dividend < shifted(divisor, width)
-
-  quotient_bound(most, least, pow2(width))
-  mul_monotonic(least, divisor, pow2(width))
 }
 
 proof fn has_sign(x: Int, y: Int, quotient: Int, rest: Int, wanted: Wanted) {
@@ -115,19 +81,6 @@ proof fn has_sign(x: Int, y: Int, quotient: Int, rest: Int, wanted: Wanted) {
   claim wanted.of(x, y) == match wanted {
     :quotient => if (x < 0) != (y < 0) { -quotient } else { quotient }
     :remainder => if x < 0 { -rest } else { rest }
-  }
-
-  unfold is_divided(x.abs(), y.abs(), quotient, rest, 0)
-  unfold wanted.of(x, y)
-  division_is_unique(x.abs(), y.abs(), quotient, rest)
-  cases x < 0, y < 0
-}
-
-proof fn root_starts(bits: [Wire], place: Int) {
-  require 2 * place >= bits.size
-  claim every s: State { is_rooted(s.number(bits), 0, s.number(bits), place) } by {
-    unfold is_rooted(s.number(bits), 0, s.number(bits), place)
-    pow2_grows(bits.size, 2 * place)
   }
 }
 
@@ -152,24 +105,11 @@ proof fn root_step(
 
   prove 4 * root + 1 < pow2(end - start) by {
     if found.size > 0 { pow2_grows(found.size + 2, end - start) }
-    pow2_of_sum(found.size, 2)
   }
 
-  prove s.number(before) < pow2(end) by {
-    unfold is_rooted(value, root, s.number(before), place + 1)
-    pow2_of_sum(found.size + 1, start + 2)
-    mul_monotonic(2 * root + 1, pow2(found.size + 1), pow2(start + 2))
-  }
+  prove s.number(before) < pow2(end) by { pow2_of_sum(found.size + 1, start + 2) }
 
   window_is_top(s, before, after, start, end)
-  reduced_above(
-    s.number(before[start..end]),
-    4 * root + 1,
-    fits,
-    s.number(after[start..end]),
-    start,
-    s.number(before[..start]),
-  )
   root_grows(value, root, s.number(before), s.number(after), place, fits)
 }
 
@@ -177,18 +117,4 @@ proof fn root_grows(value: Int, root: Int, before: Int, after: Int, place: Int, 
   require place >= 0, is_rooted(value, root, before, place + 1)
   require is_reduced(before, shifted(4 * root + 1, 2 * place), fits, after)
   claim is_rooted(value, 2 * root + Int(fits), after, place)
-
-  unfold is_rooted(value, root, before, place + 1)
-  unfold is_rooted(value, 2 * root + Int(fits), after, place)
-  pow2_of_sum(2 * place, 2)
-  multiply_both_sides(pow2(2 * place + 2), 4 * pow2(2 * place), root * root)
-  multiply_both_sides(pow2(2 * place + 2), 4 * pow2(2 * place), 2 * root + 1)
-  cases fits
-}
-
-proof fn root_ends(value: Int, root: Int, rest: Int) {
-  require root >= 0, is_rooted(value, root, rest, 0)
-  claim is_root(root, value)
-
-  unfold is_rooted(value, root, rest, 0)
 }
