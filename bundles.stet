@@ -553,12 +553,13 @@ fn Bundle.computed_at(self, position: Size) -> u64 {
 
 inline fn with_top_bit(number: u64, place: Size, is_set: Bool) -> u64 {
   require place < 64
+  proved require number < pow2(place)
   claim result == number + if is_set { pow2(place) } else { 0 } by { pow2_is_shift(place) }
 
-  number + (u64(Int(is_set)) << place)
+  number | (u64(Int(is_set)) << place)
 }
 
-fn Plane.has(self, batch: Size, position: Size) -> Bool {
+inline fn Plane.has(self, batch: Size, position: Size) -> Bool {
   claim batch < @batches.value.size and result == rows_have(@batches.value[batch], position)
 
   row = @batches.value[batch][position / tile_size]

@@ -35,7 +35,11 @@ pub fn Wire.gate(self) -> Size {
 
 pub fn Wire.is_constant(self) -> Bool { @gate() == 0 }
 
-pub fn Wire.is_carry(self) -> Bool { @signal() % 2 == 1 }
+pub fn Wire.is_carry(self) -> Bool {
+  claim result == (@signal() % 2 == 1)
+
+  (@code & 2) != 0
+}
 
 pub fn Wire.is_inverted(self) -> Bool { (@code & 1) != 0 }
 
@@ -130,7 +134,7 @@ pub fn Circuit.input(edit self, number: Size) -> Wire {
 }
 
 // The number of the input that a wire comes straight from, if it does.
-pub fn Circuit.input_of(self, wire: Wire) -> Size? {
+pub inline fn Circuit.input_of(self, wire: Wire) -> Size? {
   claim every s: State {
     if @allows(s) and result is some(number) {
       s.signal(wire.signal()) == s.input(number) and s.output(wire.gate()) == Int(s.input(number))

@@ -94,6 +94,8 @@ pub fn pack<T: Integer>(values: [T], plane_count: PlaneCount) -> Bundle {
 simd fn pack_batch<T: Integer>(values: [T], plane_count: PlaneCount) -> List<Output> {
   claim are_packed(result, values, plane_count)
 
+  if plane_count == 0 { return [] }
+
   tile_count = values.size.ceil_div(tile_size)
   var planes = List.filled_by(plane_count, _ => machine.room_for(tile_count))
   var tile = List.filled(plane_count, zeros)

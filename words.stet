@@ -18,53 +18,48 @@ pub spec fn is_word(word: u64, bits: Bundle, start: Int) -> Bool {
   every position in start..start + 64 { has_bit(word, position - start) == is_set(bits, position) }
 }
 
-// It keeps the rows for the positions from `start` up to `end`.
-type Reader {
-  bits: read Bundle,
-  program: Program,
-  rows: List<Row> = [],
-  start: Size = 0,
-  end: Size = 0,
-}
-  claim @bits.is_program_for(@bits.wires, @program)
-  claim @start % 64 == 0 and (@end % 64 == 0 or @end == @bits.size)
-  claim every at in 0..@rows.size * machine.tile_size {
-    rows_have(@rows, at) == (@start + at < @end and is_set(@bits, @start + at))
+// The words from number `first` up to `end`.
+type Batch { bits: read Bundle, rows: List<Row>, first: Size, end: Size }
+  claim every at in 0..64 * (@end - @first) {
+    rows_have(@rows, at) == is_set(@bits, 64 * @first + at)
   }
 
-fn Reader.load(edit self, position: Size) {
-  require position < @bits.size
-  claim @start <= position < @end and identical(@bits, old @bits)
+fn Batch.new(bits: Bundle, program: Program, first: Size) -> Batch {
+  require bits.wires.size == 1
+  proved require bits.is_program_for(bits.wires, program)
+  claim identical(result.bits, bits)
+    and result.first == first
+    and first < result.end <= bits.size.ceil_div(64)
 
-  step = bundles.batch_size(@bits.size)
-  start = position - position % step
-  end = min(@bits.size, start + step)
-  var outputs = @bits.rows_of(@program, start, end)
-  if outputs.size != 1 { panic("a mask has one wire") }
-  rows = outputs[0].rows.take()
-  (@rows, @start, @end) = (rows, start, end)
+  end = min(bits.size, 64 * first + bundles.batch_size(bits.size))
+  var outputs = bits.rows_of(program, 64 * first, end)
+  Batch { bits, rows: outputs[0].rows.take(), first, end: end.ceil_div(64) }
 }
 
-inline fn Reader.word(edit self, index: Size) -> u64 {
-  claim is_word(result, @bits, 64 * index) and identical(@bits, old @bits)
+inline fn Batch.word(self, index: Size) -> u64 {
+  require @first <= index < @end
+  claim is_word(result, @bits, 64 * index)
 
-  if not (@start <= 64 * index < @end) { @load(64 * index) }
-  at = index - @start / 64
-  word = @rows[at / row_words][at % row_words]
-
-  word
+  at: Size = index - @first
+  @rows[at / row_words][at % row_words]
 }
 
 pub fn all(bits: Bundle) -> List<u64> {
   claim result.size == bits.size.ceil_div(64)
-    and every index, word in result { is_word(word, bits, 64 * index) }
+  claim every index, word in result { is_word(word, bits, 64 * index) }
 
-  var reader = Reader { bits, program: bits.program() }, words = List<u64>()
-  words.reserve_exact(bits.size.ceil_div(64))
-  for index in 0..bits.size.ceil_div(64) {
-    invariant words.size == index and every done, word in words { is_word(word, bits, 64 * done) }
+  (program, count) = (bits.program(), bits.size.ceil_div(64))
+  var words = List<u64>()
+  words.reserve_exact(count)
+  while words.size < count {
+    invariant words.size <= count and every done, word in words { is_word(word, bits, 64 * done) }
 
-    words.push(reader.word(index))
+    batch = Batch(bits, program, words.size)
+    for index in batch.first..batch.end {
+      invariant words.size == index and every done, word in words { is_word(word, bits, 64 * done) }
+
+      words.push(batch.word(index))
+    }
   }
 
   words
@@ -74,12 +69,20 @@ pub fn first_set(bits: Bundle) -> Int? {
   claim if result is some(first) { is_set(bits, first) }
   claim every position in 0..(result else bits.size) { not is_set(bits, position) }
 
-  var reader = Reader { bits, program: bits.program() }
-  for index in 0..bits.size.ceil_div(64) {
-    invariant every position in 0..64 * index { not is_set(bits, position) }
+  program = bits.program()
+  var done: Size = 0
+  while done < bits.size.ceil_div(64) {
+    invariant every position in 0..64 * done { not is_set(bits, position) }
 
-    word = reader.word(index)
-    if word != 0 { return 64 * index + word.trailing_zeros() }
+    batch = Batch(bits, program, done)
+    for index in batch.first..batch.end {
+      invariant every position in 0..64 * index { not is_set(bits, position) }
+
+      word = batch.word(index)
+      if word != 0 { return 64 * index + word.trailing_zeros() }
+    }
+
+    done = batch.end
   }
 
   none
@@ -88,37 +91,53 @@ pub fn first_set(bits: Bundle) -> Int? {
 pub fn all_set(bits: Bundle) -> List<Int> {
   claim result == set_before(bits, bits.size)
 
-  var reader = Reader { bits, program: bits.program() }, found = List<Int>()
-  for index in 0..bits.size.ceil_div(64) {
-    invariant identical(reader.bits, bits) and found == set_before(bits, 64 * index)
+  program = bits.program()
+  var found = List<Int>(), done: Size = 0
+  while done < bits.size.ceil_div(64) {
+    invariant found == set_before(bits, 64 * done)
 
-    start = 64 * index
-    var left = reader.word(index)
-    spec var next = start
-    while left != 0 {
-      decreases left
-      invariant start <= next <= start + 64 and found == set_before(bits, next)
-      invariant every position in start..start + 64 {
-        has_bit(left, position - start) == (position >= next and is_set(bits, position))
-      }
+    batch = Batch(bits, program, done)
+    for index in batch.first..batch.end {
+      invariant found == set_before(bits, 64 * index)
 
-      lowest = start + left.trailing_zeros()
-      proof {
-        lowest_bit(left)
-        prove lowest >= next and is_set(bits, lowest)
-        skips(bits, next, lowest)
-      }
-
-      found.push(lowest)
-      left &= left - 1
-      spec next = lowest + 1
+      batch.add_positions(index, edit found)
     }
 
-    proof skips(bits, next, start + 64)
+    done = batch.end
   }
 
-  proof skips(bits, bits.size, 64 * bits.size.ceil_div(64))
+  proof skips(bits, bits.size, 64 * done)
   found
+}
+
+// Adds the positions that are set in one word.
+inline fn Batch.add_positions(self, index: Size, edit found: List<Int>) {
+  proved require found == set_before(@bits, 64 * index)
+  claim found == set_before(@bits, 64 * index + 64)
+
+  start = 64 * index
+  var left = @word(index)
+  spec var next = start
+  while left != 0 {
+    decreases left
+    invariant start <= next <= start + 64 and found == set_before(@bits, next)
+    invariant every position in start..start + 64 {
+      has_bit(left, position - start) == (position >= next and is_set(@bits, position))
+    }
+
+    lowest = start + left.trailing_zeros()
+    proof {
+      lowest_bit(left)
+      prove lowest >= next and is_set(@bits, lowest)
+      skips(@bits, next, lowest)
+    }
+
+    found.push(lowest)
+    left &= left - 1
+    spec next = lowest + 1
+  }
+
+  proof skips(@bits, next, start + 64)
 }
 
 proof fn lowest_bit(word: u64) {

@@ -502,6 +502,9 @@ pub fn split_base(edit circuit: Circuit, number: Number) -> (i128, List<Wire>) {
   // Taking away a multiple of the top bit's worth needs no gates for the bits below it.
   base = number.range.low - lowest(number.range.low, count - 1)
   var bits = widened(edit circuit, number, bit_width(number.range.high - base))
-  subtract_from(edit circuit, edit bits, constant(base, bits.size))
+  if base != 0 {
+    subtract_from(edit circuit, edit bits, constant(base, bits.size))
+  }
+
   (base, bits)
 }
