@@ -210,6 +210,11 @@ pub fn unpack<T: Integer>(offsets: Bundle, low: T) -> List<T> {
     }
 
     unpack_batch(offsets, program, start, low, edit batch)
+
+    // Without this step, the proof takes a long search for each type.
+    prove every position in start..start + batch.size {
+      is_sum(batch[position - start], low, offsets.number(position))
+    }
   })
 
   values
