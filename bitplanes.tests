@@ -172,6 +172,18 @@ test "no result keeps spare planes alive when its operands are narrow or deferre
   }
 }
 
+// The claims only cover calls that return, so this looks for a panic at the limits.
+test "every operation returns on the largest arrays of the most extreme constants" {
+  ends = [Int.min_value(), -1, 0, 1, Int.max_value()]
+  (x, y) = (each(ends), each(ends))
+  size = 1 << 56
+  single = all_results(Planes.filled(1, x), Planes.filled(1, y))
+  for at, array in all_results(Planes.filled(size, x), Planes.filled(size, y)) {
+    value = single[at].total()
+    expect array.get(size - 1) == value and array.total() == value * size
+  }
+}
+
 test "a deferred circuit doesn't grow without end" {
   var array = packed([-7, 0, 9])
   for _ in 0..300 {

@@ -14,6 +14,10 @@ fn check(operation: Str, array: Planes, value_at: fn(Int) -> Int) {
   if array.to_list<Int>() != expected or array.total() != expected.sum() {
     fail Mismatch { operation }
   }
+
+  for at in 0..size by 10_007 {
+    if array.get(at) != expected[at] { fail Mismatch { operation } }
+  }
 }
 
 fn main() {
