@@ -53,7 +53,11 @@ pub fn Range.signed(width: Width) -> Range {
   Range { low: -half, high: half - 1 }
 }
 
-pub fn Range.only(value: Int) -> Range { Range { low: value, high: value } }
+pub fn Range.only(value: Int) -> Range {
+  claim result.low == value and result.high == value
+
+  Range { low: value, high: value }
+}
 
 pub fn Range.has(self, value: i128) -> Bool { @low <= value <= @high }
 
