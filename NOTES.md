@@ -29,6 +29,7 @@
 ## Other rules
 
 - A remainder has the sign of its dividend, as with Stet's `%`.
+- A remainder's range always has zero, so 10..=11 by 8 is tracked as 0..=7 until it's tightened.
 - Packing or tightening an empty array gives it the range 0..=0.
 - A sum of no arrays is refused, since it would have no size.
 - `to_list<T>()` fails only if a value doesn't fit a T, even if the tracked range is wider.

@@ -87,20 +87,51 @@ between steps. Building a circuit takes from 2 µs for 5-bit numbers to 100 µs 
 
 ## What's proved, and what's tested
 
-These are proved, for every range (ranges.stet):
+These are proved for arrays of every size and range, whether they're stored or deferred. The claims
+are on the public calls, and proved.stet has a few that run from one ordinary list to another.
 
-- A range's count of planes is enough to tell all its values apart, and one fewer wouldn't be.
-- The range worked out for adding, subtracting, multiplying or dividing two arrays, or for a
-  remainder, a square or a square root, holds every result that the operands' ranges allow.
-- For adding, subtracting and multiplying, it's the smallest such range, and is refused only if it
-  fits neither an Int nor a u64.
+- What you pack comes back from `to_list` and `get`, in order, for each of the eight integer types.
+  `to_list` fails only if one of the values doesn't fit.
+- Each position gets the result of ordinary arithmetic on its own values, from `plus`, `minus`,
+  `times`, `squared`, `Planes.sum`, `divided_by`, `remainder`, `square_root`, the comparisons,
+  `select`, and the calls that combine masks. An operation is refused only if its operands' sizes
+  differ, a sum has no arrays, or its range fits neither an Int nor a u64.
+- Just the zero divisors, or the negative numbers under a root, are marked. There `get` returns
+  none, `or_else` puts its fallback, and `complete` fails with the first such position.
+- `total` and `count` take each position once, and no padding. A mask's `get`, `first`, `positions`
+  and `words` all give just the positions that are set.
+- No value is ever outside its array's range. `stored`, `tightened` and `with_range` change no
+  value, and `with_range` fails only if one is outside the new range.
+- A range's count of planes is enough to tell all its values apart, and one fewer wouldn't be. No
+  array keeps more planes alive than that, except that a mask or a one-plane array may keep two.
+- `pack` and `tightened` give the smallest range that has the values. A sum, a difference, a
+  product, a square, a quotient or a root gets the smallest that its operands' ranges allow.
+- A remainder's range goes no further from zero than its dividend's, and stops short of the largest
+  divisor. That's only proved to be the smallest if the dividend's range has zero.
 
-That an array has its range's count of planes is checked whenever one is made.
+The proofs follow the code that runs, through each layer:
 
-The work on the planes is only tested: packing, the circuits and their compiler, masks, marks,
-totals, tightening, `Planes.sum` with its range, and that a deferred result keeps no spare planes
-alive. The tests compare it with ordinary arithmetic. Operations on two arrays get every pair of
-small ranges, samples of every pair of widths, and generated ranges of up to 64 bits. Other tests
-cover chains of operations, random circuits, sizes around each boundary of the layout, the particle
-benchmark beside a plain simulation, and two million values on several cores. Indexes in that code
-that aren't proved safe are checked as it runs.
+| Layer | What's proved of it | Its claims' terms |
+|-|-|-|
+| gates.stet, logic/ | A circuit gives its answer, however its gates were simplified | states.stet, binary.stet |
+| schedule.stet | The compiled steps give the circuit's answers | lanes.stet |
+| machine.stet | Each of a tile's positions follows a plain model of one position | lanes.stet |
+| bundles.stet, words.stet, extremes.stet, transpose.stet | Sharing, storing, reading, counting, measuring and packing are right in every batch | positions.stet |
+
+Here is where they stop:
+
+- They cover the calls that return. That a call ends, and doesn't panic, is only tested, though the
+  code in ranges.stet is proved not to panic.
+- Some things are checked as the code runs: that an array has its range's count of planes, that a
+  gate reads only earlier gates, that the compiler has a signal when it needs it, and any index or
+  sum that isn't proved safe. A slip there would panic, and couldn't give a wrong answer.
+- Which error a refusal gives is only tested, except for those of `to_list` and `complete`.
+- Nothing is proved about speed, or about memory beyond the count of planes. When a result is
+  deferred, and that its circuit stays small, are only tested.
+- They assume the claims of Stet's own library, and that work on several cores has the result of a
+  plain loop.
+
+The tests compare each operation with ordinary arithmetic. Operations on two arrays get every pair
+of small ranges, samples of every pair of widths, and generated ranges of up to 64 bits. Other tests
+cover chains of operations, random circuits, sizes around each boundary of the layout, every size of
+batch, the particle benchmark beside a plain simulation, and two million values on several cores.
