@@ -205,8 +205,8 @@ pub fn unpack<T: Integer>(offsets: Bundle, low: T) -> List<T> {
   // A list of zeros costs nothing until the cores write to it.
   var values = List.filled(offsets.size, zero<T>())
   values.parallel_chunks(bundles.batch_size(offsets.size), (start, edit batch) => {
-    invariant every position in 0..min(start, values.size) {
-      is_sum(values[position], low, offsets.number(position))
+    invariant every position, value in values {
+      position >= start or is_sum(value, low, offsets.number(position))
     }
 
     unpack_batch(offsets, program, start, low, edit batch)
