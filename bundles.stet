@@ -161,7 +161,7 @@ pub fn Draft.finished(take self, take wires: List<Wire>) -> Bundle {
 }
 
 // A stored bundle, with a plane for each output.
-pub fn Bundle.of_batches(
+internal fn Bundle.of_batches(
   size: Size,
   plane_count: Size,
   take batches: List<List<Output>>,
@@ -424,7 +424,7 @@ fn Bundle.run(self, program: Program, start: Size, end: Size, goal: Goal) -> Lis
 }
 
 // Runs the bundle's own program on a part of a batch, which starts at a tile.
-pub fn Bundle.rows_of(self, program: Program, start: Size, end: Size) -> List<Output> {
+internal fn Bundle.rows_of(self, program: Program, start: Size, end: Size) -> List<Output> {
   proved require @is_program_for(@wires, program)
   claim result.size == @wires.size and are_kept(result)
   claim every output in result { output.is_complete(end - start) }

@@ -280,7 +280,7 @@ pub fn is_read(reader_counts: [Size], gate: Size) -> Bool {
 
 // Copies a gate of another circuit, given the copies of the gates before it. It isn't made again if
 // it's among the first `old_count` gates of this one.
-pub fn Circuit.copy_gate(edit self, gate: Gate, copies: [Wire], old_count: Size) -> Wire {
+internal fn Circuit.copy_gate(edit self, gate: Gate, copies: [Wire], old_count: Size) -> Wire {
   proved require gate.is_well_formed() and gate.kind is not :input(_)
   claim @extends(old self)
   claim every s: State, source: State {
