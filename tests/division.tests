@@ -66,6 +66,19 @@ test "the most negative number can be divided by -1" {
   expect packed([-(1 << 63)]).divided_by(packed([-1])).get(0) == 1 << 63
 }
 
+test "a remainder takes no planes for values that its operands' ranges rule out" {
+  expect packed([10, 11]).remainder(packed([8, 8])).complete().range == Range(2, 3)
+  expect packed([-103, -100]).remainder(packed([97, 100])).complete().range == Range(-6, 0)
+  expect packed([1023, 1026]).remainder(packed([2048, 4096])).complete().plane_count() == 2
+  expect packed([1999]).remainder(packed([-2000])).complete().plane_count() == 0
+}
+
+test "a small remainder of large numbers isn't too wide to square" {
+  large = 1 << 40
+  rest = packed([large + 1, large + 2]).remainder(Planes.filled(2, large)).complete()
+  expect rest.squared().to_list<u8>() == [1, 4]
+}
+
 fn check_roots(xs: [i128]) {
   roots = xs.map(x => if x >= 0 { some(i128(u64(x).isqrt())) } else { none })
   expect_partial(packed(xs).square_root(), roots)
