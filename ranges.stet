@@ -310,8 +310,23 @@ pub fn Range.remainder(self, divisor: Range) -> Range {
     every end in [result.low, result.high] { @has(end) and end % largest == end }
   }
 
+  // Nor would one if there's just one divisor, or just one quotient.
+  claim if largest != 0 and (divisor.low == divisor.high or has_one_quotient(self, divisor)) {
+    is_remainder(result.low, self, divisor) and is_remainder(result.high, self, divisor)
+  }
+
   limit = max(i128(divisor.magnitude()) - 1, 0)
   Range { low: @low.clamp(-limit, 0), high: @high.clamp(0, limit) }
+}
+
+spec fn has_one_quotient(dividend: Range, divisor: Range) -> Bool {
+  dividend.divided_by(divisor) returns range and range.low == range.high
+}
+
+spec fn is_remainder(value: Int, dividend: Range, divisor: Range) -> Bool {
+  any x: i128, y: i128 {
+    dividend.has(x) and divisor.has(y) and y != 0 and x % y == value
+  }
 }
 
 // The square roots of the values that aren't negative, rounded down.

@@ -24,4 +24,32 @@ test "a remainder by a power of two takes no spare plane" {
   expect Range.unsigned(11).remainder(Range.only(1 << width)).plane_count() == width
 }
 
+fn ranges_within(limit: Int) -> List<Range> {
+  var ranges = List<Range>()
+  for low in -limit..=limit {
+    for high in low..=limit { ranges.push(Range(low, high)) }
+  }
+
+  ranges
+}
+
+test "a remainder's range is the smallest for one divisor, one quotient or dividends around zero" {
+  for a in ranges_within(14) {
+    for b in ranges_within(6) {
+      var quotients = Set<Int>(), remainders = List<Int>()
+      for x in Int(a.low)..=Int(a.high) {
+        for y in Int(b.low)..=Int(b.high) {
+          if y == 0 { continue }
+          quotients.add(x / y)
+          remainders.push(x % y)
+        }
+      }
+
+      if b.low == b.high or quotients.size == 1 or a.has(0) {
+        expect a.remainder(b) == Range(remainders.min() else 0, remainders.max() else 0)
+      }
+    }
+  }
+}
+
 expect "{Range.signed(5)}" == "-16..=15"
