@@ -13,6 +13,11 @@
   only when the range shows that it carries no information. An array always has its range's count of
   planes, but one may be shared with another array, be worked out when it's read, or be a constant
   that the arithmetic guarantees, as the second bit of a square is.
+- **May a remainder's range be wider than it has to be?** If the ranges allow several divisors and
+  several quotients, it runs from zero to just short of the largest divisor, or as far as the
+  dividends go. So 100 by 1..=70 is tracked as 0..=69, though no remainder is above 49, and takes
+  one more plane until it's tightened. The alternative is to search the divisors on each call, which
+  at worst is as hard as factoring the dividend.
 
 ## Rules that must always hold
 
@@ -29,7 +34,6 @@
 ## Other rules
 
 - A remainder has the sign of its dividend, as with Stet's `%`.
-- A remainder's range always has zero, so 10..=11 by 8 is tracked as 0..=7 until it's tightened.
 - Packing or tightening an empty array gives it the range 0..=0.
 - A sum of no arrays is refused, since it would have no size.
 - `to_list<T>()` fails only if a value doesn't fit a T, even if the tracked range is wider.

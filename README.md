@@ -107,7 +107,8 @@ are on the public calls, and proved.stet has a few that run from one ordinary li
 - `pack` and `tightened` give the smallest range that has the values. A sum, a difference, a
   product, a square, a quotient or a root gets the smallest that its operands' ranges allow.
 - A remainder's range goes no further from zero than its dividend's, and stops short of the largest
-  divisor. That's only proved to be the smallest if the dividend's range has zero.
+  divisor. It's the smallest that its operands' ranges allow if they allow only one divisor or only
+  one quotient, or if the dividend's has zero. Otherwise it may be wider (NOTES.md).
 
 The proofs follow the code that runs, through each layer:
 

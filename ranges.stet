@@ -2,6 +2,8 @@
 
 must not panic
 
+part proofs/remainders
+
 import ./binary { low_bits }
 import ./errors { Error }
 
@@ -295,8 +297,6 @@ fn quotients(low: i128, high: i128, least: i128, greatest: i128) -> Range fails 
 
 // The remainders by every divisor but zero, which have the sign of the dividend.
 pub fn Range.remainder(self, divisor: Range) -> Range {
-  spec largest = if -divisor.low > divisor.high { divisor.low } else { divisor.high }
-
   claim every x: i128, y: i128 {
     if @has(x) and divisor.has(y) and y != 0 { result.has(x % y) }
   }
@@ -305,18 +305,45 @@ pub fn Range.remainder(self, divisor: Range) -> Range {
   claim min(@low, 0) <= result.low and result.high <= max(@high, 0)
   claim result.magnitude() < max(divisor.magnitude(), 1)
 
-  // So if zero is among the dividends, each end is a remainder, and no smaller range would do.
-  claim if @has(0) and largest != 0 {
-    every end in [result.low, result.high] { @has(end) and end % largest == end }
-  }
-
-  // Nor would one if there's just one divisor, or just one quotient.
-  claim if largest != 0 and (divisor.low == divisor.high or has_one_quotient(self, divisor)) {
+  // In these cases each end is a remainder, so no smaller range would do.
+  claim if divisor.magnitude() > 0
+      and (@has(0) or divisor.low == divisor.high or has_one_quotient(self, divisor)) {
     is_remainder(result.low, self, divisor) and is_remainder(result.high, self, divisor)
   }
 
-  limit = max(i128(divisor.magnitude()) - 1, 0)
-  Range { low: @low.clamp(-limit, 0), high: @high.clamp(0, limit) }
+  // A divisor's sign makes no difference.
+  (least, greatest) = (max(1, max(divisor.low, -divisor.high)), i128(divisor.magnitude()))
+  if greatest == 0 { return Range.only(0) }
+
+  // Until the quotient changes, a remainder moves with the dividend, and shrinks as the divisor
+  // grows.
+  (for_low, for_high) = if @low < 0 { (least, greatest) } else { (greatest, least) }
+  if not @has(0) and @low / for_low == @high / for_high {
+    prove every x: i128, y: i128 {
+      if @has(x) and divisor.has(y) and y != 0 { @low % for_low <= x % y <= @high % for_high }
+    } by {
+      remainder_lies_between(@low, x, @high, for_low, y.abs(), for_high)
+      prove x % y == x % y.abs()
+    }
+
+    proof {
+      leaves(self, divisor, @low, for_low)
+      leaves(self, divisor, @high, for_high)
+    }
+
+    return Range { low: @low % for_low, high: @high % for_high }
+  }
+
+  (low, high) = (@low.clamp(1 - greatest, 0), @high.clamp(0, greatest - 1))
+  proof if @has(0) {
+    leaves(self, divisor, low, greatest)
+    leaves(self, divisor, high, greatest)
+  } else {
+    has_two_quotients(self, divisor, for_low, for_high)
+    if least == greatest { passes_a_multiple(self, divisor, greatest) }
+  }
+
+  Range { low, high }
 }
 
 spec fn has_one_quotient(dividend: Range, divisor: Range) -> Bool {
