@@ -61,6 +61,11 @@ test "a quotient is complete only if no divisor was zero" {
   expect packed([7, 7, 0]).divided_by(packed([2, 0, 0])).complete() fails :undefined_at(1)
 }
 
+test "a quotient of the largest constants lists no zero divisors" {
+  constant = Planes.filled(1 << 56, 5)
+  expect constant.divided_by(constant).undefined.positions() == []
+}
+
 test "the most negative number can be divided by -1" {
   expect packed([-(1 << 31)]).divided_by(packed([-1])).get(0) == 1 << 31
   expect packed([-(1 << 63)]).divided_by(packed([-1])).get(0) == 1 << 63
