@@ -126,7 +126,7 @@ pub fn Mask.first(self) -> Int? {
 pub fn Mask.positions(self) -> List<Int> {
   claim result == range_list(0, @size()).filter(position => @has(position))
 
-  words.all_set(@bits.value)
+  if @count() == 0 { [] } else { words.all_set(@bits.value) }
 }
 
 pub fn Mask.inverted(self) -> Mask {
