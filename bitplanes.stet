@@ -24,7 +24,8 @@ pub type Error = errors.Error
 pub type Range = ranges.Range
 pub type Width = ranges.Width
 
-// The types that can be packed and unpacked: u8, u16, u32, u64, i8, i16, i32 and Int.
+// The types that can be packed and unpacked: u8, u16, u32, u64, i8, i16, i32 and Int. A type of
+// your own has to prove the trait's claims, so an Int has to hold all its values, or else a u64.
 pub trait Integer = integers.Integer
 
 // An array of integers that all lie in `range`. It never changes, and its copies share their

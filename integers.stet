@@ -2,7 +2,10 @@
 // that a vector holds as many values as it can.
 
 pub trait Integer: Plain + Ordered {
+  // Any two values can share an array, so an Int has to hold them all, or else a u64.
   pure widen(self) -> i128
+    claim Int.min_value() <= result <= u64.max_value()
+    claim result <= Int.max_value() or every other: Self { other.widen() >= 0 }
 
   pure is_below(self, other: Self) -> Bool
     claim result == (@widen() < other.widen())
