@@ -95,13 +95,13 @@ are on the public calls, and proved.stet has a few that run from one ordinary li
 - Each position gets the result of ordinary arithmetic on its own values, from `plus`, `minus`,
   `times`, `squared`, `Planes.sum`, `divided_by`, `remainder`, `square_root`, the comparisons,
   `select`, and the calls that combine masks. An operation is refused only if its operands' sizes
-  differ, a sum has no arrays, or its range fits neither an Int nor a u64.
+  differ, a sum has no arrays, or its range fits neither an Int nor a u64, and its error says which.
 - Just the zero divisors, or the negative numbers under a root, are marked. There `get` returns
   none, `or_else` puts its fallback, and `complete` fails with the first such position.
 - `total` and `count` take each position once, and no padding. A mask's `get`, `first`, `positions`
   and `words` all give just the positions that are set.
 - No value is ever outside its array's range. `stored`, `tightened` and `with_range` change no
-  value, and `with_range` fails only if one is outside the new range.
+  value, and `with_range` fails only if one is outside the new range. Its error has such a value.
 - A range's count of planes is enough to tell all its values apart, and one fewer wouldn't be. No
   array keeps more planes alive than that, except that a mask or a one-plane array may keep two.
 - `pack` and `tightened` give the smallest range that has the values. A sum, a difference, a
@@ -126,7 +126,7 @@ Here is where they stop:
 - Some things are checked as the code runs: that an array has its range's count of planes, that a
   gate reads only earlier gates, that the compiler has a signal when it needs it, and any index or
   sum that isn't proved safe. A slip there would panic, and couldn't give a wrong answer.
-- Which error a refusal gives is only tested, except for those of `to_list` and `complete`.
+- The two sizes in a `:sizes_differ`, and which error `Range(low, high)` gives, are only tested.
 - Nothing is proved about speed, or about memory beyond the count of planes. When a result is
   deferred, and that its circuit stays small, are only tested.
 - They assume the claims of Stet's own library, and that work on several cores has the result of a

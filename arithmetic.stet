@@ -6,6 +6,7 @@ part of bitplanes
 
 pub fn Planes.plus(self, other: Planes) -> Planes fails Error {
   claim succeeds == (@size() == other.size() and @range.plus(other.range) succeeds)
+  claim if @size() != other.size() { fails :sizes_differ(_, _) } else if fails { fails :too_wide }
   claim if succeeds {
     result.size() == @size() and result.range == @range.plus(other.range)
   }
@@ -23,6 +24,7 @@ pub fn Planes.plus(self, other: Planes) -> Planes fails Error {
 
 pub fn Planes.minus(self, other: Planes) -> Planes fails Error {
   claim succeeds == (@size() == other.size() and @range.minus(other.range) succeeds)
+  claim if @size() != other.size() { fails :sizes_differ(_, _) } else if fails { fails :too_wide }
   claim if succeeds {
     result.size() == @size() and result.range == @range.minus(other.range)
   }
@@ -40,6 +42,7 @@ pub fn Planes.minus(self, other: Planes) -> Planes fails Error {
 
 pub fn Planes.times(self, other: Planes) -> Planes fails Error {
   claim succeeds == (@size() == other.size() and @range.times(other.range) succeeds)
+  claim if @size() != other.size() { fails :sizes_differ(_, _) } else if fails { fails :too_wide }
   claim if succeeds {
     result.size() == @size() and result.range == @range.times(other.range)
   }
@@ -64,6 +67,7 @@ pub fn Planes.times(self, other: Planes) -> Planes fails Error {
 // Like `x.times(x)`, but its range shows that a square is never negative.
 pub fn Planes.squared(self) -> Planes fails Error {
   claim succeeds == (@range.squared() succeeds)
+  claim if fails { fails :too_wide }
   claim if succeeds {
     result.size() == @size() and result.range == @range.squared()
   }

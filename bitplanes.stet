@@ -209,6 +209,10 @@ pub fn Planes.tightened(self) -> Planes {
 // The same values in a range that you choose. It fails if one of them is outside it.
 pub fn Planes.with_range(self, range: Range) -> Planes fails Error {
   claim succeeds == @lies_in(range)
+  claim if fails {
+    fails :out_of_range(value) and @has_value(value) and not (range.low <= value <= range.high)
+  }
+
   claim if succeeds { result.range == range and result.has_same_values(self) }
 
   if range.has(@range.low) and range.has(@range.high) { return @moved_to(range) }

@@ -35,6 +35,7 @@ fn Mask.wire_in(self, edit draft: Draft) -> Wire {
 
 pub fn Planes.less_than(self, other: Planes) -> Mask fails Error {
   claim succeeds == (@size() == other.size())
+  claim if fails { fails :sizes_differ(_, _) }
   claim if succeeds {
     result.marks(@size(), position => @at(position) < other.at(position))
   }
@@ -44,6 +45,7 @@ pub fn Planes.less_than(self, other: Planes) -> Mask fails Error {
 
 pub fn Planes.at_least(self, other: Planes) -> Mask fails Error {
   claim succeeds == (@size() == other.size())
+  claim if fails { fails :sizes_differ(_, _) }
   claim if succeeds {
     result.marks(@size(), position => @at(position) >= other.at(position))
   }
@@ -53,6 +55,7 @@ pub fn Planes.at_least(self, other: Planes) -> Mask fails Error {
 
 pub fn Planes.greater_than(self, other: Planes) -> Mask fails Error {
   claim succeeds == (@size() == other.size())
+  claim if fails { fails :sizes_differ(_, _) }
   claim if succeeds {
     result.marks(@size(), position => @at(position) > other.at(position))
   }
@@ -62,6 +65,7 @@ pub fn Planes.greater_than(self, other: Planes) -> Mask fails Error {
 
 pub fn Planes.at_most(self, other: Planes) -> Mask fails Error {
   claim succeeds == (@size() == other.size())
+  claim if fails { fails :sizes_differ(_, _) }
   claim if succeeds {
     result.marks(@size(), position => @at(position) <= other.at(position))
   }
@@ -71,6 +75,7 @@ pub fn Planes.at_most(self, other: Planes) -> Mask fails Error {
 
 pub fn Planes.equal_to(self, other: Planes) -> Mask fails Error {
   claim succeeds == (@size() == other.size())
+  claim if fails { fails :sizes_differ(_, _) }
   claim if succeeds {
     result.marks(@size(), position => @at(position) == other.at(position))
   }
@@ -137,6 +142,7 @@ pub fn Mask.inverted(self) -> Mask {
 
 pub fn Mask.intersection(self, other: Mask) -> Mask fails Error {
   claim succeeds == (@size() == other.size())
+  claim if fails { fails :sizes_differ(_, _) }
   claim if succeeds {
     result.marks(@size(), position => @has(position) and other.has(position))
   }
@@ -146,6 +152,7 @@ pub fn Mask.intersection(self, other: Mask) -> Mask fails Error {
 
 pub fn Mask.union(self, other: Mask) -> Mask fails Error {
   claim succeeds == (@size() == other.size())
+  claim if fails { fails :sizes_differ(_, _) }
   claim if succeeds {
     result.marks(@size(), position => @has(position) or other.has(position))
   }
@@ -175,6 +182,12 @@ pub fn Mask.select(self, if_set: Planes, if_clear: Planes) -> Planes fails Error
     == (@size() == if_set.size()
       and @size() == if_clear.size()
       and if_set.range.union(if_clear.range) succeeds)
+  claim if @size() != if_set.size() or @size() != if_clear.size() {
+    fails :sizes_differ(_, _)
+  } else if fails {
+    fails :too_wide
+  }
+
   claim if succeeds {
     result.size() == @size() and result.range == if_set.range.union(if_clear.range)
   }

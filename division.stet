@@ -85,6 +85,7 @@ pub fn Partial.get(self, position: Int) -> i128? {
 // The values, with the fallback at each undefined position.
 pub fn Partial.or_else(self, fallback: Int) -> Planes fails Error {
   claim succeeds == (Range.only(fallback).union(@range()) succeeds)
+  claim if fails { fails :too_wide }
   claim if succeeds {
     result.size() == @undefined.size() and result.range == Range.only(fallback).union(@range())
   }
@@ -123,6 +124,7 @@ pub fn Partial.complete(self) -> Planes fails Error {
 // Rounds toward zero, as `/` does. A position is undefined if its divisor is zero.
 pub fn Planes.divided_by(self, divisor: Planes) -> Partial fails Error {
   claim succeeds == (@size() == divisor.size() and @range.divided_by(divisor.range) succeeds)
+  claim if @size() != divisor.size() { fails :sizes_differ(_, _) } else if fails { fails :too_wide }
   claim if succeeds { result.range() == @range.divided_by(divisor.range) }
   claim if succeeds {
     result.undefined.marks(@size(), position => divisor.at(position) == 0)
@@ -141,6 +143,7 @@ pub fn Planes.divided_by(self, divisor: Planes) -> Partial fails Error {
 // Has the sign of the dividend, as `%` does. A position is undefined if its divisor is zero.
 pub fn Planes.remainder(self, divisor: Planes) -> Partial fails Error {
   claim succeeds == (@size() == divisor.size())
+  claim if fails { fails :sizes_differ(_, _) }
   claim if succeeds { result.range() == @range.remainder(divisor.range) }
   claim if succeeds {
     result.undefined.marks(@size(), position => divisor.at(position) == 0)

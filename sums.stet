@@ -7,6 +7,14 @@ pub fn Planes.sum(addends: [Planes]) -> Planes fails Error {
     and every addend in addends { addend.size() == addends[0].size() }
 
   claim succeeds == (sizes_agree and Range.sum(addends.map(addend => addend.range)) succeeds)
+  claim if addends.is_empty() {
+    fails :no_addends
+  } else if not sizes_agree {
+    fails :sizes_differ(_, _)
+  } else if fails {
+    fails :too_wide
+  }
+
   claim if succeeds {
     result.size() == addends[0].size()
       and result.range == Range.sum(addends.map(addend => addend.range))

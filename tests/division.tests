@@ -48,6 +48,11 @@ test "any size" {
   check_division(xs, Sample { place: :from_zero, bits: 3 }.values(size))
 }
 
+test "operands of different sizes are refused" {
+  expect packed([1, 2]).divided_by(packed([1])) fails :sizes_differ(2, 1)
+  expect packed([1, 2]).remainder(packed([1])) fails :sizes_differ(2, 1)
+}
+
 test "a zero divisor marks its own position, and none of its neighbors" {
   zero_at = each(0, 1, 63, 64, 1023, 1024, 1099)
   divisors = packed(List.filled_by(1100, at => if at == zero_at { 0 } else { 7 }))
