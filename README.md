@@ -102,8 +102,9 @@ are on the public calls, and proved.stet has a few that run from one ordinary li
   and `words` all give just the positions that are set.
 - No value is ever outside its array's range. `stored`, `tightened` and `with_range` change no
   value, and `with_range` fails only if one is outside the new range. Its error has such a value.
-- A range's count of planes is enough to tell all its values apart, and one fewer wouldn't be. No
-  array keeps more planes alive than that, except that a mask or a one-plane array may keep two.
+- Every array has its range's count of planes, which is enough to tell all the range's values apart,
+  and one fewer wouldn't be. No array keeps more planes alive than that, except that a mask or a
+  one-plane array may keep two.
 - `pack` and `tightened` give the smallest range that has the values. A sum, a difference, a
   product, a square, a quotient or a root gets the smallest that its operands' ranges allow.
 - A remainder's range goes no further from zero than its dividend's, and stops short of the largest
@@ -123,9 +124,9 @@ Here is where they stop:
 
 - They cover the calls that return. That a call ends, and doesn't panic, is only tested, though the
   code in ranges.stet is proved not to panic.
-- Some things are checked as the code runs: that an array has its range's count of planes, that a
-  gate reads only earlier gates, that the compiler has a signal when it needs it, and any index or
-  sum that isn't proved safe. A slip there would panic, and couldn't give a wrong answer.
+- Some things are checked as the code runs: that a gate reads only earlier gates, that the compiler
+  has a signal when it needs it, and any index or sum that isn't proved safe. A slip there would
+  panic, and couldn't give a wrong answer.
 - The two sizes in a `:sizes_differ`, and which error `Range(low, high)` gives, are only tested.
 - Nothing is proved about speed, or about memory beyond the count of planes. When a result is
   deferred, and that its circuit stays small, are only tested.

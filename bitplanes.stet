@@ -31,7 +31,8 @@ pub trait Integer = integers.Integer
 // An array of integers that all lie in `range`. It never changes, and its copies share their
 // planes, which hold each value's lowest bits in two's complement.
 pub type Planes { pub readonly range: Range, bits: Frozen<Bundle> }
-  where bits.wires.size == range.plane_count()
+  // It has just its range's count of planes.
+  claim @bits.wires.size == @range.plane_count()
   // No value is ever outside the range.
   claim all_decode(@range, @bits.value)
   // It keeps no spare planes alive.
@@ -117,7 +118,7 @@ inline fn through_both(
 }
 
 fn Planes.of(range: Range, bits: Bundle) -> Planes {
-  proved require all_decode(range, bits)
+  proved require bits.wires.size == range.plane_count() and all_decode(range, bits)
   claim result.range == range and result.bits.has_same_bits(bits)
 
   Planes { range, bits: Frozen.of(bits.settled()) }
@@ -139,7 +140,11 @@ proof fn has_values(range: Range, bits: Bundle, value_at: fn(Int) -> Int) {
 
 pub fn Planes.size(self) -> Size { @bits.size }
 
-pub fn Planes.plane_count(self) -> PlaneCount { @range.plane_count() }
+pub fn Planes.plane_count(self) -> PlaneCount {
+  claim result == @bits.wires.size
+
+  @range.plane_count()
+}
 
 // One value, or none if there's no such position. To read many, `to_list` is far faster.
 pub fn Planes.get(self, position: Int) -> i128? {

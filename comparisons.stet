@@ -17,8 +17,8 @@ pub spec fn Mask.marks(self, size: Int, passes: fn(Int) -> Bool) -> Bool {
 }
 
 fn Mask.of(bits: Bundle) -> Mask {
-  claim bits.wires.size == 1
-    and result.marks(bits.size, position => bits.state_at(position).is_on(bits.wires[0]))
+  proved require bits.wires.size == 1
+  claim result.marks(bits.size, position => bits.state_at(position).is_on(bits.wires[0]))
 
   Mask { bits: Frozen.of(bits.settled()) }
 }
