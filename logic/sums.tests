@@ -1,3 +1,4 @@
+import ../ranges { Range }
 import ./trials { expect_bits }
 
 test "a sum of several numbers" {
@@ -9,4 +10,19 @@ test "a sum of several numbers" {
     },
     (x, y) => 3 * x + 2 * y - 5,
   )
+}
+
+// Resolving the carries after each addend would take an adder for each plane of the growing sum.
+test "a sum takes one adder for each plane of its addends, and one ripple at the end" {
+  (count, planes) = (each(3, 32, 1000), each(1, 5, 11, 32))
+  range = Range.unsigned(planes)
+  width = numbers.bit_width(count * range.high)
+  var circuit = Circuit.new(), sum = Sum.new(width)
+  for addend in 0..count {
+    bits = List.filled_by(planes, place => circuit.input(addend * planes + place))
+    sum.add(edit circuit, Number { range, bits })
+  }
+
+  _ = sum.resolved(edit circuit)
+  expect circuit.gates.count(gate => gate.kind is not :zero | :input(_)) <= count * planes + width
 }
