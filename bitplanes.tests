@@ -172,6 +172,15 @@ test "no result keeps spare planes alive when its operands are narrow or deferre
   }
 }
 
+test "every operation works on empty arrays of any ranges" (first: Sample, second: Sample) {
+  a = packed([]).with_range(packed(first.values(70)).range)
+  b = packed([]).with_range(packed(second.values(70)).range)
+  for array in all_results(a, b) {
+    expect_values(array, [])
+    expect array.total() == 0 and array.tightened().range == Range.only(0)
+  }
+}
+
 // Makes every read whose answer is small. On a large array, one that visits each position times
 // out.
 fn expect_constant(array: Planes, value: i128) {

@@ -16,7 +16,18 @@ pub const batch_sizes = [
 ]
 
 // Where a sample's range lies. The last three put it at the limits of an Int or a u64.
-pub type Place = from_zero | around_zero | below_zero | near(i8) | far(i32) | bottom | middle | top
+pub type Place =
+  | from_zero
+  | around_zero
+  | below_zero
+  | near(i8)
+  | far(Int)
+  // On both sides of a power of two, so that the bits above its planes aren't constant.
+  | around_power(Bits)
+  | around_negated_power(Bits)
+  | bottom
+  | middle
+  | top
 
 pub type Bits = Int where 0 <= it <= 64
 
@@ -33,6 +44,8 @@ pub fn Sample.values(self, size: Size) -> List<i128> {
     :below_zero => max(-span - 1, i128(Int.min_value()))
     :near(start) => min(i128(start), Int.max_value() - span)
     :far(start) => min(i128(start), Int.max_value() - span)
+    :around_power(power) => ((i128(1) << power) - (span + 1) / 2).clamp(0, u64.max_value() - span)
+    :around_negated_power(power) => max(-(i128(1) << power) - (span + 1) / 2, i128(Int.min_value()))
     :bottom => Int.min_value()
     :middle => Int.max_value() - span
     :top => u64.max_value() - span
