@@ -18,6 +18,11 @@
   dividends go. So 100 by 1..=70 is tracked as 0..=69, though no remainder is above 49, and takes
   one more plane until it's tightened. The alternative is to search the divisors on each call, which
   at worst is as hard as factoring the dividend.
+- **Should a range allow for a choice that's never made?** `or_else` widens the range to include its
+  fallback, even if the divisor's range has no zero, and `select` covers both arrays whatever its
+  mask holds. So 2000..=2003 by 1, `or_else(0)`, takes eleven planes where `complete()` takes two,
+  and `or_else(-1)` is refused if the range goes above any Int. The alternative is to leave out a
+  side that no position takes, but then these ranges would depend on the data.
 
 ## Rules that must always hold
 
@@ -37,4 +42,3 @@
 - Packing or tightening an empty array gives it the range 0..=0.
 - A sum of no arrays is refused, since it would have no size.
 - `to_list<T>()` fails only if a value doesn't fit a T, even if the tracked range is wider.
-- `or_else` widens the range to include its fallback, even if no position is marked.

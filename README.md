@@ -48,7 +48,7 @@ would fit neither an Int nor a u64. A range allows for the worst case, so in a l
 `tightened` or `with_range` on what you carry to the next step. Operands have to be the same size.
 
 Planes hold each value's lowest bits, and the range supplies the rest, so 1023..=1026 takes two.
-Arrays never change. Copying one copies no planes, and tightening one only drops some.
+Arrays never change. Copying one copies no planes, and tightening a stored one only drops some.
 
 ## Speed
 
@@ -57,10 +57,9 @@ with AVX2 or AVX-512 where there is one, and on every core.
 
 Memory is slower than gates, so a result is *deferred* if its operands have no more planes than it
 would, as is usual for a negation, a square or a product. It then shares their planes, and is worked
-out as part of whatever reads it. So `a.times(b).total()` never writes the product to memory. The
-work is done again for each read, so call `stored()` on a result that you'll read more than twice,
-or by many calls of `get`. That takes 8 µs a call on a deferred product of 32-bit numbers, and 0.2
-µs on a stored array.
+out as part of whatever reads it, so its `total()` never writes it to memory. The work is done again
+for each read, so call `stored()` on a result that you'll read more than twice, or by many calls of
+`get`. That takes 8 µs a call on a deferred product of 32-bit numbers, and 0.2 µs on a stored array.
 
 These are rough milliseconds for ten million values on a shared Xeon with AVX-512, as one core /
 four cores / an ordinary loop over u8s, u16s or u32s on one core. Each includes storing the result.
@@ -129,11 +128,13 @@ Here is where they stop:
   panic, and couldn't give a wrong answer.
 - The two sizes in a `:sizes_differ`, and which error `Range(low, high)` gives, are only tested.
 - Nothing is proved about speed, or about memory beyond the count of planes. When a result is
-  deferred, and that its circuit stays small, are only tested.
+  deferred, that its circuit stays small, that `stored` stores it, and that a sum resolves its
+  carries only once, are only tested.
 - They assume the claims of Stet's own library, and that work on several cores has the result of a
   plain loop.
 
 The tests compare each operation with ordinary arithmetic. Operations on two arrays get every pair
 of small ranges, samples of every pair of widths, and generated ranges of up to 64 bits. Other tests
 cover chains of operations, random circuits, sizes around each boundary of the layout, every size of
-batch, the particle benchmark beside a plain simulation, and two million values on several cores.
+batch, the particle benchmark beside a plain simulation, and two million values on several cores,
+with several callers at once.
