@@ -79,11 +79,7 @@ pub fn Planes.squared(self) -> Planes fails Error {
   range = @range.squared()
   width = range.plane_count()
   bits = @through((edit circuit, number) => products.square(edit circuit, number, width))
-  prove every position in 0..@size() {
-    range.low <= @at(position) * @at(position) <= range.high
-  } by {
-    ranges.has_product(@range, @range, i128(@at(position)), i128(@at(position)))
-  }
+  prove every position in 0..@size() { range.low <= @at(position) * @at(position) <= range.high }
 
   proof has_values(range, bits, position => @at(position) * @at(position))
   Planes.of(range, bits)

@@ -465,14 +465,11 @@ pub fn Bundle.counts(self) -> List<Size> {
   totals = @counts_for(computed)
   var counts = List<Size>.filled(@wires.size, 0)
   for place, wire in @wires {
-    invariant every done in 0..place { counts[done] == @ones(@wires[done]) }
-
     ones = if wire.is_constant() {
       0
     } else if @circuit.input_of(wire) is some(number) {
       plane = @planes[number]
       prove @is_stored_in(wire.upright(), plane)
-      proof unfold plane.is_counted(@size)
       plane.ones
     } else {
       totals[computed.find(wire.upright()) else panic("any other signal was computed")]

@@ -81,5 +81,9 @@ pub fn quotient_at(xs: [i32], ys: [i32], at: Size) -> i128? fails Error {
 pub fn total(values: [Int]) -> i128 {
   claim result == values.sum()
 
-  Planes.pack(values).total()
+  array = Planes.pack(values)
+
+  // Without this step, the proof takes a long search.
+  prove every position in 0..values.size { array.at(position) == values[position] }
+  array.total()
 }

@@ -224,7 +224,6 @@ pub fn Range.squared(self) -> Range fails Error {
 internal proof fn has_product(a: Range, b: Range, x: i128, y: i128) {
   require a.has(x), b.has(y)
   claim if a.times(b) returns range { range.low <= x * y <= range.high }
-  claim if a.squared() returns range { range.low <= x * x <= range.high }
 }
 
 // The smallest range that has all the values of both.
@@ -324,11 +323,6 @@ pub fn Range.remainder(self, divisor: Range) -> Range {
     } by {
       remainder_lies_between(@low, x, @high, for_low, y.abs(), for_high)
       prove x % y == x % y.abs()
-    }
-
-    proof {
-      leaves(self, divisor, @low, for_low)
-      leaves(self, divisor, @high, for_high)
     }
 
     return Range { low: @low % for_low, high: @high % for_high }

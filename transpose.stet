@@ -84,7 +84,6 @@ pub fn pack<T: Integer>(values: [T], plane_count: PlaneCount) -> Bundle {
     batch = bundles.batch_of(values.size, position)
     (start, end) =
       (bundles.batches_end(values.size, batch), bundles.batches_end(values.size, batch + 1))
-    unfold bundles.batches_have(batches, values.size, place, position)
     unfold are_rows_of(batches[batch][place].rows, values[start..end], place)
   }
 

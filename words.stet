@@ -52,6 +52,7 @@ pub fn all(bits: Bundle) -> List<u64> {
   var words = List<u64>()
   words.reserve_exact(count)
   while words.size < count {
+    // Each word so far has its own 64 positions.
     invariant words.size <= count and every done, word in words { is_word(word, bits, 64 * done) }
 
     batch = Batch(bits, program, words.size)
@@ -72,6 +73,7 @@ pub fn first_set(bits: Bundle) -> Int? {
   program = bits.program()
   var done: Size = 0
   while done < bits.size.ceil_div(64) {
+    // No earlier batch has a position set.
     invariant every position in 0..64 * done { not is_set(bits, position) }
 
     batch = Batch(bits, program, done)
@@ -94,14 +96,11 @@ pub fn all_set(bits: Bundle) -> List<Int> {
   program = bits.program()
   var found = List<Int>(), done: Size = 0
   while done < bits.size.ceil_div(64) {
+    // The earlier batches' positions have all been found.
     invariant found == set_before(bits, 64 * done)
 
     batch = Batch(bits, program, done)
-    for index in batch.first..batch.end {
-      invariant found == set_before(bits, 64 * index)
-
-      batch.add_positions(index, edit found)
-    }
+    for index in batch.first..batch.end { batch.add_positions(index, edit found) }
 
     done = batch.end
   }
@@ -128,7 +127,6 @@ inline fn Batch.add_positions(self, index: Size, edit found: List<Int>) {
     lowest = start + left.trailing_zeros()
     proof {
       lowest_bit(left)
-      prove lowest >= next and is_set(@bits, lowest)
       skips(@bits, next, lowest)
     }
 

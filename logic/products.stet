@@ -202,6 +202,7 @@ pub fn square(edit circuit: Circuit, number: Number, width: Size) -> List<Wire> 
   (bits, _) = numbers.split_sign(edit circuit, number)
   var sum = Sum.new(width)
   for high in 0..bits.size {
+    // The sum is the square of the bits below this one.
     invariant every s: State {
       if circuit.allows(s) { sum.value(s) == low_bits(square_of(s, bits[..high]), width) }
     }
@@ -249,6 +250,7 @@ fn grow_square(edit circuit: Circuit, edit sum: Sum, bits: [Wire], high: Size) {
   prove every s: State { sum.value(s) == low_bits(sum.value(s), width) }
 
   for low in 0..max(high - 1, 0) {
+    // The sum has gained this bit's products with the bits below `low`.
     invariant every s: State {
       if circuit.allows(s) {
         sum.value(s) == low_bits((old sum).value(s) + cross_terms(s, bits, high, low), width)

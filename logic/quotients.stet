@@ -97,11 +97,6 @@ fn divide_unsigned(
   reaches = places_reached(edit circuit, divisor)
 
   var quotient = List.filled(width, off)
-  prove every s: State {
-    if s.number(old rest) < shifted(s.number(divisor), width) {
-      is_divided(s.number(rest), s.number(divisor), 0, s.number(rest), width)
-    }
-  }
 
   for shift in reverse 0..width {
     // The dividend is the quotient so far times the shifted divisor, plus what's left.

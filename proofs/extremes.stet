@@ -68,8 +68,6 @@ proof fn narrows_words(before: Row, after: Row, row: Row, flip: u64, is_set: Boo
   }
 
   claim is_narrowed(before, after, row, flip, is_set)
-
-  unfold is_narrowed(before, after, row, flip, is_set)
 }
 
 proof fn all_lead(candidates: Row, planes: [Output], flip: u64, start: Int, size: Int) {
@@ -111,10 +109,7 @@ proof fn stays_below(planes: [Output], flip: u64, place: Int, position: Int, bes
   decreases place
   claim top(planes, flip, 0, position) < best
 
-  if place > 0 {
-    prove 2 * (best >> place) <= best >> (place - 1)
-    stays_below(planes, flip, place - 1, position, best)
-  }
+  if place > 0 { stays_below(planes, flip, place - 1, position, best) }
 }
 
 proof fn cannot_win(

@@ -18,9 +18,8 @@ proof fn remainder_lies_between(low: Int, x: Int, high: Int, for_low: Int, y: In
   require low / for_low == high / for_high
   claim low % for_low <= x % y <= high % for_high
 
-  quotient = low / for_low
-  prove quotient * for_high <= quotient * y <= quotient * for_low
-  prove x / y == quotient
+  // This quotient lies between two that are equal.
+  prove x / y == low / for_low
 }
 
 proof fn leaves(dividend: Range, divisor: Range, x: i128, size: i128) {

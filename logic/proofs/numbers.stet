@@ -74,6 +74,5 @@ proof fn bits_show_if_inside(number: Number, low: Int, high: Int) {
     }
   } by {
     has_low_bits(s, number)
-    binary.goes_up(low, high, count)
   }
 }

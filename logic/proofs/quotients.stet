@@ -40,7 +40,6 @@ proof fn window_is_top(s: State, before: [Wire], after: [Wire], from: Int, to: I
   claim s.number(after) == shifted(s.number(after[from..to]), from) + s.number(before[..from])
 
   wires.split(s, before, to)
-  wires.split(s, after, to)
   wires.split(s, before[..to], from)
   wires.split(s, after[..to], from)
 }
