@@ -102,8 +102,7 @@ are on the public calls, and proved.stet has a few that run from one ordinary li
 - No value is ever outside its array's range. `stored`, `tightened` and `with_range` change no
   value, and `with_range` fails only if one is outside the new range. Its error has such a value.
 - Every array has its range's count of planes, which is enough to tell all the range's values apart,
-  and one fewer wouldn't be. No array keeps more planes alive than that, except that a mask or a
-  one-plane array may keep two.
+  and one fewer wouldn't be. No array keeps more planes alive than that, and no mask more than two.
 - `pack` and `tightened` give the smallest range that has the values. A sum, a difference, a
   product, a square, a quotient or a root gets the smallest that its operands' ranges allow.
 - A remainder's range goes no further from zero than its dividend's, and stops short of the largest

@@ -153,8 +153,7 @@ fn expect_no_spare_planes(a: Planes, b: Planes) {
   for answer in all_results(a, b) {
     tight = answer.tightened()
     for array in [answer, tight, answer.with_range(tight.range)] {
-      expect array.bits.planes.size
-        <= if array.plane_count() == 1 { 2 } else { array.plane_count() }
+      expect array.bits.planes.size <= array.plane_count()
     }
   }
 }
@@ -170,6 +169,14 @@ test "no result keeps spare planes alive when its operands are narrow or deferre
   for operand in all_results(a, b) {
     for other in [operand, b, Planes.filled(70, 0)] { expect_no_spare_planes(operand, other) }
   }
+}
+
+test "a mask may keep two planes, but an array that's made from it keeps one" {
+  (a, b) = (packed([0, 0, 1, 1]), packed([0, 1, 0, 1]))
+  mask = a.less_than(b)
+  expect mask.bits.planes.size == 2 and mask.inverted().bits.planes.size == 2
+  expect mask.to_planes().bits.planes.size == 1 and a.times(b).bits.planes.size == 1
+  expect_values(mask.to_planes(), [0, 1, 0, 0])
 }
 
 test "every operation works on empty arrays of any ranges" (first: Sample, second: Sample) {

@@ -349,14 +349,13 @@ fn Bundle.plane_of(self, wire: Wire, computed: [Wire], made: [Plane]) -> Plane {
 const max_deferred_gates_per_wire = 20
 
 // The form in which to keep an operation's result. Memory is slower than gates, so a result is
-// *deferred* if that keeps no more planes alive than storing it would: its circuit is kept, and
-// runs as part of whatever reads it. A mask may keep two planes, which lets a pair be joined for
-// free.
-pub fn Bundle.settled(self) -> Bundle {
-  claim result.has_same_bits(self) and result.is_lean()
+// *deferred* if that keeps no more planes alive than storing it would, apart from the spare ones
+// that it's allowed: its circuit is kept, and runs as part of whatever reads it.
+pub fn Bundle.settled(self, spare_planes: Size = 0) -> Bundle {
+  claim result.has_same_bits(self) and result.planes.size <= @wires.size + spare_planes
 
   (plane_count, gate_count) = @demands()
-  is_small = plane_count <= if @wires.size == 1 { 2 } else { @wires.size }
+  is_small = plane_count <= @wires.size + spare_planes
   is_quick = gate_count <= max_deferred_gates_per_wire * @wires.size
   if is_small and is_quick { @pruned() } else { @stored() }
 }
@@ -390,12 +389,12 @@ pub fn Bundle.demands(self) -> (Size, Size) {
   (plane_count, gate_count)
 }
 
-// Some of the wires, as a bundle of their own.
+// Other wires of the same circuit. It keeps all the planes until it's settled.
 pub fn Bundle.with_wires(self, take wires: List<Wire>) -> Bundle {
-  claim result.size == @size and result.wires.size == wires.size and result.is_lean()
+  claim result.size == @size and result.wires == wires
   claim every position in 0..@size { result.number(position) == @state_at(position).number(wires) }
 
-  Bundle { ..self, wires }.settled()
+  Bundle { ..self, wires }
 }
 
 // The program whose outputs are the wires.

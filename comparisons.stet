@@ -4,7 +4,7 @@ part of bitplanes
 
 // A yes or a no for each position.
 pub type Mask { bits: Frozen<Bundle> } where bits.wires.size == 1
-  claim @bits.is_lean()
+  claim @bits.planes.size <= 2
 
 // Whether a position is set, for claims. It's what `get` returns.
 pub spec fn Mask.has(self, position: Int) -> Bool {
@@ -20,7 +20,8 @@ fn Mask.of(bits: Bundle) -> Mask {
   proved require bits.wires.size == 1
   claim result.marks(bits.size, position => bits.state_at(position).is_on(bits.wires[0]))
 
-  Mask { bits: Frozen.of(bits.settled()) }
+  // The spare plane lets a pair of masks be joined for free.
+  Mask { bits: Frozen.of(bits.settled(spare_planes: 1)) }
 }
 
 // This mask as a wire in the draft's circuit.
@@ -137,7 +138,7 @@ pub fn Mask.positions(self) -> List<Int> {
 pub fn Mask.inverted(self) -> Mask {
   claim result.marks(@size(), position => not @has(position))
 
-  Mask { bits: Frozen.of(@bits.with_wires([@bits.wires[0].inverted()])) }
+  Mask.of(@bits.with_wires([@bits.wires[0].inverted()]))
 }
 
 pub fn Mask.intersection(self, other: Mask) -> Mask fails Error {
@@ -168,12 +169,14 @@ inline fn join(a: Mask, b: Mask, gate: fn(edit Circuit, Wire, Wire) -> Wire) -> 
   Mask.of(draft.finished([wire]))
 }
 
-// An array with 1 where the mask is set and 0 elsewhere, which shares the mask's plane.
+// An array with 1 where the mask is set and 0 elsewhere. If the mask keeps only one plane, they
+// share it.
 pub fn Mask.to_planes(self) -> Planes {
   claim result.size() == @size() and result.range == Range.unsigned(1)
   claim every position in 0..@size() { result.at(position) == Int(@has(position)) }
 
-  Planes { range: Range.unsigned(1), bits: @bits }
+  bits = if @bits.planes.size <= 1 { @bits } else { Frozen.of(@bits.stored()) }
+  Planes { range: Range.unsigned(1), bits }
 }
 
 // Takes each position from one array or the other. The range covers both of theirs.

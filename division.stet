@@ -38,8 +38,8 @@ fn Partial.of(range: Range, marked: Bundle) -> Partial {
   }
 
   Partial {
-    undefined: Mask { bits: Frozen.of(bundle.with_wires([bundle.wires[width]])) },
-    values: Planes { range, bits: Frozen.of(bundle.with_wires(bundle.wires[..width])) },
+    undefined: Mask.of(bundle.with_wires([bundle.wires[width]])),
+    values: Planes.of(range, bundle.with_wires(bundle.wires[..width])),
   }
 }
 

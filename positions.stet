@@ -63,10 +63,8 @@ spec fn Bundle.is_stored_in(self, wire: Wire, plane: Plane) -> Bool {
   }
 }
 
-// Whether it keeps no more planes alive than it has wires, except that one wire may keep two.
-pub spec fn Bundle.is_lean(self) -> Bool {
-  @planes.size <= @wires.size or (@wires.size == 1 and @planes.size == 2)
-}
+// Whether it keeps no more planes alive than it has wires.
+pub spec fn Bundle.is_lean(self) -> Bool { @planes.size <= @wires.size }
 
 pub spec fn Bundle.has_same_bits(self, other: Bundle) -> Bool {
   @size == other.size
