@@ -1,13 +1,15 @@
 // How planes are kept in memory, and how the work on them is shared among cores.
 
-part positions, proofs/batches
+part moves, positions, proofs/batches
 
 import parallel
 
-import ./gates { Circuit, Gate, State, Wire, off }
+import ./gates { Circuit, Gate, State, Wire, off, on }
+import ./logic/numbers
 import ./machine { Goal, Output, Program, Row, rows_have, tile_size }
 import ./proofs/wires as wire_lemmas
 import ./schedule
+import ./slides { Slide, Source, Stripes }
 
 // How many of an array's positions a core takes at a time, as a power of two. Each batch of each
 // plane has to be allocated and freed, so they're larger in an array that has enough to go around.
