@@ -2,13 +2,14 @@
 
 pub module
 
-part arithmetic, comparisons, division, sums
+part arithmetic, comparisons, division, neighbors, sums
 
 import ./binary { low_bits }
 import ./bundles { Bundle, Draft }
 import ./errors
 import ./extremes
 import ./gates { Circuit, State, Wire }
+import ./grids
 import ./integers
 import ./logic/numbers { Number }
 import ./logic/products
@@ -23,6 +24,11 @@ pub type PlaneCount = ranges.PlaneCount
 pub type Error = errors.Error
 pub type Range = ranges.Range
 pub type Width = ranges.Width
+
+pub type Axis = grids.Axis
+pub type Edge = grids.Edge
+pub type Grid = grids.Grid
+pub type Offset = grids.Offset
 
 // The types that can be packed and unpacked: u8, u16, u32, u64, i8, i16, i32 and Int. A type of
 // your own has to prove the trait's claims, so an Int has to hold all its values, or else a u64.

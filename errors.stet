@@ -12,6 +12,10 @@ pub type Error =
   | no_addends
   // This position divided by zero, or took the square root of a negative number.
   | undefined_at(Int)
+  // One of a grid's axes has this length.
+  | negative_length(Int)
+  // The product of a grid's lengths isn't this, the size of the array or the mask.
+  | grid_differs(Size)
 
 Error is Shown {
   fn text(self) -> LogLine {
@@ -22,6 +26,8 @@ Error is Shown {
       :sizes_differ(a, b) => "the operands have {a} and {b} positions"
       :no_addends => "a sum needs at least one array"
       :undefined_at(position) => "position {position} has no value"
+      :negative_length(length) => "an axis can't have the length {length}"
+      :grid_differs(size) => "the grid's lengths don't multiply to {size} positions"
     }
   }
 }

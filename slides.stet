@@ -79,7 +79,9 @@ simd fn Source.slid_row(self, slides: [Stripes], start: Int) -> Row {
 
 inline fn Source.wall_row(self) -> Row { [word_of(@wall); row_words] }
 
-inline fn word_of(bit: Bool) -> u64 { if bit { all_ones } else { 0 } }
+inline fn word_of(bit: Bool) -> u64 {
+  if bit { all_ones } else { 0 }
+}
 
 // Takes the other row's bits at the positions where the mask has this bit.
 inline fn replace_where(edit row: Row, mask: Row, bit: Bool, other: Row) {
@@ -97,9 +99,14 @@ inline fn Source.row_from(self, start: Int) -> Row {
   (seam, flip) = (row_words - 1 - skipped, word_of(@is_inverted))
 
   var row = zeros
-  for at in 0..seam { row[at] = joined(low[skipped + at], low[skipped + at + 1], shift) ^ flip }
+  for at in 0..seam {
+    row[at] = joined(low[skipped + at], low[skipped + at + 1], shift) ^ flip
+  }
+
   row[seam] = joined(low[row_words - 1], high[0], shift) ^ flip
-  for at in 0..skipped { row[seam + 1 + at] = joined(high[at], high[at + 1], shift) ^ flip }
+  for at in 0..skipped {
+    row[seam + 1 + at] = joined(high[at], high[at + 1], shift) ^ flip
+  }
 
   row
 }

@@ -66,6 +66,12 @@ pub fn packed(values: [i128]) -> Planes {
   Planes.pack(values.map(value => u64(value)))
 }
 
+// A mask that has just these positions set.
+pub fn mask_of(size: Size, positions: [Int]) -> Mask {
+  bits = Planes.pack(List.filled_by(size, position => Int(positions.has(position))))
+  bits.equal_to(Planes.filled(size, 1))
+}
+
 // Expects exactly these values, inside the tracked range, in just enough planes for it.
 pub fn expect_values(array: Planes, expected: [i128]) {
   unpacked = if array.range.low < 0 {

@@ -1,0 +1,112 @@
+// How an array's positions make a grid, and which slides bring each cell its neighbor.
+
+import ./bundles { Bundle, Draft }
+import ./errors { Error }
+import ./logic/numbers
+import ./ranges { Range }
+import ./slides { Slide }
+
+// What happens to a coordinate that's off the grid.
+pub type Edge =
+  // It comes round from the other side, as often as needed.
+  | wrap
+  // It stops at that edge's cell.
+  | nearest
+  // The cell gets the wall's value, whatever the other axes say.
+  | wall
+
+pub data Axis { length: Int, edge: Edge }
+
+pub fn Axis.new(length: Int, edge: Edge) -> Axis { Axis { length, edge } }
+
+// Cell (x, y, z) is position x + width * (y + height * z). An offset along an axis that's left out
+// does nothing.
+pub data Grid { x: Axis, y: Axis = Axis(1, :wrap), z: Axis = Axis(1, :wrap) }
+
+pub data Offset { x: Int, y: Int, z: Int }
+
+pub fn Offset.new(x: Int, y: Int = 0, z: Int = 0) -> Offset { Offset { x, y, z } }
+
+// Fails unless the grid has this many cells.
+internal fn Grid.check(self, size: Size) fails Error {
+  for axis in [@x, @y, @z] {
+    if axis.length < 0 { fail :negative_length(axis.length) }
+  }
+
+  layer_size = i128(@x.length) * @y.length
+  if layer_size.checked_mul(@z.length) != i128(size) { fail :grid_differs(size) }
+}
+
+fn Axis.walls_any(self, offset: Int) -> Bool { @edge is :wall and offset != 0 }
+
+fn Axis.walls_all(self, offset: Int) -> Bool { @edge is :wall and i128(offset).abs() >= @length }
+
+fn Grid.is_empty(self) -> Bool { @x.length == 0 or @y.length == 0 or @z.length == 0 }
+
+// Whether any cell takes the wall's value.
+internal fn Grid.walls_any(self, offset: Offset) -> Bool {
+  not @is_empty() and (@x.walls_any(offset.x) or @y.walls_any(offset.y) or @z.walls_any(offset.z))
+}
+
+// Whether there are cells, and they all take the wall's value.
+internal fn Grid.walls_all(self, offset: Offset) -> Bool {
+  not @is_empty() and (@x.walls_all(offset.x) or @y.walls_all(offset.y) or @z.walls_all(offset.z))
+}
+
+// The ends of the neighbors' range, which may be too far apart for a Range.
+internal fn Grid.neighbor_ends(self, range: Range, offset: Offset, wall: Int) -> (i128, i128) {
+  if not @walls_any(offset) { return (range.low, range.high) }
+  if @walls_all(offset) { return (wall, wall) }
+  (min(range.low, wall), max(range.high, wall))
+}
+
+// Gives each cell its neighbor's bits, or the lowest bits of `wall`.
+internal fn Grid.moved(self, bits: Bundle, offset: Offset, wall: i128) -> Bundle {
+  if @is_empty() or @walls_all(offset) {
+    return Draft.new(bits.size).finished(numbers.constant(wall, bits.wires.size))
+  }
+
+  along_x = @x.slides(1, offset.x)
+  along_y = @y.slides(@x.length, offset.y)
+  along_z = @z.slides(@x.length * @y.length, offset.z)
+  bits.slid(along_x + along_y + along_z, wall)
+}
+
+// The axis's cells are `stride` positions apart.
+fn Axis.slides(self, stride: Size, offset: Int) -> List<Slide> {
+  distance = if @edge is :wrap { offset.floor_mod(@length) } else { offset }
+  if distance == 0 { return [] }
+  match @edge {
+    :wrap => [@slide(stride, distance, distance - @length)]
+    :nearest => @slides_to_nearest(stride, distance)
+    :wall => [@slide(stride, distance, none)]
+  }
+}
+
+// Each cell reads the one `distance` cells on, or if that's off the grid, the one `otherwise` on.
+fn Axis.slide(self, stride: Size, distance: Int, otherwise: Int?) -> Slide {
+  period = @length * stride
+  (inside, outside) = (distance * stride, otherwise.map(cells => cells * stride))
+  if distance > 0 {
+    Slide { period, cut: period - inside, before: inside, after: outside }
+  } else {
+    Slide { period, cut: -inside, before: outside, after: inside }
+  }
+}
+
+// A cell that would read past the edge keeps its value, so that has to be the edge's already. Each
+// slide doubles the cells that have it, which lets the next go twice as far.
+fn Axis.slides_to_nearest(self, stride: Size, offset: Int) -> List<Slide> {
+  // At the axis's far end, every cell has reached the edge.
+  goal = offset.clamp(1 - @length, @length - 1)
+  var planned = List<Slide>(), done = 0
+  while done != goal {
+    decreases (goal - done).abs()
+
+    distance = (goal - done).clamp(-1 - done.abs(), 1 + done.abs())
+    planned.push(@slide(stride, distance, 0))
+    done += distance
+  }
+
+  planned
+}
