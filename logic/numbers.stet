@@ -144,7 +144,7 @@ fn has_wrapped(edit circuit: Circuit, number: Number) -> Wire {
   below_constant(edit circuit, number.bits, roundest(last, first))
 }
 
-fn lowest(value: i128, count: PlaneCount) -> u64 {
+pub fn lowest(value: i128, count: PlaneCount) -> u64 {
   claim result == low_bits(value, count)
 
   proof binary.shifts(value, count)

@@ -5,7 +5,7 @@
 // bit, so the whole sum costs about one adder for each plane of the addends, however wide it grows.
 
 import ../binary { low_bits }
-import ../gates { Circuit, State, Wire, off }
+import ../gates { Circuit, State, Wire, off, on }
 import ../proofs/wires
 import ./numbers { Number }
 
@@ -110,6 +110,29 @@ pub fn Sum.add(edit self, edit circuit: Circuit, number: Number) {
   (base, bits) = numbers.split_base(edit circuit, number)
   @constant += base
   @add_unsigned(edit circuit, bits)
+}
+
+// Adds a constant of any size. Only its lowest bits count, so many of them can't overflow.
+pub fn Sum.add_constant(edit self, amount: i128) {
+  @constant += numbers.lowest(amount, @running.size)
+}
+
+// Adds an unsigned number times a weight.
+pub fn Sum.add_multiple(edit self, edit circuit: Circuit, bits: [Wire], weight: Int) {
+  if weight >= 0 {
+    @add_copies(edit circuit, bits, weight)
+  } else {
+    // Inverting the bits takes the number away from the greatest that they can hold.
+    @add_copies(edit circuit, bits.map(bit => bit.inverted()), -i128(weight))
+    @add_constant(weight * ((i128(1) << bits.size) - 1))
+  }
+}
+
+// Adds an unsigned number this many times, by shifting it to each bit that's set in the count.
+fn Sum.add_copies(edit self, edit circuit: Circuit, bits: [Wire], count: i128) {
+  for shift, digit in numbers.constant(count, numbers.bit_width(count)) {
+    if digit == on { @add_unsigned(edit circuit, List.filled(shift, off) + bits) }
+  }
 }
 
 pub fn Sum.resolved(take self, edit circuit: Circuit) -> List<Wire> {

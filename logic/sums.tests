@@ -12,6 +12,20 @@ test "a sum of several numbers" {
   )
 }
 
+test "a sum of multiples" {
+  weight = each(0, 1, -1, 6, -7, 1000, Int.max_value(), Int.min_value())
+  expect_bits(
+    (edit circuit, a, _) => {
+      var sum = Sum.new(8)
+      offset = numbers.offset(edit circuit, a)
+      sum.add_multiple(edit circuit, offset, weight)
+      sum.add_constant(weight * a.range.low)
+      sum.resolved(edit circuit)
+    },
+    (x, _) => weight * x,
+  )
+}
+
 // Resolving the carries after each addend would take an adder for each plane of the growing sum.
 test "a sum takes one adder for each plane of its addends, and one ripple at the end" {
   (count, planes) = (each(3, 32, 1000), each(1, 5, 11, 32))
