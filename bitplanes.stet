@@ -2,7 +2,7 @@
 
 pub module
 
-part arithmetic, comparisons, division, neighbors, sums
+part arithmetic, comparisons, division, neighbors, stencils, sums
 
 import ./binary { low_bits }
 import ./bundles { Bundle, Draft }

@@ -437,6 +437,13 @@ pub fn offset(edit circuit: Circuit, number: Number) -> List<Wire> {
   bits
 }
 
+// The number's distance above a base, modulo 2^width.
+pub fn above(edit circuit: Circuit, number: Number, base: i128, width: Size) -> List<Wire> {
+  var bits = widened(edit circuit, number, width)
+  subtract_from(edit circuit, edit bits, constant(base, width))
+  bits
+}
+
 // Negates the bits where the selector is on, by flipping those above the lowest that's set.
 pub fn negated_where(edit circuit: Circuit, selector: Wire, bits: [Wire]) -> List<Wire> {
   claim circuit.extends(old circuit) and result.size == bits.size
