@@ -4,12 +4,13 @@ part moves, positions, proofs/batches
 
 import parallel
 
+import ./binary
 import ./gates { Circuit, Gate, State, Wire, off, on }
 import ./logic/numbers
 import ./machine { Goal, Output, Program, Row, rows_have, tile_size }
 import ./proofs/wires as wire_lemmas
 import ./schedule
-import ./slides { Slide, Source, Stripes }
+import ./slides { Slide, Source, Stripes, all_stay_in, one_after_another, origin_after }
 
 // How many of an array's positions a core takes at a time, as a power of two. Each batch of each
 // plane has to be allocated and freed, so they're larger in an array that has enough to go around.
