@@ -23,7 +23,7 @@ Range is Shown {
 }
 
 // Whether an Int holds all of these values, or else a u64 does.
-spec fn one_type_holds(low: Int, high: Int) -> Bool {
+pub spec fn one_type_holds(low: Int, high: Int) -> Bool {
   (Int.min_value() <= low and high <= Int.max_value()) or (0 <= low and high <= u64.max_value())
 }
 

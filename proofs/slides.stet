@@ -184,3 +184,27 @@ pub proof fn all_stay_in(slides: [Slide], size: Int, position: Int) {
     all_stay_in(slides[..slides.size - 1], size, origin)
   }
 }
+
+// Whether it has this period, and no position reads from another.
+pub spec fn Slide.keeps_to(self, period: Int) -> Bool {
+  @period == period and 0 <= (@before else 0) <= period - @cut and -@cut <= (@after else 0) <= 0
+}
+
+pub proof fn stay_in_periods(slides: [Slide], period: Int, count: Int) {
+  require every slide in slides { slide.keeps_to(period) }
+  claim every slide in slides { slide.stays_in(period * count) } by {
+    prove every position in 0..period * count {
+      if slide.origin(position) is some(origin) { 0 <= origin < period * count }
+    } by {
+      period_is_inside(slide, position, count)
+    }
+  }
+}
+
+proof fn period_is_inside(slide: Slide, position: Int, count: Int) {
+  require 0 <= position < slide.period * count
+  claim 0 <= position - slide.phase_of(position) <= slide.period * count - slide.period
+
+  has_phase(slide, position, position / slide.period, position % slide.period)
+  prove position / slide.period <= count - 1
+}
