@@ -180,3 +180,16 @@ pub proof fn bit_of_high_bits(value: Int, count: Int, place: Int) {
     next_bit(value, count + place - 1)
   }
 }
+
+// One step of long multiplication, which takes in the count's bit at this place.
+pub proof fn next_copy(start: Int, value: Int, count: Int, place: Int, width: Int) {
+  so_far = low_bits(start + low_bits(count, place) * value, width)
+
+  require place >= 0
+
+  claim low_bits(start + low_bits(count, place + 1) * value, width)
+    == if bit_at(count, place) { low_bits(so_far + value * pow2(place), width) } else { so_far }
+
+  next_bit(count, place)
+  add_after_cut(start + low_bits(count, place) * value, value * pow2(place), width)
+}

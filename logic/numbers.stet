@@ -78,6 +78,17 @@ pub fn resized(bits: [Wire], width: Size) -> List<Wire> {
   List.filled_by(width, place => bits.get(place) else off)
 }
 
+// An unsigned number times 2^count.
+pub fn shifted(bits: [Wire], count: Size) -> List<Wire> {
+  claim every s: State { s.number(result) == s.number(bits) * pow2(count) } by {
+    wires.split(s, result, count)
+    wires.all_off(s, result[..count])
+    prove result[count..] == bits
+  }
+
+  List.filled(count, off) + bits
+}
+
 // The number modulo 2^width.
 pub fn widened(edit circuit: Circuit, number: Number, width: Size) -> List<Wire> {
   claim circuit.extends(old circuit) and result.size == width
@@ -439,6 +450,13 @@ pub fn offset(edit circuit: Circuit, number: Number) -> List<Wire> {
 
 // The number's distance above a base, modulo 2^width.
 pub fn above(edit circuit: Circuit, number: Number, base: i128, width: Size) -> List<Wire> {
+  claim circuit.extends(old circuit) and result.size == width
+  claim every s: State {
+    if circuit.allows(s) and number.is_in_range(s) { s.spells(result, number.value(s) - base) }
+  } by {
+    binary.cut_first(number.value(s), base, width)
+  }
+
   var bits = widened(edit circuit, number, width)
   subtract_from(edit circuit, edit bits, constant(base, width))
   bits

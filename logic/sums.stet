@@ -5,7 +5,7 @@
 // bit, so the whole sum costs about one adder for each plane of the addends, however wide it grows.
 
 import ../binary { low_bits }
-import ../gates { Circuit, State, Wire, off, on }
+import ../gates { Circuit, State, Wire, off }
 import ../proofs/wires
 import ./numbers { Number }
 
@@ -25,6 +25,17 @@ pub fn Sum.new(width: Size) -> Sum {
   claim every s: State { result.value(s) == low_bits(0, width) }
 
   Sum { running: List.filled(width, off), waiting: List.filled(width, off) }
+}
+
+// A sum that starts at an unsigned number, and is as wide.
+pub fn Sum.of(take bits: List<Wire>) -> Sum {
+  claim result.width() == bits.size
+  claim every s: State { result.value(s) == s.number(bits) } by {
+    wires.all_off(s, result.waiting)
+    binary.fits(s.number(bits), bits.size)
+  }
+
+  Sum { waiting: List.filled(bits.size, off), running: bits }
 }
 
 // Adds a bit that's worth 2^place.
@@ -114,24 +125,82 @@ pub fn Sum.add(edit self, edit circuit: Circuit, number: Number) {
 
 // Adds a constant of any size. Only its lowest bits count, so many of them can't overflow.
 pub fn Sum.add_constant(edit self, amount: i128) {
+  claim @width() == (old self).width()
+  claim every s: State {
+    @value(s) == low_bits((old self).value(s) + amount, @width())
+  } by {
+    binary.add_after_cut(@on_wires(s) + old @constant, amount, @width())
+    binary.add_after_cut(amount, @on_wires(s) + old @constant, @width())
+  }
+
   @constant += numbers.lowest(amount, @running.size)
 }
 
 // Adds an unsigned number times a weight.
 pub fn Sum.add_multiple(edit self, edit circuit: Circuit, bits: [Wire], weight: Int) {
+  claim circuit.extends(old circuit) and @width() == (old self).width()
+  claim every s: State {
+    if circuit.allows(s) {
+      @value(s) == low_bits((old self).value(s) + weight * s.number(bits), @width())
+    }
+  }
+
   if weight >= 0 {
     @add_copies(edit circuit, bits, weight)
-  } else {
-    // Inverting the bits takes the number away from the greatest that they can hold.
-    @add_copies(edit circuit, bits.map(bit => bit.inverted()), -i128(weight))
-    @add_constant(weight * ((i128(1) << bits.size) - 1))
+    return
+  }
+
+  // Inverting the bits takes the number away from the greatest that they can hold.
+  (inverted, greatest) = (bits.map(bit => bit.inverted()), (i128(1) << bits.size) - 1)
+  @add_copies(edit circuit, inverted, -i128(weight))
+  @add_constant(weight * greatest)
+  prove every s: State {
+    if circuit.allows(s) {
+      @value(s) == low_bits((old self).value(s) + weight * s.number(bits), @width())
+    }
+  } by {
+    wires.opposite(s, bits, inverted)
+    pow2_is_shift(bits.size)
+    prove -weight * s.number(inverted) + weight * greatest == weight * s.number(bits)
+    binary.add_after_cut(
+      (old self).value(s) - weight * s.number(inverted),
+      weight * greatest,
+      @width(),
+    )
   }
 }
 
 // Adds an unsigned number this many times, by shifting it to each bit that's set in the count.
 fn Sum.add_copies(edit self, edit circuit: Circuit, bits: [Wire], count: i128) {
-  for shift, digit in numbers.constant(count, numbers.bit_width(count)) {
-    if digit == on { @add_unsigned(edit circuit, List.filled(shift, off) + bits) }
+  claim circuit.extends(old circuit) and @width() == (old self).width()
+  claim every s: State {
+    if circuit.allows(s) {
+      @value(s) == low_bits((old self).value(s) + count * s.number(bits), @width())
+    }
+  }
+
+  digit_count = numbers.bit_width(count)
+  proof binary.fits(count, digit_count)
+  prove every s: State { @value(s) == low_bits(@value(s), @width()) }
+  for shift in 0..digit_count {
+    invariant circuit.extends(old circuit) and @width() == (old self).width()
+    invariant every s: State {
+      if circuit.allows(s) {
+        @value(s)
+          == low_bits((old self).value(s) + low_bits(count, shift) * s.number(bits), @width())
+      }
+    }
+
+    if ((count >> shift) & 1) != 0 { @add_unsigned(edit circuit, numbers.shifted(bits, shift)) }
+    prove every s: State {
+      if circuit.allows(s) {
+        @value(s)
+          == low_bits((old self).value(s) + low_bits(count, shift + 1) * s.number(bits), @width())
+      }
+    } by {
+      binary.shifts(count, shift)
+      binary.next_copy((old self).value(s), s.number(bits), count, shift, @width())
+    }
   }
 }
 

@@ -90,3 +90,14 @@ pub proof fn all_off(s: State, bits: [Wire]) {
   require every wire in bits { wire == off }
   claim s.number(bits) == 0
 }
+
+pub proof fn opposite(s: State, bits: [Wire], inverted: [Wire]) {
+  require inverted.size == bits.size,
+    every place, wire in bits { s.is_on(inverted[place]) != s.is_on(wire) }
+  decreases bits.size
+  claim s.number(inverted) == pow2(bits.size) - 1 - s.number(bits)
+
+  if bits.size > 0 {
+    opposite(s, bits[..bits.size - 1], inverted[..bits.size - 1])
+  }
+}
