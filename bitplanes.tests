@@ -138,6 +138,11 @@ fn all_results(a: Planes, b: Planes) -> List<Planes> {
   results.push(joined.select(a, b) catch :too_wide { a })
   results.push(a.with_range(a.range.union(b.range)) catch :too_wide { a })
 
+  ring = Grid { x: Axis(a.size(), :wrap) }
+  masks.extend([less.neighbors(ring, Offset(0)), joined.neighbors(ring, Offset(1))])
+  results.push(a.neighbors(ring, Offset(1)))
+  results.push(a.stencil(ring, [Term(Offset(-1), 2), Term(Offset(0), -1)]) catch :too_wide { a })
+
   quotient = a.divided_by(b) catch :too_wide { a.remainder(b) }
   for answer in [quotient, a.remainder(b), a.square_root()] {
     masks.push(answer.undefined)

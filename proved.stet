@@ -1,6 +1,7 @@
 // Rules about several calls, which are stated in ordinary lists from end to end.
 
-import ./bitplanes { Error, Planes }
+import ./bitplanes { Error, Grid, Offset, Planes }
+import ./grids
 
 // What's packed comes back, for each type that can be.
 pub fn u8_comes_back(values: [u8]) -> List<u8> fails Error {
@@ -86,4 +87,44 @@ pub fn total(values: [Int]) -> i128 {
   // Without this step, the proof takes a long search.
   prove every position in 0..values.size { array.at(position) == values[position] }
   array.total()
+}
+
+// A cell gets the value that its coordinates lead to, on any grid and with any wall.
+pub fn neighbor_of(
+  values: [Int],
+  grid: Grid,
+  x: Int,
+  y: Int,
+  z: Int,
+  offset: Offset,
+  wall: Int,
+) -> i128? fails Error {
+  claim if grid.fits(values.size) and grid.has_cell(x, y, z) {
+    succeeds
+      and result is some(value)
+      and if grid.reach(x + offset.x, y + offset.y, z + offset.z) is some(position) {
+        0 <= position < values.size and value == values[position]
+      } else {
+        value == wall
+      }
+  }
+
+  proof if grid.has_cell(x, y, z) { grids.by_coordinates(grid, x, y, z, offset) }
+  proof grids.neighbors_are_inside(grid, offset)
+  Planes.pack(values).neighbors(grid, offset, wall).get(x + grid.x.length * (y + grid.y.length * z))
+}
+
+// Looking along a row finds the wall or a cell of that row, and never one of another row or layer.
+pub proof fn rows_do_not_leak(grid: Grid, x: Int, y: Int, z: Int, offset: Offset) {
+  start = grid.x.length * (y + grid.y.length * z)
+
+  require grid.has_cell(x, y, z), offset.y == 0, offset.z == 0
+
+  claim if grid.neighbor(start + x, offset) is some(position) {
+    start <= position < start + grid.x.length
+  } else {
+    grid.x.edge is :wall
+  }
+
+  grids.by_coordinates(grid, x, y, z, offset)
 }

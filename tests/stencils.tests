@@ -94,6 +94,15 @@ test "a difference of neighbors, wherever the range lies" (sample: Sample, small
   check_stencil(sample, small.grid(), [Term(Offset(1), 3), Term(Offset(0, -1), -3)], wall)
 }
 
+test "a deferred array has the same neighbors and stencils as a stored one" {
+  deferred = packed(Sample { place: :around_zero, bits: 5 }.values(70)).squared()
+  (stored, grid) = (deferred.stored(), flat_grid(10, 7, each(Edge.all)))
+  (offset, terms) = (Offset(1, -2), [Term(Offset(1, -2), 3), in_place(-1)])
+  expect deferred.neighbors(grid, offset, -1).equal_to(stored.neighbors(grid, offset, -1)).count()
+    == 70
+  expect deferred.stencil(grid, terms, -1).equal_to(stored.stencil(grid, terms, -1)).count() == 70
+}
+
 test "5 by 5 by 5 terms, over more than a tile" {
   edge = each(Edge.all)
   grid = Grid { x: Axis(3, edge), y: Axis(67, edge), z: Axis(21, edge) }
