@@ -5,7 +5,8 @@ An array is stored in *bit planes*, where one word holds the same bit of 64 valu
 value takes five bits of memory, and each logical operation works on 64 values at once. Every array
 tracks the range that its values can have, and gets just enough planes for it.
 
-Add it to a program with `stet add PATH/TO/THIS/FOLDER local/bitplanes`.
+Add it to a program with `stet add PATH/TO/THIS/FOLDER local/bitplanes`. **The first time takes over
+a minute,** and took two on a four-core machine.
 
 ```stet
 import local/bitplanes { Planes }
@@ -40,6 +41,7 @@ demo/main.stet simulates a million particles: `stet build demo/main.stet -o tmp/
 | Use a `Partial` | Its `undefined` is a mask of the zero divisors, or of the negative numbers under a root. `or_else(value)` fills those in, `complete()` fails if there are any, and `get` returns none for them |
 | Compare | `less_than`, `at_most`, `equal_to`, `at_least` and `greater_than` return a `Mask` |
 | Use a `Mask` | `count`, `get`, `first`, `positions`, `words`, `inverted`, `intersection`, `union`, `to_planes` and `select(if_set, if_clear)` |
+| Read other cells of a grid | `neighbors` on an array or a mask, and `stencil` on an array (see Grids) |
 | Keep a result that you'll read many times | `stored()`, which changes only the speed (see below) |
 | Change a range | `tightened()` measures the values again. `with_range(range)` takes a `Range(low, high)`, `Range.unsigned(width)` or `Range.signed(width)`, and fails if a value is outside it |
 
@@ -49,6 +51,49 @@ would fit neither an Int nor a u64. A range allows for the worst case, so in a l
 
 Planes hold each value's lowest bits, and the range supplies the rest, so 1023..=1026 takes two.
 Arrays never change. Copying one copies no planes, and tightening a stored one only drops some.
+
+## Grids
+
+Any array or mask can be read as a `Grid` of one, two or three axes, where cell (x, y, z) is
+position x + width × (y + height × z). It's refused if a length is negative, or if the lengths'
+product isn't the size.
+
+```stet
+import local/bitplanes { Axis, Grid, Offset, Planes, Term }
+
+fn main() {
+  heat = Planes.pack([1, 2, 3, 4, 5, 6])
+  tube = Grid { x: Axis(3, :wrap), y: Axis(2, :wall) }
+
+  moved = heat.neighbors(tube, Offset(1, 1), wall: 20)
+  Console.print("{moved.to_list<Int>()}")  // [5, 6, 4, 20, 20, 20]
+
+  is_hot = heat.greater_than(Planes.filled(6, 4))
+  Console.print("{is_hot.neighbors(tube, Offset(0, 1), wall: false).positions()}")  // [1, 2]
+
+  sides = [Offset(1, 0), Offset(-1, 0), Offset(0, 1), Offset(0, -1)]
+  terms = sides.map(offset => Term(offset, 1)) + [Term(Offset(0, 0), -4)]
+  flow = heat.stencil(Grid { x: Axis(3, :nearest), y: Axis(2, :nearest) }, terms)
+  Console.print("{flow.to_list<Int>()} in {flow.range}")  // [4, 3, 2, -2, -3, -4] in -20..=20
+}
+```
+
+`neighbors` gives each cell the value at its own coordinates plus an `Offset(x, y, z)`, whose parts
+may be any Ints. Each axis has its own rule for a coordinate that's off the grid:
+
+| Edge | The coordinate |
+|-|-|
+| `:wrap` | comes round from the other side, as often as needed |
+| `:nearest` | stops at that edge's cell |
+| `:wall` | gives the cell the `wall` value, whatever the other axes say. If you give none, it's 0 or clear |
+
+The result keeps the array's range if no cell takes the wall value. The range is that value alone if
+every cell does, and otherwise the smallest that covers both.
+
+`stencil` gives each cell the exact sum of each term's weight times the neighbor at its offset. Its
+range is the sum of each weight times that neighbor's range, and only that has to fit in 64 bits. It
+needs at least one term. It adds a few terms at a time, so however many there are, it works in about
+six times its result's planes.
 
 ## Speed
 
@@ -79,6 +124,13 @@ A stored plane knows how many of its bits are set, so the `total` of a packed ar
 about a microsecond. bench/particles/main.stet bounces ten million particles around a box for 200
 steps, which takes 2.2 s and 420 MB on four cores.
 
+bench/life/main.stet plays 100 steps of the Game of Life on 4,000 by 2,500 cells in 0.2 s on four
+cores, or 0.7 s on one. Unpacking, moving and repacking took 2 s on four. These times for grids are
+from a machine that's about a third as fast as the table's. On its four cores, with ten million
+5-bit cells in rows of any length, `neighbors` takes 0.4 to 1.3 ms, and a stencil of 5 by 5 by 5
+takes 0.1 to 0.3 s. An offset's size only matters to a `:nearest` edge, where the time grows with
+its count of bits: one that goes halfway across the grid takes 4 to 8 ms.
+
 The gain is greatest for narrow values. On one core, an ordinary loop divides 11-bit values faster,
 and multiplies 32-bit ones faster. Packing costs more than an addition, so keep values in planes
 between steps. Building a circuit takes from 2 µs for 5-bit numbers to 100 µs for a product of
@@ -99,6 +151,10 @@ are on the public calls, and proved.stet has a few that run from one ordinary li
   none, `or_else` puts its fallback, and `complete` fails with the first such position.
 - `total` and `count` take each position once, and no padding. A mask's `get`, `first`, `positions`
   and `words` all give just the positions that are set.
+- `neighbors` gives each cell of an array or a mask what its coordinates and the edges' rules lead
+  to, and `stencil` gives the exact weighted sum of those. Both have just the ranges that are given
+  under Grids. They're refused only if the grid doesn't fit, a stencil has no terms, or the final
+  range fits neither an Int nor a u64, and the error says which.
 - No value is ever outside its array's range. `stored`, `tightened` and `with_range` change no
   value, and `with_range` fails only if one is outside the new range. Its error has such a value.
 - Every array has its range's count of planes, which is enough to tell all the range's values apart,
@@ -117,6 +173,7 @@ The proofs follow the code that runs, through each layer:
 | schedule.stet | The compiled steps give the circuit's answers | lanes.stet |
 | machine.stet | Each of a tile's positions follows a plain model of one position | lanes.stet |
 | bundles.stet, words.stet, extremes.stet, transpose.stet | Sharing, storing, reading, counting, measuring and packing are right in every batch | positions.stet |
+| grids.stet, moves.stet, slides.stet | Sliding whole words along each axis brings every cell its neighbor, and nothing else | coordinates.stet |
 
 Here is where they stop:
 
@@ -127,8 +184,8 @@ Here is where they stop:
   panic, and couldn't give a wrong answer.
 - The two sizes in a `:sizes_differ`, and which error `Range(low, high)` gives, are only tested.
 - Nothing is proved about speed, or about memory beyond the count of planes. When a result is
-  deferred, that its circuit stays small, that `stored` stores it, and that a sum resolves its
-  carries only once, are only tested.
+  deferred, that its circuit stays small, that `stored` stores it, that a sum resolves its carries
+  only once, and that a stencil's memory doesn't grow by an array for each term, are only tested.
 - They assume the claims of Stet's own library, and that work on several cores has the result of a
   plain loop.
 
@@ -136,4 +193,5 @@ The tests compare each operation with ordinary arithmetic. Operations on two arr
 of small ranges, samples of every pair of widths, and generated ranges of up to 64 bits. Other tests
 cover chains of operations, random circuits, sizes around each boundary of the layout, every size of
 batch, the particle benchmark beside a plain simulation, and two million values on several cores,
-with several callers at once.
+with several callers at once. Neighbors and stencils are compared with an ordinary loop over
+coordinates, on generated grids and on two million cells. A script runs this page's examples.

@@ -8,7 +8,7 @@ pub type Error =
   | out_of_range(i128)
   // Two operands have different numbers of positions.
   | sizes_differ(Size, Size)
-  // A sum was given no arrays, so it has no size.
+  // A sum was given no arrays, so it has no size, or a stencil was given no terms.
   | no_addends
   // This position divided by zero, or took the square root of a negative number.
   | undefined_at(Int)
