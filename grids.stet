@@ -94,10 +94,8 @@ internal fn Grid.moved(self, bits: Bundle, offset: Offset, wall: i128) -> Bundle
   proof {
     slides.stay_in_periods(along_x, @x.length, @y.length * @z.length)
     slides.stay_in_periods(along_y, @x.length * @y.length, @z.length)
-    slides.stay_in_periods(along_z, bits.size, 1)
   }
 
-  prove @y.length * @z.length <= bits.size
   prove every position in 0..bits.size {
     origin_after(along_x + along_y + along_z, position) == @neighbor(position, offset)
   } by {
@@ -116,10 +114,7 @@ fn Axis.slides(self, stride: Size, offset: Int) -> List<Slide> {
   if @edge is :nearest { return @slides_to_nearest(stride, offset) }
 
   distance = if @edge is :wrap { offset.floor_mod(@length) } else { offset }
-  if distance == 0 {
-    proof stands_still(self, stride, offset)
-    return []
-  }
+  if distance == 0 { return [] }
 
   otherwise: Int? = if @edge is :wrap { distance - @length } else { none }
   slide = @slide(stride, distance, otherwise)
@@ -146,7 +141,7 @@ fn Axis.slide(self, stride: Size, distance: Int, otherwise: Int?) -> Slide {
 // slide doubles the cells that have it, which lets the next go twice as far.
 fn Axis.slides_to_nearest(self, stride: Size, offset: Int) -> List<Slide> {
   proved require stride > 0 and @length > 0 and @edge is :nearest
-  claim @is_moved_by(result, stride, offset) by { goes_far_enough(self, result, stride, offset) }
+  claim @is_moved_by(result, stride, offset)
   claim every slide in result { slide.keeps_to(@length * stride) }
 
   // At the axis's far end, every cell has reached the edge.
@@ -155,8 +150,9 @@ fn Axis.slides_to_nearest(self, stride: Size, offset: Int) -> List<Slide> {
   proof stands_still(self, stride, 0)
   while done != goal {
     decreases (goal - done).abs()
+
+    // Each cell has its neighbor at the offset `done`.
     invariant min(goal, 0) <= done <= max(goal, 0) and @is_moved_by(planned, stride, done)
-    invariant every slide in planned { slide.keeps_to(@length * stride) }
 
     distance = (goal - done).clamp(-1 - done.abs(), 1 + done.abs())
     next = @slide(stride, distance, 0)

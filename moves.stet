@@ -23,13 +23,13 @@ internal fn Bundle.slid(self, slides: [Slide], wall: i128) -> Bundle {
 
   var moved = self, done: Size = 0
   while done < slides.size {
+    // The bits have been through the slides so far.
     invariant done <= slides.size and @slides_to(moved, slides[..done], wall)
 
     spec before = moved
     pass = slides[done..min(done + slides_per_pass, slides.size)]
     if not moved.ignores(pass, wall) { moved = moved.slid_at_once(pass, wall) }
     proof slides_on(self, before, moved, slides[..done], pass, wall)
-    prove slides[..done] + pass == slides[..done + pass.size]
     done += pass.size
   }
 
@@ -38,15 +38,7 @@ internal fn Bundle.slid(self, slides: [Slide], wall: i128) -> Bundle {
 
 // Whether all the positions have the same bits, and so does any wall that the slides reach.
 fn Bundle.ignores(self, slides: [Slide], wall: i128) -> Bool {
-  claim if result { @slides_to(self, slides, wall) } by {
-    prove every position in 0..@size {
-      @number(position) == @number_from(origin_after(slides, position), wall)
-    } by {
-      if origin_after(slides, position) is some(origin) and @wires.all(wire => wire.is_constant()) {
-        wire_lemmas.same_bits(@state_at(position), @wires, @state_at(origin), @wires)
-      }
-    }
-  }
+  claim if result { @slides_to(self, slides, wall) }
 
   if slides.any(slide => slide.has_wall()) {
     @wires == numbers.constant(wall, @wires.size)
@@ -111,8 +103,6 @@ fn Bundle.of_sources(size: Size, sources: [Source], slides: [Slide]) -> Bundle {
     every place, source in sources {
       batches_have(batches, size, place, position) == source.bit_after(stripes, position)
     }
-  } by {
-    unfold batches_have(batches, size, place, position)
   }
 
   Bundle.of_batches(size, sources.size, batches)

@@ -38,17 +38,6 @@ pub fn Planes.neighbors(self, grid: Grid, offset: Offset, wall: Int = 0) -> Plan
   widened = @moved_to(range)
   bits = grid.moved(widened.bits.value, offset, wall)
   proof grids.neighbors_are_inside(grid, offset)
-  prove every position in 0..@size() {
-    range.value_of(bits.number(position)) == @neighbor_at(position, grid, offset, wall)
-      and range.low <= @neighbor_at(position, grid, offset, wall) <= range.high
-  } by {
-    if grid.neighbor(position, offset) is some(other) {
-      prove widened.at(other) == @at(other)
-    } else {
-      prove grid.has_walled_cell(offset)
-      ranges.value_comes_back(range, wall)
-    }
-  }
 
   Planes.of(range, bits)
 }

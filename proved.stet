@@ -125,6 +125,4 @@ pub proof fn rows_do_not_leak(grid: Grid, x: Int, y: Int, z: Int, offset: Offset
   } else {
     grid.x.edge is :wall
   }
-
-  grids.by_coordinates(grid, x, y, z, offset)
 }

@@ -99,8 +99,6 @@ inline fn Stripes.word(self, phase: Int) -> u64 {
     has_bit(~past_stripe | later, k) == @slide.is_before(phase + k)
   } by {
     phases_repeat(@slide, phase + k)
-    prove has_bit(~past_stripe | later, k) == (not has_bit(past_stripe, k) or has_bit(later, k))
-    prove has_bit(past_stripe, k) == (phase + k >= @slide.cut)
   }
 
   ~past_stripe | later
@@ -150,10 +148,6 @@ pub fn Source.slid(self, slides: [Stripes], start: Size, end: Size) -> Output {
     invariant every done, row in rows { @is_slid(row, slides, start + done * tile_size) }
 
     rows.push(@slid_row(slides, start + tile * tile_size))
-  }
-
-  prove every at in 0..end - start { rows_have(rows, at) == @bit_after(slides, start + at) } by {
-    unfold @is_slid(rows[at / tile_size], slides, start + at / tile_size * tile_size)
   }
 
   Output.of(rows, end - start)
@@ -234,19 +228,11 @@ inline fn window(low: Row, high: Row, start: Size, is_inverted: Bool) -> Row {
 
   var row = zeros
   for at in 0..seam {
-    invariant every done in 0..at {
-      row[done] == pair_word(low, high, skipped + done, shift, flip)
-    }
-
     row[at] = joined(low[skipped + at], low[skipped + at + 1], shift) ^ flip
   }
 
   row[seam] = joined(low[row_words - 1], high[0], shift) ^ flip
   for at in 0..skipped {
-    invariant every done in 0..seam + 1 + at {
-      row[done] == pair_word(low, high, skipped + done, shift, flip)
-    }
-
     row[seam + 1 + at] = joined(high[at], high[at + 1], shift) ^ flip
   }
 

@@ -71,7 +71,6 @@ pub fn Planes.stencil(self, grid: Grid, terms: [Term], wall: Int = 0) -> Planes 
     stencil_is_in_range(self, position, grid, terms, wall)
   }
 
-  proof has_values(range, bits, position => @stencil_at(position, grid, terms, wall))
   Planes.of(range, bits)
 }
 
@@ -180,6 +179,8 @@ fn Cells.sum(self, terms: [Term]) -> Bundle {
   var total = Draft.new(@bits.size).finished(numbers.constant(0, @width)), done: Size = 0
   while done < terms.size {
     decreases terms.size - done
+
+    // The total has the terms so far.
     invariant done <= terms.size and @is_sum(total, terms[..done])
 
     end = min(done + group_size, terms.size)

@@ -83,7 +83,6 @@ pub fn shifted(bits: [Wire], count: Size) -> List<Wire> {
   claim every s: State { s.number(result) == s.number(bits) * pow2(count) } by {
     wires.split(s, result, count)
     wires.all_off(s, result[..count])
-    prove result[count..] == bits
   }
 
   List.filled(count, off) + bits

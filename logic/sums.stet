@@ -30,10 +30,7 @@ pub fn Sum.new(width: Size) -> Sum {
 // A sum that starts at an unsigned number, and is as wide.
 pub fn Sum.of(take bits: List<Wire>) -> Sum {
   claim result.width() == bits.size
-  claim every s: State { result.value(s) == s.number(bits) } by {
-    wires.all_off(s, result.waiting)
-    binary.fits(s.number(bits), bits.size)
-  }
+  claim every s: State { result.value(s) == s.number(bits) }
 
   Sum { waiting: List.filled(bits.size, off), running: bits }
 }
@@ -161,7 +158,6 @@ pub fn Sum.add_multiple(edit self, edit circuit: Circuit, bits: [Wire], weight: 
   } by {
     wires.opposite(s, bits, inverted)
     pow2_is_shift(bits.size)
-    prove -weight * s.number(inverted) + weight * greatest == weight * s.number(bits)
     binary.add_after_cut(
       (old self).value(s) - weight * s.number(inverted),
       weight * greatest,
@@ -181,16 +177,7 @@ fn Sum.add_copies(edit self, edit circuit: Circuit, bits: [Wire], count: i128) {
 
   digit_count = numbers.bit_width(count)
   proof binary.fits(count, digit_count)
-  prove every s: State { @value(s) == low_bits(@value(s), @width()) }
   for shift in 0..digit_count {
-    invariant circuit.extends(old circuit) and @width() == (old self).width()
-    invariant every s: State {
-      if circuit.allows(s) {
-        @value(s)
-          == low_bits((old self).value(s) + low_bits(count, shift) * s.number(bits), @width())
-      }
-    }
-
     if ((count >> shift) & 1) != 0 { @add_unsigned(edit circuit, numbers.shifted(bits, shift)) }
     prove every s: State {
       if circuit.allows(s) {

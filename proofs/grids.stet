@@ -81,19 +81,7 @@ proof fn one_slide(
     origin is none
   }
 
-  unfold axis.is_slide(slide, stride, distance, otherwise)
-  cut = if distance > 0 { axis.length - distance } else { -distance }
-  is_below(inner, stride, at, axis.length)
-  is_below(inner, stride, at, cut)
   slides.has_phase(slide, axis.place(stride, inner, at, outer), outer, inner + stride * at)
-  prove slide.is_before(axis.place(stride, inner, at, outer)) == (at < cut)
-  steps_by(axis, stride, inner, at, outer, distance)
-  steps_by(axis, stride, inner, at, outer, otherwise else 0)
-}
-
-proof fn steps_by(axis: Axis, stride: Int, inner: Int, at: Int, outer: Int, cells: Int) {
-  claim axis.place(stride, inner, at + cells, outer)
-    == axis.place(stride, inner, at, outer) + cells * stride
 }
 
 proof fn is_below(inner: Int, stride: Int, at: Int, limit: Int) {
@@ -107,12 +95,6 @@ proof fn wraps_once(length: Int, at: Int, offset: Int) {
   sum = at + offset.floor_mod(length)
 
   claim (at + offset).floor_mod(length) == if sum < length { sum } else { sum - length }
-
-  if sum < length {
-    divides(at + offset, length, offset.floor_div(length), sum)
-  } else {
-    divides(at + offset, length, offset.floor_div(length) + 1, sum - length)
-  }
 }
 
 proof fn divides(value: Int, divisor: Int, quotient: Int, remainder: Int) {
@@ -125,10 +107,6 @@ proof fn stands_still(axis: Axis, stride: Int, offset: Int) {
   require axis.length > 0,
     offset == 0 or (axis.edge is :wrap and offset.floor_mod(axis.length) == 0)
   claim axis.is_moved_by([], stride, offset)
-
-  prove every at in 0..axis.length { axis.reach(at + offset) == at } by {
-    wraps_once(axis.length, at, offset)
-  }
 }
 
 // One slide is enough for an axis that wraps or has walls.
@@ -158,8 +136,6 @@ proof fn moves_at_once(
   } by {
     one_slide(axis, slide, stride, distance, otherwise, inner, at, outer)
     wraps_once(axis.length, at, offset)
-    prove origin_after([slide], axis.place(stride, inner, at, outer))
-      == slide.origin(axis.place(stride, inner, at, outer))
   }
 }
 
@@ -178,7 +154,6 @@ proof fn goes_further(
   require if distance > 0 { distance <= done + 1 } else { done <= 0 and distance >= done - 1 }
   claim axis.is_moved_by(moves + [slide], stride, done + distance)
 
-  unfold axis.is_moved_by(moves, stride, done)
   prove every inner in 0..stride {
     every at in 0..axis.length {
       every outer: Size {
@@ -187,23 +162,7 @@ proof fn goes_further(
     }
   } by {
     one_slide(axis, slide, stride, distance, 0, inner, at, outer)
-    from = if 0 <= at + distance < axis.length { at + distance } else { at }
-    prove axis.brings(moves, stride, inner, from, outer, axis.reach(from + done))
-    prove axis.reach(from + done) == axis.reach(at + done + distance)
-    prove origin_after(moves + [slide], axis.place(stride, inner, at, outer))
-      == origin_after(moves, axis.place(stride, inner, from, outer))
   }
-}
-
-proof fn goes_far_enough(axis: Axis, moves: [Slide], stride: Int, offset: Int) {
-  goal = max(1 - axis.length, min(offset, axis.length - 1))
-
-  require axis.edge is :nearest, axis.length > 0, axis.is_moved_by(moves, stride, goal)
-
-  claim axis.is_moved_by(moves, stride, offset)
-
-  unfold axis.is_moved_by(moves, stride, goal)
-  prove every at in 0..axis.length { axis.reach(at + offset) == axis.reach(at + goal) }
 }
 
 // A cell has a position on the grid, and its neighbor there is the one that its coordinates give.
@@ -216,12 +175,7 @@ internal proof fn by_coordinates(grid: Grid, x: Int, y: Int, z: Int, offset: Off
   claim grid.neighbor(position, offset) == grid.reach(x + offset.x, y + offset.y, z + offset.z)
 
   row = y + grid.y.length * z
-  unfold grid.position(x, y, z)
-  is_below(y, grid.y.length, z, grid.z.length)
-  is_below(x, grid.x.length, row, grid.z.length * grid.y.length)
   divides(position, grid.x.length, row, x)
-  divides(row, grid.y.length, z, y)
-  unfold grid.neighbor(position, offset)
 }
 
 // Each position is some cell's.
@@ -241,16 +195,6 @@ spec fn Grid.cell_at(self, position: Int) -> (Int, Int, Int) {
 internal proof fn neighbors_are_inside(grid: Grid, offset: Offset) {
   claim every position in 0..grid.size() {
     if grid.neighbor(position, offset) is some(other) { 0 <= other < grid.size() }
-  } by {
-    if grid.shortest() > 0 {
-      (x, y, z) = grid.cell_at(position)
-      by_coordinates(grid, x, y, z, offset)
-      if grid.x.reach(x + offset.x) is some(i)
-          and grid.y.reach(y + offset.y) is some(j)
-          and grid.z.reach(z + offset.z) is some(k) {
-        by_coordinates(grid, i, j, k, offset)
-      }
-    }
   }
 }
 
@@ -291,9 +235,6 @@ proof fn corners_decide(grid: Grid, offset: Offset) {
 
   prove every position in 0..grid.size() {
     if grid.neighbor(position, offset) is none { walls_any } else { not walls_all }
-  } by {
-    (x, y, z) = grid.cell_at(position)
-    by_coordinates(grid, x, y, z, offset)
   }
 }
 
@@ -308,8 +249,6 @@ proof fn brings_one(
 ) {
   require axis.is_moved_by(moves, stride, offset), 0 <= inner < stride, 0 <= at < axis.length
   claim axis.brings(moves, stride, inner, at, outer, axis.reach(at + offset))
-
-  unfold axis.is_moved_by(moves, stride, offset)
 }
 
 // A cell's position, as each axis sees it.
@@ -341,7 +280,6 @@ proof fn axes_combine(
   (x, y, z) = grid.cell_at(position)
   by_coordinates(grid, x, y, z, offset)
   has_places(grid, x, y, z)
-  is_below(x, width, y, height)
   brings_one(grid.z, along_z, width * height, offset.z, x + width * y, z, 0)
   slides.one_after_another(along_x + along_y, along_z, position)
   if grid.z.reach(z + offset.z) is some(layer) {
@@ -350,9 +288,7 @@ proof fn axes_combine(
     slides.one_after_another(along_x, along_y, grid.position(x, y, layer))
     if grid.y.reach(y + offset.y) is some(row) {
       has_places(grid, x, row, layer)
-      is_below(row, height, layer, grid.z.length)
       brings_one(grid.x, along_x, 1, offset.x, 0, x, row + height * layer)
-      has_places(grid, grid.x.reach(x + offset.x) else 0, row, layer)
     }
   }
 }

@@ -37,10 +37,6 @@ proof fn pair_word_has(low: Row, high: Row, at: Int, shift: Int, is_inverted: Bo
   require 0 <= at < 2 * row_words - 1, 0 <= shift < 64, 0 <= k < 64
   claim has_bit(pair_word(low, high, at, shift, word_of(is_inverted)), k)
     == (pair_has(low, high, 64 * at + shift + k) != is_inverted)
-
-  word = joined(word_in(low, high, at), word_in(low, high, at + 1), shift)
-  prove has_bit(word ^ word_of(is_inverted), k) == (has_bit(word, k) != is_inverted)
-  prove has_bit(word, k) == pair_has(low, high, 64 * at + shift + k)
 }
 
 pub proof fn has_phase(slide: Slide, position: Int, periods: Int, phase: Int) {
@@ -55,20 +51,13 @@ proof fn phases_add(slide: Slide, a: Int, b: Int) {
 
   periods = a.floor_div(slide.period) + b.floor_div(slide.period)
   prove a + b == periods * slide.period + sum
-  if sum < slide.period {
-    has_phase(slide, a + b, periods, sum)
-  } else {
-    has_phase(slide, a + b, periods + 1, sum - slide.period)
-  }
+  if sum >= slide.period { has_phase(slide, a + b, periods + 1, sum - slide.period) }
 }
 
 proof fn phases_repeat(slide: Slide, position: Int) {
   require position >= 0
   claim slide.phase_of(position)
     == if position < slide.period { position } else { slide.phase_of(position - slide.period) }
-
-  has_phase(slide, slide.period, 1, 0)
-  phases_add(slide, position - slide.period, slide.period)
 }
 
 proof fn words_repeat(slide: Slide, word: u64, start: Int, distance: Int, phase: Int) {
@@ -80,7 +69,6 @@ proof fn words_repeat(slide: Slide, word: u64, start: Int, distance: Int, phase:
   claim slide.is_word(word, start + distance)
 
   phases_repeat(slide, start)
-  phases_repeat(slide, phase)
   phases_add(slide, start, distance)
   prove every k in 0..64 {
     slide.phase_of(phase + k) == slide.phase_of(start + distance + k)
@@ -118,9 +106,6 @@ proof fn has_one_side(source: Source, row: Row, slides: [Stripes], start: Int) {
 
   prove every at in 0..tile_size { row_has(row, at) == source.bit_after(slides, start + at) } by {
     last_slide(source, slides, start + at)
-    phases_repeat(slide, at)
-    phases_add(slide, start, at)
-    prove slide.is_before(start + at) == slide.is_before(start)
   }
 }
 
@@ -152,12 +137,10 @@ proof fn has_both_sides(
   claim source.is_slid(row, slides, start)
 
   phase = slide.phase_of(start)
-  phases_repeat(slide, phase)
   prove every at in 0..tile_size { row_has(row, at) == source.bit_after(slides, start + at) } by {
     last_slide(source, slides, start + at)
     phases_add(slide, start, at)
     phases_add(slide, phase, at)
-    prove slide.is_before(start + at) == slide.is_before(phase + at)
   }
 }
 
@@ -192,19 +175,5 @@ pub spec fn Slide.keeps_to(self, period: Int) -> Bool {
 
 pub proof fn stay_in_periods(slides: [Slide], period: Int, count: Int) {
   require every slide in slides { slide.keeps_to(period) }
-  claim every slide in slides { slide.stays_in(period * count) } by {
-    prove every position in 0..period * count {
-      if slide.origin(position) is some(origin) { 0 <= origin < period * count }
-    } by {
-      period_is_inside(slide, position, count)
-    }
-  }
-}
-
-proof fn period_is_inside(slide: Slide, position: Int, count: Int) {
-  require 0 <= position < slide.period * count
-  claim 0 <= position - slide.phase_of(position) <= slide.period * count - slide.period
-
-  has_phase(slide, position, position / slide.period, position % slide.period)
-  prove position / slide.period <= count - 1
+  claim every slide in slides { slide.stays_in(period * count) }
 }

@@ -30,12 +30,6 @@ spec fn Cells.is_sum(self, total: Bundle, terms: [Term]) -> Bool {
 proof fn distance_stands_for(value: Int, base: Int, count: Int, width: Int) {
   require count == width or 0 <= value - base < pow2(count)
   claim stands_for(low_bits(value - base, count), base, value, width)
-
-  if count == width {
-    binary.add_after_cut(value - base, base, width)
-  } else {
-    binary.fits(value - base, count)
-  }
 }
 
 proof fn adds_term(cells: Cells, term: Term, position: Int, sum: Int) {
@@ -53,9 +47,7 @@ proof fn adds_term(cells: Cells, term: Term, position: Int, sum: Int) {
 
   value = cells.array.neighbor_at(position, cells.grid, term.offset, cells.wall)
   grids.neighbors_are_inside(cells.grid, term.offset)
-  prove cells.term_at(position, term) == term.weight * value
   scales(sum, term.weight, distance, cells.base, value, cells.width)
-  binary.fits(sum, cells.width)
 }
 
 proof fn scales(sum: Int, weight: Int, distance: Int, base: Int, value: Int, width: Int) {
@@ -76,12 +68,6 @@ proof fn term_is_in_range(array: Planes, position: Int, grid: Grid, term: Term, 
   claim ends.0 <= array.term_at(position, grid, term, wall) <= ends.1
 
   grids.neighbors_are_inside(grid, term.offset)
-  (low, high) = grid.neighbor_range(array.range, term.offset, wall)
-  value = array.neighbor_at(position, grid, term.offset, wall)
-  prove low <= value <= high
-  prove min(term.weight * low, term.weight * high)
-    <= term.weight * value
-    <= max(term.weight * low, term.weight * high)
 }
 
 proof fn stencil_is_in_range(array: Planes, position: Int, grid: Grid, terms: [Term], wall: Int) {
