@@ -2,7 +2,10 @@
 
 ## Open questions
 
-None.
+- What should `divided_to_nearest(0)` do? The ticket doesn't say, and an ordinary array can't mark a
+  position. For now it's refused with `:undefined_at(0)`, as `divided_by` and then `complete` would
+  be, so that rule 5 holds. An empty array has no position to mark, so it gives an empty array, with
+  the range 0..=0.
 
 ## Rules that must always hold
 
@@ -17,12 +20,16 @@ None.
 6. A total or a count includes each of my positions once, and nothing else.
 7. Every cell of a grid gets exactly what an ordinary loop over coordinates would give. Nothing
    leaks in from the end of another row or layer, or from beyond the last position.
+8. Each answer of `divided_to_nearest` is within one half of the exact quotient, and is even if it's
+   exactly one half away.
 
 ## Other rules
 
 - A result may grow past 32 bits, until its range fits neither an Int nor a u64.
-- Values may be signed. Division rounds toward zero, and a negative number's root marks its
+- Values may be signed. `divided_by` rounds toward zero, and a negative number's root marks its
   position.
+- `divided_to_nearest` takes one Int, of either sign, for all positions. Its range is the smallest
+  that the array's range allows, and it's refused if that's too wide, even if the array is empty.
 - A plane may be shared, deferred or a known constant.
 - A remainder has the sign of its dividend, as with Stet's `%`.
 - With several divisors and several quotients, a remainder's range may be wider than needed: 100 by
