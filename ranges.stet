@@ -294,6 +294,25 @@ fn quotients(low: i128, high: i128, least: i128, greatest: i128) -> Range fails 
   )
 }
 
+// The quotients by one divisor, each rounded to the nearest integer, or to the even one in a tie.
+// Zero gives no quotients, and so 0..=0.
+pub fn Range.divided_to_nearest(self, divisor: Int) -> Range fails Error {
+  if divisor == 0 { return Range.only(0) }
+
+  (a, b) = (rounded_quotient(@low, divisor), rounded_quotient(@high, divisor))
+  Range(min(a, b), max(a, b))
+}
+
+fn rounded_quotient(dividend: i128, divisor: Int) -> i128 {
+  require fits_a_word(dividend, dividend), divisor != 0
+
+  (amount, step) = (dividend.abs(), i128(divisor).abs())
+  (whole, rest) = (amount / step, amount % step)
+  rounds_up = 2 * rest > step or (2 * rest == step and whole % 2 == 1)
+  magnitude = whole + Int(rounds_up)
+  if (dividend < 0) != (divisor < 0) { -magnitude } else { magnitude }
+}
+
 // The remainders by every divisor but zero, which have the sign of the dividend.
 pub fn Range.remainder(self, divisor: Range) -> Range {
   claim every x: i128, y: i128 {

@@ -52,4 +52,23 @@ test "a remainder's range is the smallest for one divisor, one quotient or divid
   }
 }
 
+test "a range that's divided to the nearest runs from its least quotient to its greatest" {
+  for range in ranges_within(14) {
+    for divisor in -6..=6 {
+      values = List.filled_by(Int(range.high - range.low) + 1, n => Int(range.low) + n)
+      answers = values.filter_map(x => (x * divisor.sign()).mul_div(1, divisor.abs(), :half_even))
+      expect range.divided_to_nearest(divisor) == Range(answers.min() else 0, answers.max() else 0)
+    }
+  }
+}
+
+test "a range's nearest quotients may reach the ends of a word, but not pass them" {
+  (signed, unsigned) = (Range(Int.min_value(), Int.max_value()), Range(0, u64.max_value()))
+  expect unsigned.divided_to_nearest(1) == unsigned and signed.divided_to_nearest(1) == signed
+  expect unsigned.divided_to_nearest(2) == Range(0, 1 << 63)
+  expect unsigned.divided_to_nearest(-2) == Range(Int.min_value(), 0)
+  expect unsigned.divided_to_nearest(Int.min_value()) == Range(-2, 0)
+  expect each(signed, unsigned).divided_to_nearest(-1) fails :too_wide
+}
+
 expect "{Range.signed(5)}" == "-16..=15"
