@@ -77,6 +77,36 @@ pub fn divide(
   numbers.negated_where(edit circuit, is_negative, bits)
 }
 
+// Rounds to the nearest integer, or to the even one in a tie.
+pub fn divide_to_nearest(
+  edit circuit: Circuit,
+  number: Number,
+  divisor: Int,
+  width: Size,
+) -> List<Wire> {
+  require divisor != 0
+
+  (dividend, is_negative) = numbers.split_sign(edit circuit, number)
+  step = i128(divisor).abs()
+  step_bits = numbers.constant(step, numbers.bit_width(step))
+  quotient_width = numbers.bit_width(i128(number.range.magnitude()) / step)
+
+  var rest = dividend
+  quotient = divide_unsigned(edit circuit, edit rest, step_bits, quotient_width)
+  goes_up = rounds_up(edit circuit, quotient, rest, step)
+
+  var bits = numbers.resized(quotient, width)
+  numbers.add_to(edit circuit, edit bits, [goes_up])
+  numbers.negated_where(edit circuit, is_negative.inverted_if(divisor < 0), bits)
+}
+
+// Whether twice the remainder is above the divisor. Adding an odd quotient's lowest bit only makes
+// a difference in a tie.
+fn rounds_up(edit circuit: Circuit, quotient: [Wire], rest: [Wire], divisor: i128) -> Wire {
+  is_odd = quotient.get(0) else off
+  numbers.below_constant(edit circuit, [is_odd] + rest, divisor + 1).inverted()
+}
+
 // Long division. `rest` starts as the dividend, and ends as the remainder. The width has to be
 // enough for the whole quotient.
 fn divide_unsigned(
