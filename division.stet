@@ -192,6 +192,21 @@ fn divide(a: Planes, b: Planes, wanted: quotients.Wanted, range: Range) -> Parti
   }))
 }
 
+// Divides every value by one number. Each gets the integer that's nearest to its exact quotient, or
+// the even one in a tie. A zero divisor would leave every position undefined, so it fails at the
+// first, as `complete` does.
+pub fn Planes.divided_to_nearest(self, divisor: Int) -> Planes fails Error {
+  if divisor == 0 {
+    if @size() > 0 { fail :undefined_at(0) }
+    return Planes.filled(0, 0)
+  }
+
+  range = @range.divided_to_nearest(divisor)
+  width = range.plane_count()
+  bits = @through((edit circuit, x) => quotients.divide_to_nearest(edit circuit, x, divisor, width))
+  Planes.of(range, bits)
+}
+
 // Rounds down. A position is undefined if its value is negative.
 pub fn Planes.square_root(self) -> Partial {
   claim result.range() == @range.square_root()

@@ -3,7 +3,7 @@
 
 import bitplanes { Planes }
 
-import ./samples { Sample, expect_values, packed, pairwise }
+import ./samples { Sample, expect_values, packed, pairwise, plain_quotient }
 
 type Operation =
   | plus
@@ -11,6 +11,7 @@ type Operation =
   | times
   | quotient
   | remainder
+  | sixth
   | root
   | sum
   | lesser
@@ -31,6 +32,7 @@ fn Operation.on_planes(self, a: Planes, b: Planes) -> Planes {
     :times => a.times(b)
     :quotient => a.divided_by(b).or_else(fallback)
     :remainder => a.remainder(b).or_else(0)
+    :sixth => a.divided_to_nearest(6)
     :root => a.square_root().or_else(0)
     :sum => Planes.sum([a, b, a])
     :lesser => a.less_than(b).select(a, b)
@@ -48,6 +50,7 @@ fn Operation.on_numbers(self, x: i128, y: i128) -> i128 {
     :times => x * y
     :quotient => if y == 0 { fallback } else { x / y }
     :remainder => if y == 0 { 0 } else { x % y }
+    :sixth => plain_quotient(x, 6)
     :root => if x < 0 { 0 } else { u64(x).isqrt() }
     :sum => x + y + x
     :lesser => min(x, y)

@@ -121,6 +121,12 @@ pub fn each_width_pair<E>(check: fn([i128], [i128]) fails E) fails E {
   }
 }
 
+// Tries the integers around the exact quotient, and takes the nearest, and then the even one.
+pub fn plain_quotient(x: i128, divisor: Int) -> i128 {
+  around = [x / divisor - 1, x / divisor, x / divisor + 1]
+  around.min_by(q => ((x - q * divisor).abs(), q % 2 != 0)) else panic("there are three")
+}
+
 // Whether an Int holds all of these, or else a u64 does.
 pub fn fit_one_type(values: [i128]) -> Bool {
   values.all(value => Int.of(value) is not none) or values.all(value => u64.of(value) is not none)
