@@ -49,6 +49,12 @@ fn main() {
     xs[at] % ys[at]
   })
 
+  for divisor in [8, 6, -7] {
+    check("nearest quotient", a.divided_to_nearest(divisor), at => {
+      Int(xs[at]).mul_div(divisor.sign(), divisor.abs(), :half_even) else panic("it fits an Int")
+    })
+  }
+
   check("root", a.square_root().or_else(-1), at => if xs[at] < 0 { -1 } else { xs[at].isqrt() })
   check("sum", Planes.sum([a, b, b, a, b]), at => 2 * xs[at] + 3 * ys[at])
   check("select", a.less_than(b).select(a, b), at => min(Int(xs[at]), Int(ys[at])))
