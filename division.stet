@@ -1,4 +1,4 @@
-// The operations that have no answer at some positions.
+// Division and square roots, which may have no answer at some positions.
 
 part of bitplanes
 
@@ -196,14 +196,37 @@ fn divide(a: Planes, b: Planes, wanted: quotients.Wanted, range: Range) -> Parti
 // the even one in a tie. A zero divisor would leave every position undefined, so it fails at the
 // first, as `complete` does.
 pub fn Planes.divided_to_nearest(self, divisor: Int) -> Planes fails Error {
+  claim succeeds
+    == if divisor == 0 { @size() == 0 } else { @range.divided_to_nearest(divisor) succeeds }
+  claim if fails {
+    if divisor == 0 { fails :undefined_at(0) } else { fails :too_wide }
+  }
+
+  claim if succeeds {
+    result.size() == @size() and result.range == @range.divided_to_nearest(divisor)
+  }
+
+  claim if succeeds {
+    every position in 0..@size() {
+      ranges.is_nearest(result.at(position), @at(position), divisor)
+    }
+  }
+
   if divisor == 0 {
     if @size() > 0 { fail :undefined_at(0) }
     return Planes.filled(0, 0)
   }
 
   range = @range.divided_to_nearest(divisor)
+  prove every position in 0..@size() {
+    range.low <= ranges.nearest_quotient(@at(position), divisor) <= range.high
+  } by {
+    ranges.has_nearest_quotient(@range, divisor, i128(@at(position)))
+  }
+
   width = range.plane_count()
   bits = @through((edit circuit, x) => quotients.divide_to_nearest(edit circuit, x, divisor, width))
+  proof has_values(range, bits, position => ranges.nearest_quotient(@at(position), divisor))
   Planes.of(range, bits)
 }
 

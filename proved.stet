@@ -78,6 +78,21 @@ pub fn quotient_at(xs: [i32], ys: [i32], at: Size) -> i128? fails Error {
   Planes.pack(xs).divided_by(Planes.pack(ys)).get(at)
 }
 
+// Rounding moves no value by more than one half, and a tie always goes to the even side. It never
+// refuses a divisor but zero, and a value that divides exactly loses nothing.
+pub fn nearest_quotient_at(xs: [i32], divisor: Int, at: Size) -> i128? fails Error {
+  require at < xs.size
+  claim succeeds == (divisor != 0)
+  claim if succeeds {
+    result is some(q)
+      and (2 * q - 1) * divisor.abs() <= 2 * xs[at] * divisor.sign() <= (2 * q + 1) * divisor.abs()
+      and (q % 2 == 0 or 2 * (q * divisor - xs[at]).abs() != divisor.abs())
+      and (xs[at] % divisor != 0 or q * divisor == xs[at])
+  }
+
+  Planes.pack(xs).divided_to_nearest(divisor).get(at)
+}
+
 // A total has no padding in it, and loses no value.
 pub fn total(values: [Int]) -> i128 {
   claim result == values.sum()

@@ -297,7 +297,37 @@ fn quotients(low: i128, high: i128, least: i128, greatest: i128) -> Range fails 
 // The quotients by one divisor, each rounded to the nearest integer, or to the even one in a tie.
 // Zero gives no quotients, and so 0..=0.
 pub fn Range.divided_to_nearest(self, divisor: Int) -> Range fails Error {
+  // Each end is a quotient, so no smaller range would do.
+  claim if divisor == 0 {
+    succeeds and result == Range.only(0)
+  } else {
+    (a, b) = (nearest_quotient(@low, divisor), nearest_quotient(@high, divisor))
+    if one_type_holds(min(a, b), max(a, b)) {
+      succeeds and result.low == min(a, b) and result.high == max(a, b)
+    } else {
+      fails :too_wide
+    }
+  }
+
+  claim if succeeds and divisor != 0 {
+    every x: i128 {
+      if @has(x) { result.low <= nearest_quotient(x, divisor) <= result.high }
+    }
+  }
+
+  claim if divisor != -1 { succeeds }
+
   if divisor == 0 { return Range.only(0) }
+
+  prove every x: i128 {
+    if @has(x) {
+      (first, last) = (nearest_quotient(@low, divisor), nearest_quotient(@high, divisor))
+      min(first, last) <= nearest_quotient(x, divisor) <= max(first, last)
+    }
+  } by {
+    nearest_keeps_order(@low, x, divisor)
+    nearest_keeps_order(x, @high, divisor)
+  }
 
   (a, b) = (rounded_quotient(@low, divisor), rounded_quotient(@high, divisor))
   Range(min(a, b), max(a, b))
@@ -305,12 +335,51 @@ pub fn Range.divided_to_nearest(self, divisor: Int) -> Range fails Error {
 
 fn rounded_quotient(dividend: i128, divisor: Int) -> i128 {
   require fits_a_word(dividend, dividend), divisor != 0
+  claim result == nearest_quotient(dividend, divisor)
 
   (amount, step) = (dividend.abs(), i128(divisor).abs())
   (whole, rest) = (amount / step, amount % step)
   rounds_up = 2 * rest > step or (2 * rest == step and whole % 2 == 1)
   magnitude = whole + Int(rounds_up)
   if (dividend < 0) != (divisor < 0) { -magnitude } else { magnitude }
+}
+
+// Whether this is within one half of the exact quotient, and is even if it's just one half away.
+pub spec fn is_nearest(quotient: Int, dividend: Int, divisor: Int) -> Bool {
+  twice_the_gap = 2 * (dividend - quotient * divisor).abs()
+  twice_the_gap < divisor.abs() or (twice_the_gap == divisor.abs() and quotient % 2 == 0)
+}
+
+// The one integer that's nearest, or 0 if there's no quotient.
+pub spec fn nearest_quotient(dividend: Int, divisor: Int) -> Int {
+  opaque
+
+  claim divisor == 0 or is_nearest(result, dividend, divisor)
+
+  if divisor == 0 { return 0 }
+  below = dividend.floor_div(divisor)
+  if is_nearest(below, dividend, divisor) { below } else { below + 1 }
+}
+
+internal proof fn nearest_is_unique(quotient: Int, dividend: Int, divisor: Int) {
+  require divisor != 0, is_nearest(quotient, dividend, divisor)
+  claim quotient == nearest_quotient(dividend, divisor)
+}
+
+internal proof fn has_nearest_quotient(dividend: Range, divisor: Int, x: i128) {
+  require dividend.has(x), divisor != 0
+  claim if dividend.divided_to_nearest(divisor) returns range {
+    range.low <= nearest_quotient(x, divisor) <= range.high
+  }
+}
+
+proof fn nearest_keeps_order(dividend: Int, larger: Int, divisor: Int) {
+  require divisor != 0, dividend <= larger
+  claim if divisor > 0 {
+    nearest_quotient(dividend, divisor) <= nearest_quotient(larger, divisor)
+  } else {
+    nearest_quotient(dividend, divisor) >= nearest_quotient(larger, divisor)
+  }
 }
 
 // The remainders by every divisor but zero, which have the sign of the dividend.

@@ -5,7 +5,7 @@ part proofs/quotients
 import ../binary { low_bits }
 import ../gates { Circuit, State, Wire, off, on }
 import ../proofs/wires
-import ../ranges { is_root, root_of }
+import ../ranges { is_root, nearest_quotient, root_of }
 import ./numbers { Number }
 
 pub type Wanted = quotient | remainder
@@ -85,11 +85,26 @@ pub fn divide_to_nearest(
   width: Size,
 ) -> List<Wire> {
   require divisor != 0
+  claim circuit.extends(old circuit) and result.size == width
+  claim every s: State {
+    if circuit.allows(s) and number.is_in_range(s) {
+      s.spells(result, nearest_quotient(number.value(s), divisor))
+    }
+  }
 
   (dividend, is_negative) = numbers.split_sign(edit circuit, number)
   step = i128(divisor).abs()
   step_bits = numbers.constant(step, numbers.bit_width(step))
   quotient_width = numbers.bit_width(i128(number.range.magnitude()) / step)
+
+  prove every s: State {
+    if circuit.allows(s) and number.is_in_range(s) {
+      s.number(step_bits) == step and s.number(dividend) < shifted(step, quotient_width)
+    }
+  } by {
+    binary.fits(step, step_bits.size)
+    quotient_fits(s.number(dividend), step, number.range.magnitude(), step, quotient_width)
+  }
 
   var rest = dividend
   quotient = divide_unsigned(edit circuit, edit rest, step_bits, quotient_width)
@@ -97,12 +112,34 @@ pub fn divide_to_nearest(
 
   var bits = numbers.resized(quotient, width)
   numbers.add_to(edit circuit, edit bits, [goes_up])
-  numbers.negated_where(edit circuit, is_negative.inverted_if(divisor < 0), bits)
+  signs_differ = is_negative.inverted_if(divisor < 0)
+  prove every s: State {
+    if circuit.allows(s) and number.is_in_range(s) {
+      low_bits(if s.is_on(signs_differ) { -s.number(bits) } else { s.number(bits) }, width)
+        == low_bits(nearest_quotient(number.value(s), divisor), width)
+    }
+  } by {
+    is_rounded(number.value(s), divisor, s.number(quotient), s.number(rest), s.is_on(goes_up))
+    binary.add_after_cut(s.number(quotient), s.bit(goes_up), width)
+    binary.cut_first(0, s.number(quotient) + s.bit(goes_up), width)
+  }
+
+  numbers.negated_where(edit circuit, signs_differ, bits)
 }
 
 // Whether twice the remainder is above the divisor. Adding an odd quotient's lowest bit only makes
 // a difference in a tie.
 fn rounds_up(edit circuit: Circuit, quotient: [Wire], rest: [Wire], divisor: i128) -> Wire {
+  claim circuit.extends(old circuit)
+  claim every s: State {
+    if circuit.allows(s) {
+      s.is_on(result) == (2 * s.number(rest) + s.number(quotient) % 2 > divisor)
+    }
+  } by {
+    if quotient.size > 0 { one_below(s, quotient, 0) }
+    one_below(s, [quotient.get(0) else off] + rest, 0)
+  }
+
   is_odd = quotient.get(0) else off
   numbers.below_constant(edit circuit, [is_odd] + rest, divisor + 1).inverted()
 }

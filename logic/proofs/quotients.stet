@@ -83,6 +83,18 @@ proof fn has_sign(x: Int, y: Int, quotient: Int, rest: Int, wanted: Wanted) {
   }
 }
 
+proof fn is_rounded(x: Int, y: Int, quotient: Int, rest: Int, goes_up: Bool) {
+  magnitude = quotient + Int(goes_up)
+
+  require y != 0, quotient >= 0, is_divided(x.abs(), y.abs(), quotient, rest, 0)
+  require goes_up == (2 * rest + quotient % 2 > y.abs())
+
+  claim nearest_quotient(x, y) == if (x < 0) != (y < 0) { -magnitude } else { magnitude }
+
+  unfold is_divided(x.abs(), y.abs(), quotient, rest, 0)
+  ranges.nearest_is_unique(if (x < 0) != (y < 0) { -magnitude } else { magnitude }, x, y)
+}
+
 proof fn root_step(
   s: State,
   value: Int,
