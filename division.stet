@@ -220,8 +220,6 @@ pub fn Planes.divided_to_nearest(self, divisor: Int) -> Planes fails Error {
   range = @range.divided_to_nearest(divisor)
   prove every position in 0..@size() {
     range.low <= ranges.nearest_quotient(@at(position), divisor) <= range.high
-  } by {
-    ranges.has_nearest_quotient(@range, divisor, i128(@at(position)))
   }
 
   width = range.plane_count()

@@ -325,6 +325,7 @@ pub fn Range.divided_to_nearest(self, divisor: Int) -> Range fails Error {
       min(first, last) <= nearest_quotient(x, divisor) <= max(first, last)
     }
   } by {
+    // Rounding keeps values in their order, or reverses it, so the range's ends give the extremes.
     nearest_keeps_order(@low, x, divisor)
     nearest_keeps_order(x, @high, divisor)
   }
@@ -364,13 +365,6 @@ pub spec fn nearest_quotient(dividend: Int, divisor: Int) -> Int {
 internal proof fn nearest_is_unique(quotient: Int, dividend: Int, divisor: Int) {
   require divisor != 0, is_nearest(quotient, dividend, divisor)
   claim quotient == nearest_quotient(dividend, divisor)
-}
-
-internal proof fn has_nearest_quotient(dividend: Range, divisor: Int, x: i128) {
-  require dividend.has(x), divisor != 0
-  claim if dividend.divided_to_nearest(divisor) returns range {
-    range.low <= nearest_quotient(x, divisor) <= range.high
-  }
 }
 
 proof fn nearest_keeps_order(dividend: Int, larger: Int, divisor: Int) {

@@ -101,9 +101,6 @@ pub fn divide_to_nearest(
     if circuit.allows(s) and number.is_in_range(s) {
       s.number(step_bits) == step and s.number(dividend) < shifted(step, quotient_width)
     }
-  } by {
-    binary.fits(step, step_bits.size)
-    quotient_fits(s.number(dividend), step, number.range.magnitude(), step, quotient_width)
   }
 
   var rest = dividend

@@ -91,7 +91,6 @@ proof fn is_rounded(x: Int, y: Int, quotient: Int, rest: Int, goes_up: Bool) {
 
   claim nearest_quotient(x, y) == if (x < 0) != (y < 0) { -magnitude } else { magnitude }
 
-  unfold is_divided(x.abs(), y.abs(), quotient, rest, 0)
   ranges.nearest_is_unique(if (x < 0) != (y < 0) { -magnitude } else { magnitude }, x, y)
 }
 
