@@ -37,6 +37,7 @@ demo/main.stet simulates a million particles: `stet build demo/main.stet -o tmp/
 | Make an array | `Planes.pack(values)`, from any integer type up to 64 bits. `Planes.filled(size, value)` is a constant, and takes no planes |
 | Read it | `to_list<T>()`, `get(position)`, `total()`, `size()`, `plane_count()` and the field `range` |
 | Compute | `plus`, `minus`, `times`, `squared`, and `Planes.sum(arrays)`, which resolves carries only once |
+| Divide by one number | `divided_to_nearest(divisor)` rounds to the nearest, with ties to even, and returns an ordinary array (see Rounding) |
 | Compute what may not exist | `divided_by`, `remainder` and `square_root` return a `Partial`. They round toward zero |
 | Use a `Partial` | Its `undefined` is a mask of the zero divisors, or of the negative numbers under a root. `or_else(value)` fills those in, `complete()` fails if there are any, and `get` returns none for them |
 | Compare | `less_than`, `at_most`, `equal_to`, `at_least` and `greater_than` return a `Mask` |
@@ -95,6 +96,38 @@ range is the sum of each weight times that neighbor's range, and only that has t
 needs at least one term. It adds a few terms at a time, so however many there are, it works in about
 six times its result's planes.
 
+## Rounding
+
+`divided_by` rounds toward zero, so a simulation that divides at every step leaks.
+`divided_to_nearest` takes one Int of either sign, and gives each position the integer that's
+nearest to its exact quotient. A quotient that's exactly halfway goes to the even one. Here is one
+step of heat flow on an insulated plate, where a stencil is divided by the sum of its weights:
+
+```stet
+import local/bitplanes { Axis, Grid, Offset, Planes, Term }
+
+fn main() {
+  heat = Planes.pack([10, 20, 30, 40, 50, 60])
+  plate = Grid { x: Axis(3, :nearest), y: Axis(2, :nearest) }
+
+  sides = [Offset(1, 0), Offset(-1, 0), Offset(0, 1), Offset(0, -1)]
+  terms = [Term(Offset(0, 0), 4)] + sides.map(offset => Term(offset, 1))
+  sums = heat.stencil(plate, terms)
+  Console.print("{sums.to_list<Int>()}")  // [120, 190, 260, 300, 370, 440]
+
+  next = sums.divided_to_nearest(8)
+  Console.print("{next.to_list<Int>()} in {next.range}")  // [15, 24, 32, 38, 46, 55] in 10..=60
+  Console.print("{heat.total()} before, {next.total()} after")  // 210 before, 210 after
+}
+```
+
+The result's range is the smallest that the array's range allows, so this step can be repeated with
+no call of `tightened`. Only a divisor of -1 can make the range too wide. A divisor of zero fails
+with `:undefined_at(0)`, unless the array is empty.
+
+Each cell is rounded by itself, so the total may still change a little. In 100 of these steps, 4,000
+by 2,500 random 11-bit cells lost about 0.001% of their heat, against 4.3% with `divided_by`.
+
 ## Speed
 
 Each operation builds a circuit of gates, which is compiled and run on 4,096 positions at a time,
@@ -129,7 +162,9 @@ cores, or 0.7 s on one. Unpacking, moving and repacking took 2 s on four. These 
 from a machine that's about a third as fast as the table's. On its four cores, with ten million
 5-bit cells in rows of any length, `neighbors` takes 0.4 to 1.3 ms, and a stencil of 5 by 5 by 5
 takes 0.1 to 0.3 s. An offset's size only matters to a `:nearest` edge, where the time grows with
-its count of bits: one that goes halfway across the grid takes 4 to 8 ms.
+its count of bits: one that goes halfway across the grid takes 4 to 8 ms. On the same
+machine, 100 steps of the heat flow under Rounding take 1.1 to 1.5 s on ten million 11-bit cells.
+`divided_to_nearest` is about 1 ms of each step.
 
 The gain is greatest for narrow values. On one core, an ordinary loop divides 11-bit values faster,
 and multiplies 32-bit ones faster. Packing costs more than an addition, so keep values in planes
@@ -147,6 +182,10 @@ are on the public calls, and proved.stet has a few that run from one ordinary li
   `times`, `squared`, `Planes.sum`, `divided_by`, `remainder`, `square_root`, the comparisons,
   `select`, and the calls that combine masks. An operation is refused only if its operands' sizes
   differ, a sum has no arrays, or its range fits neither an Int nor a u64, and its error says which.
+- Each answer of `divided_to_nearest` is within one half of the exact quotient, and is even if it's
+  exactly one half away. Its range is the smallest that the array's range allows. It's refused only
+  if a position would be divided by zero, or if the divisor is -1 and the range is too wide, and the
+  error says which.
 - Just the zero divisors, or the negative numbers under a root, are marked. There `get` returns
   none, `or_else` puts its fallback, and `complete` fails with the first such position.
 - `total` and `count` take each position once, and no padding. A mask's `get`, `first`, `positions`
@@ -186,6 +225,7 @@ Here is where they stop:
 - Nothing is proved about speed, or about memory beyond the count of planes. When a result is
   deferred, that its circuit stays small, that `stored` stores it, that a sum resolves its carries
   only once, and that a stencil's memory doesn't grow by an array for each term, are only tested.
+- How little a plate's total heat changes is only tested.
 - They assume the claims of Stet's own library, and that work on several cores has the result of a
   plain loop.
 
@@ -194,4 +234,5 @@ of small ranges, samples of every pair of widths, and generated ranges of up to 
 cover chains of operations, random circuits, sizes around each boundary of the layout, every size of
 batch, the particle benchmark beside a plain simulation, and two million values on several cores,
 with several callers at once. Neighbors and stencils are compared with an ordinary loop over
-coordinates, on generated grids and on two million cells. A script runs this page's examples.
+coordinates, on generated grids and on two million cells. Rounding is tried on both sides of a tie,
+for divisors of every width. A script runs this page's examples.
