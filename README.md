@@ -125,8 +125,10 @@ The result's range is the smallest that the array's range allows, so this step c
 no call of `tightened`. Only a divisor of -1 can make the range too wide. A divisor of zero fails
 with `:undefined_at(0)`, unless the array is empty.
 
-Each cell is rounded by itself, so the total may still change a little. In 100 of these steps, 4,000
-by 2,500 random 11-bit cells lost about 0.001% of their heat, against 4.3% with `divided_by`.
+Each cell is rounded by itself, so **the total isn't kept**, and how much it changes depends on the
+values. In 100 of these steps, 4,000 by 2,500 random 11-bit cells lost about 0.001% of their heat,
+against 4.3% with `divided_by`. But one cell of 2047 on a plate of zeros lost 38%, since heat that's
+spread thinly rounds to nothing.
 
 ## Speed
 
@@ -174,7 +176,7 @@ between steps. Building a circuit takes from 2 µs for 5-bit numbers to 100 µs 
 ## What's proved, and what's tested
 
 These are proved for arrays of every size and range, whether they're stored or deferred. The claims
-are on the public calls, and proved.stet has a few that run from one ordinary list to another.
+are on the public calls, and proved.stet has a few that cover several calls in a row.
 
 - What you pack comes back from `to_list` and `get`, in order, for each of the eight integer types.
   `to_list` fails only if one of the values doesn't fit.
@@ -186,27 +188,27 @@ are on the public calls, and proved.stet has a few that run from one ordinary li
   exactly one half away. Its range is the smallest that the array's range allows. It's refused only
   if a position would be divided by zero, or if the divisor is -1 and the range is too wide, and the
   error says which.
-- Just the zero divisors, or the negative numbers under a root, are marked. There `get` returns
-  none, `or_else` puts its fallback, and `complete` fails with the first such position.
-- `total` and `count` take each position once, and no padding. A mask's `get`, `first`, `positions`
-  and `words` all give just the positions that are set.
+- A `Partial` marks just the zero divisors, or the negative numbers under a root. There `get`
+  returns none, `or_else` puts its fallback, and `complete` fails with the first such position.
+- `total` and `count` include each position once, and nothing else. A mask's `get`, `first`,
+  `positions` and `words` all give just the positions that are set.
 - `neighbors` gives each cell of an array or a mask what its coordinates and the edges' rules lead
   to, and `stencil` gives the exact weighted sum of those. Both have just the ranges that are given
   under Grids. They're refused only if the grid doesn't fit, a stencil has no terms, or the final
   range fits neither an Int nor a u64, and the error says which.
 - No value is ever outside its array's range. `stored`, `tightened` and `with_range` change no
   value, and `with_range` fails only if one is outside the new range. Its error has such a value.
-- Every array has its range's count of planes, which is enough to tell all the range's values apart,
-  and one fewer wouldn't be. No array keeps more planes alive than that, and no mask more than two.
+- Every array has the fewest planes that can tell its range's values apart. No array keeps more
+  planes in memory than that, and no mask more than two.
 - `pack` and `tightened` give the smallest range that has the values. A sum, a difference, a
   product, a square, a quotient or a root gets the smallest that its operands' ranges allow.
 - A remainder's range goes no further from zero than its dividend's, and stops short of the largest
-  divisor. It's the smallest that its operands' ranges allow if they allow only one divisor or only
-  one quotient, or if the dividend's has zero. Otherwise it may be wider (NOTES.md).
+  divisor. It's the smallest that its operands' ranges allow if there's only one possible divisor or
+  quotient, or if the dividend's range includes zero. Otherwise it may be much wider than needed.
 
 The proofs follow the code that runs, through each layer:
 
-| Layer | What's proved of it | Its claims' terms |
+| Layer | What's proved of it | Where its claims' terms are defined |
 |-|-|-|
 | gates.stet, logic/ | A circuit gives its answer, however its gates were simplified | states.stet, binary.stet |
 | schedule.stet | The compiled steps give the circuit's answers | lanes.stet |
@@ -214,18 +216,20 @@ The proofs follow the code that runs, through each layer:
 | bundles.stet, words.stet, extremes.stet, transpose.stet | Sharing, storing, reading, counting, measuring and packing are right in every batch | positions.stet |
 | grids.stet, moves.stet, slides.stet | Sliding whole words along each axis brings every cell its neighbor, and nothing else | coordinates.stet |
 
-Here is where they stop:
+Here is where the proofs stop:
 
 - They cover the calls that return. That a call ends, and doesn't panic, is only tested, though the
   code in ranges.stet is proved not to panic.
-- Some things are checked as the code runs: that a gate reads only earlier gates, that the compiler
-  has a signal when it needs it, and any index or sum that isn't proved safe. A slip there would
-  panic, and couldn't give a wrong answer.
+- Some things are checked as the code runs: that a gate's inputs are ready before it reads them, and
+  any index or sum that isn't proved safe. A slip there would panic, and couldn't give a wrong
+  answer.
 - The two sizes in a `:sizes_differ`, and which error `Range(low, high)` gives, are only tested.
-- Nothing is proved about speed, or about memory beyond the count of planes. When a result is
-  deferred, that its circuit stays small, that `stored` stores it, that a sum resolves its carries
-  only once, and that a stencil's memory doesn't grow by an array for each term, are only tested.
-- How little a plate's total heat changes is only tested.
+- Nothing is proved about speed, or about memory beyond the count of planes. So these are only
+  tested: which results are deferred, that their circuits stay small, that `stored` stores them,
+  that a sum resolves its carries only once, and that a stencil's memory doesn't grow by an array
+  for each term.
+- Nothing is proved about a plate's total heat. A test shows that random cells keep nearly all of
+  it, but a plate that's mostly cold can lose a large part (see Rounding).
 - They assume the claims of Stet's own library, and that work on several cores has the result of a
   plain loop.
 
