@@ -8,6 +8,11 @@ const step_count = 100
 
 // One step on an insulated plate. README.md shows this function.
 fn next_heat(heat: Planes, width: Int, height: Int) -> Planes {
+  // No heat is lost or made, no cell leaves the range, and the planes don't grow.
+  claim if succeeds {
+    result.size() == heat.size() and result.total() == heat.total() and result.range == heat.range
+  }
+
   plate = Grid { x: Axis(width, :nearest), y: Axis(height, :nearest) }
   sides = [Offset(1, 0), Offset(-1, 0), Offset(0, 1), Offset(0, -1)]
   terms = [Term(Offset(0, 0), 4)] + sides.map(side => Term(side, 1))
