@@ -69,6 +69,16 @@ test "an insulated plate keeps its range, and nearly all its heat, for 100 steps
   expect heat.range == start.range
 }
 
+test "rounding each cell by itself loses heat that's spread thinly" {
+  var heat =
+    Planes.pack(List.filled_by(101 * 101, at => if at == 50 + 101 * 50 { 2047 } else { 0 }))
+  for _ in 0..100 {
+    heat = heat.stencil(flat_grid(101, 101, :nearest), heat_terms()).divided_to_nearest(8)
+  }
+
+  expect heat.total() == 1262
+}
+
 test "a zero divisor is refused, unless there's no position to divide" {
   expect packed(each([0], [7, -7])).divided_to_nearest(0) fails :undefined_at(0)
 
