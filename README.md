@@ -128,7 +128,51 @@ with `:undefined_at(0)`, unless the array is empty.
 Each cell is rounded by itself, so **the total isn't kept**, and how much it changes depends on the
 values. In 100 of these steps, 4,000 by 2,500 random 11-bit cells lost about 0.001% of their heat,
 against 4.3% with `divided_by`. But one cell of 2047 on a plate of zeros lost 38%, since heat that's
-spread thinly rounds to nothing.
+spread thinly rounds to nothing. Where the total matters, use the step below.
+
+## Heat that keeps its total
+
+This is the same flow, but it rounds the heat that crosses each side, and not what each cell ends up
+with. One cell then gains just what the other loses, so the total stays exactly as it was.
+
+```stet
+import local/bitplanes { Axis, Grid, Offset, Planes }
+
+// What each cell gains from its neighbor on one side. The neighbor gains just the opposite.
+fn gain(heat: Planes, plate: Grid, side: Offset) -> Planes {
+  heat.neighbors(plate, side).minus(heat).divided_to_nearest(8)
+}
+
+fn next_heat(heat: Planes, width: Int, height: Int) -> Planes {
+  plate = Grid { x: Axis(width, :nearest), y: Axis(height, :nearest) }
+  (left, right) = (gain(heat, plate, Offset(-1, 0)), gain(heat, plate, Offset(1, 0)))
+  (above, below) = (gain(heat, plate, Offset(0, -1)), gain(heat, plate, Offset(0, 1)))
+  next = Planes.sum([heat, left, right, above, below])
+  next.with_range(heat.range)
+}
+
+fn main() {
+  var cells = List.filled(101 * 101, 0)
+  cells[50 + 101 * 50] = 2047
+
+  var heat = Planes.pack(cells)
+  for _ in 0..100 { heat = next_heat(heat, 101, 101) }
+
+  Console.print("{heat.total()} in all")  // 2047 in all
+  Console.print("{heat.range} in {heat.plane_count()} planes")  // 0..=2047 in 11 planes
+  Console.print("{heat.tightened().range.high} in the hottest cell")  // 31 in the hottest cell
+}
+```
+
+- **The planes don't grow.** No cell leaves the starting range, so `with_range` never fails here.
+  That range may be anywhere from -2^62 to 2^62 - 1. Past that, a step may fail with `:too_wide`.
+- **It takes nearly twice as long** as the step under Rounding. For 100 steps on ten million 11-bit
+  cells, that was 1.1 s against 0.6 s on four cores, and 4.2 s against 2.6 s on one.
+  bench/heat/main.stet times it.
+- **Heat stops spreading when no two side neighbors differ by more than 4,** since an eighth of that
+  rounds to zero. So a plate needn't end up level: the one above stops after 52 steps, as a mound
+  that's 31 high. To spread it further, count heat in smaller units. If you first multiply by 256,
+  which takes eight more planes, it only stops at differences of 1/64 of the old unit.
 
 ## Speed
 
@@ -205,6 +249,8 @@ are on the public calls, and proved.stet has a few that cover several calls in a
 - A remainder's range goes no further from zero than its dividend's, and stops short of the largest
   divisor. It's the smallest that its operands' ranges allow if there's only one possible divisor or
   quotient, or if the dividend's range includes zero. Otherwise it may be much wider than needed.
+- The example `next_heat` keeps a plate's total and its range. It's never refused if the width and
+  the height fit the array, and the range is within -2^62 to 2^62 - 1. Its claims are in bench/heat.
 
 The proofs follow the code that runs, through each layer:
 
@@ -228,8 +274,8 @@ Here is where the proofs stop:
   tested: which results are deferred, that their circuits stay small, that `stored` stores them,
   that a sum resolves its carries only once, and that a stencil's memory doesn't grow by an array
   for each term.
-- Nothing is proved about a plate's total heat. A test shows that random cells keep nearly all of
-  it, but a plate that's mostly cold can lose a large part (see Rounding).
+- How `next_heat` spreads the heat, and when that stops, are only tested. Nothing is proved about
+  the total after the step under Rounding, which can lose a large part of it.
 - They assume the claims of Stet's own library, and that work on several cores has the result of a
   plain loop.
 
@@ -239,4 +285,5 @@ cover chains of operations, random circuits, sizes around each boundary of the l
 batch, the particle benchmark beside a plain simulation, and two million values on several cores,
 with several callers at once. Neighbors and stencils are compared with an ordinary loop over
 coordinates, on generated grids and on two million cells. Rounding is tried on both sides of a tie,
-for divisors of every width. A script runs this page's examples.
+for divisors of every width. A script runs this page's examples, and checks that its `next_heat` is
+the one that's proved.

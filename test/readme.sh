@@ -16,3 +16,12 @@ for number in $(seq "$count"); do
     exit 1
   fi
 done
+
+# The heat step that it shows has to be the one that's tested and proved.
+heat_step() { sed -n '/^fn gain(/,/^}/p; /^fn next_heat(/,/^}/p'; }
+
+proved=$(stet doc bench/heat/main.stet --code | sed 's/^ *[0-9]* | //' | heat_step)
+if [ -z "$proved" ] || [ "$(heat_step < README.md)" != "$proved" ]; then
+  echo "the README's heat step isn't the one in bench/heat"
+  exit 1
+fi
