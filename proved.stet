@@ -3,7 +3,7 @@
 import ./bitplanes { Error, Grid, Offset, Planes }
 import ./grids
 
-// What's packed comes back, for each type that can be.
+// What's packed comes back, for each of the eight plain types.
 pub fn u8_comes_back(values: [u8]) -> List<u8> fails Error {
   claim succeeds and result == values
 
@@ -50,6 +50,29 @@ pub fn int_comes_back(values: [Int]) -> List<Int> fails Error {
   claim succeeds and result == values
 
   Planes.pack(values).to_list<Int>()
+}
+
+// The same goes for a ranged type, even one that has no zero and has gaps.
+pub type Cell = Int where 0 <= it <= 31
+pub type Odd = i16 where it % 2 != 0
+
+pub fn cells_come_back(values: [Cell]) -> List<Cell> fails Error {
+  claim succeeds and result == values
+
+  Planes.pack(values).to_list<Cell>()
+}
+
+pub fn odds_come_back(values: [Odd]) -> List<Odd> fails Error {
+  claim succeeds and result == values
+
+  Planes.pack(values).to_list<Odd>()
+}
+
+// Unpacking fails only on a value that doesn't fit, and lets none through.
+pub fn as_odds(values: [i16]) -> List<Odd> fails Error {
+  claim succeeds == every value in values { value % 2 != 0 }
+
+  Planes.pack(values).to_list<Odd>()
 }
 
 // The product of two 32-bit numbers is never refused, and never wraps.
