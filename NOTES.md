@@ -38,7 +38,8 @@
 - Packing or tightening an empty array gives it the range 0..=0.
 - A sum of no arrays is refused, since it would have no size. A stencil with no terms gets the same
   error.
-- `to_list<T>()` fails only if a value doesn't fit a T, even if the tracked range is wider.
+- `to_list<T>()` fails only if a value doesn't fit a T, even if the tracked range is wider. An empty
+  array fits any T, even one that has no zero.
 - A grid is refused if a length is negative, or else if its lengths' exact product isn't the size.
   That comes before any other refusal.
 - An axis that a grid doesn't have is one cell long and wraps, so an offset along it does nothing.

@@ -34,7 +34,7 @@ demo/main.stet simulates a million particles: `stet build demo/main.stet -o tmp/
 
 | To | Call |
 |-|-|
-| Make an array | `Planes.pack(values)`, from any integer type up to 64 bits. `Planes.filled(size, value)` is a constant, and takes no planes |
+| Make an array | `Planes.pack(values)`, from any integer type up to 64 bits (see Types). `Planes.filled(size, value)` is a constant, and takes no planes |
 | Read it | `to_list<T>()`, `get(position)`, `total()`, `size()`, `plane_count()` and the field `range` |
 | Compute | `plus`, `minus`, `times`, `squared`, and `Planes.sum(arrays)`, which resolves carries only once |
 | Divide by one number | `divided_to_nearest(divisor)` rounds to the nearest, with ties to even, and returns an ordinary array (see Rounding) |
@@ -52,6 +52,32 @@ would fit neither an Int nor a u64. A range allows for the worst case, so in a l
 
 Planes hold each value's lowest bits, and the range supplies the rest, so 1023..=1026 takes two.
 Arrays never change. Copying one copies no planes, and tightening a stored one only drops some.
+
+## Types
+
+`pack` and `to_list` take u8, u16, u32, u64, i8, i16, i32 and Int, and any ranged or distinct type
+over one of those, such as Size. `to_list` fails only if one of the values doesn't fit, and its
+`:out_of_range` has such a value. An array's range comes from its values, and not from their type.
+
+```stet
+import local/bitplanes { Planes }
+
+type Cell = Int where 0 <= it <= 31
+
+fn main() {
+  cells: List<Cell> = [20, 7, 31]
+  array = Planes.pack(cells)
+  Console.print("{array.total()} in {array.range}")  // 58 in 7..=31
+  Console.print("{array.to_list<Cell>()}")  // [20, 7, 31]
+
+  _ = array.plus(array).to_list<Cell>() catch error {
+    Console.print("{error}")  // 62 is out of range
+  }
+}
+```
+
+Unpacking into a ranged or distinct type checks each value. For ten million values on four cores,
+that adds 2 to 5 ms. Packing one takes about as long as packing the type beneath it.
 
 ## Grids
 
@@ -223,7 +249,8 @@ These are proved for arrays of every size and range, whether they're stored or d
 are on the public calls, and proved.stet has a few that cover several calls in a row.
 
 - What you pack comes back from `to_list` and `get`, in order, for each of the eight integer types.
-  `to_list` fails only if one of the values doesn't fit.
+  `to_list` fails only if one of the values doesn't fit. That's also proved for two ranged types,
+  one with gaps, and tested for others. A claim of yours that relies on it proves it for your type.
 - Each position gets the result of ordinary arithmetic on its own values, from `plus`, `minus`,
   `times`, `squared`, `Planes.sum`, `divided_by`, `remainder`, `square_root`, the comparisons,
   `select`, and the calls that combine masks. An operation is refused only if its operands' sizes

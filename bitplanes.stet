@@ -30,8 +30,9 @@ pub type Edge = grids.Edge
 pub type Grid = grids.Grid
 pub type Offset = grids.Offset
 
-// The types that can be packed and unpacked: u8, u16, u32, u64, i8, i16, i32 and Int. A type of
-// your own has to prove the trait's claims, so an Int has to hold all its values, or else a u64.
+// The types that can be packed and unpacked: u8, u16, u32, u64, i8, i16, i32 and Int, and any
+// ranged or distinct type over one of those, such as Size. Another type of your own has to prove
+// the trait's claims, so an Int has to hold all its values, or else a u64.
 pub trait Integer = integers.Integer
 
 // An array of integers that all lie in `range`. It never changes, and its copies share their
@@ -185,6 +186,8 @@ pub fn Planes.to_list<T: Integer>(self) -> List<T> fails Error {
     return @unpacked(low, high)
   }
 
+  if @size() == 0 { return [] }
+
   // The values may fit, though the tracked range doesn't.
   tight = @tightened()
   least = T.narrow(tight.range.low) else fail :out_of_range(tight.range.low)
@@ -192,15 +195,25 @@ pub fn Planes.to_list<T: Integer>(self) -> List<T> fails Error {
   tight.unpacked(least, greatest)
 }
 
-// Having both ends as a T shows that every value fits one.
-fn Planes.unpacked<T: Integer>(self, low: T, _high: T) -> List<T> {
+// Having both ends as a T shows that every value fits one, unless T may have gaps.
+fn Planes.unpacked<T: Integer>(self, low: T, _high: T) -> List<T> fails Error {
   proved require low.widen() == @range.low and _high.widen() == @range.high
-  claim result.size == @size()
-  claim every position, value in result { value.widen() == @at(position) } by {
+  claim if succeeds {
+    result.size == @size() and every position, value in result { value.widen() == @at(position) }
+  }
+
+  claim if fails {
+    fails :out_of_range(value) and @has_value(value) and T.narrow(value) is none
+  }
+
+  if T.may_have_gaps { return transpose.unpack_checked(@offsets(), low) }
+
+  values = transpose.unpack(@offsets(), low)
+  prove every position, value in values { value.widen() == @at(position) } by {
     unfold transpose.is_sum(value, low, @at(position) - @range.low)
   }
 
-  transpose.unpack(@offsets(), low)
+  values
 }
 
 // The same values, in the smallest range that has them all. A tracked range allows for the worst

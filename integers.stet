@@ -1,7 +1,11 @@
 // The integer types that can be packed and unpacked. Each does its arithmetic at its own width, so
 // that a vector holds as many values as it can.
 
-pub trait Integer: Plain + Ordered {
+pub trait Integer: Plain + Ordered reads, builds {
+  // Whether it may lack zero, or a value between two that it has. Each value is then narrowed by
+  // itself as it's unpacked.
+  const may_have_gaps: Bool = false
+
   // Any two values can share an array, so an Int has to hold them all, or else a u64.
   pure widen(self) -> i128
     claim Int.min_value() <= result <= u64.max_value()
@@ -11,7 +15,11 @@ pub trait Integer: Plain + Ordered {
     claim result == (@widen() < other.widen())
 
   pure narrow(value: i128) -> Self?
-    claim if result is some(narrowed) { narrowed.widen() == value } else { value != 0 }
+    claim if result is some(narrowed) {
+      narrowed.widen() == value
+    } else {
+      value != 0 or Self.may_have_gaps
+    }
 
   // Eight of its bits in two's complement, from bit `shift` on.
   pure byte_at(self, shift: Int) -> u8
@@ -19,7 +27,7 @@ pub trait Integer: Plain + Ordered {
 
   // The byte may reach a signed type's sign bit, which is why this wraps.
   pure plus_byte(self, byte: u8, shift: Int) -> Self
-    claim if 0 <= shift < 64 and shift % 8 == 0 {
+    claim if not Self.may_have_gaps and 0 <= shift < 64 and shift % 8 == 0 {
       every high: Self {
         @widen() + (Int(byte) << shift) > high.widen()
           or result.widen() == @widen() + (Int(byte) << shift)
@@ -89,4 +97,33 @@ pub Int is Integer {
   fn narrow(value: i128) -> Int? { Int.of(value) }
   fn byte_at(self, shift: Int) -> u8 { u8.wrap(self >> shift) }
   fn plus_byte(self, byte: u8, shift: Int) -> Int { self +% Int.wrap(u64(byte) <<% shift) }
+}
+
+// A ranged or distinct type has one part, which is the integer beneath it.
+every wrapper of Integer is Integer {
+  may_have_gaps = true
+
+  fn widen(self) -> i128 {
+    for beneath in Self { return self[beneath].widen() }
+    panic("a wrapper has a part")
+  }
+
+  fn is_below(self, other: Self) -> Bool {
+    for beneath in Self { return self[beneath].is_below(other[beneath]) }
+    panic("a wrapper has a part")
+  }
+
+  fn narrow(value: i128) -> Self? {
+    Self { for _<F> => try F.narrow(value) } catch _ { none }
+  }
+
+  fn byte_at(self, shift: Int) -> u8 {
+    for beneath in Self { return self[beneath].byte_at(shift) }
+    panic("a wrapper has a part")
+  }
+
+  // Unpacking can't use this, since a sum of some of a value's bytes may fall in a gap.
+  fn plus_byte(self, byte: u8, shift: Int) -> Self {
+    Self.narrow(@widen() + (i128(byte) << shift)) else self
+  }
 }

@@ -3,9 +3,11 @@
 part proofs/transpose
 
 import masks
+import parallel
 
 import ./binary { bit_at, low_bits }
 import ./bundles { Bundle }
+import ./errors { Error }
 import ./integers { Integer }
 import ./machine { Output, Row, number_in, row_has, row_words, rows_have, tile_size, zeros }
 import ./proofs/wires
@@ -52,8 +54,6 @@ simd fn batch_extremes<T: Integer>(values: [T], start: Size, end: Size) -> (T, T
 
   (low, high)
 }
-
-fn zero<T: Integer>() -> T { T.narrow(0) else panic("every integer type has a zero") }
 
 // Stores each value's lowest bits.
 pub fn pack<T: Integer>(values: [T], plane_count: PlaneCount) -> Bundle {
@@ -129,7 +129,7 @@ inline fn pack_tile<T: Integer>(values: [T], edit tile: [Row]) {
   whole = values.size / 64 * 64
   pack_words(values, 0, edit tile)
   if whole < values.size {
-    var padded = [zero<T>(); 64]
+    var padded = [values[whole]; 64]
     padded[..values.size - whole].copy_from(values[whole..])
     pack_words(padded, whole / 64, edit tile)
   }
@@ -184,25 +184,23 @@ inline fn pack_byte<T: Integer>(group: [T], first: Size, word: Size, edit tile: 
   }
 }
 
-// Whether the value is low + offset, if any T is that large.
+// Whether the value is low + offset, if any T is that large. It says nothing of a type with gaps.
 pub spec fn is_sum<T: Integer>(value: T, low: T, offset: Int) -> Bool {
   opaque
 
-  every high: T {
+  T.may_have_gaps or every high: T {
     low.widen() + offset > high.widen() or value.widen() == low.widen() + offset
   }
 }
 
-// Adds low to each of the offsets. The sums have to fit a T.
+// Adds low to each of the offsets. The sums have to fit a T, which has no gaps.
 pub fn unpack<T: Integer>(offsets: Bundle, low: T) -> List<T> {
   require offsets.wires.size <= 64
   claim result.size == offsets.size
   claim every position, value in result { is_sum(value, low, offsets.number(position)) }
 
   program = offsets.program()
-
-  // A list of zeros costs nothing until the cores write to it.
-  var values = List.filled(offsets.size, zero<T>())
+  var values = blank(offsets.size, low)
   values.parallel_chunks(bundles.batch_size(offsets.size), (start, edit batch) => {
     invariant every position, value in values {
       position >= start or is_sum(value, low, offsets.number(position))
@@ -217,6 +215,91 @@ pub fn unpack<T: Integer>(offsets: Bundle, low: T) -> List<T> {
   })
 
   values
+}
+
+// Whether this is low plus one of the offsets, and doesn't fit a T.
+pub spec fn is_misfit<T: Integer>(sum: i128, offsets: Bundle, low: T) -> Bool {
+  T.narrow(sum) is none
+    and any position in 0..offsets.size { sum == low.widen() + offsets.number(position) }
+}
+
+// Adds low to each of the offsets, for any type. It fails with the first sum that doesn't fit.
+pub fn unpack_checked<T: Integer>(offsets: Bundle, low: T) -> List<T> fails Error {
+  require offsets.wires.size <= 64
+  claim if succeeds {
+    result.size == offsets.size and every position, value in result {
+      value.widen() == low.widen() + offsets.number(position)
+    }
+  }
+
+  claim if fails { fails :out_of_range(sum) and is_misfit(sum, offsets, low) }
+
+  (program, step) = (offsets.program(), bundles.batch_size(offsets.size))
+  var values = blank(offsets.size, low)
+  var misfits = List<i128?>.filled(offsets.size.ceil_div(step), none)
+  parallel.each_index(misfits.size, batch => {
+    invariant every done in 0..batch {
+      if misfits[done] is some(sum) { is_misfit(sum, offsets, low) }
+    }
+
+    invariant (any done in 0..batch { misfits[done] is not none })
+      or every position, value in values {
+        position >= batch * step or value.widen() == low.widen() + offsets.number(position)
+      }
+
+    misfits[batch] =
+      narrow_batch(offsets, program, batch * step, low, edit values.chunk_up_to(batch, step))
+  })
+
+  for misfit in misfits {
+    if misfit is some(sum) { fail :out_of_range(sum) }
+  }
+
+  values
+}
+
+// It stops at the first sum that doesn't fit, and returns that.
+fn narrow_batch<T: Integer>(
+  offsets: Bundle,
+  program: machine.Program,
+  start: Size,
+  low: T,
+  edit values: [T],
+) -> i128? {
+  require start + values.size <= offsets.size
+  proved require offsets.is_program_for(offsets.wires, program) and offsets.wires.size <= 64
+  claim if result is some(sum) {
+    is_misfit(sum, offsets, low)
+  } else {
+    every at, value in values { value.widen() == low.widen() + offsets.number(start + at) }
+  }
+
+  for at, word in batch_words(offsets, program, start, values.size) {
+    sum = low.widen() + word
+    values[at] = T.narrow(sum) else return sum
+  }
+
+  none
+}
+
+fn batch_words(offsets: Bundle, program: machine.Program, start: Size, count: Size) -> List<u64> {
+  proved require offsets.is_program_for(offsets.wires, program) and offsets.wires.size <= 64
+  claim result.size == count
+  claim every at, word in result { word == offsets.number(start + at) } by {
+    unfold is_sum(word, u64(0), offsets.number(start + at))
+    prove offsets.number(start + at) <= u64.max_value().widen() by {
+      pow2_is_shift(offsets.wires.size)
+    }
+  }
+
+  var words = List.filled(count, u64(0))
+  unpack_batch(offsets, program, start, u64(0), edit words)
+  words
+}
+
+// A list of zeros costs nothing until the cores write to it.
+inline fn blank<T: Integer>(size: Size, otherwise: T) -> List<T> {
+  List.filled(size, T.narrow(0) else otherwise)
 }
 
 fn unpack_batch<T: Integer>(
