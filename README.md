@@ -243,6 +243,37 @@ and multiplies 32-bit ones faster. Packing costs more than an addition, so keep 
 between steps. Building a circuit takes from 2 µs for 5-bit numbers to 100 µs for a product of
 32-bit ones, which is most of the time for an array of under 100,000 values.
 
+### Equal arrays
+
+**Arrays that are equal, but were made separately, are slower than different ones.** A call reads a
+plane only once, however many of its operands share it. A copy's planes are recognized at once. But
+planes that only look alike are compared in full, on one core, in each call and for each operand.
+That takes about 0.15 ms for a plane of ten million values. It happens if you pack the same list
+twice, work out the same result twice, or pack a list again with a few nearby values swapped.
+
+| Milliseconds for ten million values, on four cores | Different | Equal | Copies |
+|-|-|-|-|
+| The total of a sum of 20 arrays of 11 bits | 8 | 37 | 1.3 |
+| The same for 100 addends that alternate between two of 32 bits | 19 | 250 | 16 |
+| `equal_to` on those two | 1.1 | 5.7 | 0.003 |
+
+To avoid it, make the array once and copy it, which takes no memory for planes either. If you have
+two that may be equal and will use them often, compare them once, and keep one.
+
+```stet
+import local/bitplanes { Planes }
+
+fn main() {
+  start = Planes.pack([0, 2047, 5])
+  fields = List.filled(20, start)
+  Console.print("{Planes.sum(fields).total()}")  // 41040
+
+  var other = Planes.pack([0, 2047, 5])
+  if other.equal_to(start).count() == start.size() { other = start }
+  Console.print("{start.plus(other).to_list<Int>()}")  // [0, 4094, 10]
+}
+```
+
 ## What's proved, and what's tested
 
 These are proved for arrays of every size and range, whether they're stored or deferred. The claims

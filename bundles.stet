@@ -130,7 +130,8 @@ fn Draft.input_for(edit self, plane: Plane) -> Wire {
     if @is_at(position, s) { s.output(result.gate()) == Int(plane.bit(@size, position)) }
   }
 
-  // Comparing a Frozen with itself doesn't read its contents.
+  // Comparing a Frozen with itself doesn't read its contents. An equal one is read in full, and
+  // Stet has no test that tells the two apart.
   if @inputs_by_label.get(plane.label) is some(wire)
       and @circuit.input_of(wire) is some(known)
       and @planes[known] == plane {

@@ -35,6 +35,14 @@ test "a thousand bits add up in ten planes" {
   expect sum.plane_count() == 10 and sum.to_list<Int>() == [0, 1000]
 }
 
+test "arrays that were packed separately keep their own values, however alike they are" {
+  a = packed([0, 2047, 5])
+  (same, swapped) = (packed([0, 2047, 5]), packed([0, 5, 2047]))
+  expect a.equal_to(same).positions() == [0, 1, 2] and a.equal_to(swapped).positions() == [0]
+  expect_values(Planes.sum(List.filled_by(100, n => [a, same][n % 2])), [0, 204_700, 500])
+  expect_values(Planes.sum(List.filled_by(100, n => [a, swapped][n % 2])), [0, 102_600, 102_600])
+}
+
 test "a sum needs addends of one size" {
   expect Planes.sum([]) fails :no_addends
   expect Planes.sum([packed([1]), packed([2]), packed([])]) fails :sizes_differ(1, 0)
