@@ -199,7 +199,7 @@ pub fn Planes.divided_to_nearest(self, divisor: Int) -> Planes fails Error {
   claim succeeds
     == if divisor == 0 { @size() == 0 } else { @range.divided_to_nearest(divisor) succeeds }
   claim if fails {
-    if divisor == 0 { fails :undefined_at(0) } else { fails :too_wide }
+    if divisor == 0 { fails :zero_divisor } else { fails :too_wide }
   }
 
   claim if succeeds {

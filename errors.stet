@@ -8,7 +8,7 @@ pub type Error =
   | out_of_range(i128)
   // Two operands have different numbers of positions.
   | sizes_differ(Size, Size)
-  // A sum was given no arrays, so it has no size, or a stencil was given no terms.
+  // A sum was given no arrays, so it has no size.
   | no_addends
   // This position divided by zero, or took the square root of a negative number.
   | undefined_at(Int)
@@ -16,6 +16,10 @@ pub type Error =
   | negative_length(Int)
   // The product of a grid's lengths isn't this, the size of the array or the mask.
   | grid_differs(Size)
+  // `divided_to_nearest` was given a divisor of zero.
+  | zero_divisor
+  // A stencil was given no terms.
+  | no_terms
 
 Error is Shown {
   fn text(self) -> LogLine {
@@ -28,6 +32,8 @@ Error is Shown {
       :undefined_at(position) => "position {position} has no value"
       :negative_length(length) => "an axis can't have the length {length}"
       :grid_differs(size) => "the grid's lengths don't multiply to {size} positions"
+      :zero_divisor => "the divisor is zero"
+      :no_terms => "a stencil needs at least one term"
     }
   }
 }

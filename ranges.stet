@@ -34,6 +34,7 @@ fn fits_a_word(low: i128, high: i128) -> Bool {
 pub fn Range.new(low: i128, high: i128) -> Range fails Error {
   claim succeeds == (low <= high and one_type_holds(low, high))
   claim if succeeds { result.low == low and result.high == high }
+  claim if low > high { fails :empty_range } else if fails { fails :too_wide }
 
   if low > high { fail :empty_range }
   if not fits_a_word(low, high) { fail :too_wide }

@@ -44,7 +44,7 @@ pub fn Planes.stencil(self, grid: Grid, terms: [Term], wall: Int = 0) -> Planes 
   claim if not grid.fits(@size()) {
     fails error and grid.is_misfit(@size(), error)
   } else if terms.is_empty() {
-    fails :no_addends
+    fails :no_terms
   } else if fails {
     fails :too_wide
   }

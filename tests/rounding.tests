@@ -80,7 +80,7 @@ test "rounding each cell by itself loses heat that's spread thinly" {
 }
 
 test "a zero divisor is refused, unless there's no position to divide" {
-  expect packed(each([0], [7, -7])).divided_to_nearest(0) fails :undefined_at(0)
+  expect packed(each([0], [7, -7])).divided_to_nearest(0) fails :zero_divisor
 
   empty = Planes.filled(0, 9).divided_to_nearest(0)
   expect empty.size() == 0 and empty.range == Range.only(0)
@@ -94,7 +94,7 @@ test "the largest constant is divided without any planes" {
 fn check_rounding(xs: [i128], divisor: Int) {
   array = packed(xs)
   if divisor == 0 and not xs.is_empty() {
-    expect array.divided_to_nearest(divisor) fails :undefined_at(0)
+    expect array.divided_to_nearest(divisor) fails :zero_divisor
     return
   }
 

@@ -23,7 +23,7 @@ test "a stencil needs the right grid, a term, and a range that fits" {
   (g, grid) = (packed([1, 2, 3, 4, 5, 6]), flat_grid(3, 2, :wrap))
   expect g.stencil(flat_grid(4, 2, :wrap), [in_place(1)]) fails :grid_differs(6)
   expect g.stencil(flat_grid(-3, -2, :wrap), [in_place(1)]) fails :negative_length(-3)
-  expect g.stencil(grid, []) fails :no_addends
+  expect g.stencil(grid, []) fails :no_terms
   expect g.stencil(grid, [in_place(1 << 62)]) fails :too_wide
   expect_values(g.stencil(grid, [in_place(1 << 61)]), List.filled_by(6, at => i128(at + 1) << 61))
 }
