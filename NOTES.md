@@ -2,10 +2,9 @@
 
 ## Open questions
 
-- What should `divided_to_nearest(0)` do? The ticket doesn't say, and an ordinary array can't mark a
-  position. For now it's refused with `:undefined_at(0)`, as `divided_by` and then `complete` would
-  be, so that rule 5 holds. An empty array has no position to mark, so it gives an empty array, with
-  the range 0..=0.
+- Does the heat step have to take cells that need all 64 bits? It's to keep the total "whatever its
+  cells hold", but two such cells' difference fits no word. For now it takes any range within -2^62
+  to 2^62 - 1. Past that it may be refused with `:too_wide`, and never gives a wrong total.
 
 ## Rules that must always hold
 
@@ -22,6 +21,8 @@
    leaks in from the end of another row or layer, or from beyond the last position.
 8. Each answer of `divided_to_nearest` is within one half of the exact quotient, and is even if it's
    exactly one half away.
+9. The README's `next_heat` keeps an insulated plate's total exactly, and every cell in its range.
+10. A refusal names its real cause.
 
 ## Other rules
 
@@ -36,8 +37,7 @@
   1..=70 is tracked as 0..=69, though no remainder is above 49.
 - The range of `or_else` or `select` covers both sides, whatever the data.
 - Packing or tightening an empty array gives it the range 0..=0.
-- A sum of no arrays is refused, since it would have no size. A stencil with no terms gets the same
-  error.
+- A sum of no arrays is refused, since it would have no size.
 - `to_list<T>()` fails only if a value doesn't fit a T, even if the tracked range is wider. An empty
   array fits any T, even one that has no zero.
 - A grid is refused if a length is negative, or else if its lengths' exact product isn't the size.

@@ -119,8 +119,8 @@ every cell does, and otherwise the smallest that covers both.
 
 `stencil` gives each cell the exact sum of each term's weight times the neighbor at its offset. Its
 range is the sum of each weight times that neighbor's range, and only that has to fit in 64 bits. It
-needs at least one term. It adds a few terms at a time, so however many there are, it works in about
-six times its result's planes.
+fails with `:no_terms` if there are none. It adds a few terms at a time, so however many there are,
+it works in about six times its result's planes.
 
 ## Rounding
 
@@ -149,7 +149,7 @@ fn main() {
 
 The result's range is the smallest that the array's range allows, so this step can be repeated with
 no call of `tightened`. Only a divisor of -1 can make the range too wide. A divisor of zero fails
-with `:undefined_at(0)`, unless the array is empty.
+with `:zero_divisor`, unless the array is empty, which gives an empty array with the range 0..=0.
 
 Each cell is rounded by itself, so **the total isn't kept**, and how much it changes depends on the
 values. In 100 of these steps, 4,000 by 2,500 random 11-bit cells lost about 0.001% of their heat,
@@ -327,7 +327,7 @@ Here is where the proofs stop:
 - Some things are checked as the code runs: that a gate's inputs are ready before it reads them, and
   any index or sum that isn't proved safe. A slip there would panic, and couldn't give a wrong
   answer.
-- The two sizes in a `:sizes_differ`, and which error `Range(low, high)` gives, are only tested.
+- The two sizes in a `:sizes_differ`, and the errors' words, are only tested.
 - Nothing is proved about speed, or about memory beyond the count of planes. So these are only
   tested: which results are deferred, that their circuits stay small, that `stored` stores them,
   that a sum resolves its carries only once, and that a stencil's memory doesn't grow by an array

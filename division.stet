@@ -193,8 +193,7 @@ fn divide(a: Planes, b: Planes, wanted: quotients.Wanted, range: Range) -> Parti
 }
 
 // Divides every value by one number. Each gets the integer that's nearest to its exact quotient, or
-// the even one in a tie. A zero divisor would leave every position undefined, so it fails at the
-// first, as `complete` does.
+// the even one in a tie. A divisor of zero is refused, unless the array is empty.
 pub fn Planes.divided_to_nearest(self, divisor: Int) -> Planes fails Error {
   claim succeeds
     == if divisor == 0 { @size() == 0 } else { @range.divided_to_nearest(divisor) succeeds }
@@ -213,7 +212,7 @@ pub fn Planes.divided_to_nearest(self, divisor: Int) -> Planes fails Error {
   }
 
   if divisor == 0 {
-    if @size() > 0 { fail :undefined_at(0) }
+    if @size() > 0 { fail :zero_divisor }
     return Planes.filled(0, 0)
   }
 

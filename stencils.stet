@@ -60,7 +60,7 @@ pub fn Planes.stencil(self, grid: Grid, terms: [Term], wall: Int = 0) -> Planes 
   }
 
   grid.check(@size())
-  if terms.is_empty() { fail :no_addends }
+  if terms.is_empty() { fail :no_terms }
 
   range = @range_for(grid, terms, wall)
   is_walled = terms.any(term => grid.walls_any(term.offset))
