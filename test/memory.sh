@@ -1,0 +1,36 @@
+#!/bin/sh
+# The README's rule for an array's memory has to come within a fifth of what arrays really take.
+set -eu
+
+mkdir -p tmp
+trap 'rm -f tmp/array_memory tmp/array_memory.stet' EXIT
+
+cat > tmp/array_memory.stet <<'END'
+import unix { Process }
+
+import bitplanes { Planes }
+
+fn peak_memory() -> Int {
+  :ok(_, _, bytes) = Process.resource_usage() else panic("a process can read its own usage")
+  bytes
+}
+
+fn main() -> u8 {
+  [count, size, bits] = Env.args().filter_map(arg => arg.to_int()) else panic("it takes three")
+  values = List.filled_by(size, at => u32(at % 2 * ((1 << bits) - 1)))
+  before = peak_memory()
+  arrays = List.filled_by(count, _ => Planes.pack(values))
+  taken = peak_memory() - before
+  by_rule = arrays.sum(array => bytes_for(array.size(), array.plane_count()))
+  Console.print("{count} arrays of {size} {bits}-bit values: {taken} bytes, {by_rule} by the rule")
+  if 5 * (by_rule - taken).abs() <= taken { 0 } else { 1 }
+}
+
+// "A five-bit value takes five bits of memory."
+fn bytes_for(size: Int, plane_count: Int) -> Int { size * plane_count / 8 }
+END
+stet build tmp/array_memory.stet -o tmp/array_memory
+
+# Each measurement needs its own process, since a peak never falls.
+tmp/array_memory 100000 64 5
+tmp/array_memory 100000 4097 5
