@@ -34,3 +34,14 @@ stet build tmp/array_memory.stet -o tmp/array_memory
 # Each measurement needs its own process, since a peak never falls.
 tmp/array_memory 100000 64 5
 tmp/array_memory 100000 4097 5
+
+# These have no planes, so it takes many to measure them.
+tmp/array_memory 400000 64 0
+
+# Sizes on both sides of a word, a tile and a batch, in enough arrays to take about 100 MB.
+for size in 2 65 4096 4097 12289 65536 65537 300000 1100000; do
+  for bits in 1 5 11 32; do
+    count=$((800000000 / ((size + 4096) * (bits + 1))))
+    tmp/array_memory "$count" "$size" "$bits"
+  done
+done
