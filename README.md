@@ -1,9 +1,10 @@
 # bitplanes
 
 Exact arithmetic on millions of narrow integers, signed or unsigned, of any width from 1 to 32 bits.
-An array is stored in *bit planes*, where one word holds the same bit of 64 values. So a five-bit
-value takes five bits of memory, and each logical operation works on 64 values at once. Every array
-tracks the range that its values can have, and gets just enough planes for it.
+An array is stored in *bit planes*, where one word holds the same bit of 64 values. So in a long
+array a five-bit value takes about five bits (see Memory), and each logical operation works on 64
+values at once. Every array tracks the range that its values can have, and gets just enough planes
+for it.
 
 Add it to a program with `stet add PATH/TO/THIS/FOLDER local/bitplanes`. **The first time takes over
 a minute,** and took two on a four-core machine.
@@ -200,6 +201,45 @@ fn main() {
   that's 31 high. To spread it further, count heat in smaller units. If you first multiply by 256,
   which takes eight more planes, it only stops at differences of 1/64 of the old unit.
 
+## Memory
+
+A plane is kept in blocks of 4,096 positions, so **an array of 64 values takes as much memory as one
+of 4,096.** Each block takes 512 bytes, each plane about 190 more, and the array itself about 250:
+
+```stet
+import local/bitplanes { Axis, Grid, Offset, Planes }
+
+fn bytes_for(size: Int, plane_count: Int) -> Int {
+  block_count = size.ceil_div(4096)
+  250 + plane_count * (190 + 512 * block_count)
+}
+
+fn main() {
+  Console.print("{100_000 * bytes_for(64, 5) / 1_000_000} MB")  // 376 MB
+  Console.print("{100_000 * bytes_for(4097, 5) / 1_000_000} MB")  // 632 MB
+
+  // Here the 100,000 short lists are the rows of one array.
+  rows = List.filled_by(100_000, row => List.filled_by(64, at => u8((row + at) % 32)))
+  all = Planes.pack(rows.flat_map(row => row))
+  Console.print("{bytes_for(all.size(), all.plane_count()) / 1_000_000} MB")  // 4 MB
+  Console.print("{all.get(64 * 7 + 2) else 0} in row 7, at 2")  // 9 in row 7, at 2
+
+  table = Grid { x: Axis(64, :wall), y: Axis(100_000, :wall) }
+  moved = all.neighbors(table, Offset(1))
+  Console.print("{moved.get(63) else -1} past the end of row 0")  // 0 past the end of row 0
+}
+```
+
+**If you have many short arrays, put them end to end in one,** as above. Each call then works on all
+of them at once, which is also much faster. If they're all one length, they're the rows of a grid,
+where an offset along x never reaches another row. They share one range, and `total` covers them
+all. If they can't be worked on together, keep them as ordinary lists.
+
+The rule is for an array that's packed or stored, in a native 64-bit program. The allocator may add
+up to a fifth, which it does most between 30,000 and a million values. A copy shares all of its
+original's memory, and `Planes.filled` has no planes. A deferred result (see Speed) keeps its
+operands' planes in place of its own, and a circuit: 60 KB for a product of 32-bit numbers.
+
 ## Speed
 
 Each operation builds a circuit of gates, which is compiled and run on 4,096 positions at a time,
@@ -330,8 +370,8 @@ Here is where the proofs stop:
 - The two sizes in a `:sizes_differ`, and the errors' words, are only tested.
 - Nothing is proved about speed, or about memory beyond the count of planes. So these are only
   tested: which results are deferred, that their circuits stay small, that `stored` stores them,
-  that a sum resolves its carries only once, and that a stencil's memory doesn't grow by an array
-  for each term.
+  that a sum resolves its carries only once, that a stencil's memory doesn't grow by an array for
+  each term, and that `bytes_for` is within a fifth of what packed arrays take.
 - How `next_heat` spreads the heat, and when that stops, are only tested. Nothing is proved about
   the total after the step under Rounding, which can lose a large part of it.
 - They assume the claims of Stet's own library, and that work on several cores has the result of a

@@ -26,9 +26,8 @@ fn main() -> u8 {
   if 5 * (by_rule - taken).abs() <= taken { 0 } else { 1 }
 }
 
-// "A five-bit value takes five bits of memory."
-fn bytes_for(size: Int, plane_count: Int) -> Int { size * plane_count / 8 }
 END
+sed -n '/^fn bytes_for(/,/^}/p' README.md >> tmp/array_memory.stet
 stet build tmp/array_memory.stet -o tmp/array_memory
 
 # Each measurement needs its own process, since a peak never falls.
