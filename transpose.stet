@@ -286,7 +286,6 @@ fn batch_words(offsets: Bundle, program: machine.Program, start: Size, count: Si
   proved require offsets.is_program_for(offsets.wires, program) and offsets.wires.size <= 64
   claim result.size == count
   claim every at, word in result { word == offsets.number(start + at) } by {
-    unfold is_sum(word, u64(0), offsets.number(start + at))
     prove offsets.number(start + at) <= u64.max_value().widen() by {
       pow2_is_shift(offsets.wires.size)
     }
