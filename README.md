@@ -328,8 +328,8 @@ are on the public calls, and proved.stet has a few that cover several calls in a
   differ, a sum has no arrays, or its range fits neither an Int nor a u64, and its error says which.
 - Each answer of `divided_to_nearest` is within one half of the exact quotient, and is even if it's
   exactly one half away. Its range is the smallest that the array's range allows. It's refused only
-  if a position would be divided by zero, or if the divisor is -1 and the range is too wide, and the
-  error says which.
+  if the divisor is zero and the array isn't empty, or if the divisor is -1 and the range is too
+  wide, and the error says which.
 - A `Partial` marks just the zero divisors, or the negative numbers under a root. There `get`
   returns none, `or_else` puts its fallback, and `complete` fails with the first such position.
 - `total` and `count` include each position once, and nothing else. A mask's `get`, `first`,
