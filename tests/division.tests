@@ -1,6 +1,8 @@
 import bitplanes { Planes, Range }
 
-import ./samples { Sample, edge_sizes, expect_partial, fit_one_type, packed, pairwise }
+import ./samples {
+  Sample, edge_sizes, expect_array, expect_partial, fit_one_type, packed, pairwise,
+}
 
 fn check_division(xs: [i128], ys: [i128]) {
   a = packed(xs)
@@ -64,6 +66,14 @@ test "a zero divisor marks its own position, and none of its neighbors" {
 test "a quotient is complete only if no divisor was zero" {
   expect packed([7, -7, 7]).divided_by(packed([2, 2, -2])).complete().to_list<Int>() == [3, -3, -3]
   expect packed([7, 7, 0]).divided_by(packed([2, 0, 0])).complete() fails :undefined_at(1)
+}
+
+test "filling the marked positions widens the range to cover the fallback" {
+  most = u64.max_value()
+  quotient = packed([most, most]).divided_by(packed([1, 0]))
+  expect quotient.or_else(-1) fails :too_wide
+  expect_array(quotient.or_else(7), [most, 7], Range(7, most), 64)
+  expect_array(packed([5, 6]).divided_by(packed([0, 0])).or_else(9), [9, 9], Range(0, 9), 4)
 }
 
 test "a quotient of the largest constants lists no zero divisors" {

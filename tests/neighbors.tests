@@ -1,12 +1,7 @@
 import bitplanes { Axis, Edge, Grid, Mask, Offset, Planes, Range }
 
 import ./cells { Amount, SmallGrid, cell_count, flat_grid, offset_of, plain_ends, plain_neighbors }
-import ./samples { Sample, expect_mask, expect_values, fit_one_type, mask_of, packed }
-
-fn expect_array(array: Planes, values: [i128], range: Range, plane_count: Int) {
-  expect_values(array, values)
-  expect array.range == range and array.plane_count() == plane_count
-}
+import ./samples { Sample, expect_array, expect_mask, expect_values, fit_one_type, mask_of, packed }
 
 test "an edge wraps, or stops at the nearest cell" {
   g = packed([1, 2, 3, 4, 5, 6])

@@ -1,6 +1,6 @@
 import bitplanes { Axis, Error, Grid, Offset, Planes, Range, Term }
 
-import ./samples { expect_values, packed }
+import ./samples { expect_values, mask_of, packed }
 
 fn message<R>(call: fn() -> R fails Error) -> Text {
   _ = call() catch error { return "{error}" }
@@ -24,6 +24,41 @@ test "a stencil with no terms says so, unless its grid doesn't fit" {
   expect message(() => array.stencil(Grid { x: Axis(3, :wrap) }, []))
     == "the grid's lengths don't multiply to 2 positions"
   expect message(() => Planes.sum([])) == "a sum needs at least one array"
+}
+
+test "a refusal gives the sizes or the length that caused it" {
+  expect message(() => packed([5, 6]).plus(packed([1, 2, 3])))
+    == "the operands have 2 and 3 positions"
+  expect message(() => packed([0, 1 << 32]).squared()) == "the range doesn't fit in 64 bits"
+  expect message(() => Range(3, 2)) == "the range's low end is above its high end"
+
+  grid = Grid { x: Axis(-1, :wrap), y: Axis(-2, :wrap) }
+  expect message(() => packed([5, 6]).neighbors(grid, Offset(1)))
+    == "an axis can't have the length -2"
+}
+
+test "a selection compares its arrays' sizes first, and sizes come before a range" {
+  mask = mask_of(2, [0])
+  expect message(() => mask.select(packed([1, 2, 3]), packed([1, 2, 3, 4])))
+    == "the operands have 3 and 4 positions"
+
+  most = u64.max_value()
+  expect message(() => packed([most, 0]).plus(packed([most, 0, 1])))
+    == "the operands have 2 and 3 positions"
+}
+
+type Even = Int where it % 2 == 0
+type Month = u8 where 1 <= it <= 12
+
+test "unpacking names an extreme that doesn't fit, or else the first value in a gap" {
+  expect message(() => packed([4, 7, 3, 2, 10]).to_list<Even>()) == "7 is out of range"
+  expect message(() => packed([4, 7, 3, 2, 11]).to_list<Even>()) == "11 is out of range"
+  expect packed([4, 8, 2]).with_range(Range(1, 9)).to_list<Even>() == [4, 8, 2]
+}
+
+test "if both extremes are out of range, the least is named" {
+  expect message(() => packed([50, 0, 99]).with_range(Range(10, 60))) == "0 is out of range"
+  expect message(() => packed([13, 5, 0]).to_list<Month>()) == "0 is out of range"
 }
 
 type Call = plus | compare | sum | quotient | root | rounded | neighbors | stencil | ranged | bytes

@@ -2,7 +2,7 @@
 
 import random
 
-import bitplanes { Mask, Partial, Planes }
+import bitplanes { Mask, Partial, Planes, Range }
 
 // Sizes on both sides of the end of a word and of a tile.
 pub const edge_sizes = [0, 1, 63, 64, 65, 1023, 1024, 1025, 2100, 4095, 4096, 4097, 8300]
@@ -86,6 +86,11 @@ pub fn expect_values(array: Planes, expected: [i128]) {
   span = array.range.high - array.range.low
   capacity = i128(1) << array.plane_count()
   expect capacity / 2 <= span < capacity
+}
+
+pub fn expect_array(array: Planes, values: [i128], range: Range, plane_count: Int) {
+  expect_values(array, values)
+  expect array.range == range and array.plane_count() == plane_count
 }
 
 pub fn pairwise<R>(xs: [i128], ys: [i128], f: fn(i128, i128) -> R) -> List<R> {

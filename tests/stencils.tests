@@ -1,7 +1,7 @@
 import bitplanes { Axis, Edge, Grid, Offset, Planes, Range, Term }
 
 import ./cells { Amount, SmallGrid, cell_count, flat_grid, offset_of, plain_ends, plain_neighbors }
-import ./samples { Sample, expect_values, fit_one_type, packed }
+import ./samples { Sample, expect_array, expect_values, fit_one_type, packed }
 
 fn in_place(weight: Int) -> Term { Term(Offset(0), weight) }
 
@@ -36,6 +36,20 @@ test "a neighbor's range may be too wide, if the stencil's isn't" {
 
   raised = array.stencil(grid, [Term(Offset(1), 1), Term(Offset(2), -1)], -1)
   expect_values(raised, [(1 << 63) + 1, 0])
+}
+
+test "values far from zero keep their high bits, whether the wall is far or near" {
+  (line, row) = (packed([1023, 1024, 1025, 1026]), Grid { x: Axis(4, :wall) })
+  far = line.stencil(row, [Term(Offset(4), 2), in_place(-1)], -5)
+  expect_array(far, [-1033, -1034, -1035, -1036], Range(-1036, -1033), 2)
+  near = line.stencil(row, [Term(Offset(1), 1), in_place(-1)], 1030)
+  expect_array(near, [1, 1, 1, 4], Range(-3, 7), 4)
+}
+
+test "no cell of an empty grid takes the wall, so it's no part of the range" {
+  empty = packed([]).with_range(Range(1, 6))
+  terms = [Term(Offset(1, 1), 3), Term(Offset(0, 9), -1)]
+  expect_array(empty.stencil(flat_grid(0, 5, :wall), terms, 20), [], Range(-3, 17), 5)
 }
 
 test "terms may cancel after their sum has passed 128 bits" {

@@ -1,6 +1,6 @@
-import bitplanes { Planes }
+import bitplanes { Planes, Range }
 
-import ./samples { Place, Sample, edge_sizes, expect_values, fit_one_type, packed }
+import ./samples { Place, Sample, edge_sizes, expect_array, expect_values, fit_one_type, packed }
 
 fn check_sum(lists: [List<i128>]) {
   addends = lists.map(values => packed(values))
@@ -28,6 +28,13 @@ test "a sum of many narrow addends, over several tiles" {
 test "a sum carries all the way to the 64th plane" {
   check_sum(List.filled_by(64, plane => [0, i128(1) << plane].list()))
   check_sum(List.filled(4, [0, 1, (i128(1) << 62) - 1].list()))
+}
+
+test "only the whole sum has to fit a word" {
+  a = packed([u64.max_value() - 1, u64.max_value()])
+  b = packed([Int.min_value(); 2])
+  expect_array(Planes.sum([a, a, b, b, b, b]), [-4, -2], Range(-4, -2), 2)
+  expect a.plus(a) fails :too_wide
 }
 
 test "a thousand bits add up in ten planes" {
