@@ -357,7 +357,7 @@ The proofs follow the code that runs, through each layer:
 | gates.stet, logic/ | A circuit gives its answer, however its gates were simplified | states.stet, binary.stet |
 | schedule.stet | The compiled steps give the circuit's answers | lanes.stet |
 | machine.stet | Each of a tile's positions follows a plain model of one position | lanes.stet |
-| bundles.stet, words.stet, extremes.stet, transpose.stet | Sharing, storing, reading, counting, measuring and packing are right in every batch | positions.stet |
+| bundles.stet, words.stet, bundle_extremes.stet, packing.stet, unpacking.stet | Sharing, storing, reading, counting, measuring and packing are right in every batch | positions.stet |
 | grids.stet, moves.stet, slides.stet | Sliding whole words along each axis brings every cell its neighbor, and nothing else | coordinates.stet |
 
 Here is where the proofs stop:

@@ -7,16 +7,18 @@ part arithmetic, comparisons, division, neighbors, stencils, sums, proofs/stenci
 import ./binary { low_bits }
 import ./bundles { Bundle, Draft }
 import ./errors
-import ./extremes
+import ./bundle_extremes
 import ./gates { Circuit, State, Wire }
 import ./grids
 import ./integers
+import ./list_extremes
 import ./logic/numbers { Number }
 import ./logic/products
 import ./logic/quotients
 import ./logic/sums { Sum }
 import ./ranges
-import ./transpose
+import ./packing
+import ./unpacking
 import ./words
 
 pub type PlaneCount = ranges.PlaneCount
@@ -76,9 +78,9 @@ pub fn Planes.pack<T: Integer>(values: [T]) -> Planes {
     result.has_value(result.range.low) and result.has_value(result.range.high)
   }
 
-  (low, high) = transpose.extremes(values) else return Planes.filled(0, 0)
+  (low, high) = list_extremes.of_all(values) else return Planes.filled(0, 0)
   range = Range(low.widen(), high.widen()) catch _ { panic("every integer type fits in a word") }
-  bits = transpose.pack(values, range.plane_count())
+  bits = packing.pack(values, range.plane_count())
 
   Planes { range, bits: Frozen.of(bits) }
 }
@@ -206,11 +208,11 @@ fn Planes.unpacked<T: Integer>(self, low: T, _high: T) -> List<T> fails Error {
     fails :out_of_range(value) and @has_value(value) and T.narrow(value) is none
   }
 
-  if T.may_have_gaps { return transpose.unpack_checked(@offsets(), low) }
+  if T.may_have_gaps { return unpacking.unpack_checked(@offsets(), low) }
 
-  values = transpose.unpack(@offsets(), low)
+  values = unpacking.unpack(@offsets(), low)
   prove every position, value in values { value.widen() == @at(position) } by {
-    unfold transpose.is_sum(value, low, @at(position) - @range.low)
+    unfold unpacking.is_sum(value, low, @at(position) - @range.low)
   }
 
   values
@@ -280,11 +282,11 @@ fn Planes.measured_range(self) -> Range? {
   offsets = @offsets()
 
   // Narrow values tend to repeat, so a sample often has both extremes, and checking that is cheap.
-  if extremes.guess(offsets) is some(guess) and @is_within(@range_at(guess)) {
+  if bundle_extremes.guess(offsets) is some(guess) and @is_within(@range_at(guess)) {
     return @range_at(guess)
   }
 
-  @range_at(try extremes.of_all(offsets))
+  @range_at(try bundle_extremes.of_all(offsets))
 }
 
 fn Planes.range_at(self, offsets: (u64, u64)) -> Range {

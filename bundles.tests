@@ -1,7 +1,8 @@
 import random
 
 import ./machine { row_words }
-import ./transpose
+import ./packing
+import ./unpacking
 
 // Plane k has the k-th word at every 64 positions.
 fn repeating(size: Size, words: [u64]) -> Bundle {
@@ -73,8 +74,8 @@ test "slides move bits across words, tiles and batches" {
     var expected = values
     for slide in moves { expected = plainly_slid(expected, slide, 5) }
 
-    moved = transpose.pack(values, 3).slid(moves, -3)
-    expect transpose.unpack(moved, u8(0)) == expected
+    moved = packing.pack(values, 3).slid(moves, -3)
+    expect unpacking.unpack(moved, u8(0)) == expected
     expect moved.total() == expected.sum(value => Int(value))
   }
 }
@@ -85,7 +86,7 @@ test "a wire can be slid whether it's inverted, constant or computed" {
   both = draft.circuit.both(inputs[0], inputs[1])
   bundle = draft.finished([inputs[0].inverted(), on, off, both])
   moved = bundle.slid([Slide { period: 4, cut: 3, before: 1, after: none }], 4)
-  expect transpose.unpack(moved, u8(0)) == [2, 3, 10, 4]
+  expect unpacking.unpack(moved, u8(0)) == [2, 3, 10, 4]
 }
 
 test "a constant gets planes only from a wall that differs from it" {
@@ -93,5 +94,5 @@ test "a constant gets planes only from a wall that differs from it" {
   turn = Slide { period: 4, cut: 3, before: 1, after: -3 }
   push = Slide { ..turn, after: none }
   expect five.slid([turn], 0).planes.is_empty() and five.slid([push], 5).planes.is_empty()
-  expect transpose.unpack(five.slid([push], 0), u8(0)) == [5, 5, 5, 0]
+  expect unpacking.unpack(five.slid([push], 0), u8(0)) == [5, 5, 5, 0]
 }

@@ -1,6 +1,6 @@
 // Why narrowing the candidates from the top plane down finds the greatest number.
 
-part of extremes
+part of bundle_extremes
 
 // A position's bits from `place` up, each of them flipped unless `flip` is zero.
 spec fn top(planes: [Output], flip: u64, place: Int, position: Int) -> Int {

@@ -1,188 +1,13 @@
-// Turns ordinary integers into planes and back, eight planes of 64 values at a time.
+// Turns planes back into ordinary integers, eight planes of 64 values at a time.
 
-part proofs/transpose
+part proofs/unpacking
 
-import masks
 import parallel
 
-import ./binary { bit_at, low_bits }
 import ./bundles { Bundle }
 import ./errors { Error }
 import ./integers { Integer }
-import ./machine { Output, Row, number_in, row_has, row_words, rows_have, tile_size, zeros }
-import ./proofs/wires
-import ./ranges { PlaneCount }
-
-// Whether these are the least and the greatest of the values from one position up to another.
-pub spec fn are_extremes<T: Integer>(ends: (T, T), values: [T], start: Int, end: Int) -> Bool {
-  0 <= start
-    and end <= values.size
-    and (every at in start..end { ends.0.widen() <= values[at].widen() <= ends.1.widen() })
-    and (any at in start..end { values[at].widen() == ends.0.widen() })
-    and any at in start..end { values[at].widen() == ends.1.widen() }
-}
-
-pub fn extremes<T: Integer>(values: [T]) -> (T, T)? {
-  claim if result is some(ends) {
-    are_extremes(ends, values, 0, values.size)
-  } else {
-    values.is_empty()
-  }
-
-  batches = bundles.map_batches(values.size, (start, end) => batch_extremes(values, start, end))
-  var ends = try batches.first()
-  for batch, (low, high) in batches {
-    invariant are_extremes(ends, values, 0, bundles.batches_end(values.size, max(batch, 1)))
-
-    if low.is_below(ends.0) { ends.0 = low }
-    if ends.1.is_below(high) { ends.1 = high }
-  }
-
-  ends
-}
-
-simd fn batch_extremes<T: Integer>(values: [T], start: Size, end: Size) -> (T, T) {
-  require start < end <= values.size
-  claim are_extremes(result, values, start, end)
-
-  var low = values[start], high = values[start]
-  for at in start..end {
-    value = values[at]
-    low = if value.is_below(low) { value } else { low }
-    high = if high.is_below(value) { value } else { high }
-  }
-
-  (low, high)
-}
-
-// Stores each value's lowest bits.
-pub fn pack<T: Integer>(values: [T], plane_count: PlaneCount) -> Bundle {
-  claim result.size == values.size and result.wires.size == plane_count and result.is_lean()
-  claim every position, value in values {
-    result.number(position) == low_bits(value.widen(), plane_count)
-  } by {
-    wires.spelled_by_bits(result.state_at(position), result.wires, value.widen())
-  }
-
-  batches = bundles.map_batches(values.size, (start, end) => {
-    pack_batch(values[start..end], plane_count)
-  })
-
-  prove every batch, outputs in batches {
-    are_packed(
-      outputs,
-      values[bundles.batches_end(values.size, batch)..bundles.batches_end(values.size, batch + 1)],
-      plane_count,
-    )
-  }
-
-  prove every position, value in values {
-    every place in 0..plane_count {
-      bundles.batches_have(batches, values.size, place, position) == bit_at(value.widen(), place)
-    }
-  } by {
-    batch = bundles.batch_of(values.size, position)
-    (start, end) =
-      (bundles.batches_end(values.size, batch), bundles.batches_end(values.size, batch + 1))
-    unfold are_rows_of(batches[batch][place].rows, values[start..end], place)
-  }
-
-  Bundle.of_batches(values.size, plane_count, batches)
-}
-
-simd fn pack_batch<T: Integer>(values: [T], plane_count: PlaneCount) -> List<Output> {
-  claim are_packed(result, values, plane_count)
-
-  if plane_count == 0 { return [] }
-
-  tile_count = values.size.ceil_div(tile_size)
-  var planes = List.filled_by(plane_count, _ => machine.room_for(tile_count))
-  var tile = List.filled(plane_count, zeros)
-  for index in 0..tile_count {
-    start = index * tile_size
-    pack_tile(values[start..min(values.size, start + tile_size)], edit tile)
-    for place, row in tile {
-      invariant every other, rows in planes {
-        rows.size == index + Int(other < place) and are_rows_of(rows, values, other)
-      }
-
-      proof one_more_row(planes[place], row, values, place)
-      planes[place].push(row)
-    }
-  }
-
-  var outputs = List<Output>()
-  for place, rows in take planes {
-    invariant are_packed(outputs, values, place)
-
-    outputs.push(Output.of(rows, values.size))
-  }
-
-  outputs
-}
-
-// Anything may be left in the rows past the last value.
-inline fn pack_tile<T: Integer>(values: [T], edit tile: [Row]) {
-  proved require tile.size <= 64
-  claim every place, row in tile { is_row_of(row, values, place) }
-
-  whole = values.size / 64 * 64
-  pack_words(values, 0, edit tile)
-  if whole < values.size {
-    var padded = [values[whole]; 64]
-    padded[..values.size - whole].copy_from(values[whole..])
-    pack_words(padded, whole / 64, edit tile)
-  }
-}
-
-// Writes a word of each row for every 64 values.
-simd fn pack_words<T: Integer>(values: [T], first_word: Size, edit tile: [Row]) {
-  require first_word + values.size / 64 <= row_words
-  proved require tile.size <= 64
-  claim has_words(tile, old tile, values, first_word, values.size / 64)
-
-  for at in 0..values.size / 64 {
-    group = values.chunk(at, 64)
-    spec before = tile
-    for byte in 0..tile.size.ceil_div(8) {
-      invariant has_planes(tile, before, group, first_word + at, 8 * byte)
-
-      pack_byte(group, 8 * byte, first_word + at, edit tile)
-    }
-  }
-}
-
-// Writes a word of up to eight rows, from the row `first` on.
-inline fn pack_byte<T: Integer>(group: [T], first: Size, word: Size, edit tile: [Row]) {
-  require group.size == 64, word < row_words, first < tile.size
-  proved require first % 8 == 0 and tile.size <= 64
-  proved require has_planes(tile, tile, group, word, first)
-  claim has_planes(tile, old tile, group, word, first + 8)
-
-  var bytes = [u8(0); 64]
-  for k in 0..64 {
-    invariant every done in 0..k { bytes[done] == u8.wrap(group[done].widen() >> first) }
-
-    bytes[k] = group[k].byte_at(first)
-  }
-
-  for plane in 0..8 {
-    invariant first + plane <= tile.size and has_planes(tile, old tile, group, word, first + plane)
-
-    if first + plane == tile.size { break }
-    bit = u8(1) << plane
-    mask = masks.bitmask_x64(k => (bytes[k] & bit) != 0)
-    prove is_word_of(mask, group, 0, first + plane) by {
-      prove every k in 0..64 { has_bit(mask, k) == bit_at(group[k].widen(), first + plane) } by {
-        byte_has_bit(group[k].widen(), first, plane)
-      }
-
-      unfold is_word_of(mask, group, 0, first + plane)
-    }
-
-    tile[first + plane][word] = mask
-  }
-}
+import ./machine { Output, Row, number_in, row_has, row_words, tile_size, zeros }
 
 // Whether the value is low + offset, if any T is that large. It says nothing of a type with gaps.
 pub spec fn is_sum<T: Integer>(value: T, low: T, offset: Int) -> Bool {

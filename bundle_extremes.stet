@@ -1,6 +1,6 @@
 // Finds the least and the greatest of the unsigned numbers in a bundle.
 
-part proofs/extremes
+part proofs/bundle_extremes
 
 import ./bundles { Bundle, batches_end }
 import ./machine { Output, Program, Row, number_in, row_has, row_words, rows_have, tile_size }
