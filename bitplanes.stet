@@ -208,8 +208,6 @@ fn Planes.unpacked<T: Integer>(self, low: T, _high: T) -> List<T> fails Error {
     fails :out_of_range(value) and @has_value(value) and T.narrow(value) is none
   }
 
-  if T.may_have_gaps { return unpacking.unpack_checked(@offsets(), low) }
-
   values = unpacking.unpack(@offsets(), low)
   prove every position, value in values { value.widen() == @at(position) } by {
     unfold unpacking.is_sum(value, low, @at(position) - @range.low)

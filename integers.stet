@@ -25,14 +25,19 @@ pub trait Integer: Plain + Ordered reads, builds {
   pure byte_at(self, shift: Int) -> u8
     claim if 0 <= shift < 64 and shift % 8 == 0 { result == u8.wrap(@widen() >> shift) }
 
-  // The byte may reach a signed type's sign bit, which is why this wraps.
-  pure plus_byte(self, byte: u8, shift: Int) -> Self
+  // Unpacking only calls this if there are no gaps, since a sum of some of a value's bytes may fall
+  // in one. A type that has gaps leaves it out. The byte may reach a signed type's sign bit, which
+  // is why the plain types wrap.
+  pure plus_byte(self, byte: u8, shift: Int) -> Self {
     claim if not Self.may_have_gaps and 0 <= shift < 64 and shift % 8 == 0 {
       every high: Self {
         @widen() + (Int(byte) << shift) > high.widen()
           or result.widen() == @widen() + (Int(byte) << shift)
       }
     }
+
+    Self.narrow(@widen() + (i128(byte) << shift)) else self
+  }
 }
 
 pub u8 is Integer {
@@ -120,10 +125,5 @@ every wrapper of Integer is Integer {
   fn byte_at(self, shift: Int) -> u8 {
     for beneath in Self { return self[beneath].byte_at(shift) }
     panic("a wrapper has a part")
-  }
-
-  // Unpacking can't use this, since a sum of some of a value's bytes may fall in a gap.
-  fn plus_byte(self, byte: u8, shift: Int) -> Self {
-    Self.narrow(@widen() + (i128(byte) << shift)) else self
   }
 }

@@ -1,4 +1,7 @@
 // Turns planes back into ordinary integers, eight planes of 64 values at a time.
+//
+// `unpack` takes any type. The functions named `add_` build each value in its own type, a byte at a
+// time, so they only take a type with no gaps. Any other is built as a u64, and then narrowed.
 
 part proofs/unpacking
 
@@ -7,73 +10,50 @@ import parallel
 import ./bundles { Bundle }
 import ./errors { Error }
 import ./integers { Integer }
-import ./machine { Output, Row, number_in, row_has, row_words, tile_size, zeros }
+import ./machine { Output, Program, Row, number_in, row_has, row_words, tile_size, zeros }
 
-// Whether the value is low + offset, if any T is that large. It says nothing of a type with gaps.
-pub spec fn is_sum<T: Integer>(value: T, low: T, offset: Int) -> Bool {
+// Whether the value is low + distance. The sums of a type with no gaps aren't checked, so it's let
+// off where no T is that large.
+pub spec fn is_sum<T: Integer>(value: T, low: T, distance: Int) -> Bool {
   opaque
 
-  T.may_have_gaps or every high: T {
-    low.widen() + offset > high.widen() or value.widen() == low.widen() + offset
-  }
+  value.widen() == low.widen() + distance
+    or (not T.may_have_gaps and every high: T { low.widen() + distance > high.widen() })
 }
 
-// Adds low to each of the offsets. The sums have to fit a T, which has no gaps.
-pub fn unpack<T: Integer>(offsets: Bundle, low: T) -> List<T> {
-  require offsets.wires.size <= 64
-  claim result.size == offsets.size
-  claim every position, value in result { is_sum(value, low, offsets.number(position)) }
-
-  program = offsets.program()
-  var values = blank(offsets.size, low)
-  values.parallel_chunks(bundles.batch_size(offsets.size), (start, edit batch) => {
-    invariant every position, value in values {
-      position >= start or is_sum(value, low, offsets.number(position))
-    }
-
-    unpack_batch(offsets, program, start, low, edit batch)
-
-    // Without this step, the proof takes a long search for each type.
-    prove every position in start..start + batch.size {
-      is_sum(batch[position - start], low, offsets.number(position))
-    }
-  })
-
-  values
-}
-
-// Whether this is low plus one of the offsets, and doesn't fit a T.
-pub spec fn is_misfit<T: Integer>(sum: i128, offsets: Bundle, low: T) -> Bool {
+// Whether this is low plus one of the distances, and doesn't fit a T.
+pub spec fn is_misfit<T: Integer>(sum: i128, distances: Bundle, low: T) -> Bool {
   T.narrow(sum) is none
-    and any position in 0..offsets.size { sum == low.widen() + offsets.number(position) }
+    and any position in 0..distances.size { sum == low.widen() + distances.number(position) }
 }
 
-// Adds low to each of the offsets, for any type. It fails with the first sum that doesn't fit.
-pub fn unpack_checked<T: Integer>(offsets: Bundle, low: T) -> List<T> fails Error {
-  require offsets.wires.size <= 64
+// Adds low to each of the distances, for any type. It fails with the first sum that's in a gap.
+pub fn unpack<T: Integer>(distances: Bundle, low: T) -> List<T> fails Error {
+  require distances.wires.size <= 64
   claim if succeeds {
-    result.size == offsets.size and every position, value in result {
-      value.widen() == low.widen() + offsets.number(position)
-    }
+    result.size == distances.size
+      and every position, value in result { is_sum(value, low, distances.number(position)) }
   }
 
-  claim if fails { fails :out_of_range(sum) and is_misfit(sum, offsets, low) }
+  claim if fails { fails :out_of_range(sum) and is_misfit(sum, distances, low) }
 
-  (program, step) = (offsets.program(), bundles.batch_size(offsets.size))
-  var values = blank(offsets.size, low)
-  var misfits = List<i128?>.filled(offsets.size.ceil_div(step), none)
+  (program, step) = (distances.program(), bundles.batch_size(distances.size))
+
+  // A list of zeros costs nothing until the cores write to it.
+  var values = List.filled(distances.size, T.narrow(0) else low)
+  var misfits = List<i128?>.filled(distances.size.ceil_div(step), none)
   parallel.each_index(misfits.size, batch => {
     invariant every done in 0..batch {
-      if misfits[done] is some(sum) { is_misfit(sum, offsets, low) }
+      if misfits[done] is some(sum) { is_misfit(sum, distances, low) }
     }
 
     invariant (any done in 0..batch { misfits[done] is not none })
       or every position, value in values {
-        position >= batch * step or value.widen() == low.widen() + offsets.number(position)
+        position >= batch * step or is_sum(value, low, distances.number(position))
       }
 
     misfits[batch] =
-      narrow_batch(offsets, program, batch * step, low, edit values.chunk_up_to(batch, step))
+      unpack_batch(distances, program, batch * step, low, edit values.chunk_up_to(batch, step))
   })
 
   for misfit in misfits {
@@ -83,23 +63,28 @@ pub fn unpack_checked<T: Integer>(offsets: Bundle, low: T) -> List<T> fails Erro
   values
 }
 
-// It stops at the first sum that doesn't fit, and returns that.
-fn narrow_batch<T: Integer>(
-  offsets: Bundle,
-  program: machine.Program,
+// It stops at the first sum that's in a gap, and returns that.
+fn unpack_batch<T: Integer>(
+  distances: Bundle,
+  program: Program,
   start: Size,
   low: T,
   edit values: [T],
 ) -> i128? {
-  require start + values.size <= offsets.size
-  proved require offsets.is_program_for(offsets.wires, program) and offsets.wires.size <= 64
+  require start + values.size <= distances.size
+  proved require distances.is_program_for(distances.wires, program) and distances.wires.size <= 64
   claim if result is some(sum) {
-    is_misfit(sum, offsets, low)
+    is_misfit(sum, distances, low)
   } else {
-    every at, value in values { value.widen() == low.widen() + offsets.number(start + at) }
+    every at, value in values { is_sum(value, low, distances.number(start + at)) }
   }
 
-  for at, word in batch_words(offsets, program, start, values.size) {
+  if not T.may_have_gaps {
+    add_batch(distances, program, start, low, edit values)
+    return none
+  }
+
+  for at, word in batch_words(distances, program, start, values.size) {
     sum = low.widen() + word
     values[at] = T.narrow(sum) else return sum
   }
@@ -107,47 +92,44 @@ fn narrow_batch<T: Integer>(
   none
 }
 
-fn batch_words(offsets: Bundle, program: machine.Program, start: Size, count: Size) -> List<u64> {
-  proved require offsets.is_program_for(offsets.wires, program) and offsets.wires.size <= 64
+fn batch_words(distances: Bundle, program: Program, start: Size, count: Size) -> List<u64> {
+  proved require distances.is_program_for(distances.wires, program) and distances.wires.size <= 64
   claim result.size == count
-  claim every at, word in result { word == offsets.number(start + at) } by {
-    prove offsets.number(start + at) <= u64.max_value().widen() by {
-      pow2_is_shift(offsets.wires.size)
+  claim every at, word in result { word == distances.number(start + at) } by {
+    prove distances.number(start + at) <= u64.max_value().widen() by {
+      pow2_is_shift(distances.wires.size)
     }
   }
 
   var words = List.filled(count, u64(0))
-  unpack_batch(offsets, program, start, u64(0), edit words)
+  add_batch(distances, program, start, u64(0), edit words)
   words
 }
 
-// A list of zeros costs nothing until the cores write to it.
-inline fn blank<T: Integer>(size: Size, otherwise: T) -> List<T> {
-  List.filled(size, T.narrow(0) else otherwise)
-}
-
-fn unpack_batch<T: Integer>(
-  offsets: Bundle,
-  program: machine.Program,
+// Adds low to each of the distances from `start` on.
+fn add_batch<T: Integer>(
+  distances: Bundle,
+  program: Program,
   start: Size,
   low: T,
   edit values: [T],
 ) {
-  proved require offsets.is_program_for(offsets.wires, program) and offsets.wires.size <= 64
-  claim every at, value in values { is_sum(value, low, offsets.number(start + at)) }
+  proved require not T.may_have_gaps
+  proved require distances.is_program_for(distances.wires, program) and distances.wires.size <= 64
+  claim every at, value in values { is_sum(value, low, distances.number(start + at)) }
 
   // A few tiles at a time stay in the cache between the two stages.
   var first: Size = 0
   while first < values.size {
     end = min(first + 8 * tile_size, values.size)
-    planes = offsets.rows_of(program, start + first, start + end)
-    unpack_planes(planes, low, edit values[first..end])
+    planes = distances.rows_of(program, start + first, start + end)
+    add_planes(planes, low, edit values[first..end])
     first = end
   }
 }
 
-simd fn unpack_planes<T: Integer>(planes: [Output], low: T, edit values: [T]) {
-  proved require planes.size <= 64
+simd fn add_planes<T: Integer>(planes: [Output], low: T, edit values: [T]) {
+  proved require not T.may_have_gaps and planes.size <= 64
   claim every position, value in values { is_sum(value, low, number_in(planes, position)) }
 
   var tile = List.filled(planes.size.round_up(8), zeros)
@@ -155,7 +137,7 @@ simd fn unpack_planes<T: Integer>(planes: [Output], low: T, edit values: [T]) {
     for place, plane in planes { tile[place] = plane.rows[index] }
 
     (start, end) = (index * tile_size, min((index + 1) * tile_size, values.size))
-    unpack_tile(tile, low, edit values[start..end])
+    add_tile(tile, low, edit values[start..end])
     prove every position in start..end {
       column(tile, position - start) == number_in(planes, position)
     } by {
@@ -164,37 +146,37 @@ simd fn unpack_planes<T: Integer>(planes: [Output], low: T, edit values: [T]) {
   }
 }
 
-inline fn unpack_tile<T: Integer>(tile: [Row], low: T, edit values: [T]) {
-  proved require tile.size <= 64
+inline fn add_tile<T: Integer>(tile: [Row], low: T, edit values: [T]) {
+  proved require not T.may_have_gaps and tile.size <= 64
   claim every position, value in values { is_sum(value, low, column(tile, position)) }
 
   whole = values.size / 64 * 64
-  unpack_words(tile, 0, low, edit values)
+  add_words(tile, 0, low, edit values)
   if whole < values.size {
     var padded = [low; 64]
-    unpack_words(tile, whole / 64, low, edit padded)
+    add_words(tile, whole / 64, low, edit padded)
     values[whole..].copy_from(padded[..values.size - whole])
   }
 }
 
 // Reads a word of each row for every 64 values.
-simd fn unpack_words<T: Integer>(tile: [Row], first_word: Size, low: T, edit values: [T]) {
+simd fn add_words<T: Integer>(tile: [Row], first_word: Size, low: T, edit values: [T]) {
   require first_word + values.size / 64 <= row_words
-  proved require tile.size <= 64
+  proved require not T.may_have_gaps and tile.size <= 64
   claim every done in 0..values.size / 64 * 64 {
     is_sum(values[done], low, column(tile, 64 * first_word + done))
   }
 
   for at in 0..values.size / 64 {
-    sums = unpack_group(tile, first_word + at, low)
+    sums = add_group(tile, first_word + at, low)
     edit group = values.chunk(at, 64)
     for k in 0..64 { group[k] = sums[k] }
   }
 }
 
-inline fn unpack_group<T: Integer>(tile: [Row], word: Size, low: T) -> [T; 64] {
+inline fn add_group<T: Integer>(tile: [Row], word: Size, low: T) -> [T; 64] {
   require word < row_words
-  proved require tile.size <= 64
+  proved require not T.may_have_gaps and tile.size <= 64
   claim every k in 0..64 { is_sum(result[k], low, column(tile, 64 * word + k)) }
 
   var sums = [low; 64]
