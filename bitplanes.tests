@@ -1,3 +1,4 @@
+import ./batches { batch_size }
 import ./tests/samples { Sample, edge_sizes, expect_values, packed }
 
 test "what's packed comes back" (sample: Sample) {
@@ -88,14 +89,14 @@ test "values are unpacked if they fit the type, even if their range doesn't" {
 }
 
 test "the tests of large arrays have every size of batch" {
-  for (size, batch) in samples.batch_sizes { expect bundles.batch_size(size) == batch }
+  for (size, batch) in samples.batch_sizes { expect batch_size(size) == batch }
   for power in 0..=56 {
-    expect samples.batch_sizes.any(((_, batch)) => batch == bundles.batch_size(1 << power))
+    expect samples.batch_sizes.any(((_, batch)) => batch == batch_size(1 << power))
   }
 }
 
 test "an array may end on either side of a batch" {
-  size = 2 * bundles.batch_size(0) + each(-1, 0, 1)
+  size = 2 * batch_size(0) + each(-1, 0, 1)
   values = List.filled_by(size, position => i128(position + 1))
   array = packed(values)
   expect_values(array.plus(array), values.map(value => 2 * value))

@@ -2,7 +2,8 @@
 
 part proofs/bundle_extremes
 
-import ./bundles { Bundle, batches_end }
+import ./batches { batches_end, map_batches }
+import ./bundles { Bundle }
 import ./machine { Output, Program, Row, number_in, row_has, row_words, rows_have, tile_size }
 
 const all_ones = u64.max_value()
@@ -32,7 +33,7 @@ pub fn of_all(numbers: Bundle) -> (u64, u64)? {
   }
 
   program = numbers.program()
-  batches = bundles.map_batches(numbers.size, (start, end) => of_part(numbers, program, start, end))
+  batches = map_batches(numbers.size, (start, end) => of_part(numbers, program, start, end))
   var ends = batches[0]
   for batch, (low, high) in batches {
     invariant are_extremes(ends, numbers, 0, batches_end(numbers.size, max(batch, 1)))

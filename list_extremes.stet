@@ -1,6 +1,6 @@
 // Finds the least and the greatest of a list of ordinary integers.
 
-import ./bundles
+import ./batches { batches_end, map_batches }
 import ./integers { Integer }
 
 // Whether these are the least and the greatest of the values from one position up to another.
@@ -19,10 +19,10 @@ pub fn of_all<T: Integer>(values: [T]) -> (T, T)? {
     values.is_empty()
   }
 
-  batches = bundles.map_batches(values.size, (start, end) => batch_extremes(values, start, end))
+  batches = map_batches(values.size, (start, end) => batch_extremes(values, start, end))
   var ends = try batches.first()
   for batch, (low, high) in batches {
-    invariant are_extremes(ends, values, 0, bundles.batches_end(values.size, max(batch, 1)))
+    invariant are_extremes(ends, values, 0, batches_end(values.size, max(batch, 1)))
 
     if low.is_below(ends.0) { ends.0 = low }
     if ends.1.is_below(high) { ends.1 = high }

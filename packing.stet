@@ -4,6 +4,7 @@ part proofs/packing
 
 import masks
 
+import ./batches { are_kept, batch_of, batches_end, batches_have, map_batches }
 import ./binary { bit_at, low_bits }
 import ./bundles { Bundle }
 import ./integers { Integer }
@@ -20,26 +21,24 @@ pub fn pack<T: Integer>(values: [T], plane_count: PlaneCount) -> Bundle {
     wires.spelled_by_bits(result.state_at(position), result.wires, value.widen())
   }
 
-  batches = bundles.map_batches(values.size, (start, end) => {
-    pack_batch(values[start..end], plane_count)
-  })
+  batches =
+    map_batches(values.size, (start, end) => { pack_batch(values[start..end], plane_count) })
 
   prove every batch, outputs in batches {
     are_packed(
       outputs,
-      values[bundles.batches_end(values.size, batch)..bundles.batches_end(values.size, batch + 1)],
+      values[batches_end(values.size, batch)..batches_end(values.size, batch + 1)],
       plane_count,
     )
   }
 
   prove every position, value in values {
     every place in 0..plane_count {
-      bundles.batches_have(batches, values.size, place, position) == bit_at(value.widen(), place)
+      batches_have(batches, values.size, place, position) == bit_at(value.widen(), place)
     }
   } by {
-    batch = bundles.batch_of(values.size, position)
-    (start, end) =
-      (bundles.batches_end(values.size, batch), bundles.batches_end(values.size, batch + 1))
+    batch = batch_of(values.size, position)
+    (start, end) = (batches_end(values.size, batch), batches_end(values.size, batch + 1))
     unfold are_rows_of(batches[batch][place].rows, values[start..end], place)
   }
 

@@ -52,10 +52,6 @@ pub spec fn Bundle.gives(self, wires: [Wire], start: Int, end: Int, outputs: [Ou
   }
 }
 
-pub spec fn are_kept(outputs: [Output]) -> Bool {
-  every output in outputs { output.sent() == output.rows }
-}
-
 // Whether a plane has what a wire does.
 spec fn Bundle.is_stored_in(self, wire: Wire, plane: Plane) -> Bool {
   plane.is_counted(@size) and every position in 0..@size {

@@ -7,6 +7,7 @@ part proofs/unpacking
 
 import parallel
 
+import ./batches { batch_size }
 import ./bundles { Bundle }
 import ./errors { Error }
 import ./integers { Integer }
@@ -37,7 +38,7 @@ pub fn unpack<T: Integer>(distances: Bundle, low: T) -> List<T> fails Error {
 
   claim if fails { fails :out_of_range(sum) and is_misfit(sum, distances, low) }
 
-  (program, step) = (distances.program(), bundles.batch_size(distances.size))
+  (program, step) = (distances.program(), batch_size(distances.size))
 
   // A list of zeros costs nothing until the cores write to it.
   var values = List.filled(distances.size, T.narrow(0) else low)

@@ -1,6 +1,7 @@
 // Reads a bundle of one wire as words of 64 positions. It's worked out a batch at a time, so a
 // search that ends early does little work.
 
+import ./batches { batch_size }
 import ./bundles { Bundle }
 import ./machine { Program, Row, row_words, rows_have }
 
@@ -31,7 +32,7 @@ fn Batch.new(bits: Bundle, program: Program, first: Size) -> Batch {
     and result.first == first
     and first < result.end <= bits.size.ceil_div(64)
 
-  end = min(bits.size, 64 * first + bundles.batch_size(bits.size))
+  end = min(bits.size, 64 * first + batch_size(bits.size))
   var outputs = bits.rows_of(program, 64 * first, end)
   Batch { bits, rows: outputs[0].rows.take(), first, end: end.ceil_div(64) }
 }

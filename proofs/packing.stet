@@ -56,7 +56,7 @@ proof fn masks_bit(byte: u8, plane: Int) {
 }
 
 spec fn are_packed<T: Integer>(outputs: [Output], values: [T], plane_count: Int) -> Bool {
-  outputs.size == plane_count and bundles.are_kept(outputs) and every place, output in outputs {
+  outputs.size == plane_count and are_kept(outputs) and every place, output in outputs {
     output.is_complete(values.size) and are_rows_of(output.rows, values, place)
   }
 }
