@@ -40,6 +40,15 @@ fn Bundle.computed(self) -> List<Wire> {
   computed
 }
 
+// Where a signal's bits come from: one of the bundle's planes, or one of the computed signals.
+type Supply = input(Size) | computed(Size)
+
+// The wire has to be upright, and can't be a constant.
+inline fn Bundle.supply_of(self, wire: Wire, computed: [Wire]) -> Supply {
+  if @circuit.input_of(wire) is some(number) { return :input(number) }
+  :computed(computed.find(wire) else panic("any other signal was computed"))
+}
+
 // Other wires of the same circuit. It keeps all the planes until it's settled.
 pub fn Bundle.with_wires(self, take wires: List<Wire>) -> Bundle {
   claim result.size == @size and result.wires == wires

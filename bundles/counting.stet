@@ -12,12 +12,16 @@ pub fn Bundle.counts(self) -> List<Size> {
   for place, wire in @wires {
     ones = if wire.is_constant() {
       0
-    } else if @circuit.input_of(wire) is some(number) {
-      plane = @planes[number]
-      prove @is_stored_in(wire.upright(), plane)
-      plane.ones
     } else {
-      totals[computed.find(wire.upright()) else panic("any other signal was computed")]
+      match @supply_of(wire.upright(), computed) {
+        :input(number) => {
+          plane = @planes[number]
+          prove @is_stored_in(wire.upright(), plane)
+          plane.ones
+        }
+
+        :computed(number) => totals[number]
+      }
     }
 
     prove ones == @ones(wire.upright())

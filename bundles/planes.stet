@@ -18,7 +18,8 @@ inline fn Plane.has(self, batch: Size, position: Size) -> Bool {
   ((row[position % tile_size / 64] >> (position % 64)) & 1) != 0
 }
 
-// A stored bundle, with a plane for each output.
+// A stored bundle, with a plane for each output. No circuit made them, so their labels have no
+// seed.
 internal fn Bundle.of_batches(
   size: Size,
   plane_count: Size,
@@ -33,7 +34,7 @@ internal fn Bundle.of_batches(
     }
   }
 
-  planes = gather(batches, size, plane_count, 0)
+  planes = gather(batches, size, plane_count)
   var draft = Draft.new(size), wires = List.filled(plane_count, off)
   for place, plane in planes {
     invariant draft.size == size and draft.planes.size == place
@@ -49,19 +50,20 @@ internal fn Bundle.of_batches(
   draft.finished(wires)
 }
 
-// Regroups the outputs of all the batches by plane.
+// Regroups the outputs of all the batches by plane. Each label mixes a sample of the outputs into
+// the seed, which tells apart planes that look alike but were computed from different ones.
 fn gather(
   take batches: List<List<Output>>,
   size: Size,
   plane_count: Size,
-  origin: u64,
+  label_seed: u64 = 0,
 ) -> List<Plane> {
   proved require are_batches(batches, size, plane_count)
     and every outputs in batches { are_kept(outputs) }
   claim result.size == plane_count
     and every number, plane in result { plane.is_from(batches, size, number) }
 
-  var label = origin
+  var label = label_seed
   for outputs in batches {
     for output in outputs {
       label = mixed(mixed(label, u64(output.ones)), output.rows[0][0])
@@ -98,6 +100,13 @@ fn take_rows(edit batches: [List<Output>], number: Size) -> List<List<Row>> {
   for batch in 0..batches.size { taken.push(batches[batch][number].rows.take()) }
 
   taken
+}
+
+// A hash of this bundle's circuit and planes, for the labels of the planes that it computes.
+fn Bundle.label_seed(self) -> u64 {
+  var seed = u64(@circuit.gates.size)
+  for plane in @planes { seed = mixed(seed, plane.label) }
+  seed
 }
 
 fn mixed(hash: u64, word: u64) -> u64 { (hash.rotate_left(23) ^ word) *% 0x9e37_79b9_7f4a_7c15 }

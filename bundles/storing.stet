@@ -87,9 +87,7 @@ fn Bundle.planes_for(self, wires: [Wire]) -> List<Plane> {
 
   if wires.is_empty() { return [] }
 
-  var origin = u64(@circuit.gates.size)
-  for plane in @planes { origin = mixed(origin, plane.label) }
-  gather(@run_all(wires, :rows), @size, wires.size, origin)
+  gather(@run_all(wires, :rows), @size, wires.size, label_seed: @label_seed())
 }
 
 // A signal's plane, which is either an input or one of those that were made.
@@ -99,6 +97,8 @@ fn Bundle.plane_of(self, wire: Wire, computed: [Wire], made: [Plane]) -> Plane {
     and every number, plane in made { @is_stored_in(computed[number], plane) }
   claim @is_stored_in(wire, result)
 
-  if @circuit.input_of(wire) is some(number) { return @planes[number] }
-  made[computed.find(wire) else panic("any other signal was computed")]
+  match @supply_of(wire, computed) {
+    :input(number) => @planes[number]
+    :computed(number) => made[number]
+  }
 }
