@@ -166,12 +166,24 @@ pub fn Planes.get(self, position: Int) -> i128? {
   if 0 <= position < @size() { @range.decode(@bits.number_at(position)) } else { none }
 }
 
-// Each value's distance above the range's low end.
-fn Planes.offsets(self) -> Bundle {
-  claim result.size == @size()
-    and every position in 0..@size() { result.number(position) == @at(position) - @range.low }
+// The lowest bits of each value's distance above a base. Those above the range's low end are whole,
+// if they're given as many bits as the array has planes.
+fn Planes.distances_above(self, base: i128, width: Size) -> Bundle {
+  claim result.size == @size() and result.wires.size == width
+  claim every position in 0..@size() {
+    result.number(position) == low_bits(@at(position) - base, width)
+  }
 
-  @through((edit circuit, number) => numbers.offset(edit circuit, number))
+  claim if base == @range.low and width == @range.plane_count() {
+    every position in 0..@size() { result.number(position) == @at(position) - base }
+  } by {
+    pow2_is_shift(width)
+    prove every position in 0..@size() { result.number(position) == @at(position) - base } by {
+      binary.fits(@at(position) - base, width)
+    }
+  }
+
+  @through((edit circuit, number) => numbers.distance_above(edit circuit, number, base, width))
 }
 
 // Unpacks all the values, as in `to_list<u8>()`. It fails if one of them doesn't fit a T.
@@ -208,7 +220,7 @@ fn Planes.unpacked<T: Integer>(self, low: T, _high: T) -> List<T> fails Error {
     fails :out_of_range(value) and @has_value(value) and T.narrow(value) is none
   }
 
-  values = unpacking.unpack(@offsets(), low)
+  values = unpacking.unpack(@distances_above(@range.low, @plane_count()), low)
   prove every position, value in values { value.widen() == @at(position) } by {
     unfold unpacking.is_sum(value, low, @at(position) - @range.low)
   }
@@ -277,18 +289,18 @@ fn Planes.measured_range(self) -> Range? {
     @size() == 0
   }
 
-  offsets = @offsets()
+  distances = @distances_above(@range.low, @plane_count())
 
   // Narrow values tend to repeat, so a sample often has both extremes, and checking that is cheap.
-  if bundle_extremes.guess(offsets) is some(guess) and @is_within(@range_at(guess)) {
+  if bundle_extremes.guess(distances) is some(guess) and @is_within(@range_at(guess)) {
     return @range_at(guess)
   }
 
-  @range_at(try bundle_extremes.of_all(offsets))
+  @range_at(try bundle_extremes.of_all(distances))
 }
 
-fn Planes.range_at(self, offsets: (u64, u64)) -> Range {
-  Range(@range.low + offsets.0, @range.low + offsets.1) catch _ {
+fn Planes.range_at(self, distances: (u64, u64)) -> Range {
+  Range(@range.low + distances.0, @range.low + distances.1) catch _ {
     panic("every value is inside the tracked range")
   }
 }

@@ -146,7 +146,7 @@ fn Cells.new(array: Planes, grid: Grid, wall: Int, is_walled: Bool, width: Plane
   if is_walled { (low, high) = (min(low, wall), max(high, wall)) }
 
   count = min(numbers.bit_width(high - low), width)
-  bits = array.distances(low, count)
+  bits = array.distances_above(low, count).stored()
   proof if is_walled { distance_stands_for(wall, low, count, width) }
   prove every position in 0..bits.size {
     stands_for(bits.number(position), low, array.at(position), width)
@@ -155,16 +155,6 @@ fn Cells.new(array: Planes, grid: Grid, wall: Int, is_walled: Bool, width: Plane
   }
 
   Cells { array, grid, wall, is_walled, width, base: low, bits }
-}
-
-// The lowest bits of each value's distance above a base.
-fn Planes.distances(self, base: i128, count: Size) -> Bundle {
-  claim result.size == @size() and result.wires.size == count
-  claim every position in 0..@size() {
-    result.number(position) == low_bits(@at(position) - base, count)
-  }
-
-  @through((edit circuit, number) => numbers.above(edit circuit, number, base, count)).stored()
 }
 
 // Terms are added a group at a time. A group's neighbors may take this many times the result's

@@ -430,25 +430,13 @@ pub fn replace_where(edit circuit: Circuit, selector: Wire, edit bits: [Wire], o
   }
 }
 
-// The number's distance above its range's low end.
-pub fn offset(edit circuit: Circuit, number: Number) -> List<Wire> {
-  claim circuit.extends(old circuit) and result.size == number.bits.size
-  claim every s: State {
-    if circuit.allows(s) and number.is_in_range(s) {
-      s.number(result) == number.value(s) - number.range.low
-    }
-  } by {
-    has_low_bits(s, number)
-    binary.cut_first(number.value(s), number.range.low, result.size)
-  }
-
-  var bits = copy number.bits
-  subtract_from(edit circuit, edit bits, constant(number.range.low, bits.size))
-  bits
-}
-
 // The number's distance above a base, modulo 2^width.
-pub fn above(edit circuit: Circuit, number: Number, base: i128, width: Size) -> List<Wire> {
+pub fn distance_above(
+  edit circuit: Circuit,
+  number: Number,
+  base: i128,
+  width: Size,
+) -> List<Wire> {
   claim circuit.extends(old circuit) and result.size == width
   claim every s: State {
     if circuit.allows(s) and number.is_in_range(s) { s.spells(result, number.value(s) - base) }
@@ -457,7 +445,10 @@ pub fn above(edit circuit: Circuit, number: Number, base: i128, width: Size) -> 
   }
 
   var bits = widened(edit circuit, number, width)
-  subtract_from(edit circuit, edit bits, constant(base, width))
+  if base != 0 {
+    subtract_from(edit circuit, edit bits, constant(base, width))
+  }
+
   bits
 }
 
@@ -516,7 +507,6 @@ pub fn split_base(edit circuit: Circuit, number: Number) -> (i128, List<Wire>) {
       result.0 + s.number(result.1) == number.value(s)
     }
   } by {
-    binary.cut_first(number.value(s), result.0, result.1.size)
     binary.fits(number.value(s) - result.0, result.1.size)
   }
 
@@ -525,10 +515,5 @@ pub fn split_base(edit circuit: Circuit, number: Number) -> (i128, List<Wire>) {
 
   // Taking away a multiple of the top bit's worth needs no gates for the bits below it.
   base = number.range.low - lowest(number.range.low, count - 1)
-  var bits = widened(edit circuit, number, bit_width(number.range.high - base))
-  if base != 0 {
-    subtract_from(edit circuit, edit bits, constant(base, bits.size))
-  }
-
-  (base, bits)
+  (base, distance_above(edit circuit, number, base, bit_width(number.range.high - base)))
 }

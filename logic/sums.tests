@@ -17,8 +17,8 @@ test "a sum of multiples" {
   expect_bits(
     (edit circuit, a, _) => {
       var sum = Sum.new(8)
-      offset = numbers.offset(edit circuit, a)
-      sum.add_multiple(edit circuit, offset, weight)
+      distance = numbers.distance_above(edit circuit, a, a.range.low, a.bits.size)
+      sum.add_multiple(edit circuit, distance, weight)
       sum.add_constant(weight * a.range.low)
       sum.resolved(edit circuit)
     },
