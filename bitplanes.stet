@@ -2,7 +2,7 @@
 
 pub module
 
-part arithmetic, comparisons, division, neighbors, stencils, sums, proofs/stencils
+part addends, arithmetic, comparisons, division, neighbors, stencils, sums, proofs/stencils
 
 import ./binary { low_bits }
 import ./bundles { Bundle, Draft }

@@ -26,6 +26,14 @@ pub type Bundle {
 }
   claim every plane in @planes { plane.is_counted(@size) }
 
+// The lowest bits of a value, at every position. It takes no planes.
+pub fn Bundle.constant(size: Size, value: i128, width: Size) -> Bundle {
+  claim result.size == size and result.wires.size == width and result.planes.is_empty()
+  claim every position in 0..size { result.number(position) == binary.low_bits(value, width) }
+
+  Draft.new(size).finished(numbers.constant(value, width))
+}
+
 fn Bundle.is_computed(self, wire: Wire) -> Bool {
   not wire.is_constant() and @circuit.input_of(wire) is none
 }

@@ -2,9 +2,8 @@
 
 part coordinates, proofs/grids
 
-import ./bundles { Bundle, Draft }
+import ./bundles { Bundle }
 import ./errors { Error }
-import ./logic/numbers
 import ./ranges { Range }
 import ./slides { Slide, origin_after }
 
@@ -84,9 +83,7 @@ internal fn Grid.moved(self, bits: Bundle, offset: Offset, wall: i128) -> Bundle
     result.number(position) == bits.number_from(@neighbor(position, offset), wall)
   }
 
-  if @is_empty() or @walls_all(offset) {
-    return Draft.new(bits.size).finished(numbers.constant(wall, bits.wires.size))
-  }
+  if @is_empty() or @walls_all(offset) { return Bundle.constant(bits.size, wall, bits.wires.size) }
 
   along_x = @x.slides(1, offset.x)
   along_y = @y.slides(@x.length, offset.y)

@@ -166,7 +166,7 @@ fn Cells.sum(self, terms: [Term]) -> Bundle {
   claim @is_sum(result, terms)
 
   group_size = max(group_room * @width / max(@bits.wires.size, 1), 1)
-  var total = Draft.new(@bits.size).finished(numbers.constant(0, @width)), done: Size = 0
+  var total = Bundle.constant(@bits.size, 0, @width), done: Size = 0
   while done < terms.size {
     decreases terms.size - done
 
@@ -174,45 +174,31 @@ fn Cells.sum(self, terms: [Term]) -> Bundle {
     invariant done <= terms.size and @is_sum(total, terms[..done])
 
     end = min(done + group_size, terms.size)
-    total = @continued_sum(total, terms[..end], done)
+    group = terms[done..end].map(term => TermOnCells { cells: self, term })
+    total = with_addends(total, group).stored()
+    prove every position in 0..total.size {
+      total.number(position) == low_bits(@sum_at(position, terms[..end]), @width)
+    } by {
+      adds_group(self, terms, group, done, position)
+      binary.add_after_cut(@sum_at(position, terms[..done]), amounts_at(group, position), @width)
+    }
+
     done = end
   }
 
   total
 }
 
-// Adds the rest of the terms to the total of those before `start`.
-fn Cells.continued_sum(self, total: Bundle, terms: [Term], start: Size) -> Bundle {
-  proved require start <= terms.size and @is_sum(total, terms[..start])
-  proved require every term in terms { @has_room_for(term) }
-  claim @is_sum(result, terms)
+type TermOnCells { cells: read Cells, term: Term }
 
-  var draft = Draft.new(total.size)
-  var sum = Sum.of(draft.include(total))
-  for done in start..terms.size {
-    invariant draft.size == total.size and sum.width() == @width
-    invariant every position: Size, s: State {
-      if position < draft.size and draft.is_at(position, s) {
-        sum.value(s) == low_bits(@sum_at(position, terms[..done]), @width)
-      }
-    }
+TermOnCells is Addend {
+  spec fn amount_at(self, position: Int) -> Int { @cells.term_at(position, @term) }
 
-    @add_term(edit draft, edit sum, terms[done])
-    prove every position: Size, s: State {
-      if position < draft.size and draft.is_at(position, s) {
-        sum.value(s) == low_bits(@sum_at(position, terms[..done + 1]), @width)
-      }
-    } by {
-      binary.add_after_cut(
-        @sum_at(position, terms[..done]),
-        @term_at(position, terms[done]),
-        @width,
-      )
-    }
+  spec fn suits(self, size: Int, width: Int) -> Bool {
+    size == @cells.bits.size and width == @cells.width and @cells.has_room_for(@term)
   }
 
-  wires = sum.resolved(edit draft.circuit)
-  draft.finished(wires).stored()
+  fn add_to(self, edit draft: Draft, edit sum: Sum) { @cells.add_term(edit draft, edit sum, @term) }
 }
 
 fn Cells.add_term(self, edit draft: Draft, edit sum: Sum, term: Term) {

@@ -28,32 +28,21 @@ pub fn Planes.sum(addends: [Planes]) -> Planes fails Error {
   for addend in addends { _ = common_size(first.size(), addend.size()) }
 
   range = Range.sum(addends.map(addend => addend.range))
-  var draft = Draft.new(first.size()), sum = Sum.new(range.plane_count())
-  for done, addend in addends {
-    invariant draft.size == first.size() and sum.width() == range.plane_count()
-    invariant every position: Size, s: State {
-      if position < draft.size and draft.is_at(position, s) {
-        sum.value(s) == low_bits(sum_at(addends[..done], position), sum.width())
-      }
-    }
-
-    number = addend.number_in(edit draft)
-    sum.add(edit draft.circuit, number)
-    prove every position: Size, s: State {
-      if position < draft.size and draft.is_at(position, s) {
-        sum.value(s) == low_bits(sum_at(addends[..done + 1], position), sum.width())
-      }
-    } by {
-      binary.add_after_cut(sum_at(addends[..done], position), addend.at(position), sum.width())
-    }
-  }
-
+  bits = with_addends(Bundle.constant(first.size(), 0, range.plane_count()), addends)
   prove every position in 0..first.size() { range.low <= sum_at(addends, position) <= range.high }
 
-  wires = sum.resolved(edit draft.circuit)
-  bits = draft.finished(wires)
   proof has_values(range, bits, position => sum_at(addends, position))
   Planes.of(range, bits)
+}
+
+Planes is Addend {
+  spec fn amount_at(self, position: Int) -> Int { @at(position) }
+  spec fn suits(self, size: Int, _width: Int) -> Bool { @size() == size }
+
+  fn add_to(self, edit draft: Draft, edit sum: Sum) {
+    number = @number_in(edit draft)
+    sum.add(edit draft.circuit, number)
+  }
 }
 
 pub spec fn sum_at(addends: [Planes], position: Int) -> Int {

@@ -50,6 +50,22 @@ proof fn adds_term(cells: Cells, term: Term, position: Int, sum: Int) {
   scales(sum, term.weight, distance, cells.base, value, cells.width)
 }
 
+// A group has the terms from `start` on.
+proof fn adds_group(cells: Cells, terms: [Term], group: [TermOnCells], start: Int, position: Int) {
+  require 0 <= start, start + group.size <= terms.size
+  require every at, addend in group {
+    addend.amount_at(position) == cells.term_at(position, terms[start + at])
+  }
+
+  decreases group.size
+  claim cells.sum_at(position, terms[..start + group.size])
+    == cells.sum_at(position, terms[..start]) + amounts_at(group, position)
+
+  if group.size > 0 {
+    adds_group(cells, terms, group[..group.size - 1], start, position)
+  }
+}
+
 proof fn scales(sum: Int, weight: Int, distance: Int, base: Int, value: Int, width: Int) {
   require stands_for(distance, base, value, width)
   claim low_bits(low_bits(sum + weight * distance, width) + weight * base, width)
