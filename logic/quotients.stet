@@ -36,6 +36,80 @@ pub fn divide(
     }
   }
 
+  Division { quotient, rest, a_is_negative, b_is_negative } = divide_magnitudes(edit circuit, a, b)
+  spec answers = (quotient, rest)
+  (magnitude, is_negative) = match wanted {
+    :quotient => (quotient, circuit.differ(a_is_negative, b_is_negative))
+    :remainder => (rest, a_is_negative)
+  }
+
+  prove every s: State {
+    if circuit.allows(s) and a.is_in_range(s) and b.is_in_range(s) and b.value(s) != 0 {
+      wanted.of(a.value(s), b.value(s)) == signed(s.number(magnitude), s.is_on(is_negative))
+    }
+  } by {
+    has_sign(a.value(s), b.value(s), s.number(answers.0), s.number(answers.1), wanted)
+  }
+
+  with_sign(edit circuit, magnitude, is_negative, width)
+}
+
+// Rounds to the nearest integer, or to the even one in a tie.
+pub fn divide_to_nearest(
+  edit circuit: Circuit,
+  number: Number,
+  divisor: Int,
+  width: Size,
+) -> List<Wire> {
+  require divisor != 0
+  claim circuit.extends(old circuit) and result.size == width
+  claim every s: State {
+    if circuit.allows(s) and number.is_in_range(s) {
+      s.spells(result, nearest_quotient(number.value(s), divisor))
+    }
+  }
+
+  Division { quotient, rest, a_is_negative, .. } =
+    divide_magnitudes(edit circuit, number, Number.only(divisor))
+  goes_up = rounds_up(edit circuit, quotient, rest, i128(divisor).abs())
+
+  var magnitude = numbers.resized(quotient, width)
+  numbers.add_to(edit circuit, edit magnitude, [goes_up])
+  is_negative = a_is_negative.inverted_if(divisor < 0)
+  prove every s: State {
+    if circuit.allows(s) and number.is_in_range(s) {
+      low_bits(signed(s.number(magnitude), s.is_on(is_negative)), width)
+        == low_bits(nearest_quotient(number.value(s), divisor), width)
+    }
+  } by {
+    is_rounded(number.value(s), divisor, s.number(quotient), s.number(rest), s.is_on(goes_up))
+    binary.add_after_cut(s.number(quotient), s.bit(goes_up), width)
+    binary.cut_first(0, s.number(quotient) + s.bit(goes_up), width)
+  }
+
+  with_sign(edit circuit, magnitude, is_negative, width)
+}
+
+// The quotient and the remainder of two numbers' absolute values, and the signs that they had.
+data Division { quotient: List<Wire>, rest: List<Wire>, a_is_negative: Wire, b_is_negative: Wire }
+
+// The answer means nothing where b is zero.
+fn divide_magnitudes(edit circuit: Circuit, a: Number, b: Number) -> Division {
+  claim circuit.extends(old circuit)
+  claim every s: State {
+    if circuit.allows(s) and a.is_in_range(s) and b.is_in_range(s) and b.value(s) != 0 {
+      is_divided(
+        a.value(s).abs(),
+        b.value(s).abs(),
+        s.number(result.quotient),
+        s.number(result.rest),
+        0,
+      )
+        and s.is_on(result.a_is_negative) == (a.value(s) < 0)
+        and s.is_on(result.b_is_negative) == (b.value(s) < 0)
+    }
+  }
+
   (dividend, a_is_negative) = numbers.split_sign(edit circuit, a)
   (divisor, b_is_negative) = numbers.split_sign(edit circuit, b)
   least_divisor = max(1, max(b.range.low, -b.range.high))
@@ -57,71 +131,26 @@ pub fn divide(
 
   var rest = dividend
   quotient = divide_unsigned(edit circuit, edit rest, divisor, quotient_width)
-  spec answers = (quotient, rest)
-  (magnitude, is_negative) = match wanted {
-    :quotient => (quotient, circuit.differ(a_is_negative, b_is_negative))
-    :remainder => (rest, a_is_negative)
-  }
+  Division { quotient, rest, a_is_negative, b_is_negative }
+}
 
-  bits = numbers.resized(magnitude, width)
-  prove every s: State {
-    if circuit.allows(s) and a.is_in_range(s) and b.is_in_range(s) and b.value(s) != 0 {
-      low_bits(if s.is_on(is_negative) { -s.number(bits) } else { s.number(bits) }, width)
-        == low_bits(wanted.of(a.value(s), b.value(s)), width)
+// The magnitude or its opposite, modulo 2^width.
+fn with_sign(
+  edit circuit: Circuit,
+  magnitude: [Wire],
+  is_negative: Wire,
+  width: Size,
+) -> List<Wire> {
+  claim circuit.extends(old circuit) and result.size == width
+  claim every s: State {
+    if circuit.allows(s) {
+      s.spells(result, signed(s.number(magnitude), s.is_on(is_negative)))
     }
   } by {
-    has_sign(a.value(s), b.value(s), s.number(answers.0), s.number(answers.1), wanted)
     binary.cut_first(0, s.number(magnitude), width)
   }
 
-  numbers.negated_where(edit circuit, is_negative, bits)
-}
-
-// Rounds to the nearest integer, or to the even one in a tie.
-pub fn divide_to_nearest(
-  edit circuit: Circuit,
-  number: Number,
-  divisor: Int,
-  width: Size,
-) -> List<Wire> {
-  require divisor != 0
-  claim circuit.extends(old circuit) and result.size == width
-  claim every s: State {
-    if circuit.allows(s) and number.is_in_range(s) {
-      s.spells(result, nearest_quotient(number.value(s), divisor))
-    }
-  }
-
-  (dividend, is_negative) = numbers.split_sign(edit circuit, number)
-  step = i128(divisor).abs()
-  step_bits = numbers.constant(step, numbers.bit_width(step))
-  quotient_width = numbers.bit_width(i128(number.range.magnitude()) / step)
-
-  prove every s: State {
-    if circuit.allows(s) and number.is_in_range(s) {
-      s.number(step_bits) == step and s.number(dividend) < shifted(step, quotient_width)
-    }
-  }
-
-  var rest = dividend
-  quotient = divide_unsigned(edit circuit, edit rest, step_bits, quotient_width)
-  goes_up = rounds_up(edit circuit, quotient, rest, step)
-
-  var bits = numbers.resized(quotient, width)
-  numbers.add_to(edit circuit, edit bits, [goes_up])
-  signs_differ = is_negative.inverted_if(divisor < 0)
-  prove every s: State {
-    if circuit.allows(s) and number.is_in_range(s) {
-      low_bits(if s.is_on(signs_differ) { -s.number(bits) } else { s.number(bits) }, width)
-        == low_bits(nearest_quotient(number.value(s), divisor), width)
-    }
-  } by {
-    is_rounded(number.value(s), divisor, s.number(quotient), s.number(rest), s.is_on(goes_up))
-    binary.add_after_cut(s.number(quotient), s.bit(goes_up), width)
-    binary.cut_first(0, s.number(quotient) + s.bit(goes_up), width)
-  }
-
-  numbers.negated_where(edit circuit, signs_differ, bits)
+  numbers.negated_where(edit circuit, is_negative, numbers.resized(magnitude, width))
 }
 
 // Whether twice the remainder is above the divisor. Adding an odd quotient's lowest bit only makes

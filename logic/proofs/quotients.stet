@@ -2,6 +2,10 @@ part of quotients
 
 spec fn shifted(value: Int, count: Int) -> Int { value * pow2(count) }
 
+spec fn signed(magnitude: Int, is_negative: Bool) -> Int {
+  if is_negative { -magnitude } else { magnitude }
+}
+
 // The amount was taken off, if and only if there was enough.
 spec fn is_reduced(before: Int, amount: Int, fits: Bool, after: Int) -> Bool {
   fits == (amount <= before) and after == before - if fits { amount } else { 0 }
