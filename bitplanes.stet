@@ -1,8 +1,12 @@
 // Exact arithmetic on long arrays of narrow integers, which are stored in bit planes.
+//
+// This file has the array's type, and what all its calls share. The other calls are in calls/.
 
 pub module
 
-part addends, arithmetic, comparisons, division, neighbors, stencils, sums, proofs/stencils
+part calls/lists, calls/tightening, calls/arithmetic, calls/division, calls/rounding
+part calls/comparisons, calls/masks, calls/sums, calls/addends, calls/neighbors, calls/stencils
+part proofs/stencils
 
 import ./binary { low_bits }
 import ./bundles { Bundle, Draft }
@@ -66,23 +70,6 @@ pub spec fn Planes.lies_in(self, range: Range) -> Bool {
 
 pub spec fn Planes.has_value(self, value: Int) -> Bool {
   any position in 0..@size() { @at(position) == value }
-}
-
-// Packs values into planes. The range runs from the least of them to the greatest.
-pub fn Planes.pack<T: Integer>(values: [T]) -> Planes {
-  claim result.size() == values.size
-    and every position, value in values { result.at(position) == value.widen() }
-  claim if values.is_empty() {
-    result.range == Range.only(0)
-  } else {
-    result.has_value(result.range.low) and result.has_value(result.range.high)
-  }
-
-  (low, high) = list_extremes.of_all(values) else return Planes.filled(0, 0)
-  range = Range(low.widen(), high.widen()) catch _ { panic("every integer type fits in a word") }
-  bits = packing.pack(values, range.plane_count())
-
-  Planes { range, bits: Frozen.of(bits) }
 }
 
 // The same value at every position. It takes no planes, so it's the way to use a constant.
@@ -186,133 +173,12 @@ fn Planes.distances_above(self, base: i128, width: Size) -> Bundle {
   @through((edit circuit, number) => numbers.distance_above(edit circuit, number, base, width))
 }
 
-// Unpacks all the values, as in `to_list<u8>()`. It fails if one of them doesn't fit a T.
-pub fn Planes.to_list<T: Integer>(self) -> List<T> fails Error {
-  claim if succeeds {
-    result.size == @size() and every position, value in result { value.widen() == @at(position) }
-  }
-
-  claim if fails {
-    fails :out_of_range(value) and @has_value(value) and T.narrow(value) is none
-  }
-
-  if T.narrow(@range.low) is some(low) and T.narrow(@range.high) is some(high) {
-    return @unpacked(low, high)
-  }
-
-  if @size() == 0 { return [] }
-
-  // The values may fit, though the tracked range doesn't.
-  tight = @tightened()
-  least = T.narrow(tight.range.low) else fail :out_of_range(tight.range.low)
-  greatest = T.narrow(tight.range.high) else fail :out_of_range(tight.range.high)
-  tight.unpacked(least, greatest)
-}
-
-// Having both ends as a T shows that every value fits one, unless T may have gaps.
-fn Planes.unpacked<T: Integer>(self, low: T, _high: T) -> List<T> fails Error {
-  proved require low.widen() == @range.low and _high.widen() == @range.high
-  claim if succeeds {
-    result.size == @size() and every position, value in result { value.widen() == @at(position) }
-  }
-
-  claim if fails {
-    fails :out_of_range(value) and @has_value(value) and T.narrow(value) is none
-  }
-
-  values = unpacking.unpack(@distances_above(@range.low, @plane_count()), low)
-  prove every position, value in values { value.widen() == @at(position) } by {
-    unfold unpacking.is_sum(value, low, @at(position) - @range.low)
-  }
-
-  values
-}
-
-// The same values, in the smallest range that has them all. A tracked range allows for the worst
-// case, so it keeps growing in a loop unless it's measured again.
-pub fn Planes.tightened(self) -> Planes {
-  claim result.has_same_values(self)
-  claim if @size() > 0 {
-    @has_value(result.range.low) and @has_value(result.range.high)
-  } else {
-    result.range == Range.only(0)
-  }
-
-  stored = @stored()
-  stored.moved_to(stored.measured_range() else Range.only(0))
-}
-
-// The same values in a range that you choose. It fails if one of them is outside it.
-pub fn Planes.with_range(self, range: Range) -> Planes fails Error {
-  claim succeeds == @lies_in(range)
-  claim if fails {
-    fails :out_of_range(value) and @has_value(value) and not (range.low <= value <= range.high)
-  }
-
-  claim if succeeds { result.range == range and result.has_same_values(self) }
-
-  if range.has(@range.low) and range.has(@range.high) { return @moved_to(range) }
-
-  stored = @stored()
-  if not stored.is_within(range) and stored.measured_range() is some(measured) {
-    fail :out_of_range(if range.has(measured.low) { measured.high } else { measured.low })
-  }
-
-  stored.moved_to(range)
-}
-
 // The same array, with its own planes. Some results are worked out again each time that they're
 // read, so this saves time on one that will be read many times.
 pub fn Planes.stored(self) -> Planes {
   claim result.range == @range and result.has_same_values(self)
 
   Planes { range: @range, bits: Frozen.of(@bits.stored()) }
-}
-
-// This reads only the highest planes if the range's ends are round numbers.
-fn Planes.is_within(self, range: Range) -> Bool {
-  claim result == @lies_in(range)
-
-  outside = @through((edit circuit, number) => [numbers.is_outside(edit circuit, number, range)])
-  prove every position in 0..@size() {
-    outside.state_at(position).is_on(outside.wires[0]) != (range.low <= @at(position) <= range.high)
-  }
-
-  outside.counts()[0] == 0
-}
-
-// From the least value to the greatest, or none if the array is empty.
-fn Planes.measured_range(self) -> Range? {
-  claim if result is some(range) {
-    @lies_in(range) and @has_value(range.low) and @has_value(range.high)
-  } else {
-    @size() == 0
-  }
-
-  distances = @distances_above(@range.low, @plane_count())
-
-  // Narrow values tend to repeat, so a sample often has both extremes, and checking that is cheap.
-  if bundle_extremes.guess(distances) is some(guess) and @is_within(@range_at(guess)) {
-    return @range_at(guess)
-  }
-
-  @range_at(try bundle_extremes.of_all(distances))
-}
-
-fn Planes.range_at(self, distances: (u64, u64)) -> Range {
-  Range(@range.low + distances.0, @range.low + distances.1) catch _ {
-    panic("every value is inside the tracked range")
-  }
-}
-
-fn Planes.moved_to(self, range: Range) -> Planes {
-  proved require @lies_in(range)
-  claim result.range == range and result.has_same_values(self)
-
-  width = range.plane_count()
-  bits = @through((edit circuit, number) => numbers.widened(edit circuit, number, width))
-  proof has_values(range, bits, position => @at(position))
-  Planes.of(range, bits)
 }
 
 fn common_size(a: Size, b: Size) -> Size fails Error {

@@ -1,3 +1,5 @@
+// Adds many arrays position by position, and totals the positions of one.
+
 part of bitplanes
 
 // Adds arrays position by position. Unlike a chain of `plus`, it reads each addend once, makes no
