@@ -350,15 +350,15 @@ are on the public calls, and proved.stet has a few that cover several calls in a
 - The example `next_heat` keeps a plate's total and its range. It's never refused if the width and
   the height fit the array, and the range is within -2^62 to 2^62 - 1. Its claims are in bench/heat.
 
-The proofs follow the code that runs, through each layer:
+The proofs follow the code that runs, through each layer of engine/:
 
 | Layer | What's proved of it | Where its claims' terms are defined |
 |-|-|-|
 | gates.stet, logic/ | A circuit gives its answer, however its gates were simplified | states.stet, binary.stet |
 | schedule.stet | The compiled steps give the circuit's answers | lanes.stet |
 | machine.stet | Each of a tile's positions follows a plain model of one position | lanes.stet |
-| bundles.stet, words.stet, bundle_extremes.stet, packing.stet, unpacking.stet | Sharing, storing, reading, counting, measuring and packing are right in every batch | positions.stet |
-| grids.stet, moves.stet, slides.stet | Sliding whole words along each axis brings every cell its neighbor, and nothing else | coordinates.stet |
+| bundles/, words.stet, the extremes, packing.stet, unpacking.stet | Sharing, storing, reading, counting, measuring and packing are right in every batch | positions.stet |
+| slide_plans.stet, bundles/sliding.stet, row_slides.stet | Sliding whole words along each axis brings every cell its neighbor, and nothing else | neighbor_rule.stet |
 
 Here is where the proofs stop:
 

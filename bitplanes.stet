@@ -8,22 +8,22 @@ part calls/lists, calls/tightening, calls/arithmetic, calls/division, calls/roun
 part calls/comparisons, calls/masks, calls/sums, calls/addends, calls/neighbors, calls/stencils
 part proofs/stencils
 
-import ./binary { low_bits }
-import ./bundles { Bundle, Draft }
+import ./engine/bundle_extremes
+import ./engine/bundles { Bundle, Draft }
+import ./engine/gates { Circuit, State, Wire }
+import ./engine/list_extremes
+import ./engine/logic/numbers { Number }
+import ./engine/logic/products
+import ./engine/logic/quotients
+import ./engine/logic/sums { Sum }
+import ./engine/packing
+import ./engine/unpacking
+import ./engine/words
 import ./errors
-import ./bundle_extremes
-import ./gates { Circuit, State, Wire }
 import ./grids
 import ./integers
-import ./list_extremes
-import ./logic/numbers { Number }
-import ./logic/products
-import ./logic/quotients
-import ./logic/sums { Sum }
 import ./ranges
-import ./packing
-import ./unpacking
-import ./words
+import ./specs/binary { low_bits }
 
 pub type PlaneCount = ranges.PlaneCount
 

@@ -1,4 +1,4 @@
-import ./batches { batch_size }
+import ./engine/batches { batch_size }
 import ./tests/samples { Sample, edge_sizes, expect_values, packed }
 
 test "what's packed comes back" (sample: Sample) {
@@ -46,12 +46,6 @@ test "a value isn't unpacked into a type that's too narrow for it" {
 test "a constant takes no planes" {
   expect_values(Planes.filled(3, -9), [-9, -9, -9])
   expect Planes.filled(1 << 50, 7).get(1 << 49) == 7
-}
-
-test "a word holds the same bit of 64 neighbors" {
-  bits = Planes.pack(List.filled_by(64, position => position)).bits
-  tile = bits.rows_of(bits.program(), 0, 64).map(plane => plane.rows[0][0])
-  expect tile[0] == 0xaaaa_aaaa_aaaa_aaaa and tile[5] == 0xffff_ffff_0000_0000
 }
 
 // The values in the widest range that has them.

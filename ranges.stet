@@ -4,8 +4,8 @@ must not panic
 
 part proofs/remainders
 
-import ./binary { low_bits }
 import ./errors { Error }
+import ./specs/binary { low_bits }
 
 // The width of a narrow integer, in bits.
 pub type Width = Int where 1 <= it <= 32

@@ -81,7 +81,7 @@ proof fn one_slide(
     origin is none
   }
 
-  slides.has_phase(slide, axis.place(stride, inner, at, outer), outer, inner + stride * at)
+  row_slides.has_phase(slide, axis.place(stride, inner, at, outer), outer, inner + stride * at)
 }
 
 proof fn is_below(inner: Int, stride: Int, at: Int, limit: Int) {
@@ -281,11 +281,11 @@ proof fn axes_combine(
   by_coordinates(grid, x, y, z, offset)
   has_places(grid, x, y, z)
   brings_one(grid.z, along_z, width * height, offset.z, x + width * y, z, 0)
-  slides.one_after_another(along_x + along_y, along_z, position)
+  row_slides.one_after_another(along_x + along_y, along_z, position)
   if grid.z.reach(z + offset.z) is some(layer) {
     has_places(grid, x, y, layer)
     brings_one(grid.y, along_y, width, offset.y, x, y, layer)
-    slides.one_after_another(along_x, along_y, grid.position(x, y, layer))
+    row_slides.one_after_another(along_x, along_y, grid.position(x, y, layer))
     if grid.y.reach(y + offset.y) is some(row) {
       has_places(grid, x, row, layer)
       brings_one(grid.x, along_x, 1, offset.x, 0, x, row + height * layer)

@@ -1,7 +1,7 @@
 // Tries a circuit on every pair of values in every pair of small ranges.
 
+import ../../ranges { Range }
 import ../gates { Circuit, Wire }
-import ../ranges { Range }
 import ./numbers { Number }
 
 // The bits that `build` returns have to be the lowest of what `expected` does, where it returns

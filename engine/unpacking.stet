@@ -7,10 +7,10 @@ part proofs/unpacking
 
 import parallel
 
+import ../errors { Error }
+import ../integers { Integer }
 import ./batches { batch_size }
 import ./bundles { Bundle }
-import ./errors { Error }
-import ./integers { Integer }
 import ./machine { Output, Program, Row, number_in, row_has, row_words, tile_size, zeros }
 
 // Whether the value is low + distance. The sums of a type with no gaps aren't checked, so it's let

@@ -4,7 +4,7 @@
 // stays in vector registers. A carry is held as it ripples from plane to plane, and a mask is held
 // while it selects.
 
-part lanes, proofs/rows, proofs/steps
+part specs/lanes, proofs/rows, proofs/steps
 
 // A vector is what AVX-512 works on at once.
 const vector_words = 8

@@ -17,19 +17,20 @@ pub spec fn Bundle.slides_to(self, moved: Bundle, slides: [Slide], wall: Int) ->
 }
 
 // The bits after each of the slides in turn.
-internal fn Bundle.slid(self, slides: [Slide], wall: i128) -> Bundle {
-  proved require every slide in slides { slide.stays_in(@size) }
-  claim @slides_to(result, slides, wall)
+pub fn Bundle.slid(self, slides: [Slide], wall: i128) -> Bundle {
+  spec stay_in = every slide in slides { slide.stays_in(@size) }
+
+  claim if stay_in { @slides_to(result, slides, wall) }
 
   var moved = self, done: Size = 0
   while done < slides.size {
     // The bits have been through the slides so far.
-    invariant done <= slides.size and @slides_to(moved, slides[..done], wall)
+    invariant done <= slides.size and (not stay_in or @slides_to(moved, slides[..done], wall))
 
     spec before = moved
     pass = slides[done..min(done + slides_per_pass, slides.size)]
     if not moved.ignores(pass, wall) { moved = moved.slid_at_once(pass, wall) }
-    proof slides_on(self, before, moved, slides[..done], pass, wall)
+    proof if stay_in { slides_on(self, before, moved, slides[..done], pass, wall) }
     done += pass.size
   }
 
@@ -48,8 +49,9 @@ fn Bundle.ignores(self, slides: [Slide], wall: i128) -> Bool {
 }
 
 fn Bundle.slid_at_once(self, slides: [Slide], wall: i128) -> Bundle {
-  proved require every slide in slides { slide.stays_in(@size) }
-  claim @slides_to(result, slides, wall)
+  spec stay_in = every slide in slides { slide.stays_in(@size) }
+
+  claim if stay_in { @slides_to(result, slides, wall) }
 
   stored = @stored()
   wall_wires = numbers.constant(wall, @wires.size)
@@ -59,7 +61,9 @@ fn Bundle.slid_at_once(self, slides: [Slide], wall: i128) -> Bundle {
   )
   moved = Bundle.of_sources(@size, sources, slides)
   prove every position in 0..@size {
-    moved.number(position) == @number_from(origin_after(slides, position), wall)
+    if stay_in {
+      moved.number(position) == @number_from(origin_after(slides, position), wall)
+    }
   } by {
     all_stay_in(slides, @size, position)
     s = moved.state_at(position)

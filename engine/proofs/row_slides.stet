@@ -1,6 +1,6 @@
 // Why a row at a time gives what sliding each position would.
 
-part of slides
+part of row_slides
 
 // Whether a word has the stripes from this position on.
 spec fn Slide.is_word(self, word: u64, start: Int) -> Bool {

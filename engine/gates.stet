@@ -4,9 +4,9 @@
 // A gate whose answer is plain from its operands is never made. That's why constants, shifts and
 // planes of zeros cost little or nothing.
 
-part states
+part specs/states
 
-import ./binary { low_bits }
+import ../specs/binary { low_bits }
 
 // One of a gate's outputs. Gate g has the signal 2g, and an adder's carry is 2g + 1.
 pub type Signal = Size

@@ -2,10 +2,10 @@
 
 part proofs/quotients
 
-import ../binary { low_bits }
+import ../../ranges { is_root, nearest_quotient, root_of }
+import ../../specs/binary { low_bits }
 import ../gates { Circuit, State, Wire, off, on }
 import ../proofs/wires
-import ../ranges { is_root, nearest_quotient, root_of }
 import ./numbers { Number }
 
 pub type Wanted = quotient | remainder

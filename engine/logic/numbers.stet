@@ -5,10 +5,10 @@
 
 part proofs/numbers
 
-import ../binary { bit_at, high_bits, low_bits }
+import ../../ranges { PlaneCount, Range }
+import ../../specs/binary { bit_at, high_bits, low_bits }
 import ../gates { Circuit, State, Wire, off, on }
 import ../proofs/wires
-import ../ranges { PlaneCount, Range }
 
 // A value in the range, as its lowest bits in two's complement. There are just enough to tell the
 // range's values apart, so the higher bits follow from them.

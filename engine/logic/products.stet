@@ -2,7 +2,7 @@
 
 part proofs/products
 
-import ../binary { low_bits }
+import ../../specs/binary { low_bits }
 import ../gates { Circuit, State, Wire, off }
 import ../proofs/wires
 import ./numbers { Number }

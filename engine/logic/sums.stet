@@ -4,7 +4,7 @@
 // into one that stays and a carry, which arrives at the next column. Every adder gets rid of one
 // bit, so the whole sum costs about one adder for each plane of the addends, however wide it grows.
 
-import ../binary { low_bits }
+import ../../specs/binary { low_bits }
 import ../gates { Circuit, State, Wire, off }
 import ../proofs/wires
 import ./numbers { Number }

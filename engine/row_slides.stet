@@ -1,6 +1,6 @@
 // The one way in which bits move between positions. Any move on a grid is a few slides.
 
-part proofs/slides
+part proofs/row_slides
 
 import masks
 

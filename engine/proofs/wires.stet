@@ -1,6 +1,6 @@
 // Lemmas about the unsigned number on a list of wires.
 
-import ../binary { bit_at, low_bits }
+import ../../specs/binary { bit_at, low_bits }
 import ../gates { State, Wire, off }
 
 pub proof fn one_more(bits: [Wire], place: Int) {

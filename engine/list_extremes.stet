@@ -1,7 +1,7 @@
 // Finds the least and the greatest of a list of ordinary integers.
 
+import ../integers { Integer }
 import ./batches { batches_end, map_batches }
-import ./integers { Integer }
 
 // Whether these are the least and the greatest of the values from one position up to another.
 pub spec fn are_extremes<T: Integer>(ends: (T, T), values: [T], start: Int, end: Int) -> Bool {

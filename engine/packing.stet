@@ -4,13 +4,13 @@ part proofs/packing
 
 import masks
 
+import ../integers { Integer }
+import ../ranges { PlaneCount }
+import ../specs/binary { bit_at, low_bits }
 import ./batches { are_kept, batch_of, batches_end, batches_have, map_batches }
-import ./binary { bit_at, low_bits }
 import ./bundles { Bundle }
-import ./integers { Integer }
 import ./machine { Output, Row, row_words, rows_have, tile_size, zeros }
 import ./proofs/wires
-import ./ranges { PlaneCount }
 
 // Stores each value's lowest bits.
 pub fn pack<T: Integer>(values: [T], plane_count: PlaneCount) -> Bundle {

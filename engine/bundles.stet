@@ -1,20 +1,20 @@
 // A bundle is what an array or a mask holds: some planes, and a circuit that reads them. Each of
 // the things that can be done with one has its own file in bundles/.
 
-part bundles/counting, bundles/drafts, bundles/planes, bundles/reading, bundles/running
-part bundles/storing, moves, positions, proofs/bundles
+part bundles/planes, bundles/drafts, bundles/storing, bundles/running, bundles/counting
+part bundles/reading, bundles/sliding, specs/positions, proofs/bundles
 
+import ../specs/binary
 import ./batches {
   are_batches, are_kept, batch_bits, batch_size, batches_have, map_batches, ones_in_batches,
   total_ones,
 }
-import ./binary
 import ./gates { Circuit, Gate, State, Wire, off, on }
 import ./logic/numbers
 import ./machine { Goal, Output, Program, Row, rows_have, tile_size }
 import ./proofs/wires as wire_lemmas
+import ./row_slides { Slide, Source, Stripes, all_stay_in, one_after_another, origin_after }
 import ./schedule
-import ./slides { Slide, Source, Stripes, all_stay_in, one_after_another, origin_after }
 
 // Some bits for each position, as the wires of a circuit whose inputs are planes. A bundle is
 // *stored* if each of its wires is just an input or a constant.

@@ -1,4 +1,4 @@
-import ../ranges { Range }
+import ../../ranges { Range }
 import ./trials { expect_bits }
 
 test "a sum of several numbers" {
