@@ -348,7 +348,7 @@ are on the public calls, and proved.stet has a few that cover several calls in a
   divisor. It's the smallest that its operands' ranges allow if there's only one possible divisor or
   quotient, or if the dividend's range includes zero. Otherwise it may be much wider than needed.
 - The example `next_heat` keeps a plate's total and its range. It's never refused if the width and
-  the height fit the array, and the range is within -2^62 to 2^62 - 1. Its claims are in bench/heat.
+  the height fit the array, and the range is within -2^62 to 2^62 - 1. It is in recipes/heat.stet.
 
 The proofs follow the code that runs, through each layer of engine/:
 

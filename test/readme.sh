@@ -20,8 +20,8 @@ done
 # The heat step that it shows has to be the one that's tested and proved.
 heat_step() { sed -n '/^fn gain(/,/^}/p; /^fn next_heat(/,/^}/p'; }
 
-proved=$(stet doc bench/heat/main.stet --code | sed 's/^ *[0-9]* | //' | heat_step)
+proved=$(stet doc recipes/heat.stet --code | sed 's/^ *[0-9]* | //; s/^pub //' | heat_step)
 if [ -z "$proved" ] || [ "$(heat_step < README.md)" != "$proved" ]; then
-  echo "the README's heat step isn't the one in bench/heat"
+  echo "the README's heat step isn't the one in recipes/heat.stet"
   exit 1
 fi

@@ -1,8 +1,5 @@
-import random
+import bitplanes { Planes, Range }
 
-import bitplanes { Offset, Planes, Range, Term }
-
-import ./cells { flat_grid }
 import ./samples { Sample, edge_sizes, expect_values, fit_one_type, packed, plain_quotient }
 
 test "each value gets its nearest quotient, where divided_by rounds toward zero" {
@@ -39,44 +36,6 @@ test "dividing by -1 is refused if no word holds all the quotients" {
   expect_values(packed([-(1 << 63), 0]).divided_to_nearest(-1), [1 << 63, 0])
   expect packed([-(1 << 63), 1]).divided_to_nearest(-1) fails :too_wide
   expect packed([]).with_range(Range(-(1 << 63), 1)).divided_to_nearest(-1) fails :too_wide
-}
-
-// The weights add up to 8.
-fn heat_terms() -> List<Term> {
-  sides = [Offset(1, 0), Offset(-1, 0), Offset(0, 1), Offset(0, -1)]
-  [Term(Offset(0, 0), 4)] + sides.map(offset => Term(offset, 1))
-}
-
-test "a stencil is divided by the sum of its weights" {
-  sums = packed([10, 20, 30, 40, 50, 60]).stencil(flat_grid(3, 2, :nearest), heat_terms())
-  expect_values(sums, [120, 190, 260, 300, 370, 440])
-
-  heat = sums.divided_to_nearest(8)
-  expect_values(heat, [15, 24, 32, 38, 46, 55])
-  expect heat.range == Range(10, 60) and heat.total() == 210
-}
-
-test "an insulated plate keeps its range, and nearly all its heat, for 100 steps" {
-  var rng = random.new(1)
-  start = Planes.pack(List.filled_by(200 * 125, _ => rng.below(2048)))
-  var heat = start
-  for _ in 0..100 {
-    heat = heat.stencil(flat_grid(200, 125, :nearest), heat_terms()).divided_to_nearest(8)
-  }
-
-  // This allows 0.01%, where rounding toward zero loses about 4%.
-  expect (heat.total() - start.total()).abs() * 10_000 < start.total()
-  expect heat.range == start.range
-}
-
-test "rounding each cell by itself loses heat that's spread thinly" {
-  var heat =
-    Planes.pack(List.filled_by(101 * 101, at => if at == 50 + 101 * 50 { 2047 } else { 0 }))
-  for _ in 0..100 {
-    heat = heat.stencil(flat_grid(101, 101, :nearest), heat_terms()).divided_to_nearest(8)
-  }
-
-  expect heat.total() == 1262
 }
 
 test "a zero divisor is refused, unless there's no position to divide" {

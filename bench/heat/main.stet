@@ -1,60 +1,35 @@
-// Lets heat flow on an insulated plate of ten million cells, and logs how long the steps took.
-// README.md shows the two functions of a step.
-
-part conservation
+// Times both of the README's steps of heat flow on an insulated plate of ten million cells.
 
 import random
 
-import bitplanes { Axis, Grid, Offset, Planes, Range }
+import bitplanes { Axis, Grid, Offset, Planes, Term }
 
+import /recipes/heat { next_heat }
+
+const width = 4000
+const height = 2500
 const step_count = 100
 
-// What each cell gains from its neighbor on one side. The neighbor gains just the opposite.
-fn gain(heat: Planes, plate: Grid, side: Offset) -> Planes {
-  proved require is_insulated(plate)
-  claim if succeeds {
-    plate.fits(heat.size()) and result.size() == heat.size() and every position in 0..heat.size() {
-      result.at(position) == gain_at(heat, plate, side, position)
-    }
-  }
-
-  claim if plate.fits(heat.size()) and has_63_bits(heat) {
-    succeeds and -(1 << 60) <= result.range.low and result.range.high <= 1 << 60
-  }
-
-  proof if plate.fits(heat.size()) { has_no_walls(plate, heat.range, side) }
-  heat.neighbors(plate, side).minus(heat).divided_to_nearest(8)
+// This rounds each cell by itself, so it doesn't keep the total.
+fn leaky_step(plate: Planes) -> Planes {
+  sides = [Offset(1, 0), Offset(-1, 0), Offset(0, 1), Offset(0, -1)]
+  terms = [Term(Offset(0, 0), 4)] + sides.map(offset => Term(offset, 1))
+  grid = Grid { x: Axis(width, :nearest), y: Axis(height, :nearest) }
+  plate.stencil(grid, terms).divided_to_nearest(8)
 }
 
-fn next_heat(heat: Planes, width: Int, height: Int) -> Planes {
-  // No heat is lost or made, no cell leaves the range, and the planes don't grow.
-  claim if succeeds {
-    result.size() == heat.size()
-      and total_of(result) == total_of(heat)
-      and result.range == heat.range
-  }
+fn time_steps<E>(name: Str, start: Planes, step: fn(Planes) -> Planes fails E) fails E {
+  var plate = start
+  began = Clock.monotonic()
+  for _ in 0..step_count { plate = step(plate) }
 
-  claim if width >= 0 and height >= 0 and width * height == heat.size() and has_63_bits(heat) {
-    succeeds
-  }
-
-  plate = Grid { x: Axis(width, :nearest), y: Axis(height, :nearest) }
-  (left, right) = (gain(heat, plate, Offset(-1, 0)), gain(heat, plate, Offset(1, 0)))
-  (above, below) = (gain(heat, plate, Offset(0, -1)), gain(heat, plate, Offset(0, 1)))
-  next = Planes.sum([heat, left, right, above, below])
-  prove every position in 0..heat.size() { next.at(position) == heat_after(heat, plate, position) }
-  proof keeps_total(heat, plate, next)
-  proof keeps_range(heat, plate, next)
-  next.with_range(heat.range)
+  Console.print("{name}: the total went from {start.total()} to {plate.total()}")
+  Log.line("{step_count} steps took {Clock.monotonic() - began}")
 }
 
 fn main() {
-  (width, height) = (4000, 2500)
   var rng = random.new(1)
-  var heat = Planes.pack(List.filled_by(width * height, _ => u16(rng.below(2048))))
-  (total, start) = (heat.total(), Clock.monotonic())
-  for _ in 0..step_count { heat = next_heat(heat, width, height) }
-
-  Console.print("the total went from {total} to {heat.total()}")
-  Log.line("{step_count} steps took {Clock.monotonic() - start}")
+  start = Planes.pack(List.filled_by(width * height, _ => u16(rng.below(2048))))
+  time_steps("next_heat", start, plate => next_heat(plate, width, height))
+  time_steps("leaky_step", start, leaky_step)
 }

@@ -1,7 +1,7 @@
 // Why a step keeps the total: what a cell gains across a side, its neighbor loses. Nothing here is
 // compiled.
 
-part of main
+part of heat
 
 // This is what `Planes.total` returns.
 spec fn total_of(heat: Planes) -> Int {
