@@ -1,5 +1,5 @@
 import ./engine/batches { batch_size }
-import ./tests/samples { Sample, edge_sizes, expect_values, packed }
+import ./test/helpers/samples { Sample, edge_sizes, expect_values, packed }
 
 test "what's packed comes back" (sample: Sample) {
   values = sample.values(70)

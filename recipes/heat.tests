@@ -2,8 +2,8 @@ import random
 
 import bitplanes { Term }
 
-import /tests/cells { Length, flat_grid, plain_neighbors }
-import /tests/samples { Sample, expect_values, packed, plain_quotient }
+import /test/helpers/cells { Length, flat_grid, plain_neighbors }
+import /test/helpers/samples { Sample, expect_values, packed, plain_quotient }
 
 // A square plate of zeros, with 2047 where x and y are both from `first` through `last`.
 fn hot_square(length: Size, first: Int, last: Int) -> Planes {

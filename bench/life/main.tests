@@ -1,4 +1,4 @@
-import /tests/samples { mask_of }
+import /test/helpers/samples { mask_of }
 
 test "a glider goes round both axes, and comes back" {
   grid = Grid { x: Axis(70, :wrap), y: Axis(7, :wrap) }

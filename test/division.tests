@@ -1,6 +1,6 @@
 import bitplanes { Planes, Range }
 
-import ./samples {
+import ./helpers/samples {
   Sample, edge_sizes, expect_array, expect_partial, fit_one_type, packed, pairwise,
 }
 

@@ -1,7 +1,11 @@
 import bitplanes { Axis, Edge, Grid, Mask, Offset, Planes, Range }
 
-import ./cells { Amount, SmallGrid, cell_count, flat_grid, offset_of, plain_ends, plain_neighbors }
-import ./samples { Sample, expect_array, expect_mask, expect_values, fit_one_type, mask_of, packed }
+import ./helpers/cells {
+  Amount, SmallGrid, cell_count, flat_grid, offset_of, plain_ends, plain_neighbors,
+}
+import ./helpers/samples {
+  Sample, expect_array, expect_mask, expect_values, fit_one_type, mask_of, packed,
+}
 
 test "an edge wraps, or stops at the nearest cell" {
   g = packed([1, 2, 3, 4, 5, 6])

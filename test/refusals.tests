@@ -1,6 +1,6 @@
 import bitplanes { Axis, Error, Grid, Offset, Planes, Range, Term }
 
-import ./samples { expect_values, mask_of, packed }
+import ./helpers/samples { expect_values, mask_of, packed }
 
 fn message<R>(call: fn() -> R fails Error) -> Text {
   _ = call() catch error { return "{error}" }

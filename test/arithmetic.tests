@@ -2,7 +2,7 @@
 
 import bitplanes { Error, Planes }
 
-import ./samples { Sample, edge_sizes, expect_values, fit_one_type, packed, pairwise }
+import ./helpers/samples { Sample, edge_sizes, expect_values, fit_one_type, packed, pairwise }
 
 type Operation = plus | minus | times
 

@@ -3,7 +3,7 @@
 
 import bitplanes { Planes }
 
-import ./samples { Sample, expect_values, packed, pairwise, plain_quotient }
+import ./helpers/samples { Sample, expect_values, packed, pairwise, plain_quotient }
 
 type Operation =
   | plus

@@ -1,3 +1,5 @@
+import bitplanes { Range }
+
 test "an integer of each width takes that many planes" {
   width = each(1..=32)
   expect Range.unsigned(width).plane_count() == width

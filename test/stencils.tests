@@ -1,7 +1,9 @@
 import bitplanes { Axis, Edge, Grid, Offset, Planes, Range, Term }
 
-import ./cells { Amount, SmallGrid, cell_count, flat_grid, offset_of, plain_ends, plain_neighbors }
-import ./samples { Sample, expect_array, expect_values, fit_one_type, packed }
+import ./helpers/cells {
+  Amount, SmallGrid, cell_count, flat_grid, offset_of, plain_ends, plain_neighbors,
+}
+import ./helpers/samples { Sample, expect_array, expect_values, fit_one_type, packed }
 
 fn in_place(weight: Int) -> Term { Term(Offset(0), weight) }
 

@@ -1,6 +1,8 @@
 import bitplanes { Planes, Range }
 
-import ./samples { Place, Sample, edge_sizes, expect_array, expect_values, fit_one_type, packed }
+import ./helpers/samples {
+  Place, Sample, edge_sizes, expect_array, expect_values, fit_one_type, packed,
+}
 
 fn check_sum(lists: [List<i128>]) {
   addends = lists.map(values => packed(values))

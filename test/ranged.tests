@@ -1,6 +1,6 @@
 import bitplanes { Integer, Planes, Range }
 
-import ./samples { Sample, edge_sizes, expect_values, packed }
+import ./helpers/samples { Sample, edge_sizes, expect_values, packed }
 
 type Cell = Int where 0 <= it <= 31
 type Dim = Cell where it < 8

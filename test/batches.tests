@@ -2,7 +2,7 @@
 
 import bitplanes { Mask, Planes, Range }
 
-import ./samples { batch_sizes }
+import ./helpers/samples { batch_sizes }
 
 // The positions on both sides of every place where a batch of any size could start, one more inside
 // each such batch, and the last of all.

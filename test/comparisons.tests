@@ -1,4 +1,6 @@
-import ./samples { Sample, edge_sizes, expect_mask, expect_values, fit_one_type, packed, pairwise }
+import ./helpers/samples {
+  Sample, edge_sizes, expect_mask, expect_values, fit_one_type, packed, pairwise,
+}
 
 fn check_comparisons(xs: [i128], ys: [i128]) {
   a = packed(xs)

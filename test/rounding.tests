@@ -1,6 +1,6 @@
 import bitplanes { Planes, Range }
 
-import ./samples { Sample, edge_sizes, expect_values, fit_one_type, packed, plain_quotient }
+import ./helpers/samples { Sample, edge_sizes, expect_values, fit_one_type, packed, plain_quotient }
 
 test "each value gets its nearest quotient, where divided_by rounds toward zero" {
   array = packed([0, 3, 5, 11, 13, 16])
