@@ -2,7 +2,7 @@
 
 import bitplanes { Mask, Planes, Range }
 
-import ./helpers/samples { batch_sizes }
+import ./helpers/samples { batch_sizes, expect_values, loosely_packed, packed }
 
 // The positions on both sides of every place where a batch of any size could start, one more inside
 // each such batch, and the last of all.
@@ -62,4 +62,14 @@ test "every batch is unpacked, totaled and measured" {
   expect array.total() == values.sum(value => Int(value))
   expect array.squared().total() == values.sum(value => Int(value) * value)
   expect array.tightened().range == Range(-17, 20)
+}
+
+test "an array may end on either side of a batch" {
+  size = 2 * batch_sizes[0].1 + each(-1, 0, 1)
+  values = List.filled_by(size, position => i128(position + 1))
+  array = packed(values)
+  expect_values(array.plus(array), values.map(value => 2 * value))
+  expect array.get(size - 1) == size and array.total() == size * (size + 1) / 2
+  expect loosely_packed(values).tightened().range == Range(1, size)
+  expect array.equal_to(Planes.filled(size, size)).positions() == [size - 1]
 }

@@ -66,6 +66,13 @@ pub fn packed(values: [i128]) -> Planes {
   Planes.pack(values.map(value => u64(value)))
 }
 
+// The values in the widest range that has them.
+pub fn loosely_packed(values: [i128]) -> Planes {
+  is_signed = values.any(value => value < 0)
+  low: i128 = if is_signed { Int.min_value() } else { 0 }
+  packed(values).with_range(Range(low, low + u64.max_value()))
+}
+
 // A mask that has just these positions set.
 pub fn mask_of(size: Size, positions: [Int]) -> Mask {
   bits = Planes.pack(List.filled_by(size, position => Int(positions.has(position))))
