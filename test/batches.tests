@@ -1,8 +1,8 @@
 // Arrays of many batches, at each size that a batch can have.
 
-import bitplanes { Mask, Planes, Range }
+import bitplanes { Planes, Range }
 
-import ./helpers/samples { batch_sizes, expect_values, loosely_packed, packed }
+import ./helpers/samples { batch_sizes, expect_positions, expect_values, loosely_packed, packed }
 
 // The positions on both sides of every place where a batch of any size could start, one more inside
 // each such batch, and the last of all.
@@ -31,15 +31,6 @@ test "one position can be read from any batch, whether it's stored or deferred" 
   }
 }
 
-fn expect_only(mask: Mask, positions: [Int]) {
-  var words = List.filled(mask.size().ceil_div(64), u64(0))
-  for position in positions { words[position / 64] += u64(1) << (position % 64) }
-
-  expect mask.first() == positions.first()
-  expect mask.positions() == positions and mask.count() == positions.size
-  expect mask.words() == words
-}
-
 test "the first zero divisor is reported from any batch, though later batches have more" {
   (size, batch) = each(batch_sizes)
   zeros = [batch - 1, batch, batch + 64, 3 * batch + 4097, size - 1]
@@ -48,7 +39,7 @@ test "the first zero divisor is reported from any batch, though later batches ha
     divisors[position] = 0
     answer = Planes.filled(size, 1).divided_by(Planes.pack(divisors))
     expect answer.complete() fails :undefined_at(position)
-    expect_only(answer.undefined, zeros[first..])
+    expect_positions(answer.undefined, size, zeros[first..])
   }
 }
 

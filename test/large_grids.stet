@@ -1,15 +1,13 @@
 // Checks neighbors and stencils on millions of cells in a built program, where the batches run on
 // several cores, and where a stencil's memory can be measured.
 
-import parallel
 import random
-import unix { Process }
 
 import bitplanes { Axis, Edge, Grid, Offset, Planes, Term }
 
-const size = 3 * 5 * 331 * 443
+import ./helpers/scripts { Mismatch, check_callers_at_once, peak_memory }
 
-data Mismatch { operation: Text, grid: Grid }
+const size = 3 * 5 * 331 * 443
 
 data TooMuchMemory { arrays: Int }
 
@@ -41,11 +39,6 @@ fn grid_of(lengths: [Int; 3], edges: [Edge; 3]) -> Grid {
   }
 }
 
-fn peak_memory() -> Int {
-  :ok(_, _, bytes) = Process.resource_usage() else panic("a process can read its own usage")
-  bytes
-}
-
 // This has to run before anything else raises the peak.
 fn check_memory(array: Planes) {
   before = peak_memory()
@@ -62,7 +55,7 @@ fn check_values(values: [i16], array: Planes, grid: Grid) {
     expected = List.filled_by(size, at => plain_neighbor(values, grid, at, offset) else wall)
     moved = array.neighbors(grid, offset, wall)
     if moved.to_list<Int>() != expected or moved.total() != expected.sum() {
-      fail Mismatch { operation: "neighbors", grid }
+      fail Mismatch { operation: "neighbors on {grid}" }
     }
   }
 
@@ -71,19 +64,7 @@ fn check_values(values: [i16], array: Planes, grid: Grid) {
   for at in 0..size by 101 {
     expected =
       terms.sum(term => term.weight * (plain_neighbor(values, grid, at, term.offset) else wall))
-    if sums.get(at) != expected { fail Mismatch { operation: "stencil", grid } }
-  }
-}
-
-// Several callers read the same planes at the same time. Wrapping loses no value.
-fn check_callers_at_once(array: Planes) {
-  grid = grid_of([331, 443, 15], [:wrap; 3])
-  totals = parallel.filled_by(32, n => {
-    some(array.stencil(grid, [Term(Offset(n, -n, 1), n)]).total()) catch _ { none }
-  })
-
-  for n, total in totals {
-    if total != n * array.total() { fail Mismatch { operation: "callers at once", grid } }
+    if sums.get(at) != expected { fail Mismatch { operation: "stencil on {grid}" } }
   }
 }
 
@@ -92,7 +73,11 @@ fn main() {
   values = List.filled_by(size, _ => i16(rng.below(2048) - 1000))
   array = Planes.pack(values)
   check_memory(array)
-  check_callers_at_once(array)
+
+  // Wrapping loses no value.
+  torus = grid_of([331, 443, 15], [:wrap; 3])
+  check_callers_at_once(array, 32, n => array.stencil(torus, [Term(Offset(n, -n, 1), n)]))
+
   for lengths in [[331, 443, 15], [3, 5, 331 * 443], [331 * 443, 3, 5]] {
     for turn in 0..3 {
       edges = [Edge.all[turn], Edge.all[(turn + 1) % 3], Edge.all[(turn + 2) % 3]]

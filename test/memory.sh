@@ -6,14 +6,9 @@ mkdir -p tmp
 trap 'rm -f tmp/array_memory tmp/array_memory.stet' EXIT
 
 cat > tmp/array_memory.stet <<'END'
-import unix { Process }
-
 import bitplanes { Planes }
 
-fn peak_memory() -> Int {
-  :ok(_, _, bytes) = Process.resource_usage() else panic("a process can read its own usage")
-  bytes
-}
+import /test/helpers/scripts { peak_memory }
 
 fn main() -> u8 {
   [count, size, bits] = Env.args().filter_map(arg => arg.to_int()) else panic("it takes three")

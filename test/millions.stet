@@ -1,14 +1,13 @@
 // Checks every operation on millions of values in a built program, where the batches really do run
 // on several cores at once.
 
-import parallel
 import random
 
 import bitplanes { Planes }
 
-const size = 2_200_003
+import ./helpers/scripts { Mismatch, check_callers_at_once }
 
-data Mismatch { operation: Text }
+const size = 2_200_003
 
 fn check(operation: Str, array: Planes, value_at: fn(Int) -> Int) {
   expected = List.filled_by(size, value_at)
@@ -18,17 +17,6 @@ fn check(operation: Str, array: Planes, value_at: fn(Int) -> Int) {
 
   for at in 0..size by 10_007 {
     if array.get(at) != expected[at] { fail Mismatch { operation } }
-  }
-}
-
-// Several callers share the same planes at the same time, and each one's work is parallel too.
-fn check_callers_at_once(array: Planes) {
-  totals = parallel.filled_by(64, factor => {
-    some(array.times(Planes.filled(size, factor)).tightened().total()) catch _ { none }
-  })
-
-  for factor, total in totals {
-    if total != factor * array.total() { fail Mismatch { operation: "callers at once" } }
   }
 }
 
@@ -59,5 +47,7 @@ fn main() {
   check("sum", Planes.sum([a, b, b, a, b]), at => 2 * xs[at] + 3 * ys[at])
   check("select", a.less_than(b).select(a, b), at => min(Int(xs[at]), Int(ys[at])))
   check("tightened", a.plus(b).minus(a).tightened(), at => ys[at])
-  check_callers_at_once(a.times(b))
+
+  product = a.times(b)
+  check_callers_at_once(product, 64, n => product.times(Planes.filled(size, n)).tightened())
 }

@@ -1,6 +1,6 @@
 import bitplanes { Integer, Planes, Range }
 
-import ./helpers/samples { Sample, edge_sizes, expect_values, packed }
+import ./helpers/samples { Sample, edge_sizes, expect_round_trip, expect_values, packed }
 
 test "what's packed comes back" (sample: Sample) {
   values = sample.values(70)
@@ -18,24 +18,23 @@ test "an array may end anywhere in a word or a tile" {
   expect array.get(-1) is none and array.get(size) is none
 }
 
-fn expect_round_trips<T: Integer>(place: samples.Place, type_bits: samples.Bits) {
+fn check_every_width<T: Integer>(place: samples.Place, type_bits: samples.Bits) {
   for bits in 0..=type_bits {
     values = Sample { place, bits }.values(200).filter_map(value => T.narrow(value))
-    array = Planes.pack(values)
-    expect array.size() == 200 and array.plane_count() == bits
-    expect array.to_list<T>() == values
+    expect_round_trip(values)
+    expect values.size == 200 and Planes.pack(values).plane_count() == bits
   }
 }
 
 test "every integer type comes back, at every width that it has" {
-  expect_round_trips<u8>(:from_zero, 8)
-  expect_round_trips<u16>(:from_zero, 16)
-  expect_round_trips<u32>(:from_zero, 32)
-  expect_round_trips<u64>(:from_zero, 64)
-  expect_round_trips<i8>(:around_zero, 8)
-  expect_round_trips<i16>(:around_zero, 16)
-  expect_round_trips<i32>(:around_zero, 32)
-  expect_round_trips<Int>(:around_zero, 64)
+  check_every_width<u8>(:from_zero, 8)
+  check_every_width<u16>(:from_zero, 16)
+  check_every_width<u32>(:from_zero, 32)
+  check_every_width<u64>(:from_zero, 64)
+  check_every_width<i8>(:around_zero, 8)
+  check_every_width<i16>(:around_zero, 16)
+  check_every_width<i32>(:around_zero, 32)
+  check_every_width<Int>(:around_zero, 64)
 }
 
 test "a value isn't unpacked into a type that's too narrow for it" {

@@ -1,6 +1,6 @@
 import bitplanes { Integer, Planes, Range }
 
-import ./helpers/samples { Sample, edge_sizes, expect_values, packed }
+import ./helpers/samples { Sample, edge_sizes, expect_round_trip, packed }
 
 type Cell = Int where 0 <= it <= 31
 type Dim = Cell where it < 8
@@ -23,12 +23,6 @@ test "so is a list of sizes" {
   array = Planes.pack(sizes)
   expect array.range == Range(7, 31) and array.total() == 58
   expect array.to_list<Size>() == sizes
-}
-
-fn expect_round_trip<T: Integer>(values: [T]) {
-  array = Planes.pack(values)
-  expect_values(array, values.map(value => value.widen()))
-  expect array.to_list<T>() == values
 }
 
 test "any list comes back, even if its type has no zero, or has gaps" (

@@ -1,5 +1,7 @@
 import bitplanes { Range }
 
+import ./helpers/samples { ranges_within }
+
 test "an integer of each width takes that many planes" {
   width = each(1..=32)
   expect Range.unsigned(width).plane_count() == width
@@ -24,15 +26,6 @@ test "a range has some values, and they fit one type of word" {
 test "a remainder by a power of two takes no spare plane" {
   width = each(0..=11)
   expect Range.unsigned(11).remainder(Range.only(1 << width)).plane_count() == width
-}
-
-fn ranges_within(limit: Int) -> List<Range> {
-  var ranges = List<Range>()
-  for low in -limit..=limit {
-    for high in low..=limit { ranges.push(Range(low, high)) }
-  }
-
-  ranges
 }
 
 test "a remainder's range is the smallest for one divisor, one quotient or dividends around zero" {

@@ -2,7 +2,7 @@
 
 import random
 
-import bitplanes { Mask, Partial, Planes, Range }
+import bitplanes { Integer, Mask, Partial, Planes, Range }
 
 // Sizes on both sides of the end of a word and of a tile.
 pub const edge_sizes = [0, 1, 63, 64, 65, 1023, 1024, 1025, 2100, 4095, 4096, 4097, 8300]
@@ -100,22 +100,36 @@ pub fn expect_array(array: Planes, values: [i128], range: Range, plane_count: In
   expect array.range == range and array.plane_count() == plane_count
 }
 
+// Expects that the values come back, both in a word and in their own type.
+pub fn expect_round_trip<T: Integer>(values: [T]) {
+  array = Planes.pack(values)
+  expect_values(array, values.map(value => value.widen()))
+  expect array.size() == values.size and array.to_list<T>() == values
+}
+
 pub fn pairwise<R>(xs: [i128], ys: [i128], f: fn(i128, i128) -> R) -> List<R> {
   List.filled_by(xs.size, position => f(xs[position], ys[position]))
 }
 
-// Calls check with every pair of ranges inside -limit..=limit, as two lists that pair each value of
-// one range with each value of the other.
-pub fn each_small_pair<E>(limit: Int, check: fn([i128], [i128]) fails E) fails E {
-  var ends = List<(Int, Int)>()
+// Every range inside -limit..=limit.
+pub fn ranges_within(limit: Int) -> List<Range> {
+  var ranges = List<Range>()
   for low in -limit..=limit {
-    for high in low..=limit { ends.push((low, high - low + 1)) }
+    for high in low..=limit { ranges.push(Range(low, high)) }
   }
 
-  for (x_low, x_count) in ends {
-    for (y_low, y_count) in ends {
-      xs = List.filled_by(x_count * y_count, at => i128(x_low + at % x_count))
-      ys = List.filled_by(x_count * y_count, at => i128(y_low + at / x_count))
+  ranges
+}
+
+// Calls check with every pair of those ranges, as two lists that pair each value of one range with
+// each value of the other.
+pub fn each_small_pair<E>(limit: Int, check: fn([i128], [i128]) fails E) fails E {
+  ranges = ranges_within(limit) catch _ { panic("a small range fits a word") }
+  for a in ranges {
+    for b in ranges {
+      (x_count, y_count) = (Int(a.high - a.low) + 1, Int(b.high - b.low) + 1)
+      xs = List.filled_by(x_count * y_count, at => a.low + at % x_count)
+      ys = List.filled_by(x_count * y_count, at => b.low + at / x_count)
       check(xs, ys)
     }
   }
@@ -144,20 +158,25 @@ pub fn fit_one_type(values: [i128]) -> Bool {
   values.all(value => Int.of(value) is not none) or values.all(value => u64.of(value) is not none)
 }
 
-// Expects that every way of reading the mask gives these answers.
+// Expects that each call that reads the whole mask finds just these positions.
+pub fn expect_positions(mask: Mask, size: Size, positions: [Int]) {
+  var words = List.filled(size.ceil_div(64), u64(0))
+  for position in positions { words[position / 64] += u64(1) << (position % 64) }
+
+  expect mask.size() == size and mask.first() == positions.first()
+  expect mask.positions() == positions and mask.count() == positions.size and mask.words() == words
+}
+
+// Expects that every way of reading the mask gives these answers, even one position at a time.
 pub fn expect_mask(mask: Mask, expected: [Bool]) {
-  var positions = List<Int>(), words = List.filled(expected.size.ceil_div(64), u64(0))
+  var positions = List<Int>()
   for position, is_set in expected {
     expect mask.get(position) == is_set
-    if is_set {
-      positions.push(position)
-      words[position / 64] += u64(1) << (position % 64)
-    }
+    if is_set { positions.push(position) }
   }
 
-  expect mask.size() == expected.size and mask.get(expected.size) is none and mask.get(-1) is none
-  expect mask.positions() == positions and mask.count() == positions.size and mask.words() == words
-  expect mask.first() == positions.first()
+  expect mask.get(expected.size) is none and mask.get(-1) is none
+  expect_positions(mask, expected.size, positions)
 }
 
 // Expects that exactly the positions with none are marked, and that the others have these values.
