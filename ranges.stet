@@ -461,13 +461,3 @@ pub spec fn root_of(value: Int) -> Int {
   next = root_of(value - 1) + 1
   if next * next <= value { next } else { next - 1 }
 }
-
-internal proof fn root_is_unique(root: Int, value: Int) {
-  require is_root(root, value)
-  claim root == root_of(value)
-}
-
-internal proof fn roots_grow(root: Int, value: Int, other_root: Int, larger: Int) {
-  require is_root(root, value), is_root(other_root, larger), value <= larger
-  claim root <= other_root
-}

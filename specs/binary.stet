@@ -94,7 +94,7 @@ pub proof fn same_high_bits(a: Int, b: Int, count: Int, place: Int) {
   decreases place - count
   claim bit_at(a, place) == bit_at(b, place)
 
-  if count == place {} else {
+  if count < place {
     next_bit(a, count)
     next_bit(b, count)
     same_high_bits(a, b, count + 1, place)
@@ -174,7 +174,7 @@ pub proof fn bit_of_high_bits(value: Int, count: Int, place: Int) {
   claim high_bits(high, place) == high_bits(value, count + place)
   claim bit_at(high, place) == bit_at(value, count + place)
 
-  if place == 0 {} else {
+  if place > 0 {
     bit_of_high_bits(value, count, place - 1)
     next_bit(high, place - 1)
     next_bit(value, count + place - 1)

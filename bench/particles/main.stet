@@ -17,7 +17,7 @@ type Extras { addends: List<Planes>, left: Planes, right: Planes }
 
 // Packs numbers from low..=high, which a hash of the seed and the position chooses.
 inline fn random_planes<T: Integer>(size: Size, seed: Int, low: Int, high: Int) -> Planes {
-  var values = List.filled(size, T.narrow(0) else panic("every integer type has a zero"))
+  var values = List.filled(size, T.narrow(0) else panic("it's only given types with a zero"))
   values.parallel_chunks(1 << 16, (start, edit chunk) => {
     for at, edit value in chunk {
       pick = (hash(u64(seed * size + start + at)) >> 32) * u64(high - low + 1)

@@ -12,7 +12,7 @@ proof fn is_factor_of(s: State, factor: Factor, value: Int, width: Int) {
 
   claim low_bits(factor.value(s), width) == low_bits(value, width)
 
-  if factor.is_signed { numbers.top_is_sign(s, factor.bits, value) } else if count == width {}
+  if factor.is_signed { numbers.top_is_sign(s, factor.bits, value) }
 }
 
 proof fn next_part(s: State, factor: Factor, place: Int, amount: Int) {
