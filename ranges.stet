@@ -328,6 +328,8 @@ pub fn Range.divided_to_nearest(self, divisor: Int) -> Range fails Error {
   } by {
     // Rounding keeps values in their order, or reverses it, so the range's ends give the extremes.
     nearest_keeps_order(@low, x, divisor)
+
+    // The prover finds this half by itself, but the argument needs both ends.
     nearest_keeps_order(x, @high, divisor)
   }
 

@@ -81,7 +81,6 @@ pub fn Planes.squared(self) -> Planes fails Error {
   bits = @through((edit circuit, number) => products.square(edit circuit, number, width))
   prove every position in 0..@size() { range.low <= @at(position) * @at(position) <= range.high }
 
-  proof has_values(range, bits, position => @at(position) * @at(position))
   Planes.of(range, bits)
 }
 

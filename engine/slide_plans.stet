@@ -72,7 +72,6 @@ fn Axis.slides_to_nearest(self, stride: Size, offset: Int) -> List<Slide> {
   // At the axis's far end, every cell has reached the edge.
   goal = offset.clamp(1 - @length, @length - 1)
   var planned = List<Slide>(), done = 0
-  proof stands_still(self, stride, 0)
   while done != goal {
     decreases (goal - done).abs()
 

@@ -193,10 +193,6 @@ inline fn add_group<T: Integer>(tile: [Row], word: Size, low: T) -> [T; 64] {
         is_sum(sums[done], low, column(tile[..first + 8], 64 * word + done))
       }
 
-      invariant every later in k..64 {
-        is_sum(sums[later], low, column(tile[..first], 64 * word + later))
-      }
-
       sum = sums[k].plus_byte(bytes[k], first)
       prove is_sum(sum, low, column(tile[..first + 8], 64 * word + k)) by {
         splits_column(tile, 64 * word + k, first, first + 8)

@@ -80,8 +80,6 @@ proof fn one_slide(
   } else {
     origin is none
   }
-
-  row_slides.has_phase(slide, axis.place(stride, inner, at, outer), outer, inner + stride * at)
 }
 
 proof fn is_below(inner: Int, stride: Int, at: Int, limit: Int) {
@@ -101,12 +99,6 @@ proof fn divides(value: Int, divisor: Int, quotient: Int, remainder: Int) {
   require value == remainder + divisor * quotient, 0 <= remainder < divisor
   claim value.floor_mod(divisor) == remainder
   claim if quotient >= 0 { value % divisor == remainder and value / divisor == quotient }
-}
-
-proof fn stands_still(axis: Axis, stride: Int, offset: Int) {
-  require axis.length > 0,
-    offset == 0 or (axis.edge is :wrap and offset.floor_mod(axis.length) == 0)
-  claim axis.is_moved_by([], stride, offset)
 }
 
 // One slide is enough for an axis that wraps or has walls.

@@ -46,7 +46,6 @@ proof fn adds_term(cells: Cells, term: Term, position: Int, sum: Int) {
   claim if term.weight == 0 { total == sum }
 
   value = cells.array.neighbor_at(position, cells.grid, term.offset, cells.wall)
-  grids.neighbors_are_inside(cells.grid, term.offset)
   scales(sum, term.weight, distance, cells.base, value, cells.width)
 }
 

@@ -146,7 +146,6 @@ pub proof fn ignores_high_bit(value: Int, count: Int, place: Int) {
   claim low_bits(value - pow2(place), count) == low_bits(value, count)
 
   pow2_of_sum(place - count, count)
-  ignores_multiple(value, count, pow2(place - count))
 }
 
 pub proof fn add_to_both(a: Int, b: Int, amount: Int, count: Int) {

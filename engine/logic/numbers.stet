@@ -506,8 +506,6 @@ pub fn split_base(edit circuit: Circuit, number: Number) -> (i128, List<Wire>) {
     if circuit.allows(s) and number.is_in_range(s) {
       result.0 + s.number(result.1) == number.value(s)
     }
-  } by {
-    binary.fits(number.value(s) - result.0, result.1.size)
   }
 
   count = number.bits.size

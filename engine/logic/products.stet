@@ -247,7 +247,6 @@ fn grow_square(edit circuit: Circuit, edit sum: Sum, bits: [Wire], high: Size) {
   }
 
   bit = bits[high]
-  prove every s: State { sum.value(s) == low_bits(sum.value(s), width) }
 
   for low in 0..max(high - 1, 0) {
     // The sum has gained this bit's products with the bits below `low`.
