@@ -1,13 +1,86 @@
 # bitplanes
 
-Exact arithmetic on millions of narrow integers, signed or unsigned, of any width from 1 to 32 bits.
-An array is stored in *bit planes*, where one word holds the same bit of 64 values. So in a long
-array a five-bit value takes about five bits (see Memory), and each logical operation works on 64
-values at once. Every array tracks the range that its values can have, and gets just enough planes
-for it.
+This Stet package does exact arithmetic on millions of narrow integers, signed or unsigned, of any
+width from 1 to 32 bits. It's for simulations whose values would waste most of a machine word.
 
-Add it to a program with `stet add PATH/TO/THIS/FOLDER local/bitplanes`. **The first time takes over
-a minute,** and took two on a four-core machine.
+An array is stored in *bit planes*, where one word holds the same bit of 64 values. So in a long
+array a five-bit value takes about five bits, and each logical operation works on 64 values at once.
+Every array tracks the range that its values can have, and gets just enough planes for it.
+
+The answers of the calls are proved, for arrays of every size and range. Their speed, most of their
+use of memory, and that they return without a panic are only tested. The details come near the end
+of this page.
+
+## A first simulation
+
+Add the package to a program with `stet add PATH/TO/THIS/FOLDER local/bitplanes`. **The first time
+can take a minute or two.** The program below lets heat spread on an insulated plate. Save it as
+src/main.stet, and run it with `stet run src/main.stet`. The comment after each `print` shows what
+it prints.
+
+```stet
+import local/bitplanes { Axis, Grid, Offset, Planes }
+
+// What each cell gains from its neighbor on one side. The neighbor gains just the opposite.
+fn gain(heat: Planes, plate: Grid, side: Offset) -> Planes {
+  heat.neighbors(plate, side).minus(heat).divided_to_nearest(8)
+}
+
+fn next_heat(heat: Planes, width: Int, height: Int) -> Planes {
+  plate = Grid { x: Axis(width, :nearest), y: Axis(height, :nearest) }
+  (left, right) = (gain(heat, plate, Offset(-1, 0)), gain(heat, plate, Offset(1, 0)))
+  (above, below) = (gain(heat, plate, Offset(0, -1)), gain(heat, plate, Offset(0, 1)))
+  next = Planes.sum([heat, left, right, above, below])
+  next.with_range(heat.range)
+}
+
+fn main() {
+  // Pack a cold plate of 101 by 101 cells, with one hot cell in the middle.
+  var cells = List.filled(101 * 101, 0)
+  cells[50 + 101 * 50] = 2047
+  var heat = Planes.pack(cells)
+
+  // The values stay in planes from one step to the next.
+  for _ in 0..100 { heat = next_heat(heat, 101, 101) }
+
+  // Read the results.
+  Console.print("{heat.total()} in all")  // 2047 in all
+  Console.print("{heat.range} in {heat.plane_count()} planes")  // 0..=2047 in 11 planes
+  Console.print("{heat.tightened().range.high} in the hottest cell")  // 31 in the hottest cell
+
+  after = heat.to_list<Int>()
+  Console.print("{after[50 + 101 * 50]} in the middle")  // 31 in the middle
+}
+```
+
+You can copy `next_heat` as it is. It rounds the heat that crosses each side, so one cell gains just
+what the other loses, and the total stays exactly as it was.
+
+- **The planes don't grow.** No cell leaves the starting range, so `with_range` never fails here.
+  That range may be anywhere from -2^62 to 2^62 - 1. Past that, a step may fail with `:too_wide`.
+- **Heat stops spreading when no two side neighbors differ by more than 4,** since an eighth of that
+  rounds to zero. So a plate needn't end up level: this one stops after 52 steps, as a mound that's
+  31 high. To spread it further, count heat in smaller units. If you first multiply by 256, which
+  takes eight more planes, it only stops at differences of 1/64 of the old unit.
+
+For a larger example, demo/main.stet simulates a million particles. Run it from this folder with
+`stet build demo/main.stet -o tmp/demo && tmp/demo`.
+
+## Calls
+
+| To | Call |
+|-|-|
+| Make an array | `Planes.pack(values)` packs a list. `Planes.filled(size, value)` is a constant, and takes no planes. |
+| Read it | Use `to_list<T>()`, `get(position)`, `total()`, `size()`, `plane_count()` and the field `range`. |
+| Compute | Use `plus`, `minus`, `times` and `squared`. `Planes.sum(arrays)` resolves its carries only once. |
+| Divide by one number | `divided_to_nearest(divisor)` returns an ordinary array (see Rounding). |
+| Compute what may not exist | `divided_by`, `remainder` and `square_root` return a `Partial`. They round toward zero. |
+| Use a `Partial` | Its `undefined` is a mask of the zero divisors, or of the negative numbers under a root. `or_else(value)` fills those in, `complete()` fails if there are any, and `get` returns none for them. |
+| Compare | `less_than`, `at_most`, `equal_to`, `at_least` and `greater_than` return a `Mask`. |
+| Use a `Mask` | It has `size`, `count`, `get`, `first`, `positions`, `words`, `inverted`, `intersection`, `union`, `to_planes` and `select(if_set, if_clear)`. |
+| Read other cells | An array or a mask has `neighbors`, and an array has `stencil` (see Grids). |
+| Change a range | `tightened()` measures the values again, and `with_range(range)` gives them a range that you choose. |
+| Keep a result | `stored()` changes only the speed (see Keeping it fast). |
 
 ```stet
 import local/bitplanes { Planes }
@@ -29,36 +102,43 @@ fn main() {
 }
 ```
 
-demo/main.stet simulates a million particles: `stet build demo/main.stet -o tmp/demo && tmp/demo`.
-
-## Calls
-
-| To | Call |
-|-|-|
-| Make an array | `Planes.pack(values)`, from any integer type up to 64 bits (see Types). `Planes.filled(size, value)` is a constant, and takes no planes |
-| Read it | `to_list<T>()`, `get(position)`, `total()`, `size()`, `plane_count()` and the field `range` |
-| Compute | `plus`, `minus`, `times`, `squared`, and `Planes.sum(arrays)`, which resolves carries only once |
-| Divide by one number | `divided_to_nearest(divisor)` rounds to the nearest, with ties to even, and returns an ordinary array (see Rounding) |
-| Compute what may not exist | `divided_by`, `remainder` and `square_root` return a `Partial`. They round toward zero |
-| Use a `Partial` | Its `undefined` is a mask of the zero divisors, or of the negative numbers under a root. `or_else(value)` fills those in, `complete()` fails if there are any, and `get` returns none for them |
-| Compare | `less_than`, `at_most`, `equal_to`, `at_least` and `greater_than` return a `Mask` |
-| Use a `Mask` | `count`, `get`, `first`, `positions`, `words`, `inverted`, `intersection`, `union`, `to_planes` and `select(if_set, if_clear)` |
-| Read other cells of a grid | `neighbors` on an array or a mask, and `stencil` on an array (see Grids) |
-| Keep a result that you'll read many times | `stored()`, which changes only the speed (see below) |
-| Change a range | `tightened()` measures the values again. `with_range(range)` takes a `Range(low, high)`, `Range.unsigned(width)` or `Range.signed(width)`, and fails if a value is outside it |
-
-Nothing wraps. A result may grow past 32 bits, and an operation fails with `:too_wide` if its range
-would fit neither an Int nor a u64. A range allows for the worst case, so in a loop, call
-`tightened` or `with_range` on what you carry to the next step. Operands have to be the same size.
-
-Planes hold each value's lowest bits, and the range supplies the rest, so 1023..=1026 takes two.
 Arrays never change. Copying one copies no planes, and tightening a stored one only drops some.
 
-## Types
+### Ranges
+
+Nothing wraps. A result may grow past 32 bits, for as long as its range fits an Int or a u64. **A
+range allows for the worst case,** so in a loop, call `tightened` or `with_range` on what you carry
+to the next step. Planes hold each value's lowest bits, and the range supplies the rest, so
+1023..=1026 takes two.
+
+Make a range with `Range(low, high)` or `Range.only(value)`, or with `Range.unsigned(width)` or
+`Range.signed(width)` for a width from 1 to 32. Read it with `low`, `high`, `has(value)` and
+`plane_count()`. To find a result's range without any array, call the range's own `plus`, `minus`,
+`times`, `squared`, `divided_by`, `divided_to_nearest`, `remainder` or `square_root`. `union` gives
+the smallest range that covers two.
+
+### Errors
+
+A call that's refused fails with an `Error`, which prints as a message.
+
+| Error | Cause |
+|-|-|
+| `:too_wide` | A range would fit neither an Int nor a u64. |
+| `:empty_range` | A range's low end is above its high end. |
+| `:out_of_range(value)` | This value doesn't fit the type of `to_list`, or the range of `with_range`. |
+| `:sizes_differ(a, b)` | Two operands have these different numbers of positions. |
+| `:no_addends` | `Planes.sum` was given no arrays. |
+| `:undefined_at(position)` | `complete` found this position, which is the first that has no value. |
+| `:zero_divisor` | `divided_to_nearest` was given zero, for an array that isn't empty. |
+| `:negative_length(length)` | One of a grid's axes has this negative length. |
+| `:grid_differs(size)` | A grid's lengths don't multiply to this, the size of the array or the mask. |
+| `:no_terms` | `stencil` was given no terms. |
+
+### Types
 
 `pack` and `to_list` take u8, u16, u32, u64, i8, i16, i32 and Int, and any ranged or distinct type
-over one of those, such as Size. `to_list` fails only if one of the values doesn't fit, and its
-`:out_of_range` has such a value. An array's range comes from its values, and not from their type.
+over one of those, such as Size. An array's range comes from its values, and not from their type.
+`to_list` fails only if one of the values doesn't fit, even if the tracked range is wider.
 
 ```stet
 import local/bitplanes { Planes }
@@ -77,14 +157,10 @@ fn main() {
 }
 ```
 
-Unpacking into a ranged or distinct type checks each value. For ten million values on four cores,
-that adds 2 to 5 ms. Packing one takes about as long as packing the type beneath it.
-
 ## Grids
 
 Any array or mask can be read as a `Grid` of one, two or three axes, where cell (x, y, z) is
-position x + width × (y + height × z). It's refused if a length is negative, or if the lengths'
-product isn't the size.
+position x + width × (y + height × z).
 
 ```stet
 import local/bitplanes { Axis, Grid, Offset, Planes, Term }
@@ -109,26 +185,30 @@ fn main() {
 `neighbors` gives each cell the value at its own coordinates plus an `Offset(x, y, z)`, whose parts
 may be any Ints. Each axis has its own rule for a coordinate that's off the grid:
 
-| Edge | The coordinate |
-|-|-|
-| `:wrap` | comes round from the other side, as often as needed |
-| `:nearest` | stops at that edge's cell |
-| `:wall` | gives the cell the `wall` value, whatever the other axes say. If you give none, it's 0 or clear |
+- With `:wrap`, it comes round from the other side, as often as needed.
+- With `:nearest`, it stops at that edge's cell.
+- With `:wall`, the cell gets the `wall` value, whatever the other axes say. If you give none, it's
+  0 or clear.
 
 The result keeps the array's range if no cell takes the wall value. The range is that value alone if
 every cell does, and otherwise the smallest that covers both.
 
 `stencil` gives each cell the exact sum of each term's weight times the neighbor at its offset. Its
 range is the sum of each weight times that neighbor's range, and only that has to fit in 64 bits. It
-fails with `:no_terms` if there are none. It adds a few terms at a time, so however many there are,
-it works in about six times its result's planes.
+adds a few terms at a time, so however many there are, it works in about six times its result's
+planes.
 
 ## Rounding
 
 `divided_by` rounds toward zero, so a simulation that divides at every step leaks.
 `divided_to_nearest` takes one Int of either sign, and gives each position the integer that's
-nearest to its exact quotient. A quotient that's exactly halfway goes to the even one. Here is one
-step of heat flow on an insulated plate, where a stencil is divided by the sum of its weights:
+nearest to its exact quotient. A quotient that's exactly halfway goes to the even one. The result's
+range is the smallest that the array's range allows, and only a divisor of -1 can make it too wide.
+Dividing an empty array by zero gives an empty array with the range 0..=0.
+
+**Rounding each cell by itself doesn't keep the total.** This step of heat flow divides a stencil by
+the sum of its weights. It's nearly twice as fast as `next_heat`, and needs no call of `tightened`,
+but it leaks.
 
 ```stet
 import local/bitplanes { Axis, Grid, Offset, Planes, Term }
@@ -148,58 +228,9 @@ fn main() {
 }
 ```
 
-The result's range is the smallest that the array's range allows, so this step can be repeated with
-no call of `tightened`. Only a divisor of -1 can make the range too wide. A divisor of zero fails
-with `:zero_divisor`, unless the array is empty, which gives an empty array with the range 0..=0.
-
-Each cell is rounded by itself, so **the total isn't kept**, and how much it changes depends on the
-values. In 100 of these steps, 4,000 by 2,500 random 11-bit cells lost about 0.001% of their heat,
-against 4.3% with `divided_by`. But one cell of 2047 on a plate of zeros lost 38%, since heat that's
-spread thinly rounds to nothing. Where the total matters, use the step below.
-
-## Heat that keeps its total
-
-This is the same flow, but it rounds the heat that crosses each side, and not what each cell ends up
-with. One cell then gains just what the other loses, so the total stays exactly as it was.
-
-```stet
-import local/bitplanes { Axis, Grid, Offset, Planes }
-
-// What each cell gains from its neighbor on one side. The neighbor gains just the opposite.
-fn gain(heat: Planes, plate: Grid, side: Offset) -> Planes {
-  heat.neighbors(plate, side).minus(heat).divided_to_nearest(8)
-}
-
-fn next_heat(heat: Planes, width: Int, height: Int) -> Planes {
-  plate = Grid { x: Axis(width, :nearest), y: Axis(height, :nearest) }
-  (left, right) = (gain(heat, plate, Offset(-1, 0)), gain(heat, plate, Offset(1, 0)))
-  (above, below) = (gain(heat, plate, Offset(0, -1)), gain(heat, plate, Offset(0, 1)))
-  next = Planes.sum([heat, left, right, above, below])
-  next.with_range(heat.range)
-}
-
-fn main() {
-  var cells = List.filled(101 * 101, 0)
-  cells[50 + 101 * 50] = 2047
-
-  var heat = Planes.pack(cells)
-  for _ in 0..100 { heat = next_heat(heat, 101, 101) }
-
-  Console.print("{heat.total()} in all")  // 2047 in all
-  Console.print("{heat.range} in {heat.plane_count()} planes")  // 0..=2047 in 11 planes
-  Console.print("{heat.tightened().range.high} in the hottest cell")  // 31 in the hottest cell
-}
-```
-
-- **The planes don't grow.** No cell leaves the starting range, so `with_range` never fails here.
-  That range may be anywhere from -2^62 to 2^62 - 1. Past that, a step may fail with `:too_wide`.
-- **It takes nearly twice as long** as the step under Rounding. For 100 steps on ten million 11-bit
-  cells, that was 1.1 s against 0.6 s on four cores, and 4.2 s against 2.6 s on one.
-  bench/heat/main.stet times it.
-- **Heat stops spreading when no two side neighbors differ by more than 4,** since an eighth of that
-  rounds to zero. So a plate needn't end up level: the one above stops after 52 steps, as a mound
-  that's 31 high. To spread it further, count heat in smaller units. If you first multiply by 256,
-  which takes eight more planes, it only stops at differences of 1/64 of the old unit.
+How much it leaks depends on the values. In 100 steps, 4,000 by 2,500 random 11-bit cells lost about
+0.001% of their heat, against 4.3% with `divided_by`. But one cell of 2047 on a plate of zeros lost
+38%, since heat that's spread thinly rounds to nothing. Where the total matters, use `next_heat`.
 
 ## Memory
 
@@ -237,68 +268,27 @@ all. If they can't be worked on together, keep them as ordinary lists.
 
 The rule is for an array that's packed or stored, in a native 64-bit program. The allocator may add
 up to a fifth, which it does most between 30,000 and a million values. A copy shares all of its
-original's memory, and `Planes.filled` has no planes. A deferred result (see Speed) keeps its
+original's memory, and `Planes.filled` has no planes. A deferred result (see below) keeps its
 operands' planes in place of its own, and a circuit: 60 KB for a product of 32-bit numbers.
 
-## Speed
+## Keeping it fast
 
-Each operation builds a circuit of gates, which is compiled and run on 4,096 positions at a time,
-with AVX2 or AVX-512 where there is one, and on every core.
-
-Memory is slower than gates, so a result is *deferred* if its operands have no more planes than it
-would, as is usual for a negation, a square or a product. It then shares their planes, and is worked
-out as part of whatever reads it, so its `total()` never writes it to memory. The work is done again
-for each read, so call `stored()` on a result that you'll read more than twice, or by many calls of
-`get`. That takes 8 µs a call on a deferred product of 32-bit numbers, and 0.2 µs on a stored array.
-
-These are rough milliseconds for ten million values on a shared Xeon with AVX-512, as one core /
-four cores / an ordinary loop over u8s, u16s or u32s on one core. Each includes storing the result.
-bench/main.stet measures them, and is built like the demo.
-
-| | 5 bits | 11 bits | 32 bits |
-|-|-|-|-|
-| `pack` | 1.1 / 0.3 | 2.5 / 0.7 | 14 / 2.5 |
-| `to_list` | 1.4 / 0.4 | 3.3 / 0.9 | 13 / 4.8 |
-| `plus` | 0.8 / 0.2 / 1.1 | 1.7 / 0.5 / 2.3 | 8.5 / 1.8 / 32 |
-| `times` | 1.2 / 0.4 / 1.4 | 4.0 / 1.1 / 7.4 | 37 / 8.3 / 15 |
-| `divided_by` | 1.0 / 0.3 / 1.7 | 3.1 / 0.9 / 2.4 | 19 / 4.9 / 26 |
-| `square_root` | 0.3 / 0.1 / 25 | 0.9 / 0.3 / 21 | 4.9 / 1.4 / 28 |
-| `less_than` | 0.5 / 0.1 / 1.1 | 1.1 / 0.3 / 1.8 | 3.3 / 0.9 / 4.6 |
-
-A stored plane knows how many of its bits are set, so the `total` of a packed array usually takes
-about a microsecond. bench/particles/main.stet bounces ten million particles around a box for 200
-steps, which takes 2.2 s and 420 MB on four cores.
-
-bench/life/main.stet plays 100 steps of the Game of Life on 4,000 by 2,500 cells in 0.2 s on four
-cores, or 0.7 s on one. Unpacking, moving and repacking took 2 s on four. These times for grids are
-from a machine that's about a third as fast as the table's. On its four cores, with ten million
-5-bit cells in rows of any length, `neighbors` takes 0.4 to 1.3 ms, and a stencil of 5 by 5 by 5
-takes 0.1 to 0.3 s. An offset's size only matters to a `:nearest` edge, where the time grows with
-its count of bits: one that goes halfway across the grid takes 4 to 8 ms. On the same
-machine, 100 steps of the heat flow under Rounding take 1.1 to 1.5 s on ten million 11-bit cells.
-`divided_to_nearest` is about 1 ms of each step.
-
-The gain is greatest for narrow values. On one core, an ordinary loop divides 11-bit values faster,
-and multiplies 32-bit ones faster. Packing costs more than an addition, so keep values in planes
-between steps. Building a circuit takes from 2 µs for 5-bit numbers to 100 µs for a product of
-32-bit ones, which is most of the time for an array of under 100,000 values.
-
-### Equal arrays
-
-**Arrays that are equal, but were made separately, are slower than different ones.** A call reads a
-plane only once, however many of its operands share it. A copy's planes are recognized at once. But
-planes that only look alike are compared in full, on one core, in each call and for each operand.
-That takes about 0.15 ms for a plane of ten million values. It happens if you pack the same list
-twice, work out the same result twice, or pack a list again with a few nearby values swapped.
-
-| Milliseconds for ten million values, on four cores | Different | Equal | Copies |
-|-|-|-|-|
-| The total of a sum of 20 arrays of 11 bits | 8 | 37 | 1.3 |
-| The same for 100 addends that alternate between two of 32 bits | 19 | 250 | 16 |
-| `equal_to` on those two | 1.1 | 5.7 | 0.003 |
-
-To avoid it, make the array once and copy it, which takes no memory for planes either. If you have
-two that may be equal and will use them often, compare them once, and keep one.
+- **Keep values in planes between steps,** since packing costs more than an addition. Unpacking into
+  a ranged or distinct type costs more again, since it checks each value.
+- **Use long arrays of narrow values.** Each call builds a circuit of gates, which is much of its
+  time on under 100,000 values. It runs that on every core, with AVX2 or AVX-512 where there is one.
+  On one core an ordinary loop can be faster, as it is for dividing 11-bit values or multiplying
+  32-bit ones.
+- **Call `stored()` on a result that you'll read more than twice,** or by many calls of `get`. A
+  result is *deferred* if its operands have no more planes than it would, as is usual for a
+  negation, a square or a product. It then shares their planes, and is worked out again as part of
+  whatever reads it.
+- **A far offset is slower at a `:nearest` edge,** where the time grows with its count of bits.
+- **Arrays that are equal, but were made separately, are slower than different ones.** A call reads
+  a plane only once, and knows a copy's planes at once. But it compares planes that only look alike
+  in full, on one core, for each operand. That happens if you pack the same list twice, work out the
+  same result twice, or pack a list again with a few nearby values swapped. So make an array once
+  and copy it. If two may be equal and you'll use them often, compare them once, and keep one.
 
 ```stet
 import local/bitplanes { Planes }
@@ -314,32 +304,25 @@ fn main() {
 }
 ```
 
-## What's proved, and what's tested
+## What's proved
 
-These are proved for arrays of every size and range, whether they're stored or deferred. The claims
-are on the public calls, and proved.stet has a few that cover several calls in a row.
+These are proved for arrays of every size and range, whether they're stored or deferred. The proofs
+follow the code that runs, from each public call down to the words in memory.
 
-- What you pack comes back from `to_list` and `get`, in order, for each of the eight integer types.
-  `to_list` fails only if one of the values doesn't fit. That's also proved for two ranged types,
-  one with gaps, and tested for others. A claim of yours that relies on it proves it for your type.
-- Each position gets the result of ordinary arithmetic on its own values, from `plus`, `minus`,
-  `times`, `squared`, `Planes.sum`, `divided_by`, `remainder`, `square_root`, the comparisons,
-  `select`, and the calls that combine masks. An operation is refused only if its operands' sizes
-  differ, a sum has no arrays, or its range fits neither an Int nor a u64, and its error says which.
-- Each answer of `divided_to_nearest` is within one half of the exact quotient, and is even if it's
-  exactly one half away. Its range is the smallest that the array's range allows. It's refused only
-  if the divisor is zero and the array isn't empty, or if the divisor is -1 and the range is too
-  wide, and the error says which.
+- What you pack comes back from `to_list` and `get`, in order. That's proved for the eight plain
+  types and for two ranged ones, one with gaps, and tested for others. A claim of yours that relies
+  on it proves it for your type.
+- Each position gets the result of ordinary arithmetic on its own values, from every call that
+  computes, compares, selects or combines masks. `divided_to_nearest` rounds as Rounding says.
 - A `Partial` marks just the zero divisors, or the negative numbers under a root. There `get`
   returns none, `or_else` puts its fallback, and `complete` fails with the first such position.
 - `total` and `count` include each position once, and nothing else. A mask's `get`, `first`,
   `positions` and `words` all give just the positions that are set.
-- `neighbors` gives each cell of an array or a mask what its coordinates and the edges' rules lead
-  to, and `stencil` gives the exact weighted sum of those. Both have just the ranges that are given
-  under Grids. They're refused only if the grid doesn't fit, a stencil has no terms, or the final
-  range fits neither an Int nor a u64, and the error says which.
-- No value is ever outside its array's range. `stored`, `tightened` and `with_range` change no
-  value, and `with_range` fails only if one is outside the new range. Its error has such a value.
+- `neighbors` and `stencil` give just the values and the ranges that Grids describes.
+- A call on an array, a mask or a `Partial` is refused only for a cause under Errors, and its error
+  says which.
+- No value is ever outside its array's range, and `stored`, `tightened` and `with_range` change no
+  value.
 - Every array has the fewest planes that can tell its range's values apart. No array keeps more
   planes in memory than that, and no mask more than two.
 - `pack` and `tightened` give the smallest range that has the values. A sum, a difference, a
@@ -347,41 +330,39 @@ are on the public calls, and proved.stet has a few that cover several calls in a
 - A remainder's range goes no further from zero than its dividend's, and stops short of the largest
   divisor. It's the smallest that its operands' ranges allow if there's only one possible divisor or
   quotient, or if the dividend's range includes zero. Otherwise it may be much wider than needed.
-- The example `next_heat` keeps a plate's total and its range. It's never refused if the width and
-  the height fit the array, and the range is within -2^62 to 2^62 - 1. It is in recipes/heat.stet.
+- `next_heat` keeps a plate's total and its range. It's never refused if the width and the height
+  fit the array, and the range is within -2^62 to 2^62 - 1. Its claims are in recipes/heat.stet.
 
-The proofs follow the code that runs, through each layer of engine/:
+The proofs assume the claims of Stet's own library, and that work on several cores has the result of
+a plain loop. That a gate's inputs are ready, and any index or sum that isn't proved safe, are
+checked as the code runs. A slip there would panic, and couldn't give a wrong answer.
 
-| Layer | What's proved of it | Where its claims' terms are defined |
-|-|-|-|
-| gates.stet, logic/ | A circuit gives its answer, however its gates were simplified | states.stet, binary.stet |
-| schedule.stet | The compiled steps give the circuit's answers | lanes.stet |
-| machine.stet | Each of a tile's positions follows a plain model of one position | lanes.stet |
-| bundles/, words.stet, the extremes, packing.stet, unpacking.stet | Sharing, storing, reading, counting, measuring and packing are right in every batch | positions.stet |
-| slide_plans.stet, bundles/sliding.stet, row_slides.stet | Sliding whole words along each axis brings every cell its neighbor, and nothing else | neighbor_rule.stet |
+## What's only tested
 
-Here is where the proofs stop:
-
-- They cover the calls that return. That a call ends, and doesn't panic, is only tested, though the
-  code in ranges.stet is proved not to panic.
-- Some things are checked as the code runs: that a gate's inputs are ready before it reads them, and
-  any index or sum that isn't proved safe. A slip there would panic, and couldn't give a wrong
-  answer.
+- The proofs cover the calls that return. That a call ends, and doesn't panic, is only tested,
+  though the calls on a `Range` are proved not to panic.
 - The two sizes in a `:sizes_differ`, and the errors' words, are only tested.
-- Nothing is proved about speed, or about memory beyond the count of planes. So these are only
-  tested: which results are deferred, that their circuits stay small, that `stored` stores them,
-  that a sum resolves its carries only once, that a stencil's memory doesn't grow by an array for
-  each term, and that `bytes_for` is within a fifth of what packed arrays take.
+- Nothing is proved about speed, or about memory beyond the count of planes. Tests check which
+  results are deferred, that their circuits stay small, that `stored` stores them, that a sum
+  resolves its carries only once, that a stencil's memory doesn't grow by an array for each term,
+  and that `bytes_for` is within a fifth of what packed arrays take.
 - How `next_heat` spreads the heat, and when that stops, are only tested. Nothing is proved about
-  the total after the step under Rounding, which can lose a large part of it.
-- They assume the claims of Stet's own library, and that work on several cores has the result of a
-  plain loop.
+  the total after the step under Rounding.
 
-The tests compare each operation with ordinary arithmetic. Operations on two arrays get every pair
-of small ranges, samples of every pair of widths, and generated ranges of up to 64 bits. Other tests
-cover chains of operations, random circuits, sizes around each boundary of the layout, every size of
-batch, the particle benchmark beside a plain simulation, and two million values on several cores,
-with several callers at once. Neighbors and stencils are compared with an ordinary loop over
-coordinates, on generated grids and on two million cells. Rounding is tried on both sides of a tie,
-for divisors of every width. A script runs this page's examples, and checks that its `next_heat` is
-the one that's proved.
+The tests also compare each call with ordinary arithmetic, on ranges of up to 64 bits, and on two
+million values with several callers at once. A script runs this page's examples, and checks that its
+`next_heat` is the one that's proved. To check it all, run `stet prove --thorough`, and then
+`stet test --thorough --scripts`.
+
+## Timings
+
+These are rough, and are all from one shared machine, a four-core AMD EPYC with AVX-512. The
+programs in bench/ measure them. [bench/README.md](bench/README.md) times single calls on the same
+machine, beside ordinary loops.
+
+| Ten million cells or particles | One core | Four cores |
+|-|-|-|
+| 100 steps of `next_heat`, with 11 bits | 2.6 s | 1.2 s |
+| 100 steps of the heat flow that leaks | 1.5 s | 0.7 s |
+| 100 steps of the Game of Life | 0.16 s | 0.14 s |
+| 200 steps of particles in a box, in 420 MB | 6.4 s | 2.4 s |

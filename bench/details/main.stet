@@ -1,4 +1,4 @@
-// Times the calls that README.md gives under Timings and that bench/main.stet doesn't cover.
+// Times the calls in bench/README.md that bench/main.stet doesn't cover.
 
 import random
 import extra/timing
